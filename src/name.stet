@@ -1,0 +1,51 @@
+// The name of one file or folder, and when two names collide.
+import unicode
+
+// Two names collide if their keys are equal.
+pub type Name { pub readonly text: Text, pub readonly key: Text }
+
+pub table Problem | message: Str {
+  empty           | "a name can't be empty"
+  dots            | "a name can't be . or .."
+  slash           | "a name can't contain a slash"
+  line_break      | "a name can't contain a line break or a NUL"
+}
+
+pub fn Name.parse(text: Str) -> Name {
+  if text.is_empty() { fail Problem.empty }
+  if text == "." or text == ".." { fail Problem.dots }
+  if text.has('/') { fail Problem.slash }
+  if text.has('\n') or text.has('\0') { fail Problem.line_break }
+  Name { text, key: key_of(text) }
+}
+
+// Leaves out capitalization, and whether an accent is a character of its own, since some drives
+// ignore that too. Spaces count, which is why this isn't `unicode.name_key`.
+pub fn key_of(text: Str) -> Text {
+  if text.is_ascii() { return text.lower_ascii() }
+  unicode.nfd(unicode.fold_full(unicode.nfd(text)))
+}
+
+test "names collide if they differ only in capitalization" {
+  (one, other) = each(
+    ("Report.DOC", "report.doc"),
+    ("ÉTÉ", "été"),
+    ("ΟΔΟΣ", "οδος"),
+    ("STRASSE", "straße"),
+    ("caf\u{e9}", "CAFE\u{301}"),
+  )
+  expect Name.parse(one).key == Name.parse(other).key
+}
+
+test "accents and spaces tell names apart" {
+  expect key_of("resume") != key_of("résumé")
+  expect key_of("notes") != key_of("notes ")
+}
+
+test "a name is one part of a path" {
+  expect Name.parse("") fails :empty
+  expect Name.parse(each(".", "..")) fails :dots
+  expect Name.parse("a/b") fails :slash
+  expect Name.parse(each("a\nb", "a\0")) fails :line_break
+  expect Name.parse("...").text == "..."
+}
