@@ -9,7 +9,8 @@ pub data Place { folder: Id, name: Name }
 // The folder that the listing was made in.
 pub const top: Id = 0
 
-// `children` goes by each name's key, so it has no room for two names that collide.
+// A folder that has been removed, or not made yet, has no place. `children` goes by each name's
+// key, so it has no room for two names that collide.
 type Item { kind: Kind, place: Place? = none, children: Map<Text, Id> = Map() }
 
 // Copies of a tree share their items, since the screen copies its state at every key.
@@ -18,6 +19,10 @@ pub type Tree { items: List<Frozen<Item>> }
 pub table Refusal | message: Str {
   taken           | "that name is taken"
   no_folder       | "there's no such folder"
+  inside_itself   | "a folder can't go inside itself"
+  is_top          | "the top folder stays as it is"
+  is_file         | "files are never removed"
+  not_empty       | "that folder isn't empty"
 }
 
 pub fn Tree.new() -> Tree { Tree { items: [Frozen.of(Item { kind: :folder })] } }
@@ -29,11 +34,26 @@ pub fn Tree.kind(self, id: Id) -> Kind { @items[id].kind }
 
 pub fn Tree.place(self, id: Id) -> read Place? { @items[id].place }
 
+pub fn Tree.is_present(self, id: Id) -> Bool { id == top or @place(id) is not none }
+
+pub fn Tree.is_empty(self, folder: Id) -> Bool { @items[folder].children.is_empty() }
+
 pub fn Tree.children(self, folder: Id) -> List<Id> { @items[folder].children.values() }
 
 // Returns whatever has this name in the folder, in any capitalization.
 pub fn Tree.occupant(self, place: Place) -> Id? {
   @items[place.folder].children.get(place.name.key)
+}
+
+// Returns true if `id` is `folder`, or is anywhere below it.
+pub fn Tree.is_within(self, id: Id, folder: Id) -> Bool {
+  var at = id
+  while at != folder {
+    place = @place(at) else return false
+    at = place.folder
+  }
+
+  true
 }
 
 // Returns a path such as a/b, or "" for the top.
@@ -59,10 +79,56 @@ pub fn Tree.paths(self) -> List<Text> {
 }
 
 pub fn Tree.add(edit self, kind: Kind, place: Place) -> Id {
-  if @kind(place.folder) is :file { fail Refusal.no_folder }
+  if @kind(place.folder) is :file or not @is_present(place.folder) { fail Refusal.no_folder }
   if @occupant(place) is not none { fail Refusal.taken }
   id = @items.size
   @items.push(Frozen.of(Item { kind, place }))
   @items[place.folder].edit_value(folder => folder.children[place.name.key] = id)
+  id
+}
+
+// Returns the id of a new folder that has no place yet.
+pub fn Tree.reserve_folder(edit self) -> Id {
+  @items.push(Frozen.of(Item { kind: :folder }))
+  @items.size - 1
+}
+
+// Returns why `relocate` would fail, or none if it wouldn't.
+pub fn Tree.refusal(self, id: Id, to: Place?) -> Refusal? {
+  if id == top { return :is_top }
+  place = to else {
+    if @kind(id) is :file { return :is_file }
+    return if @is_empty(id) { none } else { :not_empty }
+  }
+
+  if @kind(place.folder) is :file or not @is_present(place.folder) { return :no_folder }
+  if @is_within(place.folder, id) { return :inside_itself }
+  if @occupant(place) is some(other) and other != id { return :taken }
+  none
+}
+
+// Gives a file or folder a new place, or with none removes an empty folder. Every rearrangement, by
+// the keeper or by the planner, is made of these.
+pub fn Tree.relocate(edit self, id: Id, to: Place?) {
+  if @refusal(id, to) is some(reason) { fail reason }
+  previous = @items[id].edit_value(item => replace(edit item.place, to))
+  if previous is some(from) {
+    @items[from.folder].edit_value(folder => _ = folder.children.swap_remove(from.name.key))
+  }
+
+  if to is some(place) {
+    @items[place.folder].edit_value(folder => folder.children[place.name.key] = id)
+  }
+}
+
+// Returns what's at this path, which has to be spelled exactly as it is in the tree.
+pub fn Tree.find(self, path: Str) -> Id? {
+  if path.is_empty() { return top }
+  var id: Id = top
+  for part in path.split('/') {
+    id = try @items[id].children.get(name.key_of(part))
+    if @place(id)?.name.text != part { return none }
+  }
+
   id
 }

@@ -1,0 +1,20 @@
+// Helpers that the tests share.
+import ./listing
+import ./name { Name }
+import ./tree { Id, Place, Tree }
+
+// The paths have spaces between them.
+pub fn tree_of(paths: Str) -> Tree { listing.parse(paths.replace(" ", "\n")) }
+
+pub fn shown(tree: Tree) -> Text { tree.paths().join(" ") }
+
+pub fn id_of(tree: Tree, path: Str) -> Id { tree.find(path) else panic("there's no {path}") }
+
+pub fn place_of(tree: Tree, path: Str) -> Place {
+  (folder, some(last)) = path.cut_last('/') else return Place { folder: 0, name: Name.parse(path) }
+  Place { folder: id_of(tree, folder), name: Name.parse(last) }
+}
+
+pub fn move_path(edit tree: Tree, from: Str, to: Str) {
+  tree.relocate(id_of(tree, from), place_of(tree, to))
+}
