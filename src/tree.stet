@@ -34,6 +34,11 @@ pub fn Tree.kind(self, id: Id) -> Kind { @items[id].kind }
 
 pub fn Tree.place(self, id: Id) -> read Place? { @items[id].place }
 
+pub fn Tree.name(self, id: Id) -> read Name {
+  place = @place(id) else panic("only what has a place has a name")
+  place.name
+}
+
 pub fn Tree.is_present(self, id: Id) -> Bool { id == top or @place(id) is not none }
 
 pub fn Tree.is_empty(self, folder: Id) -> Bool { @items[folder].children.is_empty() }
