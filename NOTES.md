@@ -14,3 +14,8 @@
 4. No folder ever holds two names that differ only in capitalization, on screen or between steps.
 5. No file is ever lost from the outline, however I move, merge, cancel or undo.
 6. Writing a plan never replaces a file, and no plan is written without its undo plan.
+
+## Other rules
+- A temporary name is used only when no remaining step can be taken directly. The planner doesn't
+  search for the best order, so where folders go inside each other, another order might save one.
+- A temporary name is reorg-temp-N, in the same folder, with the lowest N that's free.

@@ -26,6 +26,16 @@ pub fn key_of(text: Str) -> Text {
   unicode.nfd(unicode.fold_full(unicode.nfd(text)))
 }
 
+// Returns the first of reorg-temp-1, reorg-temp-2 and so on that's free.
+pub fn temporary(is_free: fn(Name) -> Bool) -> Name {
+  var number = 1
+  loop {
+    candidate = Name.parse("reorg-temp-{number}") catch _ { panic("that's a valid name") }
+    if is_free(candidate) { return candidate }
+    number += 1
+  }
+}
+
 test "names collide if they differ only in capitalization" {
   (one, other) = each(
     ("Report.DOC", "report.doc"),

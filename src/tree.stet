@@ -39,11 +39,19 @@ pub fn Tree.name(self, id: Id) -> read Name {
   place.name
 }
 
+pub fn Tree.parent(self, id: Id) -> Id {
+  @place(id)?.folder else panic("only what has a place has a parent")
+}
+
 pub fn Tree.is_present(self, id: Id) -> Bool { id == top or @place(id) is not none }
 
 pub fn Tree.is_empty(self, folder: Id) -> Bool { @items[folder].children.is_empty() }
 
 pub fn Tree.children(self, folder: Id) -> List<Id> { @items[folder].children.values() }
+
+pub fn Tree.any_child(self, folder: Id) -> Id? {
+  if @is_empty(folder) { none } else { @items[folder].children.value_at(0) }
+}
 
 // Returns whatever has this name in the folder, in any capitalization.
 pub fn Tree.occupant(self, place: Place) -> Id? {
