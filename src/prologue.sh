@@ -1,0 +1,45 @@
+set -u
+
+usage() {
+  echo "usage: sh $name TOP_FOLDER [FIRST_STEP]" >&2
+  exit 2
+}
+
+[ $# -ge 1 ] && [ $# -le 2 ] && [ -d "$1" ] || usage
+first=${2:-1}
+case $first in '' | 0* | *[!0-9]*) usage ;; esac
+[ "$first" -le "$step_count" ] || [ "$first" = 1 ] || usage
+CDPATH= cd -- "$1" || exit 2
+step=0
+
+stop() {
+  printf 'Stopped before step %s of %s: %s\n' "$step" "$step_count" "$1" >&2
+  echo "To carry on: sh $name TOP_FOLDER $step" >&2
+  [ "$step" -eq 1 ] || echo "To go back: sh $opposite TOP_FOLDER $((step_count - step + 2))" >&2
+  exit 1
+}
+
+# Fails for a step that comes before FIRST_STEP.
+begin_step() {
+  step=$((step + 1))
+  [ "$step" -ge "$first" ] && printf '%s\n' "$step: $*"
+}
+
+exists() { [ -e "./$1" ] || [ -L "./$1" ]; }
+
+move() {
+  begin_step move "$1" to "$2" || return 0
+  exists "$1" || stop "$1 doesn't exist"
+  ! exists "$2" || stop "$2 already exists"
+  mv -n "./$1" "./$2" && ! exists "$1" || stop "$1 couldn't be moved"
+}
+
+make_folder() {
+  begin_step make "$1" || return 0
+  mkdir "./$1" || stop "$1 couldn't be made"
+}
+
+remove_folder() {
+  begin_step remove "$1" || return 0
+  rmdir "./$1" || stop "$1 couldn't be removed"
+}

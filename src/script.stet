@@ -1,0 +1,76 @@
+// A plan as a shell script, with one step on each line. The drive may have changed since it was
+// listed, so the script looks before each step, and stops at one that isn't safe.
+import shlex
+import ./steps { Step }
+import ./tree { Tree }
+
+const prologue: [u8] = embed "prologue.sh"
+const steps_heading = "\n# The steps\n"
+
+pub data Scripts { plan: Text, undo: Text }
+
+pub type NotAPlan {}
+pub type FailedCheck {}
+
+pub fn plan_name(number: Int) -> Text { "plan-{number}.sh" }
+
+pub fn undo_name(number: Int) -> Text { "undo-{number}.sh" }
+
+// Both scripts are read back and replayed, so a fault in the planner can't reach the drive.
+pub fn make(first: Tree, last: Tree, plan: [Step], number: Int) -> Scripts {
+  claim if succeeds { leads_there_and_back(result, first, last) }
+
+  scripts = Scripts {
+    plan: render(plan, plan_name(number), undo_name(number)),
+    undo: render(steps.undo_of(plan), undo_name(number), plan_name(number)),
+  }
+
+  if not leads_there_and_back(scripts, first, last) { fail FailedCheck {} }
+  scripts
+}
+
+pub fn leads_there_and_back(scripts: Scripts, first: Tree, last: Tree) -> Bool {
+  there = steps.replay(first, parse(scripts.plan)) catch _ { return false }
+  if not steps.is_same_layout(there, last) { return false }
+  back = steps.replay(there, parse(scripts.undo)) catch _ { return false }
+  steps.is_same_layout(back, first)
+}
+
+fn render(plan: [Step], name: Str, opposite: Str) -> Text {
+  var text = """
+    #!/bin/sh
+    # Rearranges a folder in {plan.size.with_noun("step", "steps")}, which are listed at the end.
+    # {opposite} reverses it. To run it: sh {name} TOP_FOLDER [FIRST_STEP]
+    name={name} opposite={opposite} step_count={plan.size}
+
+    """
+
+  text.add(prologue.utf8() else panic("prologue.sh is ASCII"))
+  text.add(steps_heading)
+  for step in plan {
+    text.add(match step {
+      :make_folder(path) => "make_folder {shlex.quote(path)}\n"
+      :move(from, to) => "move {shlex.quote(from)} {shlex.quote(to)}\n"
+      :remove_folder(path) => "remove_folder {shlex.quote(path)}\n"
+    })
+  }
+
+  text
+}
+
+pub fn parse(script: Str) -> List<Step> {
+  (_, some(lines)) = script.cut_text(steps_heading) else fail NotAPlan {}
+  var plan = List<Step>()
+  for line in lines.split('\n') {
+    words = shlex.split(line, skip_comments: true) else fail NotAPlan {}
+    match words {
+      [] => {}
+      ["make_folder", path] => plan.push(:make_folder(path))
+      ["move", from, to] => plan.push(:move(from, to))
+      ["remove_folder", path] => plan.push(:remove_folder(path))
+      else => fail NotAPlan {}
+    }
+  }
+
+  plan
+}

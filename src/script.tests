@@ -1,0 +1,56 @@
+import ./name { Name }
+import ./samples { move_path, tree_of }
+
+fn moved() -> (Tree, Tree) {
+  first = tree_of("a/f g")
+  var last = first
+  move_path(edit last, "g", "a/it's here")
+  (first, last)
+}
+
+test "a script names its opposite, and ends in its steps" {
+  (first, last) = moved()
+  scripts = make(first, last, [:move("g", "a/it's here")], 3)
+  expect scripts.plan.contains("\nname=plan-3.sh opposite=undo-3.sh step_count=1\n")
+  expect scripts.undo.contains("\nname=undo-3.sh opposite=plan-3.sh step_count=1\n")
+  expect scripts.plan.ends_with("# The steps\nmove g {shlex.quote("a/it's here")}\n")
+  expect scripts.undo.ends_with("# The steps\nmove {shlex.quote("a/it's here")} g\n")
+}
+
+test "no script is made of a plan that's unsafe, or that leads somewhere else" {
+  (first, last) = moved()
+  wrong: List<List<Step>> = [
+    [],
+    [:move("g", "a/f")],
+    [:move("g", "a/It's here")],
+    [:move("a/f", "a/it's here"), :move("g", "a/f")],
+  ]
+
+  for plan in wrong { expect make(first, last, plan, 1) fails FailedCheck {} }
+}
+
+test "the check looks at the undo script too" {
+  (first, last) = moved()
+  scripts = make(first, last, [:move("g", "a/it's here")], 1)
+  expect not leads_there_and_back(Scripts { ..scripts, undo: render([], "a", "b") }, first, last)
+}
+
+fn expect_read_back(path: Str) {
+  plan: List<Step> = [:make_folder(path), :move(path, "x/{path}"), :remove_folder(path)]
+  expect parse(render(plan, "a", "b")) == plan
+}
+
+test "any name is read back as it was written" (text: Text) {
+  valid = Name.parse(text) catch _ { return }
+  expect_read_back(valid.text)
+}
+
+test "so are names that mean something to a shell" {
+  expect_read_back(each("#a", "$'x'", "a\\", "Icon\r", " ", "# The steps", "`x`; \"y\""))
+}
+
+test "other text isn't a plan" {
+  expect parse(
+    each("", "move a b\n", "\n# The steps\nrm a\n", "\n# The steps\nmove 'a b\n")
+  ) fails NotAPlan {}
+}
