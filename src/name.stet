@@ -27,10 +27,24 @@ pub fn key_of(text: Str) -> Text {
 }
 
 // Returns the first of reorg-temp-1, reorg-temp-2 and so on that's free.
-pub fn temporary(is_free: fn(Name) -> Bool) -> Name {
-  var number = 1
+pub fn temporary(is_free: fn(Name) -> Bool) -> Name { first_free("reorg-temp-", 1, "", is_free) }
+
+// For report.doc, returns the first of "report (2).doc", "report (3).doc" and so on that's free.
+pub fn Name.numbered(self, has_extension: Bool, is_free: fn(Name) -> Bool) -> Name {
+  if has_extension and @text.cut_last('.') is (stem, some(extension)) and not stem.is_empty() {
+    return first_free("{stem} (", 2, ").{extension}", is_free)
+  }
+
+  first_free("{@text} (", 2, ")", is_free)
+}
+
+fn first_free(before: Str, lowest: Int, after: Str, is_free: fn(Name) -> Bool) -> Name {
+  var number = lowest
   loop {
-    candidate = Name.parse("reorg-temp-{number}") catch _ { panic("that's a valid name") }
+    candidate = Name.parse("{before}{number}{after}") catch _ {
+      panic("a number doesn't spoil a name")
+    }
+
     if is_free(candidate) { return candidate }
     number += 1
   }
@@ -58,4 +72,10 @@ test "a name is one part of a path" {
   expect Name.parse("a/b") fails :slash
   expect Name.parse(each("a\nb", "a\0")) fails :line_break
   expect Name.parse("...").text == "..."
+}
+
+test "a number goes before a file's extension" {
+  expect Name.parse("a.b.doc").numbered(true, _ => true).text == "a.b (2).doc"
+  expect Name.parse(".profile").numbered(true, _ => true).text == ".profile (2)"
+  expect Name.parse("v1.0").numbered(false, other => other.text != "v1.0 (2)").text == "v1.0 (3)"
 }

@@ -1,0 +1,70 @@
+import ./samples { id_of, place_of, shown, tree_of }
+
+fn staging_of(paths: Str) -> Staging { Staging(tree_of(paths)) }
+
+fn Staging.id(self, path: Str) -> Id { id_of(@tree(), path) }
+
+fn Staging.shown(self) -> Text { shown(@tree()) }
+
+fn Staging.move_paths(edit self, paths: Str, folder: Str) -> Outcome {
+  @move(paths.words().map(path => @id(path)), @id(folder))
+}
+
+test "folders are made and removed, and items are renamed and moved" {
+  var staging = staging_of("a/f g")
+  expect staging.make_folder(place_of(staging.tree(), "b")) == :done("made b")
+  expect staging.rename(staging.id("g"), Name.parse("G")) == :done("renamed g to G")
+  expect staging.move_paths("a/f G", "b") == :done("moved 2 items into b")
+  expect staging.remove_folder(staging.id("a")) == :done("removed a")
+  expect staging.shown() == "b/ b/G b/f"
+  expect staging.move_paths("b/f", "b") == :unchanged
+  expect staging.make_folder(place_of(staging.tree(), "B")) fails :taken
+  expect staging.remove_folder(staging.id("b")) fails :not_empty
+}
+
+test "what's inside a moving folder goes along with it" {
+  var staging = staging_of("a/b/f c/")
+  expect staging.move_paths("a/b/f a", "c") == :done("moved a into c")
+  expect staging.shown() == "c/ c/a/ c/a/b/ c/a/b/f"
+}
+
+test "each way of settling a collision keeps both files" {
+  cases: List<(Choice, Text, Text)> = [
+    (:keep_both, "b/f (2).txt", "b/F.txt"),
+    (:rename_incoming(Name.parse("new")), "b/new", "b/F.txt"),
+    (:rename_existing(Name.parse("old")), "b/f.txt", "b/old"),
+    (:swap, "b/f.txt", "a/F.txt"),
+    (:skip, "a/f.txt", "b/F.txt"),
+  ]
+
+  for (choice, incoming_path, existing_path) in cases {
+    var staging = staging_of("a/f.txt b/F.txt")
+    (incoming, existing) = (staging.id("a/f.txt"), staging.id("b/F.txt"))
+    expect staging.move_paths("a/f.txt", "b") == :collided
+    expect staging.settle(choice) != :collided
+    expect staging.tree().path(incoming) == incoming_path
+    expect staging.tree().path(existing) == existing_path
+  }
+}
+
+test "a rename can be settled by trading names" {
+  var staging = staging_of("a/1 b/2")
+  expect staging.rename(staging.id("a"), Name.parse("b")) == :collided
+  _ = staging.settle(:swap)
+  expect staging.shown() == "a/ a/2 b/ b/1"
+}
+
+test "a choice that would cause another collision isn't allowed" {
+  var staging = staging_of("a/a b")
+  expect staging.move_paths("a/a", "") == :collided
+  taken = Name.parse(each("A", "B"))
+  expect not staging.allows(:rename_incoming(taken)) and not staging.allows(:rename_existing(taken))
+  expect not staging.allows(:swap)
+}
+
+test "canceling takes back the whole edit" {
+  var staging = staging_of("a/1 a/2 a/3 b/2")
+  expect staging.move_paths("a/1 a/2 a/3", "b") == :collided
+  staging.cancel()
+  expect staging.shown() == "a/ a/1 a/2 a/3 b/ b/2" and staging.undo() is none
+}
