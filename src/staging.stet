@@ -4,14 +4,21 @@ import ./history { History }
 import ./name { Name }
 import ./tree { Id, Place, Refusal, Tree }
 
-// With no `name`, the item keeps the one that it has when its turn comes.
-type Task { id: Id, folder: Id, name: Name? = none }
+type Task =
+  // The item keeps the name that it has when its turn comes.
+  | move(id: Id, folder: Id)
+  | rename(id: Id, to: Name)
+  | merge(source: Id, target: Id)
+  | remove_if_empty(Id)
 
 // `incoming` is headed for `place`, where `existing` has that name already.
 pub data Collision { incoming: Id, existing: Id, place: Place }
 
 pub type Choice =
+  | merge
   | keep_both
+  // For this collision and the rest of the edit's: merges two folders, and otherwise keeps both.
+  | keep_all
   | rename_incoming(Name)
   | rename_existing(Name)
   // The existing item goes to where the incoming one was.
@@ -25,6 +32,7 @@ pub type Staging {
   history: History,
   title: Text = "",
   tasks: List<Task> = [],
+  keeps_all: Bool = false,
   pub readonly collision: Collision? = none,
 }
 
@@ -50,15 +58,23 @@ pub fn Staging.remove_folder(edit self, id: Id) -> Outcome {
 
 pub fn Staging.rename(edit self, id: Id, to: Name) -> Outcome {
   if id == tree.top { fail Refusal.is_top }
-  task = Task { id, folder: @tree().parent(id), name: to }
-  @start("renamed {@describe([id])} to {to.text}", [task])
+  @start("renamed {@describe([id])} to {to.text}", [:rename(id, to)])
 }
 
 pub fn Staging.move(edit self, ids: [Id], folder: Id) -> Outcome {
   if ids.any(id => @tree().is_within(folder, id)) { fail Refusal.inside_itself }
   moving = @outermost(ids).filter(id => @tree().parent(id) != folder)
   title = "moved {@describe(moving)} into {@describe([folder])}"
-  @start(title, moving.map(id => Task { id, folder }))
+  @start(title, moving.map(id => :move(id, folder)))
+}
+
+// Moves the contents of each source into the target, and removes the sources that end up empty.
+pub fn Staging.merge(edit self, ids: [Id], target: Id) -> Outcome {
+  if (ids + [target]).any(id => @tree().kind(id) is :file) { fail Refusal.not_folder }
+  if ids.any(id => @tree().is_within(target, id)) { fail Refusal.inside_itself }
+  sources = @outermost(ids)
+  title = "merged {@describe(sources)} into {@describe([target])}"
+  @start(title, sources.map(source => :merge(source, target)))
 }
 
 // Leaves out whatever is inside another of these, since it goes along with that.
@@ -85,25 +101,62 @@ fn Staging.start(edit self, take title: Text, tasks: [Task]) -> Outcome {
 
   @title = title
   @tasks = tasks.reversed()
+  @keeps_all = false
   @run()
 }
 
 fn Staging.run(edit self) -> Outcome {
   while @tasks.pop() is some(task) {
-    @put(task)
+    match task {
+      :move(id, folder) => @put(id, Place { folder, name: @tree().name(id) })
+      :rename(id, to) => @put(id, Place { folder: @tree().parent(id), name: to })
+      :merge(source, target) => @push_merge(source, target)
+      :remove_if_empty(id) => if @tree().is_empty(id) { @relocate(id, none) }
+    }
+
     if @collision is not none { return :collided }
   }
 
   if @history.finish(@title) { :done(@title) } else { :unchanged }
 }
 
-fn Staging.put(edit self, task: Task) {
-  place = Place { folder: task.folder, name: task.name else @tree().name(task.id) }
-  if @tree().occupant(place) is some(existing) and existing != task.id {
-    @collision = Collision { incoming: task.id, existing, place }
+// If the target is above the source, one child may collide with a folder around itself. That child
+// goes last, when the folder may have nothing else left.
+fn Staging.push_merge(edit self, source: Id, target: Id) {
+  children = @tree().children(source).sorted_by(child => {
+    place = Place { folder: target, name: @tree().name(child) }
+    (@tree().occupant(place) is some(other) and @tree().is_within(source, other), place.name.key)
+  })
+
+  @tasks.push(:remove_if_empty(source))
+  for child in reverse children { @tasks.push(:move(child, target)) }
+}
+
+fn Staging.put(edit self, id: Id, place: Place) {
+  existing = @tree().occupant(place) else return @relocate(id, place)
+  collision = Collision { incoming: id, existing, place }
+  if existing == id {
+    @relocate(id, place)
+  } else if @goes_away_without(existing, id) {
+    @step_aside(existing)
+    @relocate(id, place)
+  } else if @keeps_all {
+    @apply(collision, :keep_all)
   } else {
-    @relocate(task.id, place)
+    @collision = collision
   }
+}
+
+// Returns true if this folder is being merged away, and `inner` is all that's left in it.
+fn Staging.goes_away_without(self, folder: Id, inner: Id) -> Bool {
+  if not @tree().is_within(inner, folder) { return false }
+  var at = inner
+  while at != folder {
+    at = @tree().parent(at)
+    if @tree().child_count(at) > 1 or not @tasks.has(:remove_if_empty(at)) { return false }
+  }
+
+  true
 }
 
 fn Staging.relocate(edit self, id: Id, to: Place?) {
@@ -120,10 +173,15 @@ pub fn Staging.cancel(edit self) {
 pub fn Staging.allows(self, choice: Choice) -> Bool {
   collision = @collision else return false
   match choice {
-    :keep_both | :skip => true
+    :keep_both | :keep_all | :skip => true
+    :merge => @are_folders(collision)
     :rename_incoming(to) | :rename_existing(to) => @is_free(collision.place.folder, to)
     :swap => not @tree().is_within(collision.incoming, collision.existing)
   }
+}
+
+fn Staging.are_folders(self, collision: Collision) -> Bool {
+  @tree().kind(collision.incoming) is :folder and @tree().kind(collision.existing) is :folder
 }
 
 pub fn Staging.settle(edit self, choice: Choice) -> Outcome {
@@ -136,6 +194,11 @@ pub fn Staging.settle(edit self, choice: Choice) -> Outcome {
 fn Staging.apply(edit self, collision: Collision, choice: Choice) {
   Collision { incoming, existing, place } = collision
   match choice {
+    :merge => @tasks.push(:merge(incoming, existing))
+    :keep_all => {
+      @keeps_all = true
+      @apply(collision, if @are_folders(collision) { :merge } else { :keep_both })
+    }
     :keep_both => @relocate(incoming, Place { ..place, name: @numbered_name(collision) })
     :rename_incoming(to) => @relocate(incoming, Place { ..place, name: to })
     :rename_existing(to) => {

@@ -1,3 +1,4 @@
+import ./listing
 import ./samples { id_of, place_of, shown, tree_of }
 
 fn staging_of(paths: Str) -> Staging { Staging(tree_of(paths)) }
@@ -67,4 +68,57 @@ test "canceling takes back the whole edit" {
   expect staging.move_paths("a/1 a/2 a/3", "b") == :collided
   staging.cancel()
   expect staging.shown() == "a/ a/1 a/2 a/3 b/ b/2" and staging.undo() is none
+}
+
+// Returns the tree after a merge whose collisions are settled by exactly these choices.
+fn merged(paths: Str, source: Str, target: Str, choices: [Choice]) -> Text {
+  var staging = staging_of(paths)
+  var outcome = staging.merge([staging.id(source)], staging.id(target))
+  for choice in choices {
+    expect outcome == :collided
+    outcome = staging.settle(choice)
+  }
+
+  expect outcome != :collided
+  staging.shown()
+}
+
+test "a merge asks about each collision, at every depth" {
+  expect merged("a/1 a/s/f a/s/g b/2 b/S/f", "a", "b", [:merge, :keep_both])
+    == "b/ b/1 b/2 b/S/ b/S/f b/S/f (2) b/S/g"
+}
+
+test "one choice settles the rest, and numbers avoid the names that are still to come" {
+  expect merged("a/f a/s/g a/x b/f b/s/g b/x/", "a", "b", [:keep_all])
+    == "b/ b/f b/f (2) b/s/ b/s/g b/s/g (2) b/x (2) b/x/"
+
+  var staging = Staging(listing.parse("a/f\na/f (2)\nb/f"))
+  _ = staging.merge([staging.id("a")], staging.id("b"))
+  expect staging.settle(:keep_both) == :done("merged a into b")
+  expect staging.tree().paths() == ["b/", "b/f", "b/f (2)", "b/f (3)"]
+}
+
+test "the next edit asks again" {
+  var staging = staging_of("a/f b/f c/f")
+  _ = staging.move_paths("a/f", "c")
+  _ = staging.settle(:keep_all)
+  expect staging.move_paths("b/f", "c") == :collided
+}
+
+test "a source stays if something in it was skipped" {
+  expect merged("a/f a/g b/f", "a", "b", [:skip]) == "a/ a/f b/ b/f b/g"
+}
+
+test "a folder can be merged upward, and doesn't collide with its own contents" {
+  expect merged("a/a/f a/z", "a", "", []) == "a/ a/f z"
+  expect merged("a/a", "a", "", []) == "a"
+  expect merged("p/q/p/q p/x", "p/q", "", [:merge]) == "p/ p/q p/x"
+  expect merged("a/a/f a/z z", "a", "", [:skip, :merge]) == "a/ a/f a/z z"
+}
+
+test "a merge needs two folders, and can't go downward" {
+  var staging = staging_of("a/b/ f")
+  expect staging.merge([staging.id("f")], staging.id("a")) fails :not_folder
+  expect staging.merge([staging.id("a")], staging.id("f")) fails :not_folder
+  expect staging.merge([staging.id("a")], staging.id(each("a", "a/b"))) fails :inside_itself
 }

@@ -22,6 +22,7 @@ pub table Refusal | message: Str {
   inside_itself   | "a folder can't go inside itself"
   is_top          | "the top folder stays as it is"
   is_file         | "files are never removed"
+  not_folder      | "only folders can be merged"
   not_empty       | "that folder isn't empty"
 }
 
@@ -45,7 +46,9 @@ pub fn Tree.parent(self, id: Id) -> Id {
 
 pub fn Tree.is_present(self, id: Id) -> Bool { id == top or @place(id) is not none }
 
-pub fn Tree.is_empty(self, folder: Id) -> Bool { @items[folder].children.is_empty() }
+pub fn Tree.child_count(self, folder: Id) -> Size { @items[folder].children.size }
+
+pub fn Tree.is_empty(self, folder: Id) -> Bool { @child_count(folder) == 0 }
 
 pub fn Tree.children(self, folder: Id) -> List<Id> { @items[folder].children.values() }
 
