@@ -7,12 +7,14 @@ import ./tree { Id, Place, Refusal, Tree }
 type Task =
   // The item keeps the name that it has when its turn comes.
   | move(id: Id, folder: Id)
+  // A move that the next task depends on, so the item has to arrive, and as itself.
+  | lift(id: Id, folder: Id)
   | rename(id: Id, to: Name)
   | merge(source: Id, target: Id)
   | remove_if_empty(Id)
 
 // `incoming` is headed for `place`, where `existing` has that name already.
-pub data Collision { incoming: Id, existing: Id, place: Place }
+pub data Collision { incoming: Id, existing: Id, place: Place, must_arrive: Bool }
 
 pub type Choice =
   | merge
@@ -61,9 +63,19 @@ pub fn Staging.rename(edit self, id: Id, to: Name) -> Outcome {
   @start("renamed {@describe([id])} to {to.text}", [:rename(id, to)])
 }
 
+// Moving one folder into a folder below it turns the two inside out.
 pub fn Staging.move(edit self, ids: [Id], folder: Id) -> Outcome {
+  roots = @outermost(ids)
+  if roots is [outer]
+      and outer != tree.top
+      and outer != folder
+      and @tree().is_within(folder, outer) {
+    title = "turned {@describe([outer])} inside out, so it's in {@describe([folder])}"
+    return @start(title, [:lift(folder, @tree().parent(outer)), :move(outer, folder)])
+  }
+
   if ids.any(id => @tree().is_within(folder, id)) { fail Refusal.inside_itself }
-  moving = @outermost(ids).filter(id => @tree().parent(id) != folder)
+  moving = roots.filter(id => @tree().parent(id) != folder)
   title = "moved {@describe(moving)} into {@describe([folder])}"
   @start(title, moving.map(id => :move(id, folder)))
 }
@@ -109,6 +121,7 @@ fn Staging.run(edit self) -> Outcome {
   while @tasks.pop() is some(task) {
     match task {
       :move(id, folder) => @put(id, Place { folder, name: @tree().name(id) })
+      :lift(id, folder) => @put(id, Place { folder, name: @tree().name(id) }, must_arrive: true)
       :rename(id, to) => @put(id, Place { folder: @tree().parent(id), name: to })
       :merge(source, target) => @push_merge(source, target)
       :remove_if_empty(id) => if @tree().is_empty(id) { @relocate(id, none) }
@@ -132,9 +145,9 @@ fn Staging.push_merge(edit self, source: Id, target: Id) {
   for child in reverse children { @tasks.push(:move(child, target)) }
 }
 
-fn Staging.put(edit self, id: Id, place: Place) {
+fn Staging.put(edit self, id: Id, place: Place, must_arrive: Bool = false) {
   existing = @tree().occupant(place) else return @relocate(id, place)
-  collision = Collision { incoming: id, existing, place }
+  collision = Collision { incoming: id, existing, place, must_arrive }
   if existing == id {
     @relocate(id, place)
   } else if @goes_away_without(existing, id) {
@@ -173,10 +186,12 @@ pub fn Staging.cancel(edit self) {
 pub fn Staging.allows(self, choice: Choice) -> Bool {
   collision = @collision else return false
   match choice {
-    :keep_both | :keep_all | :skip => true
-    :merge => @are_folders(collision)
+    :keep_both => true
+    :keep_all | :skip => not collision.must_arrive
+    :merge => not collision.must_arrive and @are_folders(collision)
     :rename_incoming(to) | :rename_existing(to) => @is_free(collision.place.folder, to)
-    :swap => not @tree().is_within(collision.incoming, collision.existing)
+    :swap =>
+      not collision.must_arrive and not @tree().is_within(collision.incoming, collision.existing)
   }
 }
 
@@ -192,7 +207,7 @@ pub fn Staging.settle(edit self, choice: Choice) -> Outcome {
 }
 
 fn Staging.apply(edit self, collision: Collision, choice: Choice) {
-  Collision { incoming, existing, place } = collision
+  Collision { incoming, existing, place, .. } = collision
   match choice {
     :merge => @tasks.push(:merge(incoming, existing))
     :keep_all => {

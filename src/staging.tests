@@ -1,4 +1,7 @@
+import random
 import ./listing
+import ./model_drive { Drive }
+import ./planner
 import ./samples { id_of, place_of, shown, tree_of }
 
 fn staging_of(paths: Str) -> Staging { Staging(tree_of(paths)) }
@@ -121,4 +124,104 @@ test "a merge needs two folders, and can't go downward" {
   expect staging.merge([staging.id("f")], staging.id("a")) fails :not_folder
   expect staging.merge([staging.id("a")], staging.id("f")) fails :not_folder
   expect staging.merge([staging.id("a")], staging.id(each("a", "a/b"))) fails :inside_itself
+}
+
+test "moving a folder into one below it turns them inside out" {
+  var staging = staging_of("a/1 a/m/b/2")
+  expect staging.move_paths("a", "a/m/b") == :done("turned a inside out, so it's in b")
+  expect staging.shown() == "b/ b/2 b/a/ b/a/1 b/a/m/"
+  expect staging.move_paths("b", "b") fails :inside_itself
+  expect staging.move_paths("b/2 b/a", "b/a/m") fails :inside_itself
+}
+
+test "the inner folder has to come out, even if its name is taken" {
+  var staging = staging_of("a/1 a/a/2")
+  expect staging.move_paths("a", "a/a") == :collided
+  expect not staging.allows(each(Choice.skip, :merge, :swap, :keep_all))
+  _ = staging.settle(:rename_existing(Name.parse("old")))
+  expect staging.shown() == "a/ a/2 a/old/ a/old/1"
+}
+
+fn random_name(edit rng: random.Rng) -> Name { Name.parse(["a", "A", "b", "a (2)"][rng.below(4)]) }
+
+// Returns everything that can be reached from the top, and expects no two names to collide.
+fn reachable(tree: Tree) -> List<Id> {
+  var found: List<Id> = [0], next = 0
+  while next < found.size {
+    children = tree.children(found[next])
+    expect Set.of(children.map(id => tree.name(id).text.lower_ascii())).size == children.size
+    found.extend(children)
+    next += 1
+  }
+
+  found
+}
+
+fn files_of(tree: Tree) -> List<Id> {
+  reachable(tree).filter(id => tree.kind(id) is :file).sorted()
+}
+
+fn Staging.start_at_random(edit self, edit rng: random.Rng) -> Outcome {
+  ids = reachable(@tree())
+  folders = ids.filter(id => @tree().kind(id) is :folder)
+  (id, folder) = (ids[rng.below(ids.size)], folders[rng.below(folders.size)])
+  other_folder = folders[rng.below(folders.size)]
+  match rng.below(8) {
+    0 => @make_folder(Place { folder, name: random_name(edit rng) })
+    1 => @remove_folder(id)
+    2 => @rename(id, random_name(edit rng))
+    3 | 4 => @move([id], folder)
+    5 => @move(Set.of([id, other_folder]).keys(), folder)
+    6 => @merge([other_folder], folder)
+    else => @merge(Set.of([id, other_folder]).keys(), folder)
+  }
+}
+
+fn Staging.edit_at_random(edit self, edit rng: random.Rng) -> Outcome {
+  var outcome = @start_at_random(edit rng) catch Refusal(_) { :unchanged }
+  while outcome == :collided {
+    if rng.below(20) == 0 {
+      @cancel()
+      return :unchanged
+    }
+
+    to = random_name(edit rng)
+    choices: List<Choice> = [
+      :merge,
+      :merge,
+      :keep_both,
+      :keep_all,
+      :swap,
+      :skip,
+      :rename_incoming(to),
+      :rename_existing(to),
+    ]
+    choice = choices[rng.below(choices.size)]
+    if @allows(choice) { outcome = @settle(choice) }
+  }
+
+  outcome
+}
+
+test "no edits lose a file, the plan gives what they left, and undo retraces them" {
+  set_time_limit(120s)
+  for seed in 0..1500 {
+    var rng = random.new(seed)
+    first = tree_of("a/a/a/a a/a/b/a/ a/b/a/b/a a/b/b b/A/a b/A/b/b b/b/a/b c")
+    var staging = Staging(first), versions: List<List<Text>> = [first.paths()]
+    for _ in 0..8 {
+      if staging.edit_at_random(edit rng) is :done(_) { versions.push(staging.tree().paths()) }
+      expect versions.last() == staging.tree().paths()
+        and files_of(staging.tree()) == files_of(first)
+    }
+
+    var drive = Drive(first.paths())
+    drive.run(planner.plan(first, staging.tree()).steps)
+    expect drive.paths() == staging.tree().paths()
+
+    while versions.pop() is some(version) {
+      expect staging.tree().paths() == version
+      expect (staging.undo() is none) == versions.is_empty()
+    }
+  }
 }
