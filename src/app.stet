@@ -1,13 +1,32 @@
 // The state of the interface, and what the keeper can do to it. It knows nothing about the screen.
+import ./name { Name }
 import ./outline { Outline }
-import ./staging { Staging }
-import ./tree { Tree }
+import ./staging { Choice, Outcome, Staging }
+import ./tree { Id, Place, Refusal, Tree, top }
+
+pub data Notice { text: Text = "", is_problem: Bool = false }
+
+pub table Question | title: Str {
+  rename           | "Rename"
+  new_folder       | "New folder"
+  rename_incoming  | "Rename the one that's arriving"
+  rename_existing  | "Rename the one that's there"
+}
+
+// `problem` says why the last answer was refused.
+pub data Prompt { question: Question, text: Text, problem: Text = "" }
 
 // The screen copies this at every key, so whatever grows with the listing is frozen.
-pub type App { staging: Frozen<Staging>, pub outline: Outline }
+pub type App {
+  pub readonly first: Frozen<Tree>,
+  pub readonly staging: Frozen<Staging>,
+  pub outline: Outline,
+  pub prompt: Prompt? = none,
+  pub notice: Notice = Notice {},
+}
 
 pub fn App.new(first: Tree) -> App {
-  App { staging: Frozen.of(Staging(first)), outline: Outline(first) }
+  App { first: Frozen.of(first), staging: Frozen.of(Staging(first)), outline: Outline(first) }
 }
 
 pub fn App.tree(self) -> read Tree { @staging.tree() }
@@ -15,3 +34,100 @@ pub fn App.tree(self) -> read Tree { @staging.tree() }
 pub fn App.open_selected(edit self) { @outline.open_selected(@staging.tree()) }
 
 pub fn App.close_selected(edit self) { @outline.close_selected(@staging.tree()) }
+
+// The selected folder, or the one that the selected file is in.
+fn App.current_folder(self) -> Id {
+  id = @outline.selected_id()
+  if @tree().kind(id) is :folder { id } else { @tree().parent(id) }
+}
+
+fn App.refuse(edit self, reason: Str) { @notice = Notice { text: reason, is_problem: true } }
+
+// Runs an edit, or the next part of one, and brings the rest of the state up to date.
+fn App.stage(edit self, action: nonblocking fn(edit Staging) -> Outcome fails Refusal) {
+  outcome = @staging.edit_value(action)
+  @follow_tree(match outcome {
+    :done(title) => title
+    :unchanged => "nothing changed"
+    :collided => ""
+  })
+}
+
+fn App.follow_tree(edit self, notice: Str) {
+  @notice = Notice { text: notice }
+  @outline.refresh(@staging.tree())
+}
+
+pub fn App.remove_selected(edit self) {
+  id = @outline.selected_id()
+  @stage(staging => staging.remove_folder(id)) catch refusal { @refuse(refusal.message) }
+}
+
+pub fn App.undo(edit self) {
+  title = @staging.edit_value(staging => staging.undo()) else return @refuse("nothing to undo")
+  @follow_tree("undone: {title}")
+}
+
+pub fn App.redo(edit self) {
+  title = @staging.edit_value(staging => staging.redo()) else return @refuse("nothing to redo")
+  @follow_tree("redone: {title}")
+}
+
+pub fn App.settle(edit self, choice: Choice) {
+  @stage(staging => staging.settle(choice)) catch _ { panic("settling is never refused") }
+}
+
+pub fn App.cancel_edit(edit self) {
+  @staging.edit_value(staging => staging.cancel())
+  @follow_tree("canceled, so nothing changed")
+}
+
+pub fn App.ask(edit self, question: Question) {
+  id = @outline.selected_id()
+  text: Text = match question {
+    :rename if id == top => return @refuse(Refusal.is_top.message)
+    :rename => @tree().name(id).text
+    :new_folder => ""
+    :rename_incoming | :rename_existing => {
+      collision = @staging.collision else panic("only a collision asks this")
+      collision.place.name.text
+    }
+  }
+
+  @prompt = Prompt { question, text }
+}
+
+// If the answer is refused, the prompt stays, and says why.
+pub fn App.submit_prompt(edit self) {
+  prompt = @prompt.take() else return
+  @answer(prompt.question, Name.parse(prompt.text)) catch e {
+    problem: Text = match e {
+      name.Problem(problem) => problem.message
+      Refusal(refusal) => refusal.message
+    }
+
+    @prompt = Prompt { ..prompt, problem }
+  }
+}
+
+fn App.answer(edit self, question: Question, typed: Name) {
+  match question {
+    :rename => {
+      id = @outline.selected_id()
+      @stage(staging => staging.rename(id, typed))
+    }
+    :new_folder => {
+      place = Place { folder: @current_folder(), name: typed }
+      @stage(staging => staging.make_folder(place))
+      made = @tree().occupant(place) else panic("it has just been made")
+      @outline.reveal_item(@staging.tree(), made)
+    }
+    :rename_incoming => @settle_by_name(:rename_incoming(typed))
+    :rename_existing => @settle_by_name(:rename_existing(typed))
+  }
+}
+
+fn App.settle_by_name(edit self, choice: Choice) {
+  if not @staging.allows(choice) { fail Refusal.taken }
+  @settle(choice)
+}

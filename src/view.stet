@@ -2,13 +2,19 @@
 import extra/term_ui as ui
 import extra/tui { Run, Style }
 import ./app { App }
+import ./dialogs
 import ./outline { Row }
-import ./tree { top }
+import ./tree { Id, top }
 
 pub fn show(edit app: App) {
   outline_panel(edit app)
   if ui.is_pressed(:char('q'), help: "quit") { ui.quit() }
+  ui.label(app.notice.text, style: Style {
+    color: if app.notice.is_problem { :red } else { :green },
+  })
+
   ui.key_help()
+  dialogs.show(edit app)
 }
 
 fn outline_panel(edit app: App) {
@@ -18,6 +24,11 @@ fn outline_panel(edit app: App) {
     app.outline.select_row(selected)
     if ui.is_pressed(:right) or ui.is_pressed(:enter) { app.open_selected() }
     if ui.is_pressed(:left) { app.close_selected() }
+    if ui.is_pressed(:char('r'), help: "rename") { app.ask(:rename) }
+    if ui.is_pressed(:char('n'), help: "new") { app.ask(:new_folder) }
+    if ui.is_pressed(:char('d')) or ui.is_pressed(:delete) { app.remove_selected() }
+    if ui.is_pressed(:char('u'), help: "undo") { app.undo() }
+    if ui.is_pressed(:char('U')) { app.redo() }
   })
 }
 
@@ -29,7 +40,14 @@ fn outline_row(app: App, row: Row) {
   runs: List<Run> = [
     Run { text: "{"  ".repeat(row.depth)}{arrow} " },
     Run { text: if is_folder { "{name}/" } else { name }, style: Style { bold: is_folder } },
+    Run { text: origin(app, row.id), style: Style { color: :yellow } },
   ]
 
   ui.styled_text(runs, wraps: false)
+}
+
+// Says where an item was at first, if that has changed.
+fn origin(app: App, id: Id) -> Text {
+  if id >= app.first.id_count() { return "  (new)" }
+  if app.first.place(id) == app.tree().place(id) { "" } else { "  ← {app.first.path(id)}" }
 }

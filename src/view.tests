@@ -1,9 +1,11 @@
 // A Session runs the view with no terminal.
-import ./samples { tree_of }
+import ./samples { shown, tree_of }
 
 const down = "\x1b[B"
 const right = "\x1b[C"
 const left = "\x1b[D"
+const escape = "\x1b"
+const clear = "\x15"
 
 type Screen { app: App, session: ui.Session, text: Text = "", selection: Text = "" }
 
@@ -41,4 +43,52 @@ test "an empty listing has just the top folder" {
   var screen = Screen("")
   screen.press("{down}{right}{left}")
   expect screen.rows() == ["./"]
+}
+
+test "renamed and new items say so, and can be undone and redone" {
+  var screen = Screen("a/ f")
+  screen.press("{down}{down}r{clear}quad\rnsub\r")
+  expect screen.rows() == ["./", "a/", "sub/  (new)", "quad  ← f"]
+  expect screen.selection == "sub/  (new)" and not screen.session.has_quit()
+  screen.press("uu")
+  expect screen.rows() == ["./", "a/", "f"] and screen.text.contains("undone: renamed f to quad")
+  screen.press("u")
+  expect screen.text.contains("nothing to undo")
+  screen.press("U")
+  expect shown(screen.app.tree()) == "a/ quad"
+}
+
+test "a name that's refused stays in the prompt, with the reason" {
+  var screen = Screen("a")
+  screen.press("nA\r")
+  expect screen.text.contains("that name is taken")
+  screen.press("/b\r")
+  expect screen.text.contains("can't contain a slash") and screen.text.contains("A/b")
+  screen.press(escape)
+  expect screen.app.prompt is none and shown(screen.app.tree()) == "a"
+}
+
+test "only an empty folder is removed" {
+  var screen = Screen("a/ b/f c")
+  screen.press("{down}dd")
+  expect screen.text.contains("that folder isn't empty")
+  screen.press("{down}d")
+  expect screen.text.contains("files are never removed") and screen.rows() == ["./", "b/", "c"]
+}
+
+test "a collision offers only what's possible, and each key settles it" {
+  (keys, expected) = each(
+    ("k", "B (2) b"),
+    ("s", "B a"),
+    ("l", "a b"),
+    ("r2\r", "B2 b"),
+    ("e\r2\r", "B B2"),
+    ("g{escape}", "a b"),
+  )
+
+  var screen = Screen("a b")
+  screen.press("{down}r{clear}B\r")
+  expect screen.text.contains("There now: b") and not screen.text.contains("merge the two")
+  screen.press(keys)
+  expect shown(screen.app.tree()) == expected and not screen.text.contains("name is taken")
 }

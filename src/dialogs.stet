@@ -1,0 +1,81 @@
+// The questions that are asked on top of the outline.
+import unicode
+import extra/term_ui as ui
+import extra/tui { Run, Style }
+import ./app { App }
+import ./staging { Choice, Collision }
+import ./tree { Id, Tree }
+
+const width = 70
+
+pub fn show(edit app: App) {
+  if app.prompt is not none {
+    prompt_dialog(edit app)
+  } else if app.staging.collision is some(collision) {
+    collision_dialog(edit app, copy collision)
+  }
+}
+
+fn prompt_dialog(edit app: App) {
+  edit prompt = app.prompt else return
+  var is_submitted = false, is_canceled = false
+  ui.dialog("prompt", prompt.question.title, width: :fixed(width), () => {
+    is_submitted = ui.text_input("answer", edit prompt.text)
+    if ui.has_changed("answer", prompt.text) { prompt.problem = "" }
+    if prompt.problem.is_empty() {
+      ui.label("Enter accept   Esc cancel   Ctrl-U clear", style: ui.theme().muted)
+    } else {
+      ui.label(prompt.problem, style: ui.theme().error)
+    }
+
+    is_canceled = ui.is_pressed(:escape)
+  })
+
+  if is_submitted { app.submit_prompt() }
+  if is_canceled { app.prompt = none }
+}
+
+fn collision_dialog(edit app: App, collision: Collision) {
+  offers: List<(Char, Choice, Text)> = [
+    ('g', :merge, "merge the two folders"),
+    ('k', :keep_both, "keep both, this one as {app.staging.numbered_name(collision).text}"),
+    ('s', :swap, "swap them, so that each takes the other's place"),
+    ('l', :skip, "leave it where it is"),
+    ('a', :keep_all, "for all that remain: merge folders, and keep both of the rest"),
+  ]
+
+  ui.dialog("collision", "That name is taken", width: :fixed(width), () => {
+    ui.label("Arriving:  {short_path(app.tree(), collision.incoming)}")
+    ui.label("There now: {short_path(app.tree(), collision.existing)}")
+    ui.label("")
+    var chosen: Choice? = none
+    for (key, choice, text) in offers {
+      if app.staging.allows(choice) and offer(key, text) { chosen = choice }
+    }
+
+    if offer('r', "rename the one that's arriving") { app.ask(:rename_incoming) }
+    if offer('e', "rename the one that's there") { app.ask(:rename_existing) }
+    key_line("Esc", "cancel this whole edit")
+    if ui.is_pressed(:escape) { app.cancel_edit() }
+    if chosen is some(choice) { app.settle(choice) }
+  })
+}
+
+// Keeps the end of the path, which has the name that collides.
+fn short_path(tree: Tree, id: Id) -> Text {
+  unicode.truncate_start(
+    tree.path(id) + if tree.kind(id) is :folder { "/" } else { "" },
+    width - 15,
+  )
+}
+
+// Lists a key, and returns true when it's pressed.
+fn offer(key: Char, text: Str) -> Bool {
+  key_line("{key}", text)
+  ui.is_pressed(:char(key))
+}
+
+fn key_line(key: Str, text: Str, key_width: Int = 5) {
+  key_run = Run { text: unicode.pad_end(key, key_width), style: Style { color: :cyan, bold: true } }
+  ui.styled_text([key_run, Run { text }], wraps: false)
+}
