@@ -21,6 +21,9 @@ pub type App {
   pub readonly first: Frozen<Tree>,
   pub readonly staging: Frozen<Staging>,
   pub outline: Outline,
+  pub readonly marks: Set<Id> = Set(),
+  // The marks that the edit in progress is using. They come back if it's canceled.
+  used_marks: Set<Id> = Set(),
   pub prompt: Prompt? = none,
   pub notice: Notice = Notice {},
 }
@@ -46,6 +49,7 @@ fn App.refuse(edit self, reason: Str) { @notice = Notice { text: reason, is_prob
 // Runs an edit, or the next part of one, and brings the rest of the state up to date.
 fn App.stage(edit self, action: nonblocking fn(edit Staging) -> Outcome fails Refusal) {
   outcome = @staging.edit_value(action)
+  if outcome is not :collided { @used_marks.clear() }
   @follow_tree(match outcome {
     :done(title) => title
     :unchanged => "nothing changed"
@@ -55,8 +59,53 @@ fn App.stage(edit self, action: nonblocking fn(edit Staging) -> Outcome fails Re
 
 fn App.follow_tree(edit self, notice: Str) {
   @notice = Notice { text: notice }
+  @marks.retain(id => @staging.tree().is_present(id))
   @outline.refresh(@staging.tree())
 }
+
+// Goes on to the next row, so that holding the key marks a run of items.
+pub fn App.toggle_mark(edit self) {
+  id = @outline.selected_id()
+  if id == top { return @refuse(Refusal.is_top.message) }
+  if not @marks.add(id) { _ = @marks.swap_remove(id) }
+  if @outline.selected + 1 < @outline.rows.size { @outline.select_row(@outline.selected + 1) }
+  @notice = Notice {}
+}
+
+pub fn App.clear_marks(edit self) {
+  @marks.clear()
+  @notice = Notice {}
+}
+
+pub type Transfer = move | merge
+
+// Takes what's marked to the current folder. If nothing is marked, it marks the selected item, so
+// that one key both picks up and puts down.
+pub fn App.transfer(edit self, how: Transfer) {
+  if @marks.is_empty() { return @pick_up(how) }
+  (ids, folder) = (@marks.keys(), @current_folder())
+  @used_marks = replace(edit @marks, Set())
+  @stage(staging => match how {
+    :move => staging.move(ids, folder)
+    :merge => staging.merge(ids, folder)
+  }) catch refusal {
+    @restore_marks()
+    return @refuse(refusal.message)
+  }
+
+  @outline.reveal_item(@staging.tree(), folder)
+  @open_selected()
+}
+
+fn App.pick_up(edit self, how: Transfer) {
+  id = @outline.selected_id()
+  if id == top { return @refuse(Refusal.is_top.message) }
+  if how is :merge and @tree().kind(id) is :file { return @refuse(Refusal.not_folder.message) }
+  @marks.add(id)
+  @notice = Notice { text: "select the folder to {how.name} it into, and press the same key again" }
+}
+
+fn App.restore_marks(edit self) { @marks.add_all(replace(edit @used_marks, Set())) }
 
 pub fn App.remove_selected(edit self) {
   id = @outline.selected_id()
@@ -79,6 +128,7 @@ pub fn App.settle(edit self, choice: Choice) {
 
 pub fn App.cancel_edit(edit self) {
   @staging.edit_value(staging => staging.cancel())
+  @restore_marks()
   @follow_tree("canceled, so nothing changed")
 }
 

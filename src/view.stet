@@ -18,12 +18,17 @@ pub fn show(edit app: App) {
 }
 
 fn outline_panel(edit app: App) {
-  ui.panel("Outline", () => {
+  title = if app.marks.is_empty() { "Outline" } else { "Outline: {app.marks.size} marked" }
+  ui.panel(title, () => {
     rows = copy app.outline.rows
     selected = ui.list("outline", rows.size, app.outline.selected, at => outline_row(app, rows[at]))
     app.outline.select_row(selected)
     if ui.is_pressed(:right) or ui.is_pressed(:enter) { app.open_selected() }
     if ui.is_pressed(:left) { app.close_selected() }
+    if ui.is_pressed(:char(' '), help: "mark") { app.toggle_mark() }
+    if ui.is_pressed(:escape) { app.clear_marks() }
+    if ui.is_pressed(:char('m'), help: "move") { app.transfer(:move) }
+    if ui.is_pressed(:char('g'), help: "merge") { app.transfer(:merge) }
     if ui.is_pressed(:char('r'), help: "rename") { app.ask(:rename) }
     if ui.is_pressed(:char('n'), help: "new") { app.ask(:new_folder) }
     if ui.is_pressed(:char('d')) or ui.is_pressed(:delete) { app.remove_selected() }
@@ -37,9 +42,12 @@ fn outline_row(app: App, row: Row) {
   is_folder = tree.kind(row.id) is :folder
   arrow = if tree.is_empty(row.id) { " " } else if app.outline.is_open(row.id) { "▾" } else { "▸" }
   name: Str = if row.id == top { "." } else { tree.name(row.id).text }
+  is_marked = app.marks.has(row.id)
+  style = Style { bold: is_folder, color: if is_marked { :magenta } else { :usual } }
   runs: List<Run> = [
+    Run { text: if is_marked { "*" } else { " " }, style },
     Run { text: "{"  ".repeat(row.depth)}{arrow} " },
-    Run { text: if is_folder { "{name}/" } else { name }, style: Style { bold: is_folder } },
+    Run { text: if is_folder { "{name}/" } else { name }, style },
     Run { text: origin(app, row.id), style: Style { color: :yellow } },
   ]
 

@@ -1,6 +1,7 @@
 // A Session runs the view with no terminal.
 import ./samples { shown, tree_of }
 
+const up = "\x1b[A"
 const down = "\x1b[B"
 const right = "\x1b[C"
 const left = "\x1b[D"
@@ -91,4 +92,44 @@ test "a collision offers only what's possible, and each key settles it" {
   expect screen.text.contains("There now: b") and not screen.text.contains("merge the two")
   screen.press(keys)
   expect shown(screen.app.tree()) == expected and not screen.text.contains("name is taken")
+}
+
+test "one key picks an item up and puts it down" {
+  var screen = Screen("a/x f")
+  screen.press("{down}{down}m")
+  expect screen.text.contains("select the folder to move it into")
+    and screen.text.contains("1 marked")
+  screen.press("{up}m")
+  expect screen.rows() == ["./", "a/", "f  ← f", "x"] and screen.app.marks.is_empty()
+}
+
+test "marks last while a folder is made for them" {
+  var screen = Screen("1 2 3")
+  screen.press("{down} {down} nnew\rm")
+  expect shown(screen.app.tree()) == "2 new/ new/1 new/3"
+}
+
+test "a merge asks about collisions, and canceling gives the marks back" {
+  var screen = Screen("a/f a/g a/h b/g b/h")
+  screen.press("{down}g{down}gk")
+  expect screen.text.contains("Arriving:  a/h") and screen.text.contains("this one as h (2)")
+  screen.press(escape)
+  expect shown(screen.app.tree()) == "a/ a/f a/g a/h b/ b/g b/h" and screen.app.marks.size == 1
+  screen.press("ga")
+  expect shown(screen.app.tree()) == "b/ b/f b/g b/g (2) b/h b/h (2)"
+    and screen.app.marks.is_empty()
+}
+
+test "a move that's refused keeps the marks, and Esc clears them" {
+  var screen = Screen("a/")
+  screen.press("{down}mm")
+  expect screen.text.contains("can't go inside itself") and screen.app.marks.size == 1
+  screen.press(escape)
+  expect screen.app.marks.is_empty()
+}
+
+test "a mark goes when its folder does" {
+  var screen = Screen("a/")
+  screen.press("{down} d")
+  expect screen.app.marks.is_empty()
 }
