@@ -1,6 +1,7 @@
 // The state of the interface, and what the keeper can do to it. It knows nothing about the screen.
 import ./name { Name }
 import ./outline { Outline }
+import ./planner { Plan }
 import ./staging { Choice, Outcome, Staging }
 import ./tree { Id, Place, Refusal, Tree, top }
 
@@ -20,6 +21,8 @@ pub data Prompt { question: Question, text: Text, problem: Text = "" }
 pub type App {
   pub readonly first: Frozen<Tree>,
   pub readonly staging: Frozen<Staging>,
+  // While an edit waits on a collision, this is still the plan from before it.
+  pub readonly plan: Frozen<Plan>,
   pub outline: Outline,
   pub readonly marks: Set<Id> = Set(),
   // The marks that the edit in progress is using. They come back if it's canceled.
@@ -29,7 +32,12 @@ pub type App {
 }
 
 pub fn App.new(first: Tree) -> App {
-  App { first: Frozen.of(first), staging: Frozen.of(Staging(first)), outline: Outline(first) }
+  App {
+    first: Frozen.of(first),
+    staging: Frozen.of(Staging(first)),
+    plan: Frozen.of(planner.plan(first, first)),
+    outline: Outline(first),
+  }
 }
 
 pub fn App.tree(self) -> read Tree { @staging.tree() }
@@ -61,6 +69,7 @@ fn App.follow_tree(edit self, notice: Str) {
   @notice = Notice { text: notice }
   @marks.retain(id => @staging.tree().is_present(id))
   @outline.refresh(@staging.tree())
+  if @staging.collision is none { @plan = Frozen.of(planner.plan(@first.value, @tree())) }
 }
 
 // Goes on to the next row, so that holding the key marks a run of items.

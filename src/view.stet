@@ -4,17 +4,44 @@ import extra/tui { Run, Style }
 import ./app { App }
 import ./dialogs
 import ./outline { Row }
+import ./planner { Plan }
+import ./steps { Step }
 import ./tree { Id, top }
 
+// On a narrower screen, the plan goes below the outline.
+const side_by_side_columns = 110
+
 pub fn show(edit app: App) {
-  outline_panel(edit app)
-  if ui.is_pressed(:char('q'), help: "quit") { ui.quit() }
-  ui.label(app.notice.text, style: Style {
-    color: if app.notice.is_problem { :red } else { :green },
+  ui.with_size((columns, _) => if columns >= side_by_side_columns {
+    ui.row(() => {
+      outline_panel(edit app)
+      plan_panel(app.plan.value, height: :fill)
+    })
+  } else {
+    outline_panel(edit app)
+    plan_panel(app.plan.value, height: :percent(33))
   })
 
+  color: tui.Color = if app.notice.is_problem { :red } else { :green }
+  ui.label(app.notice.text, style: Style { color })
+  handle_keys(edit app)
   ui.key_help()
   dialogs.show(edit app)
+}
+
+fn handle_keys(edit app: App) {
+  if ui.is_pressed(:right) or ui.is_pressed(:enter) { app.open_selected() }
+  if ui.is_pressed(:left) { app.close_selected() }
+  if ui.is_pressed(:char(' '), help: "mark") { app.toggle_mark() }
+  if ui.is_pressed(:escape) { app.clear_marks() }
+  if ui.is_pressed(:char('m'), help: "move") { app.transfer(:move) }
+  if ui.is_pressed(:char('g'), help: "merge") { app.transfer(:merge) }
+  if ui.is_pressed(:char('r'), help: "rename") { app.ask(:rename) }
+  if ui.is_pressed(:char('n'), help: "new") { app.ask(:new_folder) }
+  if ui.is_pressed(:char('d')) or ui.is_pressed(:delete) { app.remove_selected() }
+  if ui.is_pressed(:char('u'), help: "undo") { app.undo() }
+  if ui.is_pressed(:char('U')) { app.redo() }
+  if ui.is_pressed(:char('q'), help: "quit") { ui.quit() }
 }
 
 fn outline_panel(edit app: App) {
@@ -23,17 +50,6 @@ fn outline_panel(edit app: App) {
     rows = copy app.outline.rows
     selected = ui.list("outline", rows.size, app.outline.selected, at => outline_row(app, rows[at]))
     app.outline.select_row(selected)
-    if ui.is_pressed(:right) or ui.is_pressed(:enter) { app.open_selected() }
-    if ui.is_pressed(:left) { app.close_selected() }
-    if ui.is_pressed(:char(' '), help: "mark") { app.toggle_mark() }
-    if ui.is_pressed(:escape) { app.clear_marks() }
-    if ui.is_pressed(:char('m'), help: "move") { app.transfer(:move) }
-    if ui.is_pressed(:char('g'), help: "merge") { app.transfer(:merge) }
-    if ui.is_pressed(:char('r'), help: "rename") { app.ask(:rename) }
-    if ui.is_pressed(:char('n'), help: "new") { app.ask(:new_folder) }
-    if ui.is_pressed(:char('d')) or ui.is_pressed(:delete) { app.remove_selected() }
-    if ui.is_pressed(:char('u'), help: "undo") { app.undo() }
-    if ui.is_pressed(:char('U')) { app.redo() }
   })
 }
 
@@ -58,4 +74,29 @@ fn outline_row(app: App, row: Row) {
 fn origin(app: App, id: Id) -> Text {
   if id >= app.first.id_count() { return "  (new)" }
   if app.first.place(id) == app.tree().place(id) { "" } else { "  ← {app.first.path(id)}" }
+}
+
+fn plan_panel(plan: Plan, height: ui.Length) {
+  var title = "Plan: {plan.steps.size.with_noun("step", "steps")}"
+  if plan.temporary_names > 0 {
+    title.add(", {plan.temporary_names.with_noun("temporary name", "temporary names")}")
+  }
+
+  ui.panel(title, width: :fill, height: height, () => {
+    ui.scroll_list("plan", plan.steps.size, at => step_row(at + 1, plan.steps[at]))
+  })
+}
+
+fn step_row(number: Int, step: Step) {
+  (verb, paths) = match step {
+    :make_folder(path) => ("make", "{path}/")
+    :move(from, to) => ("move", "{from} → {to}")
+    :remove_folder(path) => ("remove", "{path}/")
+  }
+
+  ui.row(gap: 1, () => {
+    ui.label("{number}".pad_start(3), style: ui.theme().muted)
+    ui.label(verb, style: Style { color: :cyan }, width: :fixed(6))
+    ui.text(paths, width: :fill)
+  })
 }

@@ -1,4 +1,5 @@
 // A Session runs the view with no terminal.
+import ./model_drive { Drive }
 import ./samples { shown, tree_of }
 
 const up = "\x1b[A"
@@ -25,7 +26,7 @@ fn Screen.press(edit self, keys: Str) {
 
 // Returns the outline's rows, without their arrows or indents.
 fn Screen.rows(self) -> List<Text> {
-  cells = @text.lines().filter_map(line => line.split_text("│").get(1))
+  cells = @text.cut_text("Plan: ").0.lines().filter_map(line => line.split_text("│").get(1))
   cells.map(cell => Text(cell.replace("▾", "").replace("▸", "").trim())).filter(row => row != "")
 }
 
@@ -132,4 +133,27 @@ test "a mark goes when its folder does" {
   var screen = Screen("a/")
   screen.press("{down} d")
   expect screen.app.marks.is_empty()
+}
+
+test "the plan follows each edit, below the outline or beside it" {
+  var screen = Screen("a/1 b/2")
+  screen.session.resize((each(80, 120), 24))
+  screen.press("{down}r{clear}b\rs")
+  expect screen.text.contains("Plan: 3 steps, 1 temporary name")
+  expect screen.text.contains("1 move   a → reorg-temp-1") and screen.text.contains("b/  ← a")
+  screen.press("u")
+  expect screen.text.contains("Plan: 0 steps")
+}
+
+test "whatever keys are pressed, the plan gives the tree on screen" (choices: List<u8>) {
+  var screen = Screen("a/a/x a/x b/X b/a/ x")
+  for choice in choices.first_items(60) {
+    events = screen.session.active_events()
+    screen.session.send_event(events[choice % events.size])
+    screen.press("")
+    if screen.app.staging.collision is not none { continue }
+    var drive = Drive(screen.app.first.paths())
+    drive.run(screen.app.plan.steps)
+    expect drive.paths() == screen.app.tree().paths()
+  }
 }
