@@ -17,17 +17,22 @@ pub table Question | title: Str {
 // `problem` says why the last answer was refused.
 pub data Prompt { question: Question, text: Text, problem: Text = "" }
 
+// The plan that was written last, and a line that says where.
+type Written { plan: Frozen<Plan>, report: Text }
+
 // The screen copies this at every key, so whatever grows with the listing is frozen.
 pub type App {
   pub readonly first: Frozen<Tree>,
   pub readonly staging: Frozen<Staging>,
   // While an edit waits on a collision, this is still the plan from before it.
   pub readonly plan: Frozen<Plan>,
+  written: Written? = none,
   pub outline: Outline,
   pub readonly marks: Set<Id> = Set(),
   // The marks that the edit in progress is using. They come back if it's canceled.
   used_marks: Set<Id> = Set(),
   pub prompt: Prompt? = none,
+  pub is_confirming_quit: Bool = false,
   pub notice: Notice = Notice {},
 }
 
@@ -52,7 +57,7 @@ fn App.current_folder(self) -> Id {
   if @tree().kind(id) is :folder { id } else { @tree().parent(id) }
 }
 
-fn App.refuse(edit self, reason: Str) { @notice = Notice { text: reason, is_problem: true } }
+pub fn App.refuse(edit self, reason: Str) { @notice = Notice { text: reason, is_problem: true } }
 
 // Runs an edit, or the next part of one, and brings the rest of the state up to date.
 fn App.stage(edit self, action: nonblocking fn(edit Staging) -> Outcome fails Refusal) {
@@ -190,3 +195,14 @@ fn App.settle_by_name(edit self, choice: Choice) {
   if not @staging.allows(choice) { fail Refusal.taken }
   @settle(choice)
 }
+
+pub fn App.has_unwritten_plan(self) -> Bool {
+  not @plan.steps.is_empty() and @written?.plan != @plan
+}
+
+pub fn App.note_written(edit self, report: Str) {
+  @written = Written { plan: @plan, report }
+  @notice = Notice { text: report }
+}
+
+pub fn App.last_written(self) -> Text? { @written?.report }

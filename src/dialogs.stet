@@ -8,12 +8,28 @@ import ./tree { Id, Tree }
 
 const width = 70
 
-pub fn show(edit app: App) {
+pub fn show(edit app: App, write: fn(edit App)) {
   if app.prompt is not none {
     prompt_dialog(edit app)
   } else if app.staging.collision is some(collision) {
     collision_dialog(edit app, copy collision)
+  } else if app.is_confirming_quit {
+    quit_dialog(edit app, write)
   }
+}
+
+fn quit_dialog(edit app: App, write: fn(edit App)) {
+  ui.dialog("quit", "This plan hasn't been written", () => {
+    if offer('w', "write it and quit") {
+      app.is_confirming_quit = false
+      write(edit app)
+      if not app.has_unwritten_plan() { ui.quit() }
+    }
+
+    if offer('x', "throw it away and quit") { ui.quit() }
+    key_line("Esc", "keep working")
+    if ui.is_pressed(:escape) { app.is_confirming_quit = false }
+  })
 }
 
 fn prompt_dialog(edit app: App) {

@@ -1,4 +1,4 @@
-// reorg LISTING
+// reorg LISTING [--out FOLDER]
 //
 // Plans how to rearrange the files in a listing, without touching them.
 import cli
@@ -9,13 +9,18 @@ import terminal
 import extra/term_ui as ui
 import ./app { App }
 import ./listing
+import ./output
+import ./script
 import ./tree { Tree }
 import ./view
 
 // Plans how to rearrange the files and folders in LISTING, which has a path on each line.
-data Options { listing: cli.File }
+data Options {
+  listing: cli.File,
+  out: cli.File?,  // write plans here, and not in the working folder
+}
 
-Options is cli.Cli { listing as "LISTING" }
+Options is cli.Cli { listing as "LISTING", out as "--out FOLDER" }
 
 // Why the program can't go on, in a line or more.
 type Failure { lines: List<Text> }
@@ -23,11 +28,29 @@ type Failure { lines: List<Text> }
 // How long the program has to finish after a signal such as SIGTERM.
 const time_to_stop = 5s
 
+fn write_plan(edit app: App, folder: Path) {
+  number = output.write(folder, app.first.value, app.tree(), app.plan.steps) catch e {
+    reason: Text = match e {
+      io.Error(problem) => "{problem}"
+      script.FailedCheck(_) => "it failed its check, which is a bug in this program"
+    }
+
+    fail Failure { lines: ["can't write the plan: {reason}"] }
+  }
+
+  app.note_written("wrote {script.plan_name(number)} and {script.undo_name(number)}")
+}
+
+fn write_on_screen(edit app: App, folder: Path) {
+  if app.plan.steps.is_empty() { return app.refuse("nothing has changed, so there's no plan") }
+  write_plan(edit app, folder) catch failure { app.refuse(failure.lines.join(" ")) }
+}
+
 // Takes over the terminal, runs the view until it ends, and then puts the terminal back.
-fn run_on_screen(edit app: App) -> ui.Ending {
+fn run_on_screen(edit app: App, folder: Path) -> ui.Ending {
   (ending, received) = terminal.full_screen(time_to_stop, screen => with ScreenIo = screen.io() {
     ui.run(edit app, (edit draft, edit provider) => with ui.View = edit provider {
-      view.show(edit draft)
+      view.show(edit draft, (edit current) => write_on_screen(edit current, folder))
     })
   })
 
@@ -47,10 +70,18 @@ fn load(path: Path) -> Tree {
 
 fn run(options: Options) -> u8 {
   var app = App.new(load(options.listing.path()))
-  ending = run_on_screen(edit app) catch e {
+  folder: Path = options.out?.path() else "."
+  ending = run_on_screen(edit app, folder) catch e {
     fail Failure { lines: ["can't use the terminal: {e}"] }
   }
 
+  // Ctrl-C or a dropped connection shouldn't cost an afternoon's work.
+  if ending is :interrupted {
+    app.cancel_edit()
+    if app.has_unwritten_plan() { write_plan(edit app, folder) }
+  }
+
+  if app.last_written() is some(report) { Console.print(report) }
   match ending {
     :quit => 0
     :interrupted => 130  // as a shell reports Ctrl-C

@@ -2,6 +2,7 @@
 import sockets { FakeSignals }
 import system { FakeDisk, FakeEnv, FakeLog, FakeStdin, FakeStdout }
 import unix { FakeTerminal }
+import ./steps { Step }
 
 fn disk_with_listing() -> FakeDisk {
   var disk = FakeDisk.new()
@@ -48,4 +49,46 @@ test "a listing that's wrong or missing is reported" {
   expect main() == 1 and Log.lines == ["reorg: line 2: A collides with a"]
   Fs.files.clear()
   expect main() == 1 and Log.lines[1].contains("can't read the listing")
+}
+
+// Moves notes.txt into Photos.
+const an_edit = "\x1b[B\x1b[Bm\x1b[Am"
+const its_plan: List<Step> = [:move("notes.txt", "Photos/notes.txt")]
+
+fn steps_in(path: Str) -> List<Step> { script.parse(Fs.files[path].utf8_lossy()) }
+
+test "w writes a plan and its undo, and leaves earlier ones alone" {
+  run_as_written()
+  Fs.files["undo-1.sh"] = copy "precious".bytes
+  Stdin.after(1s, "w{an_edit}wq")
+  expect main() == 0 and Stdout.out.ends_with("wrote plan-2.sh and undo-2.sh\n")
+  expect steps_in("plan-2.sh") == its_plan
+  expect steps_in("undo-2.sh") == [:move("Photos/notes.txt", "notes.txt")]
+  expect Fs.files["undo-1.sh"] == "precious" and Fs.files.size == 4
+}
+
+test "on quitting, the plan is written to --out or thrown away" {
+  run_as_written()
+  Env.arguments = ["drive.txt", "--out", "plans"]
+  Stdin.after(1s, "{an_edit}qx")
+  expect main() == 0 and Fs.files.size == 1
+  Stdin.after(1s, "{an_edit}qw")
+  expect main() == 0 and steps_in("plans/plan-1.sh") == its_plan
+}
+
+test "a plan that can't be written keeps the program open" {
+  run_as_written()
+  Fs.free_bytes = 0
+  Stdin.after(1s, "{an_edit}qw")
+  Stdin.after(2s, "\x03")
+  expect main() == 1 and Stdout.out.contains("can't write the plan") and Fs.files.size == 1
+}
+
+test "a hangup writes the plan, without the edit that was waiting on a collision" {
+  run_as_written()
+  Fs.files["drive.txt"] = copy "Photos/b\nnotes.txt\nz/a\nz/b".bytes
+  Stdin.after(1s, "\x1b[Fm\x1b[H\x1b[Bm\x1b[Fg\x1b[H\x1b[Bg")
+  Signals.after(2s, :hup)
+  _ = main()
+  expect Stdout.out.contains("That name is taken") and steps_in("plan-1.sh") == its_plan
 }

@@ -11,7 +11,8 @@ import ./tree { Id, top }
 // On a narrower screen, the plan goes below the outline.
 const side_by_side_columns = 110
 
-pub fn show(edit app: App) {
+// `write` writes the plan out, and leaves a notice of how that went.
+pub fn show(edit app: App, write: fn(edit App)) {
   ui.with_size((columns, _) => if columns >= side_by_side_columns {
     ui.row(() => {
       outline_panel(edit app)
@@ -24,12 +25,12 @@ pub fn show(edit app: App) {
 
   color: tui.Color = if app.notice.is_problem { :red } else { :green }
   ui.label(app.notice.text, style: Style { color })
-  handle_keys(edit app)
+  handle_keys(edit app, write)
   ui.key_help()
-  dialogs.show(edit app)
+  dialogs.show(edit app, write)
 }
 
-fn handle_keys(edit app: App) {
+fn handle_keys(edit app: App, write: fn(edit App)) {
   if ui.is_pressed(:right) or ui.is_pressed(:enter) { app.open_selected() }
   if ui.is_pressed(:left) { app.close_selected() }
   if ui.is_pressed(:char(' '), help: "mark") { app.toggle_mark() }
@@ -41,7 +42,10 @@ fn handle_keys(edit app: App) {
   if ui.is_pressed(:char('d')) or ui.is_pressed(:delete) { app.remove_selected() }
   if ui.is_pressed(:char('u'), help: "undo") { app.undo() }
   if ui.is_pressed(:char('U')) { app.redo() }
-  if ui.is_pressed(:char('q'), help: "quit") { ui.quit() }
+  if ui.is_pressed(:char('w'), help: "write") { write(edit app) }
+  if ui.is_pressed(:char('q'), help: "quit") {
+    if app.has_unwritten_plan() { app.is_confirming_quit = true } else { ui.quit() }
+  }
 }
 
 fn outline_panel(edit app: App) {

@@ -19,7 +19,10 @@ fn Screen.new(paths: Str) -> Screen {
 
 fn Screen.press(edit self, keys: Str) {
   @session.send_keys(keys)
-  frame = @session.render((edit provider) => with ui.View = edit provider { show(edit @app) })
+  frame = @session.render((edit provider) => with ui.View = edit provider {
+    show(edit @app, (edit app) => app.note_written("written"))
+  })
+
   @text = frame.text()
   @selection = ui.highlighted_text(frame).trim()
 }
@@ -156,4 +159,11 @@ test "whatever keys are pressed, the plan gives the tree on screen" (choices: Li
     drive.run(screen.app.plan.steps)
     expect drive.paths() == screen.app.tree().paths()
   }
+}
+
+test "q asks first only if the plan on screen hasn't been written" {
+  (keys, quits) = each(("", false), ("w", true), ("u", true), ("wr3\r", false), ("wr3\ru", true))
+  var screen = Screen("a")
+  screen.press("{down}r2\r{keys}q")
+  expect screen.session.has_quit() == quits and screen.text.contains("hasn't been written") != quits
 }

@@ -1,0 +1,30 @@
+// Writes a plan and its undo. Each pair gets a new number, since an earlier plan may have been run,
+// and then its undo is the only way back.
+import io
+import ./script { Scripts }
+import ./steps { Step }
+import ./tree { Tree }
+
+// Returns the pair's number.
+pub fn write(folder: Path, first: Tree, last: Tree, plan: [Step]) -> Int {
+  io.make_folders(folder)
+  number = next_number(io.list_names(folder))
+  save_pair(folder, number, script.make(first, last, plan, number))
+  number
+}
+
+// The undo goes first, so that a plan is never there without it.
+fn save_pair(folder: Path, number: Int, scripts: Scripts) {
+  io.save_new("{folder}/{script.undo_name(number)}", scripts.undo)
+  io.save_new("{folder}/{script.plan_name(number)}", scripts.plan)
+}
+
+fn next_number(names: [Text]) -> Int { Int(names.filter_map(number_in).max() else 0) + 1 }
+
+fn number_in(file_name: Text) -> u32? {
+  rest = try (file_name.strip_prefix("plan-") else file_name.strip_prefix("undo-"))
+  u32.of(try (try rest.strip_suffix(".sh")).to_int())
+}
+
+expect next_number([]) == 1
+expect next_number(["plan-2.sh", "undo-10.sh", "plan-99.txt", "plan-x.sh", "notes"]) == 11
