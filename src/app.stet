@@ -17,8 +17,8 @@ pub table Question | title: Str {
 // `problem` says why the last answer was refused.
 pub data Prompt { question: Question, text: Text, problem: Text = "" }
 
-// The plan that was written last, and a line that says where.
-type Written { plan: Frozen<Plan>, report: Text }
+// The plan that was written last, and a line that says where, if that was in this session.
+type Written { plan: Frozen<Plan>, report: Text? = none }
 
 // The screen copies this at every key, so whatever grows with the listing is frozen.
 pub type App {
@@ -26,7 +26,7 @@ pub type App {
   pub readonly staging: Frozen<Staging>,
   // While an edit waits on a collision, this is still the plan from before it.
   pub readonly plan: Frozen<Plan>,
-  written: Written? = none,
+  written: Written,
   pub outline: Outline,
   pub readonly marks: Set<Id> = Set(),
   // The marks that the edit in progress is using. They come back if it's canceled.
@@ -36,12 +36,15 @@ pub type App {
   pub notice: Notice = Notice {},
 }
 
-pub fn App.new(first: Tree) -> App {
+// `last` is `first`, or what an earlier session's plan makes of it.
+pub fn App.new(first: Tree, last: Tree) -> App {
+  plan = Frozen.of(planner.plan(first, last))
   App {
     first: Frozen.of(first),
-    staging: Frozen.of(Staging(first)),
-    plan: Frozen.of(planner.plan(first, first)),
-    outline: Outline(first),
+    staging: Frozen.of(Staging(last)),
+    plan,
+    written: Written { plan },
+    outline: Outline(last),
   }
 }
 
@@ -197,7 +200,7 @@ fn App.settle_by_name(edit self, choice: Choice) {
 }
 
 pub fn App.has_unwritten_plan(self) -> Bool {
-  not @plan.steps.is_empty() and @written?.plan != @plan
+  not @plan.steps.is_empty() and @written.plan != @plan
 }
 
 pub fn App.note_written(edit self, report: Str) {
@@ -205,4 +208,4 @@ pub fn App.note_written(edit self, report: Str) {
   @notice = Notice { text: report }
 }
 
-pub fn App.last_written(self) -> Text? { @written?.report }
+pub fn App.last_written(self) -> Text? { @written.report }

@@ -1,4 +1,4 @@
-// reorg LISTING [--out FOLDER]
+// reorg LISTING [--out FOLDER] [--resume PLAN]
 //
 // Plans how to rearrange the files in a listing, without touching them.
 import cli
@@ -11,16 +11,20 @@ import ./app { App }
 import ./listing
 import ./output
 import ./script
+import ./steps
 import ./tree { Tree }
 import ./view
 
 // Plans how to rearrange the files and folders in LISTING, which has a path on each line.
 data Options {
   listing: cli.File,
-  out: cli.File?,  // write plans here, and not in the working folder
+  out: cli.File?,     // write plans here, and not in the working folder
+  resume: cli.File?,  // go on editing a plan that was written for this listing
 }
 
-Options is cli.Cli { listing as "LISTING", out as "--out FOLDER" }
+Options is cli.Cli {
+  listing as "LISTING", out as "--out FOLDER", resume as "--resume PLAN"
+}
 
 // Why the program can't go on, in a line or more.
 type Failure { lines: List<Text> }
@@ -68,8 +72,23 @@ fn load(path: Path) -> Tree {
   }
 }
 
+// A plan is also the record of a session's work, so nothing else has to be saved.
+fn resume(first: Tree, path: Path) -> Tree {
+  steps.replay(first, script.parse(io.read_text(path))) catch e {
+    reason: Text = match e {
+      io.Error(problem) => "{problem}"
+      script.NotAPlan(_) => "that file isn't a plan"
+      steps.BadStep(bad) => "step {bad.number} doesn't fit this listing: {bad.reason}"
+    }
+
+    fail Failure { lines: ["can't resume: {reason}"] }
+  }
+}
+
 fn run(options: Options) -> u8 {
-  var app = App.new(load(options.listing.path()))
+  first = load(options.listing.path())
+  last = if options.resume is some(plan) { resume(first, plan.path()) } else { first }
+  var app = App(first, last)
   folder: Path = options.out?.path() else "."
   ending = run_on_screen(edit app, folder) catch e {
     fail Failure { lines: ["can't use the terminal: {e}"] }

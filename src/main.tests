@@ -92,3 +92,28 @@ test "a hangup writes the plan, without the edit that was waiting on a collision
   _ = main()
   expect Stdout.out.contains("That name is taken") and steps_in("plan-1.sh") == its_plan
 }
+
+test "a resumed plan can be added to, and still starts from the listing" {
+  run_as_written()
+  Stdin.after(1s, "{an_edit}\x1b[Hnnew\rwq")
+  expect main() == 0
+
+  Env.arguments = ["drive.txt", "--resume", "plan-1.sh"]
+  Stdin.after(1s, "q")
+  expect main() == 0 and not Fs.files.has("plan-2.sh")
+  Stdin.after(1s, "\x1b[Bdr2\rwq")
+  expect main() == 0
+  expect steps_in("plan-2.sh")
+    == [:move("Photos", "Photos2"), :move("notes.txt", "Photos2/notes.txt")]
+
+  Fs.files["drive.txt"] = copy "Photos/".bytes
+  expect main() == 1
+  expect Log.lines
+    == ["reorg: can't resume: step 1 doesn't fit this listing: notes.txt doesn't exist"]
+}
+
+test "a file that isn't a plan can't be resumed" {
+  run_as_written()
+  Env.arguments = ["drive.txt", "--resume", "drive.txt"]
+  expect main() == 1 and Log.lines == ["reorg: can't resume: that file isn't a plan"]
+}

@@ -12,7 +12,11 @@ const clear = "\x15"
 type Screen { app: App, session: ui.Session, text: Text = "", selection: Text = "" }
 
 fn Screen.new(paths: Str) -> Screen {
-  var screen = Screen { app: App(tree_of(paths)), session: ui.Session.new((80, 24)) }
+  var screen = Screen {
+    app: App(tree_of(paths), tree_of(paths)),
+    session: ui.Session.new((80, 24)),
+  }
+
   screen.press("")
   screen
 }
