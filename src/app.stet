@@ -10,6 +10,7 @@ pub data Notice { text: Text = "", is_problem: Bool = false }
 pub table Question | title: Str {
   rename           | "Rename"
   new_folder       | "New folder"
+  find             | "Find a name"
   rename_incoming  | "Rename the one that's arriving"
   rename_existing  | "Rename the one that's there"
 }
@@ -32,6 +33,8 @@ pub type App {
   // The marks that the edit in progress is using. They come back if it's canceled.
   used_marks: Set<Id> = Set(),
   pub prompt: Prompt? = none,
+  last_search: Text = "",
+  pub is_showing_help: Bool = false,
   pub is_confirming_quit: Bool = false,
   pub notice: Notice = Notice {},
 }
@@ -155,6 +158,7 @@ pub fn App.ask(edit self, question: Question) {
     :rename if id == top => return @refuse(Refusal.is_top.message)
     :rename => @tree().name(id).text
     :new_folder => ""
+    :find => @last_search
     :rename_incoming | :rename_existing => {
       collision = @staging.collision else panic("only a collision asks this")
       collision.place.name.text
@@ -167,7 +171,7 @@ pub fn App.ask(edit self, question: Question) {
 // If the answer is refused, the prompt stays, and says why.
 pub fn App.submit_prompt(edit self) {
   prompt = @prompt.take() else return
-  @answer(prompt.question, Name.parse(prompt.text)) catch e {
+  @answer(prompt.question, prompt.text) catch e {
     problem: Text = match e {
       name.Problem(problem) => problem.message
       Refusal(refusal) => refusal.message
@@ -177,20 +181,25 @@ pub fn App.submit_prompt(edit self) {
   }
 }
 
-fn App.answer(edit self, question: Question, typed: Name) {
+fn App.answer(edit self, question: Question, text: Str) {
   match question {
     :rename => {
-      id = @outline.selected_id()
-      @stage(staging => staging.rename(id, typed))
+      (id, to) = (@outline.selected_id(), Name.parse(text))
+      @stage(staging => staging.rename(id, to))
     }
     :new_folder => {
-      place = Place { folder: @current_folder(), name: typed }
+      place = Place { folder: @current_folder(), name: Name.parse(text) }
       @stage(staging => staging.make_folder(place))
       made = @tree().occupant(place) else panic("it has just been made")
       @outline.reveal_item(@staging.tree(), made)
     }
-    :rename_incoming => @settle_by_name(:rename_incoming(typed))
-    :rename_existing => @settle_by_name(:rename_existing(typed))
+    :find => {
+      @last_search = text
+      @notice = Notice {}
+      if not @outline.find_next(@staging.tree(), text) { @refuse("no name contains {text}") }
+    }
+    :rename_incoming => @settle_by_name(:rename_incoming(Name.parse(text)))
+    :rename_existing => @settle_by_name(:rename_existing(Name.parse(text)))
   }
 }
 

@@ -15,7 +15,35 @@ pub fn show(edit app: App, write: fn(edit App)) {
     collision_dialog(edit app, copy collision)
   } else if app.is_confirming_quit {
     quit_dialog(edit app, write)
+  } else if app.is_showing_help {
+    help_dialog(edit app)
   }
+}
+
+const help: List<(Text, Text)> = [
+  ("↑ ↓ ← →", "select, and close or open a folder"),
+  ("/", "find the next name that contains some text"),
+  ("Space", "mark an item, or unmark it. Esc unmarks them all"),
+  ("m", "move what's marked into the selected folder. Moving a"),
+  ("", "folder into one below it turns the two inside out"),
+  ("g", "merge the marked folders into the selected folder"),
+  ("r", "rename. To swap two names, give one the other's"),
+  ("n", "make a folder in the selected folder"),
+  ("d", "remove an empty folder"),
+  ("u U", "undo, redo"),
+  ("Tab", "go to the plan, to scroll it, and back"),
+  ("w", "write the plan and its undo"),
+  ("q", "quit"),
+]
+
+fn help_dialog(edit app: App) {
+  ui.dialog("help", "Keys", width: :fixed(width), () => {
+    for (key, text) in help { key_line(key, text, key_width: 9) }
+    ui.label("Nothing here touches the drive. Esc closes this.", style: ui.theme().muted)
+    if ui.is_pressed(:escape) or ui.is_pressed(:char('?')) or ui.is_pressed(:char('q')) {
+      app.is_showing_help = false
+    }
+  })
 }
 
 fn quit_dialog(edit app: App, write: fn(edit App)) {

@@ -1,4 +1,5 @@
 // Which folders are open, the rows that this leaves in sight, and which row is selected.
+import ./name
 import ./tree { Id, Tree, top }
 
 pub data Row { id: Id, depth: Size }
@@ -38,6 +39,23 @@ pub fn Outline.reveal_item(edit self, tree: Tree, id: Id) {
   }
 
   @lay_out(tree, id)
+}
+
+// Selects the next item whose name contains `text`, in any capitalization. It looks in closed
+// folders too, and goes round from the end to the start. Returns false if there's none.
+pub fn Outline.find_next(edit self, tree: Tree, text: Str) -> Bool {
+  (key, selected_id) = (name.key_of(text), @selected_id())
+  all = rows_of(tree, _ => true)
+  start = all.find_where(row => row.id == selected_id) else panic("the selection is in the tree")
+  for offset in 1..=all.size {
+    id = all[(start + offset) % all.size].id
+    if id != top and tree.name(id).key.contains(key) {
+      @reveal_item(tree, id)
+      return true
+    }
+  }
+
+  false
 }
 
 pub fn Outline.open_selected(edit self, tree: Tree) {

@@ -171,3 +171,22 @@ test "q asks first only if the plan on screen hasn't been written" {
   screen.press("{down}r2\r{keys}q")
   expect screen.session.has_quit() == quits and screen.text.contains("hasn't been written") != quits
 }
+
+test "/ finds each match in turn, even in a closed folder" {
+  var screen = Screen("a/b/Tax1 c/x tax2")
+  screen.press("/TAX\r")
+  expect screen.selection == "Tax1"
+  screen.press("/\r")
+  expect screen.selection == "tax2"
+  screen.press("/\r/3\r")
+  expect screen.selection == "Tax1" and screen.text.contains("no name contains TAX3")
+}
+
+test "? lists the keys, and none of them is cut off" {
+  var screen = Screen("a")
+  expect screen.text.contains("? help  q quit")
+  screen.press("?")
+  expect screen.text.contains("remove an empty folder") and not screen.text.contains("…")
+  screen.press("q")
+  expect not screen.text.contains("Keys") and not screen.session.has_quit()
+}
