@@ -40,14 +40,15 @@ pub type App {
 }
 
 // `last` is `first`, or what an earlier session's plan makes of it.
-pub fn App.new(first: Tree, last: Tree) -> App {
+pub fn App.new(take first: Tree, take last: Tree) -> App {
   plan = Frozen.of(planner.plan(first, last))
+  outline = Outline(last)
   App {
     first: Frozen.of(first),
     staging: Frozen.of(Staging(last)),
     plan,
     written: Written { plan },
-    outline: Outline(last),
+    outline,
   }
 }
 
@@ -143,6 +144,7 @@ pub fn App.redo(edit self) {
 }
 
 pub fn App.settle(edit self, choice: Choice) {
+  // allow(slow-guard): it only walks up from one item, once for each key.
   @stage(staging => staging.settle(choice)) catch _ { panic("settling is never refused") }
 }
 

@@ -87,7 +87,7 @@ fn resume(first: Tree, path: Path) -> Tree {
 
 fn run(options: Options) -> u8 {
   first = load(options.listing.path())
-  last = if options.resume is some(plan) { resume(first, plan.path()) } else { first }
+  last = if options.resume is some(plan) { resume(first, plan.path()) } else { copy first }
   var app = App(first, last)
   folder: Path = options.out?.path() else "."
   ending = run_on_screen(edit app, folder) catch e {

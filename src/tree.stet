@@ -13,8 +13,7 @@ pub const top: Id = 0
 // key, so it has no room for two names that collide.
 type Item { kind: Kind, place: Place? = none, children: Map<Text, Id> = Map() }
 
-// Copies of a tree share their items, since the screen copies its state at every key.
-pub type Tree { items: List<Frozen<Item>> }
+pub type Tree { items: List<Item> }
 
 pub table Refusal | message: Str {
   taken           | "that name is taken"
@@ -26,7 +25,7 @@ pub table Refusal | message: Str {
   not_empty       | "that folder isn't empty"
 }
 
-pub fn Tree.new() -> Tree { Tree { items: [Frozen.of(Item { kind: :folder })] } }
+pub fn Tree.new() -> Tree { Tree { items: [Item { kind: :folder }] } }
 
 // Ids run from 0 up to this.
 pub fn Tree.id_count(self) -> Size { @items.size }
@@ -98,14 +97,14 @@ pub fn Tree.add(edit self, kind: Kind, place: Place) -> Id {
   if @kind(place.folder) is :file or not @is_present(place.folder) { fail Refusal.no_folder }
   if @occupant(place) is not none { fail Refusal.taken }
   id = @items.size
-  @items.push(Frozen.of(Item { kind, place }))
-  @items[place.folder].edit_value(folder => folder.children[place.name.key] = id)
+  @items.push(Item { kind, place })
+  @items[place.folder].children[place.name.key] = id
   id
 }
 
 // Returns the id of a new folder that has no place yet.
 pub fn Tree.reserve_folder(edit self) -> Id {
-  @items.push(Frozen.of(Item { kind: :folder }))
+  @items.push(Item { kind: :folder })
   @items.size - 1
 }
 
@@ -127,14 +126,10 @@ pub fn Tree.refusal(self, id: Id, to: Place?) -> Refusal? {
 // the keeper or by the planner, is made of these.
 pub fn Tree.relocate(edit self, id: Id, to: Place?) {
   if @refusal(id, to) is some(reason) { fail reason }
-  previous = @items[id].edit_value(item => replace(edit item.place, to))
-  if previous is some(from) {
-    @items[from.folder].edit_value(folder => _ = folder.children.swap_remove(from.name.key))
-  }
+  previous = replace(edit @items[id].place, to)
+  if previous is some(from) { @items[from.folder].children.swap_remove(from.name.key) }
 
-  if to is some(place) {
-    @items[place.folder].edit_value(folder => folder.children[place.name.key] = id)
-  }
+  if to is some(place) { @items[place.folder].children[place.name.key] = id }
 }
 
 // Returns what's at this path, which has to be spelled exactly as it is in the tree.

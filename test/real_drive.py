@@ -1,0 +1,96 @@
+#!/usr/bin/env python3
+"""Plans a rearrangement in the built program, and runs the scripts that it writes on real files."""
+import os
+import subprocess
+import sys
+from pathlib import Path
+
+sys.dont_write_bytecode = True
+from keeper import find, rename, type_keys
+
+HOSTILE = "-rf it's $(touch pwned) `x` \"é\" \\*"
+
+# Each file's path at first, which is also its contents, and its path at last.
+FILES = {
+    "draft.doc": "final.doc",
+    "final.doc": "draft.doc",
+    "readme": "README",
+    "Clients/list": "Acme/Clients/list",
+    "Clients/Acme/invoice": "Acme/invoice",
+    "Photos/2019/beach.jpg": "Photos/2019/beach.jpg",
+    "Pictures/2019/Beach.JPG": "Photos/2019/Beach (2).JPG",
+    "Pictures/cat": "Photos/cat",
+    HOSTILE: f"-new/{HOSTILE}",
+}
+
+
+def state():
+    """Every path on the drive, with a file's contents or None for a folder."""
+    return {
+        str(path.relative_to("drive")): None if path.is_dir() else path.read_text()
+        for path in Path("drive").rglob("*")
+    }
+
+
+def run(script, *first_step, exit_code=0):
+    result = subprocess.run(["sh", script, "drive", *first_step], capture_output=True, text=True)
+    assert result.returncode == exit_code, result
+    return result.stderr
+
+
+def follow(advice, label):
+    line = next(line for line in advice.splitlines() if line.startswith(label))
+    *_, script, _, step = line.split()
+    run(script, step)
+
+
+for path in FILES:
+    Path("drive", path).parent.mkdir(parents=True, exist_ok=True)
+    Path("drive", path).write_text(path)
+
+Path("drive/empty").mkdir()
+first = state()
+last = {to: origin for origin, to in FILES.items()}
+last.update({folder: None for folder in ["-new", "Acme", "Acme/Clients", "Photos", "Photos/2019"]})
+
+# This is the command that README.md gives.
+subprocess.run(
+    r"find drive -mindepth 1 -type d -printf '%P/\n' -o -printf '%P\n' > listing.txt",
+    shell=True, check=True)
+
+type_keys(["listing.txt"], "".join([
+    rename("draft", "final.doc"), "s",
+    rename("readme", "README"),
+    find("Clients"), "m", find("Acme"), "m",
+    find("Pictures"), "g", find("Photos"), "g", "a",
+    find("empty"), "d",
+    find("pwned"), " \x1b[Hn-new\r", "m",
+    "wq",
+]))
+assert state() == first, "planning touched the drive"
+
+run("plan-1.sh")
+assert state() == last, state()
+run("undo-1.sh")
+assert state() == first, state()
+
+for step in ["0", "x", "999"]:
+    assert "usage" in run("plan-1.sh", step, exit_code=2)
+
+# Someone has saved a file since the listing was made: first where a move would overwrite it, and
+# then in a folder that's to be removed.
+for intruder in ["Photos/cat", "Pictures/2019/late"]:
+    Path("drive", intruder).write_text("precious")
+    follow(run("plan-1.sh", exit_code=1), "To go back")
+    assert state() == {**first, intruder: "precious"}, state()
+
+    advice = run("plan-1.sh", exit_code=1)
+    os.remove(f"drive/{intruder}")
+    follow(advice, "To carry on")
+    assert state() == last, state()
+    run("undo-1.sh")
+
+# Nor is a link overwritten, even one that leads nowhere.
+os.symlink("nowhere", "drive/Photos/cat")
+assert "Photos/cat already exists" in run("plan-1.sh", exit_code=1)
+assert os.readlink("drive/Photos/cat") == "nowhere"
