@@ -3,6 +3,7 @@ import unicode
 
 // Two names collide if their keys are equal.
 pub type Name { pub readonly text: Text, pub readonly key: Text }
+  claim @key == key_of(@text)
 
 pub table Problem | message: Str {
   empty           | "a name can't be empty"

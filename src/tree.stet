@@ -14,6 +14,43 @@ pub const top: Id = 0
 type Item { kind: Kind, place: Place? = none, children: Map<Text, Id> = Map() }
 
 pub type Tree { items: List<Item> }
+  claim @items.size > 0 and @items[top].kind is :folder and @items[top].place is none
+
+  // Every file is somewhere.
+  claim every item in @items {
+    if item.kind is :file { item.place is not none }
+  }
+
+  // Whatever has a place is in a folder that exists, and that folder lists it by its name.
+  claim every id, item in @items {
+    if item.place is some(place) {
+      is_standing_folder(@items, place.folder)
+        and @items[place.folder].children.get(place.name.key) == id
+    }
+  }
+
+  // A folder lists nothing else.
+  claim every folder, item in @items {
+    every key, child in item.children {
+      child < @items.size
+        and @items[child].place is some(place)
+        and place.folder == folder
+        and place.name.key == key
+    }
+  }
+
+spec fn is_standing_folder(items: [Item], id: Int) -> Bool {
+  0 <= id < items.size and items[id].kind is :folder and (id == top or items[id].place is not none)
+}
+
+// No folder holds two names that differ only in capitalization.
+pub proof fn names_never_collide(tree: Tree, one: Id, other: Id) {
+  require one < tree.id_count() and other < tree.id_count() and one != other
+
+  claim if tree.place(one) is some(first) and tree.place(other) is some(second) {
+    first.folder != second.folder or name.key_of(first.name.text) != name.key_of(second.name.text)
+  }
+}
 
 pub table Refusal | message: Str {
   taken           | "that name is taken"
@@ -125,6 +162,16 @@ pub fn Tree.refusal(self, id: Id, to: Place?) -> Refusal? {
 // Gives a file or folder a new place, or with none removes an empty folder. Every rearrangement, by
 // the keeper or by the planner, is made of these.
 pub fn Tree.relocate(edit self, id: Id, to: Place?) {
+  claim if fails { identical(self, old self) }
+  claim if succeeds { @items[id].place == to }
+
+  // Nothing else is displaced, and nothing turns into something else.
+  claim @items.size == (old self).items.size
+  claim every other, item in @items {
+    item.kind == (old self).items[other].kind
+      and (other == id or item.place == (old self).items[other].place)
+  }
+
   if @refusal(id, to) is some(reason) { fail reason }
   previous = replace(edit @items[id].place, to)
   if previous is some(from) { @items[from.folder].children.swap_remove(from.name.key) }
