@@ -7,6 +7,10 @@ import ./tree { Tree }
 
 // Returns the pair's number.
 pub fn write(folder: Path, first: Tree, last: Tree, plan: [Step]) -> Int {
+  // Nothing is saved that hasn't passed the check.
+  claim before save_pair(_, _, scripts) { script.leads_there_and_back(scripts, first, last) }
+  claim never uses io.save_new except [save_pair]
+
   io.make_folders(folder)
   number = next_number(io.list_names(folder))
   save_pair(folder, number, script.make(first, last, plan, number))
@@ -15,6 +19,12 @@ pub fn write(folder: Path, first: Tree, last: Tree, plan: [Step]) -> Int {
 
 // The undo goes first, so that a plan is never there without it.
 fn save_pair(folder: Path, number: Int, scripts: Scripts) {
+  claim before io.save_new(_, text, _) {
+    text == scripts.undo.bytes
+      or (text == scripts.plan.bytes
+        and any io.save_new(_, saved, _) returned _ { saved == scripts.undo.bytes })
+  }
+
   io.save_new("{folder}/{script.undo_name(number)}", scripts.undo)
   io.save_new("{folder}/{script.plan_name(number)}", scripts.plan)
 }

@@ -13,7 +13,10 @@ pub const top: Id = 0
 // key, so it has no room for two names that collide.
 type Item { kind: Kind, place: Place? = none, children: Map<Text, Id> = Map() }
 
-pub type Tree { items: List<Item> }
+// An item's rank is above its folder's, which shows that no folder is inside itself.
+spec data Ranks { of: List<Int> }
+
+pub type Tree { items: List<Item>, ranks: ProofOnly<Ranks> }
   claim @items.size > 0 and @items[top].kind is :folder and @items[top].place is none
 
   // Every file is somewhere.
@@ -39,8 +42,63 @@ pub type Tree { items: List<Item> }
     }
   }
 
+  claim is_ranked(@items, @ranks.of)
+
+  // No file is ever dropped, or turned into a folder.
+  claim every method {
+    @items.size >= (old self).items.size
+      and every id, item in (old self).items { @items[id].kind == item.kind }
+  }
+
+spec fn is_ranked(items: [Item], ranks: [Int]) -> Bool {
+  ranks.size == items.size and every id, item in items {
+    ranks[id] >= 0
+      and if item.place is some(place) {
+        place.folder < items.size and ranks[place.folder] < ranks[id]
+      }
+  }
+}
+
+// Going up from `id`, a folder at a time, leads to `folder`.
+spec fn leads_to(items: [Item], ranks: [Int], id: Int, folder: Int) -> Bool {
+  decreases max(ranks.get(id) else 0, 0)
+
+  if id == folder { return true }
+  place = items.get(id)?.place else return false
+  (rank, above) = (ranks.get(id) else 0, ranks.get(place.folder) else 0)
+  0 <= above < rank and leads_to(items, ranks, place.folder, folder)
+}
+
+// Nothing is ever cut off: from whatever has a place, the folders around it lead up to the top.
+pub proof fn nothing_is_cut_off(tree: Tree, id: Id) {
+  require id < tree.items.size
+  require id == top or tree.items[id].kind is :file or tree.items[id].place is not none
+  decreases tree.ranks.of[id]
+
+  claim leads_to(tree.items, tree.ranks.of, id, top)
+
+  if tree.items[id].place is some(place) { nothing_is_cut_off(tree, place.folder) }
+}
+
+// Raises the ranks of an item and all that's in it above that of its new folder.
+spec fn raised(items: [Item], ranks: [Int], id: Int, floor: Int) -> [Int] {
+  range_list(0, ranks.size).map(at => {
+    if leads_to(items, ranks, at, id) { ranks[at] + floor + 1 } else { ranks[at] }
+  })
+}
+
 spec fn is_standing_folder(items: [Item], id: Int) -> Bool {
   0 <= id < items.size and items[id].kind is :folder and (id == top or items[id].place is not none)
+}
+
+spec fn is_safe_place(items: [Item], ranks: [Int], id: Int, place: Place) -> Bool {
+  is_standing_folder(items, place.folder)
+    and not leads_to(items, ranks, place.folder, id)
+    and every other, item in items {
+      if other != id and item.place is some(held) {
+        held.folder != place.folder or held.name.key != place.name.key
+      }
+    }
 }
 
 // No folder holds two names that differ only in capitalization.
@@ -62,7 +120,9 @@ pub table Refusal | message: Str {
   not_empty       | "that folder isn't empty"
 }
 
-pub fn Tree.new() -> Tree { Tree { items: [Item { kind: :folder }] } }
+pub fn Tree.new() -> Tree {
+  Tree { items: [Item { kind: :folder }], ranks: proof_only(Ranks { of: [0] }) }
+}
 
 // Ids run from 0 up to this.
 pub fn Tree.id_count(self) -> Size { @items.size }
@@ -99,8 +159,12 @@ pub fn Tree.occupant(self, place: Place) -> Id? {
 
 // Returns true if `id` is `folder`, or is anywhere below it.
 pub fn Tree.is_within(self, id: Id, folder: Id) -> Bool {
+  claim result == leads_to(@items, @ranks.of, id, folder)
+
   var at = id
   while at != folder {
+    invariant leads_to(@items, @ranks.of, at, folder) == leads_to(@items, @ranks.of, id, folder)
+
     place = @place(at) else return false
     at = place.folder
   }
@@ -135,6 +199,7 @@ pub fn Tree.add(edit self, kind: Kind, place: Place) -> Id {
   if @occupant(place) is not none { fail Refusal.taken }
   id = @items.size
   @items.push(Item { kind, place })
+  @ranks = proof_only(Ranks { of: @ranks.of + [@ranks.of[place.folder] + 1] })
   @items[place.folder].children[place.name.key] = id
   id
 }
@@ -142,6 +207,7 @@ pub fn Tree.add(edit self, kind: Kind, place: Place) -> Id {
 // Returns the id of a new folder that has no place yet.
 pub fn Tree.reserve_folder(edit self) -> Id {
   @items.push(Item { kind: :folder })
+  @ranks = proof_only(Ranks { of: @ranks.of + [0] })
   @items.size - 1
 }
 
@@ -165,14 +231,20 @@ pub fn Tree.relocate(edit self, id: Id, to: Place?) {
   claim if fails { identical(self, old self) }
   claim if succeeds { @items[id].place == to }
 
-  // Nothing else is displaced, and nothing turns into something else.
-  claim @items.size == (old self).items.size
-  claim every other, item in @items {
-    item.kind == (old self).items[other].kind
-      and (other == id or item.place == (old self).items[other].place)
+  // It goes anywhere that's safe, and nowhere else.
+  claim if to is some(place) {
+    succeeds == (id != top and is_safe_place((old self).items, (old self).ranks.of, id, place))
   }
 
+  // Nothing else is displaced.
+  claim @items.size == (old self).items.size
+  claim every other, item in @items { other == id or item.place == (old self).items[other].place }
+
   if @refusal(id, to) is some(reason) { fail reason }
+  if to is some(place) {
+    @ranks = proof_only(Ranks { of: raised(@items, @ranks.of, id, @ranks.of[place.folder]) })
+  }
+
   previous = replace(edit @items[id].place, to)
   if previous is some(from) { @items[from.folder].children.swap_remove(from.name.key) }
 
