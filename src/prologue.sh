@@ -22,7 +22,8 @@ stop() {
 # Fails for a step that comes before FIRST_STEP.
 begin_step() {
   step=$((step + 1))
-  [ "$step" -ge "$first" ] && printf '%s\n' "$step: $*"
+  [ "$step" -ge "$first" ] || return 1
+  printf '%s\n' "$step: $*" || :
 }
 
 exists() { [ -e "./$1" ] || [ -L "./$1" ]; }

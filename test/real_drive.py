@@ -74,6 +74,11 @@ assert state() == last, state()
 run("undo-1.sh")
 assert state() == first, state()
 
+# No step is skipped just because it couldn't be printed.
+subprocess.run("sh plan-1.sh drive >&- 2>&-", shell=True, check=True)
+assert state() == last, state()
+run("undo-1.sh")
+
 for step in ["0", "x", "999"]:
     assert "usage" in run("plan-1.sh", step, exit_code=2)
 
