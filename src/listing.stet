@@ -14,10 +14,14 @@ type BadLine { message: Text }
 type Entry { line_number: Int, path: Str, has_slash: Bool }
 
 pub fn parse(listing: [u8]) -> Tree {
+  // Unless every line ends in one, a CR is part of a name, as it is in the Icon files that Macs
+  // leave behind.
+  is_crlf = not has_bare_line_feed(listing)
   var entries = List<Entry>(), problems = List<Problem>(), line_number = 0
   for line in (listing.strip_prefix("\u{feff}") else listing).split('\n') {
     line_number += 1
-    text = (line.strip_suffix("\r") else line).utf8() else {
+    bytes = if is_crlf { line.strip_suffix("\r") else line } else { line }
+    text = bytes.utf8() else {
       problems.push(Problem { line_number, message: "the path isn't UTF-8" })
       continue
     }
@@ -47,6 +51,14 @@ pub fn parse(listing: [u8]) -> Tree {
   }
 
   tree
+}
+
+fn has_bare_line_feed(listing: [u8]) -> Bool {
+  for at, byte in listing {
+    if byte == '\n' and listing.get(at - 1) != '\r' { return true }
+  }
+
+  false
 }
 
 fn folders_of(entries: [Entry]) -> Set<Text> {

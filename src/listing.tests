@@ -18,6 +18,10 @@ test "it reads what find prints, and what Windows editors save" {
   expect paths("\u{feff}./\r\na\r\n\r\nb\r\n") == ["a", "b"]
 }
 
+test "in other listings, a CR is part of a name" {
+  expect paths("Icon\r\nIcon\n") == ["Icon", "Icon\r"]
+}
+
 test "a listing may be empty or repeat itself, and spaces are part of a name" {
   expect paths("").is_empty()
   expect paths("a\na\na \n a") == [" a", "a", "a "]
