@@ -5,7 +5,7 @@ import ./tree { Id, Kind, Place, Refusal, Tree, top }
 
 pub data Problem { line_number: Int, message: Text }
 
-// Has every line that's wrong, so that they can all be mended at once.
+// Has every mistake, so that they can all be mended at once.
 pub data Invalid { problems: List<Problem> }
 
 type BadLine { message: Text }
@@ -32,12 +32,13 @@ pub fn parse(listing: [u8]) -> Tree {
   }
 
   folders = folders_of(entries)
-  var tree = Tree.new()
+  var tree = Tree.new(), reported = Set<Text>()
   for entry in entries {
     kind: Kind = if folders.has(entry.path) { :folder } else { :file }
     add_path(edit tree, entry.path, kind) catch e {
       message: Text = match e {
-        BadLine(bad) => bad.message
+        // One mistake in a folder's path would otherwise be reported for all that's in it.
+        BadLine(bad) => if reported.add(bad.message) { bad.message } else { continue }
         name.Problem(problem) => problem.message
         Refusal(refusal) => panic("add_path looks before it adds, but {refusal.message}")
       }

@@ -27,14 +27,14 @@ test "a listing may be empty or repeat itself, and spaces are part of a name" {
   expect paths("a\na\na \n a") == [" a", "a", "a "]
 }
 
-test "every collision is named" {
-  expect problems("Docs/a\ndocs/b\nx\nX/\n")
+test "every collision is named, once" {
+  expect problems("Docs/a\ndocs/b\nx\nX/\ndocs/c")
     == ["2: docs collides with Docs", "4: X collides with x"]
 }
 
 test "a path can't lead outside the top folder" {
   expect problems("a/../b\na//b") == ["1: a name can't be . or ..", "2: a name can't be empty"]
-  expect problems(each("/etc/passwd", "/"))
+  expect problems(each("/etc/passwd", "/", "/a\n/b"))
     == ["1: a path has to start at the drive's top folder, with no slash first"]
 }
 
