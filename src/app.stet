@@ -191,7 +191,8 @@ fn App.answer(edit self, question: Question, text: Str) {
     }
     :new_folder => {
       place = Place { folder: @current_folder(), name: Name.parse(text) }
-      @stage(staging => staging.make_folder(place))
+      removed = @removed_folder_at(place)
+      @stage(staging => staging.make_folder(place, removed))
       made = @tree().occupant(place) else panic("it has just been made")
       @outline.reveal_item(@staging.tree(), made)
     }
@@ -203,6 +204,14 @@ fn App.answer(edit self, question: Question, text: Str) {
     :rename_incoming => @settle_by_name(:rename_incoming(Name.parse(text)))
     :rename_existing => @settle_by_name(:rename_existing(Name.parse(text)))
   }
+}
+
+// Returns the listing's folder that had this place, if it has been removed. Bringing that back
+// spares the plan from removing a folder only to make it again.
+fn App.removed_folder_at(self, place: Place) -> Id? {
+  if place.folder >= @first.id_count() { return none }
+  id = try @first.occupant(place)
+  if @tree().is_present(id) { none } else { id }
 }
 
 fn App.settle_by_name(edit self, choice: Choice) {

@@ -46,9 +46,10 @@ pub fn Staging.undo(edit self) -> Text? { @history.undo() }
 
 pub fn Staging.redo(edit self) -> Text? { @history.redo() }
 
-pub fn Staging.make_folder(edit self, place: Place) -> Outcome {
+// `removed` is a folder to bring back, in place of making another.
+pub fn Staging.make_folder(edit self, place: Place, removed: Id? = none) -> Outcome {
   if @tree().occupant(place) is not none { fail Refusal.taken }
-  @history.relocate(@history.reserve_folder(), place)
+  @history.relocate(removed else @history.reserve_folder(), place)
   @start("made {place.name.text}", [])
 }
 

@@ -190,3 +190,9 @@ test "? lists the keys, and none of them is cut off" {
   screen.press("q")
   expect not screen.text.contains("Keys") and not screen.session.has_quit()
 }
+
+test "a folder that's removed and made again needs no steps" {
+  var screen = Screen("a/")
+  screen.press("{down}dna\r")
+  expect screen.rows() == ["./", "a/"] and screen.app.plan.steps.is_empty()
+}
