@@ -215,6 +215,7 @@ test "no edits lose a file, the plan gives what they left, and undo retraces the
         and files_of(staging.tree()) == files_of(first)
     }
 
+    expect not staging.shown().contains("reorg-temp")
     var drive = Drive(first.paths())
     drive.run(planner.plan(first, staging.tree()).steps)
     expect drive.paths() == staging.tree().paths()

@@ -196,3 +196,10 @@ test "a folder that's removed and made again needs no steps" {
   screen.press("{down}dna\r")
   expect screen.rows() == ["./", "a/"] and screen.app.plan.steps.is_empty()
 }
+
+test "it works on a tiny screen" {
+  var screen = Screen("a b")
+  screen.session.resize(each((1, 1), (12, 4), (200, 2)))
+  screen.press("??/a\rr{clear}b\rk")
+  expect shown(screen.app.tree()) == "b b (2)"
+}
