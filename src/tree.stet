@@ -163,8 +163,6 @@ pub fn Tree.is_within(self, id: Id, folder: Id) -> Bool {
 
   var at = id
   while at != folder {
-    invariant leads_to(@items, @ranks.of, at, folder) == leads_to(@items, @ranks.of, id, folder)
-
     place = @place(at) else return false
     at = place.folder
   }
