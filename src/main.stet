@@ -29,8 +29,9 @@ Options is cli.Cli {
 // Why the program can't go on, in a line or more.
 type Failure { lines: List<Text> }
 
-// The program changes no file but by making new ones.
+// The program changes no file but by making new ones, and only `output.write` does that.
 claim never uses files except [files.read, io.make_folders, io.save_new]
+claim never uses io.save_new except [output.write]
 
 // How long the program has to finish after a signal such as SIGTERM.
 const time_to_stop = 5s
