@@ -19,3 +19,18 @@
 - A temporary name is used only when no remaining step can be taken directly. The planner doesn't
   search for the best order, so where folders go inside each other, another order might save one.
 - A temporary name is reorg-temp-N, in the same folder, with the lowest N that's free.
+- A change of capitalization alone goes by a temporary name, in the plan and in its undo.
+- Capitalization follows Unicode's default rules, so ß collides with SS. An accent collides with
+  itself whether it's one character or two. Spaces at a name's ends count.
+- A listing is refused for a path that's absolute, isn't UTF-8, or has an empty name, . or .. in it.
+  A leading ./, blank lines and repeats are fine. CR ends a line only if every line ends in CR LF.
+- Files are never removed or replaced. A merge removes each source folder that it empties, and a
+  folder can't be merged into one below it.
+- Keeping both gives the arriving item a name such as "report (2).doc".
+- With a file selected, "the selected folder" is the one that it's in.
+- Each write takes a number above that of every plan and undo in the output folder.
+- Ctrl-C, a hangup or SIGTERM writes a plan that hasn't been written, without any edit that was
+  waiting on a collision. q asks first.
+- A resumed plan has to fit the listing that it was made from. The new plan starts from that listing
+  too, so it replaces the old one and doesn't follow it. Undo doesn't reach earlier sessions.
+- A folder that the undo script makes again has default permissions and times.
