@@ -1,6 +1,8 @@
 // A Session runs the view with no terminal.
-import ./model_drive { Drive }
+import random
+import ./model_drive { Drive, Entry }
 import ./samples { shown, tree_of }
+import ./screen_reader
 
 const up = "\x1b[A"
 const down = "\x1b[B"
@@ -152,7 +154,7 @@ test "the plan follows each edit, below the outline or beside it" {
   expect screen.text.contains("Plan: 0 steps")
 }
 
-test "whatever keys are pressed, the plan gives the tree on screen" (choices: List<u8>) {
+test "whatever keys are pressed, the plan gives the tree in memory" (choices: List<u8>) {
   var screen = Screen("a/a/x a/x b/X b/a/ x")
   for choice in choices.first_items(60) {
     events = screen.session.active_events()
@@ -162,6 +164,104 @@ test "whatever keys are pressed, the plan gives the tree on screen" (choices: Li
     var drive = Drive(screen.app.first.paths())
     drive.run(screen.app.plan.steps)
     expect drive.paths() == screen.app.tree().paths()
+  }
+}
+
+// A sorted listing that names every folder, so that the model can start from it too.
+const cluttered = ".git/ .git/.keep .x a/ a/a/ a/a/b/ a/a/b/c/ a/a/b/c/x a/a/x a/x b/ b/X b/a/ e/ x"
+
+fn Screen.large(paths: Str) -> Screen {
+  var screen = Screen(paths)
+  screen.session.resize((260, 48))
+  screen.press("")
+  screen
+}
+
+fn Screen.open_all(edit self) {
+  @press("\x1b[H")
+  while @text.contains("▸") { @press("{down}{right}".repeat(8)) }
+}
+
+// Runs the plan that's drawn on a model of the listing. The outline that's drawn has to show each
+// thing on that drive once, with its true origin, unless it's in a folder that's drawn closed.
+fn Screen.expect_plan_gives_outline(self, listing: Str) {
+  var drive = Drive(listing.words().map(path => Text(path)))
+  drive.run(screen_reader.read_plan(@text))
+
+  rows = screen_reader.read_outline(@text)
+  closed = rows.filter(row => row.fold is :closed).map(row => row.entry)
+  in_sight = drive.entries.filter(entry => not closed.any(folder => is_below(entry, folder)))
+  expect rows.map(row => row.entry).sorted_by(entry => entry.path[..])
+    == in_sight.sorted_by(entry => entry.path[..])
+
+  for row in rows {
+    expect (row.fold is :has_nothing) == not drive.entries.any(entry => is_below(entry, row.entry))
+  }
+}
+
+fn is_below(entry: Entry, folder: Entry) -> Bool { entry.path.starts_with("{folder.path}/") }
+
+test "every path is drawn at its depth, even one whose name begins with a dot" {
+  var screen = Screen.large(cluttered)
+  screen.open_all()
+  drawn = screen_reader.read_outline(screen.text).map(row => row.entry)
+  expect Drive { entries: drawn }.paths().join(" ") == cluttered
+}
+
+test "the plan that's drawn follows an undo and a redo" {
+  var screen = Screen.large("a")
+  screen.press("{down}r2\r")
+  expect screen_reader.read_plan(screen.text) == [:move("a", "a2")]
+  screen.press("u")
+  expect screen_reader.read_plan(screen.text).is_empty()
+  screen.press("U")
+  expect screen_reader.read_plan(screen.text) == [:move("a", "a2")]
+}
+
+fn Screen.select_at_random(edit self, edit rng: random.Rng) {
+  @app.outline.select_row(rng.below(@app.outline.rows.size))
+}
+
+// Makes a whole edit, since single keys at random seldom add up to one.
+fn Screen.edit_at_random(edit self, edit rng: random.Rng) {
+  typed = "{clear}{["a", "A", "b", "x", ".x"][rng.below(5)]}\r"
+  @select_at_random(edit rng)
+  match rng.below(12) {
+    0 | 1 => @press("r{typed}")
+    2 => @press("n{typed}")
+    3 => @press("d")
+    4 => @press(left)
+    5 | 6 => @press("u")
+    7 => @press("U")
+    else => {
+      @press(" ")
+      @select_at_random(edit rng)
+      @press(if rng.below(3) == 0 { "g" } else { "m" })
+    }
+  }
+
+  loop {
+    if @app.prompt is not none { @press(escape) }
+    if @app.staging.collision is none { break }
+    answers: List<Text> = ["g", "k", "s", "l", "a", "r2\r", "e3\r", escape]
+    @press(answers[rng.below(answers.size)])
+  }
+
+  if rng.below(2) == 0 { @press(escape) }
+}
+
+test "after any edits, the plan that's drawn gives the outline that's drawn" {
+  set_time_limit(120s)
+  for seed in 0..30 {
+    var rng = random.new(seed), screen = Screen.large(cluttered)
+    screen.open_all()
+    for _ in 0..20 {
+      screen.edit_at_random(edit rng)
+      screen.expect_plan_gives_outline(cluttered)
+    }
+
+    screen.open_all()
+    screen.expect_plan_gives_outline(cluttered)
   }
 }
 
