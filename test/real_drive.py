@@ -6,6 +6,7 @@ import sys
 from pathlib import Path
 
 sys.dont_write_bytecode = True
+from drive import run, state
 from keeper import find, rename, type_keys
 
 HOSTILE = "-rf it's $(touch pwned) `x` \"é\" \\*"
@@ -22,20 +23,6 @@ FILES = {
     "Pictures/cat": "Photos/cat",
     HOSTILE: f"-new/{HOSTILE}",
 }
-
-
-def state():
-    """Every path on the drive, with a file's contents or None for a folder."""
-    return {
-        str(path.relative_to("drive")): None if path.is_dir() else path.read_text()
-        for path in Path("drive").rglob("*")
-    }
-
-
-def run(script, *first_step, exit_code=0):
-    result = subprocess.run(["sh", script, "drive", *first_step], capture_output=True, text=True)
-    assert result.returncode == exit_code, result
-    return result.stderr
 
 
 def follow(advice, label):

@@ -1,0 +1,48 @@
+"""Helps the scripts here to run written plans on real files, in a folder called drive."""
+import os
+import shlex
+import shutil
+import subprocess
+from pathlib import Path
+
+from keeper import type_keys
+
+
+def state(top="drive"):
+    """Every path, with a file's contents, a link's target after an arrow, or None for a folder."""
+    def contents(path):
+        if path.is_symlink():
+            return f"-> {os.readlink(path)}"
+        return None if path.is_dir() else path.read_bytes().decode()
+
+    return {str(path.relative_to(top)): contents(path) for path in Path(top).rglob("*")}
+
+
+def fill(entries, top="drive"):
+    """Makes the drive afresh, from what `state` would return."""
+    shutil.rmtree(top, ignore_errors=True)
+    os.mkdir(top)
+    for path, contents in sorted(entries.items()):
+        if contents is None:
+            Path(top, path).mkdir()
+        elif contents.startswith("-> "):
+            Path(top, path).symlink_to(contents[3:])
+        else:
+            Path(top, path).write_text(contents)
+
+
+def write_scripts(entries, steps):
+    """Has the program write the plan that has these steps' effect. Returns it and its undo."""
+    shutil.rmtree("plans", ignore_errors=True)
+    lines = [path + ("/" if contents is None else "") for path, contents in entries.items()]
+    Path("listing.txt").write_text("".join(f"{line}\n" for line in lines))
+    Path("wanted.sh").write_text("\n# The steps\n" + "\n".join(map(shlex.join, steps)))
+    type_keys(["listing.txt", "--resume", "wanted.sh", "--out", "plans"], "wq")
+    return "plans/plan-1.sh", "plans/undo-1.sh"
+
+
+def run(script, *first_step, exit_code=0, shell="sh"):
+    """Returns what the script printed on standard error."""
+    result = subprocess.run([shell, script, "drive", *first_step], capture_output=True, text=True)
+    assert result.returncode == exit_code, result
+    return result.stderr
