@@ -33,4 +33,5 @@
   waiting on a collision. q asks first.
 - A resumed plan has to fit the listing that it was made from. The new plan starts from that listing
   too, so it replaces the old one and doesn't follow it. Undo doesn't reach earlier sessions.
+- A script stops at a step whose path goes through a symbolic link. A link itself moves like a file.
 - A folder that the undo script makes again has default permissions and times.

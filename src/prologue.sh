@@ -28,8 +28,19 @@ begin_step() {
 
 exists() { [ -e "./$1" ] || [ -L "./$1" ]; }
 
+# A link in place of a folder would lead the step somewhere else, perhaps off the drive.
+stop_at_links() {
+  for above in "$@"; do
+    while [ "${above%/*}" != "$above" ]; do
+      above=${above%/*}
+      [ ! -L "./$above" ] || stop "$above is a link, and not a folder"
+    done
+  done
+}
+
 move() {
   begin_step move "$1" to "$2" || return 0
+  stop_at_links "$1" "$2"
   exists "$1" || stop "$1 doesn't exist"
   ! exists "$2" || stop "$2 already exists"
   mv -n "./$1" "./$2" && ! exists "$1" || stop "$1 couldn't be moved"
@@ -37,10 +48,12 @@ move() {
 
 make_folder() {
   begin_step make "$1" || return 0
+  stop_at_links "$1"
   mkdir "./$1" || stop "$1 couldn't be made"
 }
 
 remove_folder() {
   begin_step remove "$1" || return 0
+  stop_at_links "$1"
   rmdir "./$1" || stop "$1 couldn't be removed"
 }

@@ -1,6 +1,7 @@
 #!/usr/bin/env python3
 """Runs each kind of step on a drive that has changed since it was listed, in each way that makes
 the step unsafe. The script has to stop there, and leave the drive as it found it."""
+import os
 import sys
 
 sys.dont_write_bytecode = True
@@ -8,7 +9,10 @@ from drive import fill, run, state, write_scripts
 
 LISTED = {"from": None, "from/item": "the item", "from/empty": None, "to": None, "zz": None}
 FOLDER, FILE = None, "precious"
-LINK_TO_FOLDER, BROKEN_LINK = "-> ../zz", "-> nowhere"
+LINK_TO_FOLDER, BROKEN_LINK = f"-> {os.path.abspath('elsewhere')}", "-> nowhere"
+
+# The link leads off the drive, to a folder in which every step would work.
+ELSEWHERE = {"item": "another item", "empty": None}
 
 
 def without(gone):
@@ -21,7 +25,7 @@ def having(path, *things):
 
 
 def lacking_folder(path):
-    return [without(path), *having(path, FILE, BROKEN_LINK)]
+    return [without(path), *having(path, FILE, LINK_TO_FOLDER, BROKEN_LINK)]
 
 
 def taken(path):
@@ -30,20 +34,21 @@ def taken(path):
 
 CASES = {
     ("make_folder", "to/new"): [*taken("to/new"), *lacking_folder("to")],
-    ("move", "from/item", "to/item"): [
-        *taken("to/item"), *lacking_folder("to"), *lacking_folder("from"), without("from/item")],
-    ("move", "from/empty", "to/empty"): [*taken("to/empty"), *lacking_folder("to")],
+    ("move", "from/item", "to/new"): [
+        *taken("to/new"), *lacking_folder("to"), *lacking_folder("from"), without("from/item")],
+    ("move", "from/empty", "to/new"): [*taken("to/new"), *lacking_folder("to")],
     ("remove_folder", "from/empty"): [
-        *lacking_folder("from/empty"), *lacking_folder("from"),
-        *having("from/empty", LINK_TO_FOLDER), *taken("from/empty/late")],
+        *lacking_folder("from/empty"), *lacking_folder("from"), *taken("from/empty/late")],
 }
 
 
 def expect_stop(script, changed):
     fill(changed)
+    fill(ELSEWHERE, "elsewhere")
     advice = run(script, exit_code=1)
     assert "Stopped before step 1 of " in advice and "To go back" not in advice, advice
     assert state() == changed, (changed, state())
+    assert state("elsewhere") == ELSEWHERE, (changed, state("elsewhere"))
 
 
 for step, changed_drives in CASES.items():
@@ -62,3 +67,15 @@ for step, changed_drives in CASES.items():
     # The undo begins by making the folder that the plan removed.
     for thing in [FOLDER, FILE]:
         expect_stop(undo, {**last, "zz": thing})
+
+# The link may be any of the folders on the way.
+DEEP = {"a": None, "a/empty": None}
+plan, _ = write_scripts(DEEP, [("make_folder", "a/empty/new")])
+expect_stop(plan, {"a": LINK_TO_FOLDER})
+
+# A link that's in the listing is moved like a file.
+LINKED = {"link": LINK_TO_FOLDER, "to": None}
+plan, _ = write_scripts(LINKED, [("move", "link", "to/link")])
+fill(LINKED)
+run(plan)
+assert state() == {"to": None, "to/link": LINK_TO_FOLDER}, state()
