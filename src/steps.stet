@@ -1,7 +1,7 @@
 // The steps of a plan, and what they do to a tree. Steps go by path, as they will on the drive, so
 // replaying them checks the planner without trusting its ids.
 import ./name { Name }
-import ./tree { Id, Place, Refusal, Tree, top }
+import ./tree { Id, Place, Refusal, Route, Tree, top }
 
 pub type Step = make_folder(path: Text) | move(from: Text, to: Text) | remove_folder(path: Text)
 
@@ -64,14 +64,34 @@ fn free_place(tree: Tree, path: Str) -> Place {
 // Returns true if both trees have the same paths, with the same file at each. So two files that
 // have traded names make a difference.
 pub fn is_same_layout(one: Tree, other: Tree) -> Bool {
+  claim result == every route: Route { one.entry(route.names) == other.entry(route.names) }
+
+  spec is_same = tree.is_alike_below(one, top, other, top)
+  prove is_same == every route: Route { one.entry(route.names) == other.entry(route.names) }
   var folders: List<(Id, Id)> = [(top, top)]
   while folders.pop() is some((folder, twin_folder)) {
+    invariant are_folders(one, other, folders)
+    invariant is_same == are_alike(one, other, folders)
+
+    proof tree.alike_by_count(one, folder, other, twin_folder)
+    spec earlier = folders
     children = one.children(folder)
     if children.size != other.children(twin_folder).size { return false }
-    for child in children {
+    for at, child in children {
+      invariant are_folders(one, other, folders)
+      invariant are_alike(one, other, folders)
+        == (are_alike(one, other, earlier)
+          and every i in 0..at { tree.has_twin(one, children[i], other, twin_folder) })
+
       child_name = one.name(child)
+      prove if is_same { tree.has_twin(one, child, other, twin_folder) }
       twin = other.occupant(Place { folder: twin_folder, name: child_name }) else return false
+      proof tree.files_are_alike(one, child, other, twin)
       if other.name(twin) != child_name or other.kind(twin) != one.kind(child) { return false }
+      prove other.child_named(twin_folder, child_name.text.bytes) == twin
+      prove tree.has_twin(one, child, other, twin_folder)
+        == tree.is_alike_below(one, child, other, twin)
+      prove if is_same { one.entry_of(child) == other.entry_of(twin) }
       match one.kind(child) {
         :file => if child != twin { return false }
         :folder => folders.push((child, twin))
@@ -80,4 +100,17 @@ pub fn is_same_layout(one: Tree, other: Tree) -> Bool {
   }
 
   true
+}
+
+spec fn are_folders(one: Tree, other: Tree, pairs: [(Id, Id)]) -> Bool {
+  every pair in pairs {
+    pair.0 < one.id_count()
+      and pair.1 < other.id_count()
+      and one.entry_of(pair.0) is :folder
+      and other.entry_of(pair.1) is :folder
+  }
+}
+
+spec fn are_alike(one: Tree, other: Tree, pairs: [(Id, Id)]) -> Bool {
+  every pair in pairs { tree.is_alike_below(one, pair.0, other, pair.1) }
 }

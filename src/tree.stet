@@ -1,5 +1,7 @@
 // A tree of files and folders. Each has an id that stays the same wherever it goes, which is how
 // the planner tells what has moved.
+part proofs/tree
+
 import ./name { Name }
 
 pub type Id = Size
@@ -107,6 +109,54 @@ pub proof fn names_never_collide(tree: Tree, one: Id, other: Id) {
 
   claim if tree.place(one) is some(first) and tree.place(other) is some(second) {
     first.folder != second.folder or name.key_of(first.name.text) != name.key_of(second.name.text)
+  }
+}
+
+// What's at a path. One folder is as good as another, but each file is itself.
+pub spec type Entry = nothing | folder | file(id: Int)
+
+// The names on the way to something, so that a claim can speak of every path.
+pub spec data Route { names: List<List<u8>> }
+
+pub spec fn names_of(path: [u8]) -> [[u8]] {
+  if path.size == 0 { [] } else { path.parts('/') }
+}
+
+// Goes by each item's own place and spelling, and not by the keys in `children`.
+pub spec fn Tree.child_named(self, folder: Int, text: [u8]) -> Int? {
+  opaque
+
+  claim if result is some(id) { 0 < id < @items.size and is_named(@items[id], folder, text) }
+  claim every id, item in @items {
+    if is_named(item, folder, text) { result == id }
+  }
+
+  @items.find_where(item => is_named(item, folder, text))
+}
+
+spec fn is_named(item: Item, folder: Int, text: [u8]) -> Bool {
+  item.place is some(place) and place.folder == folder and place.name.text.bytes == text
+}
+
+// Goes down from `start`, a name at a time.
+pub spec fn Tree.id_at(self, start: Int, names: [[u8]]) -> Int? {
+  decreases names.size
+
+  if names.size == 0 { return start }
+  @child_named(try @id_at(start, names[..names.size - 1]), names[names.size - 1])
+}
+
+pub spec fn Tree.entry_of(self, found: Int?) -> Entry {
+  id = found else return :nothing
+  if @items.get(id)?.kind == :file { :file(id) } else { :folder }
+}
+
+pub spec fn Tree.entry(self, names: [[u8]]) -> Entry { @entry_of(@id_at(top, names)) }
+
+// Every path leads to the same file in both trees, or to a folder in both, or to nothing.
+pub spec fn is_alike_below(one: Tree, folder: Int, other: Tree, twin: Int) -> Bool {
+  every route: Route {
+    one.entry_of(one.id_at(folder, route.names)) == other.entry_of(other.id_at(twin, route.names))
   }
 }
 
@@ -251,9 +301,18 @@ pub fn Tree.relocate(edit self, id: Id, to: Place?) {
 
 // Returns what's at this path, which has to be spelled exactly as it is in the tree.
 pub fn Tree.find(self, path: Str) -> Id? {
+  claim result == @id_at(top, names_of(path))
+
   if path.is_empty() { return top }
   var id: Id = top
+  spec var left = names_of(path)
   for part in path.split('/') {
+    invariant id < @items.size
+    invariant @id_at(top, names_of(path)) == @id_at(id, left)
+    invariant left == _rest.remaining()
+
+    proof begins_with_a_child(self, id, left)
+    spec left = left[1..]
     id = try @items[id].children.get(name.key_of(part))
     if @place(id)?.name.text != part { return none }
   }
