@@ -4,6 +4,15 @@ import unicode
 // Two names collide if their keys are equal.
 pub type Name { pub readonly text: Text, pub readonly key: Text }
   claim @key == key_of(@text)
+  claim is_proper(@text)
+
+// In a path, it stands for one thing in its folder. In a script, it stays on one line.
+pub spec fn is_proper(text: [u8]) -> Bool {
+  text != ""
+    and text != "."
+    and text != ".."
+    and every byte in text { byte is not ('/' | '\n' | '\0') }
+}
 
 pub table Problem | message: Str {
   empty           | "a name can't be empty"
@@ -13,6 +22,9 @@ pub table Problem | message: Str {
 }
 
 pub fn Name.parse(text: Str) -> Name {
+  claim succeeds == is_proper(text)
+  claim if succeeds { result.text == text }
+
   if text.is_empty() { fail Problem.empty }
   if text == "." or text == ".." { fail Problem.dots }
   if text.has('/') { fail Problem.slash }

@@ -1,7 +1,11 @@
 // The steps of a plan, and what they do to a tree. Steps go by path, as they will on the drive, so
 // replaying them checks the planner without trusting its ids.
+import ./drive
 import ./name { Name }
-import ./tree { Id, Place, Refusal, Route, Tree, top }
+import ./tree {
+  Id, Place, Refusal, Route, Tree, begins_with_a_child, found_is_present, is_within_by_path,
+  names_of, prefix_by_last, top,
+}
 
 pub type Step = make_folder(path: Text) | move(from: Text, to: Text) | remove_folder(path: Text)
 
@@ -22,7 +26,19 @@ pub fn undo_of(steps: [Step]) -> List<Step> { steps.reversed().map(step => step.
 
 // Returns the tree that the steps leave, or fails at the first one that isn't safe.
 pub fn replay(take tree: Tree, steps: [Step]) -> Tree {
+  claim succeeds == drive.is_safe(old tree, steps)
+  claim if succeeds { drive.after(old tree, steps).matches(result) }
+
   for index, step in steps {
+    invariant drive.is_safe(old tree, steps[..index])
+    invariant drive.after(old tree, steps[..index]).matches(tree)
+
+    proof drive.step_goes_by_paths(
+      drive.after(old tree, steps[..index]),
+      drive.after(tree, []),
+      step,
+    )
+    prove steps[..index] + [step] == steps[..index + 1]
     apply(edit tree, step) catch e {
       reason: Text = match e {
         Unsafe(problem) => problem.reason
@@ -38,11 +54,49 @@ pub fn replay(take tree: Tree, steps: [Step]) -> Tree {
 }
 
 fn apply(edit tree: Tree, step: Step) {
+  claim succeeds == drive.after(old tree, []).allows(step)
+  claim if succeeds { drive.after(old tree, [step]).matches(tree) }
+
   match step {
-    :make_folder(path) => _ = tree.add(:folder, free_place(tree, path))
-    :move(from, to) => tree.relocate(existing(tree, from), free_place(tree, to))
-    :remove_folder(path) => tree.relocate(existing(tree, path), none)
+    :make_folder(path) => make_folder(edit tree, path)
+    :move(from, to) => move(edit tree, from, to)
+    :remove_folder(path) => remove_folder(edit tree, path)
   }
+}
+
+fn make_folder(edit tree: Tree, path: Text) {
+  claim succeeds == drive.after(old tree, []).has_room_for(names_of(path))
+  claim if succeeds { drive.after(old tree, [:make_folder(path)]).matches(tree) }
+
+  place = free_place(tree, path)
+  proof found_is_present(tree, names_of(path)[..names_of(path).size - 1])
+  _id = tree.add(:folder, place)
+  proof drive.step_is_taken(old tree, :make_folder(path), _id, tree)
+}
+
+fn move(edit tree: Tree, from: Text, to: Text) {
+  claim succeeds == drive.after(old tree, []).allows(:move(from, to))
+  claim if succeeds { drive.after(old tree, [:move(from, to)]).matches(tree) }
+
+  (id, place) = (existing(tree, from), free_place(tree, to))
+  spec folder = names_of(to)[..names_of(to).size - 1]
+  proof found_is_present(tree, names_of(from))
+  proof found_is_present(tree, folder)
+  proof is_within_by_path(tree, folder, names_of(from))
+  proof prefix_by_last(names_of(from), names_of(to))
+  tree.relocate(id, place)
+  proof drive.step_is_taken(old tree, :move(from, to), id, tree)
+}
+
+fn remove_folder(edit tree: Tree, path: Text) {
+  claim succeeds == drive.after(old tree, []).allows(:remove_folder(path))
+  claim if succeeds { drive.after(old tree, [:remove_folder(path)]).matches(tree) }
+
+  id = existing(tree, path)
+  proof found_is_present(tree, names_of(path))
+  proof drive.empty_has_no_children(tree, names_of(path), id)
+  tree.relocate(id, none)
+  proof drive.step_is_taken(old tree, :remove_folder(path), id, tree)
 }
 
 fn existing(tree: Tree, path: Str) -> Id {
@@ -51,12 +105,30 @@ fn existing(tree: Tree, path: Str) -> Id {
 
 // A step can't even change a name's own capitalization, since some drives see that as an overwrite.
 fn free_place(tree: Tree, path: Str) -> Place {
+  spec names = names_of(path)
+  claim if succeeds {
+    names.size > 0
+      and tree.id_at(top, names[..names.size - 1]) == result.folder
+      and names[names.size - 1] == result.name.text.bytes
+      and tree.id_at(top, names) is none
+      and tree.occupant(result) is none
+  }
+
+  claim drive.after(tree, []).has_room_for(names)
+    == (succeeds and tree.entry_of(result.folder) is :folder)
+
+  proof drive.splits_at_last_slash(path)
+  if path.starts_with("/") {
+    proof begins_with_a_child(tree, top, names[..names.size - 1])
+  }
+
   if path.starts_with("/") { fail Unsafe { reason: "{path} is outside the top folder" } }
   place = match path.cut_last('/') {
     (folder, some(last)) => Place { folder: existing(tree, folder), name: Name.parse(last) }
     (_, none) => Place { folder: top, name: Name.parse(path) }
   }
 
+  proof drive.room_is_a_free_key(tree, names, place)
   if tree.occupant(place) is not none { fail Unsafe { reason: "{path} is taken" } }
   place
 }

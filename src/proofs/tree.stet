@@ -156,3 +156,151 @@ pub proof fn files_are_alike(one: Tree, id: Int, other: Tree, twin: Int) {
     alike_by_children(one, id, other, twin)
   }
 }
+
+// Whatever is found exists, and is in a folder.
+pub proof fn found_is_present(tree: Tree, names: [[u8]]) {
+  claim if tree.id_at(top, names) is some(id) {
+    0 <= id < tree.items.size
+      and (id == top) == (names.size == 0)
+      and (id == top or tree.items[id].place is not none)
+  }
+}
+
+pub proof fn has_one_path(tree: Tree, one: [[u8]], other: [[u8]]) {
+  decreases one.size
+  claim if tree.id_at(top, one) is some(id) and tree.id_at(top, other) == id { one == other }
+
+  if one.size > 0 and other.size > 0 {
+    has_one_path(tree, one[..one.size - 1], other[..other.size - 1])
+    prove one == one[..one.size - 1] + [one[one.size - 1]]
+    prove other == other[..other.size - 1] + [other[other.size - 1]]
+  }
+}
+
+// One thing is inside another just if its path begins with the other's.
+pub proof fn is_within_by_path(tree: Tree, inner: [[u8]], outer: [[u8]]) {
+  decreases inner.size
+  claim if tree.id_at(top, inner) is some(id) and tree.id_at(top, outer) is some(folder) {
+    leads_to(tree.items, tree.ranks.of, id, folder) == outer.is_prefix_of(inner)
+  }
+
+  has_one_path(tree, inner, outer)
+  if inner.size > 0 {
+    is_within_by_path(tree, inner[..inner.size - 1], outer)
+    prefix_by_last(outer, inner)
+  }
+}
+
+pub proof fn prefix_by_last(head: [[u8]], path: [[u8]]) {
+  require path.size > 0
+  claim head.is_prefix_of(path) == (head == path or head.is_prefix_of(path[..path.size - 1]))
+}
+
+// Only `id` has another place, or is new.
+pub spec fn differs_only_in(before: Tree, after: Tree, id: Int) -> Bool {
+  0 < id < after.items.size
+    and after.items.size == max(before.items.size, id + 1)
+    and id <= before.items.size
+    and every other, item in before.items {
+      after.items[other].kind == item.kind
+        and (other == id or after.items[other].place == item.place)
+    }
+}
+
+// `id` has the place that `path` stood for in the tree before, or has none if there's no path.
+pub spec fn has_arrived(before: Tree, after: Tree, id: Int, to: [[u8]]) -> Bool {
+  to.size > 0
+    and before.id_at(top, to[..to.size - 1]) is some(folder)
+    and before.id_at(top, to) is none
+    and after.child_named(folder, to[to.size - 1]) == id
+}
+
+proof fn child_after(before: Tree, after: Tree, id: Int, folder: Int, text: [u8]) {
+  require differs_only_in(before, after, id)
+  claim after.child_named(folder, text)
+    == if is_named(after.items[id], folder, text) {
+      some(id)
+    } else if before.child_named(folder, text) == id {
+      none
+    } else {
+      before.child_named(folder, text)
+    }
+}
+
+pub proof fn after_a_move(
+  before: Tree,
+  after: Tree,
+  id: Int,
+  from: [[u8]],
+  to: [[u8]],
+  path: [[u8]],
+) {
+  require differs_only_in(before, after, id), before.id_at(top, from) == id
+  require has_arrived(before, after, id, to), not from.is_prefix_of(to)
+  decreases path.size
+  claim after.id_at(top, path)
+    == if to.is_prefix_of(path) {
+      before.id_at(top, from + path[to.size..])
+    } else if from.is_prefix_of(path) {
+      none
+    } else {
+      before.id_at(top, path)
+    }
+
+  if path.size > 0 {
+    spec up = path[..path.size - 1]
+    spec last = path[path.size - 1]
+    spec target = to[..to.size - 1]
+    after_a_move(before, after, id, from, to, up)
+    prefix_by_last(to, path)
+    prefix_by_last(from, path)
+    prefix_by_last(from, to)
+    if after.id_at(top, up) is some(folder) { child_after(before, after, id, folder, last) }
+    if to.is_prefix_of(up) {
+      spec source = from + up[to.size..]
+      prove from + path[to.size..] == source + [last]
+      prove (source + [last])[..source.size] == source
+      prove from.is_prefix_of(source)
+      has_one_path(before, source, target)
+      has_one_path(before, source + [last], from)
+    } else if path == to {
+      prove from + path[to.size..] == from
+    } else {
+      has_one_path(before, up, target)
+      has_one_path(before, path, from)
+      prove path == up + [last] and to == target + [to[to.size - 1]]
+    }
+  }
+}
+
+pub proof fn after_making(before: Tree, after: Tree, id: Int, made: [[u8]], path: [[u8]]) {
+  require differs_only_in(before, after, id), id == before.items.size
+  require has_arrived(before, after, id, made)
+  decreases path.size
+  claim after.id_at(top, path) == if path == made { some(id) } else { before.id_at(top, path) }
+
+  if path.size > 0 {
+    spec up = path[..path.size - 1]
+    spec last = path[path.size - 1]
+    after_making(before, after, id, made, up)
+    if after.id_at(top, up) is some(folder) { child_after(before, after, id, folder, last) }
+    has_one_path(before, up, made[..made.size - 1])
+    found_is_present(before, made[..made.size - 1])
+    prove path == up + [last] and made == made[..made.size - 1] + [made[made.size - 1]]
+  }
+}
+
+pub proof fn after_removing(before: Tree, after: Tree, id: Int, gone: [[u8]], path: [[u8]]) {
+  require differs_only_in(before, after, id), before.id_at(top, gone) == id
+  require after.items[id].place is none
+  decreases path.size
+  claim after.id_at(top, path) == if path == gone { none } else { before.id_at(top, path) }
+
+  if path.size > 0 {
+    spec up = path[..path.size - 1]
+    spec last = path[path.size - 1]
+    after_removing(before, after, id, gone, up)
+    if before.id_at(top, up) is some(folder) { child_after(before, after, id, folder, last) }
+    has_one_path(before, path, gone)
+  }
+}

@@ -1,0 +1,153 @@
+// Lemmas that tie a tree's changes to what its steps mean on a drive.
+part of drive
+
+// A path is its folder's names, and one more.
+pub proof fn splits_at_last_slash(path: Str) {
+  claim if path.starts_with("/") { names_of(path).size > 1 and names_of(path)[0].size == 0 }
+  claim if not path.starts_with("/") and path.cut_last('/') is (folder, some(last)) {
+    names_of(path) == names_of(folder) + [last]
+  }
+
+  claim if path != "" and path.cut_last('/') is (_, none) { names_of(path) == [path.bytes] }
+
+  if path.cut_last('/') is (folder, some(last)) {
+    prove path.bytes == folder.bytes + ['/'] + last
+    parts_join(folder, '/', last)
+  } else {
+    parts_one(path, '/')
+  }
+}
+
+pub proof fn room_is_a_free_key(listed: Tree, path: [[u8]], place: tree.Place) {
+  require path.size > 0 and path[path.size - 1] == place.name.text.bytes
+  require listed.id_at(tree.top, path[..path.size - 1]) == place.folder
+  claim after(listed, []).has_room_for(path)
+    == (listed.entry_of(place.folder) is :folder and listed.occupant(place) is none)
+
+  spec folder = path[..path.size - 1]
+  prove every held: Name {
+    after(listed, []).entry(folder + [held.text.bytes])
+      == listed.entry_of(listed.child_named(place.folder, held.text.bytes))
+  } by {
+    prove (folder + [held.text.bytes])[..folder.size] == folder
+  }
+
+  tree.found_is_present(listed, folder)
+  if listed.occupant(place) is some(id) and listed.place(id) is some(held) {
+    prove listed.child_named(place.folder, held.name.text.bytes) == id
+    prove after(listed, []).entry(folder + [held.name.text.bytes]) is not :nothing
+  }
+}
+
+pub proof fn empty_has_no_children(listed: Tree, path: [[u8]], id: tree.Id) {
+  require listed.id_at(tree.top, path) == id
+  claim after(listed, []).is_empty_folder(path)
+    == (listed.entry_of(id) is :folder and listed.is_empty(id))
+
+  prove every held: Name {
+    after(listed, []).entry(path + [held.text.bytes])
+      == listed.entry_of(listed.child_named(id, held.text.bytes))
+  } by {
+    prove (path + [held.text.bytes])[..path.size] == path
+  }
+
+  tree.found_is_present(listed, path)
+  if listed.any_child(id) is some(child) and listed.place(child) is some(held) {
+    prove listed.child_named(id, held.name.text.bytes) == child
+    prove after(listed, []).entry(path + [held.name.text.bytes]) is not :nothing
+  }
+}
+
+// How one item's change of place shows at every path.
+pub proof fn step_is_taken(before: Tree, step: Step, id: Int, next: Tree) {
+  require tree.differs_only_in(before, next, id)
+  require match step {
+    :make_folder(made) => id == before.id_count()
+      and next.entry_of(id) is :folder
+      and tree.has_arrived(before, next, id, names_of(made))
+    :remove_folder(gone) => before.id_at(tree.top, names_of(gone)) == id and next.place(id) is none
+    :move(from, to) => before.id_at(tree.top, names_of(from)) == id
+      and tree.has_arrived(before, next, id, names_of(to))
+      and not names_of(from).is_prefix_of(names_of(to))
+  }
+
+  claim after(before, [step]).matches(next)
+
+  prove every route: Route {
+    after(before, [step]).entry(route.names) == next.entry(route.names)
+  } by {
+    tree.found_is_present(before, route.names)
+    match step {
+      :make_folder(made) => tree.after_making(before, next, id, names_of(made), route.names)
+      :remove_folder(gone) => tree.after_removing(before, next, id, names_of(gone), route.names)
+      :move(from, to) => {
+        tree.after_a_move(before, next, id, names_of(from), names_of(to), route.names)
+        if names_of(to).is_prefix_of(route.names) {
+          tree.found_is_present(before, names_of(from) + route.names[names_of(to).size..])
+        }
+      }
+    }
+  }
+}
+
+pub spec fn Drive.is_like(self, other: Drive) -> Bool {
+  every route: Route { @entry(route.names) == other.entry(route.names) }
+}
+
+proof fn alike_at(one: Drive, other: Drive, names: [[u8]]) {
+  require one.is_like(other)
+  claim one.entry(names) == other.entry(names)
+
+  spec route = Route { names }
+  prove one.entry(route.names) == other.entry(route.names)
+}
+
+// What a step may do, and what it does, depend only on what's at each path.
+pub proof fn step_goes_by_paths(one: Drive, other: Drive, step: Step) {
+  require one.is_like(other)
+  claim one.allows(step) == other.allows(step)
+  claim after(one.listed, one.done + [step]).is_like(after(other.listed, other.done + [step]))
+
+  match step {
+    :make_folder(made) => room_goes_by_paths(one, other, names_of(made))
+    :remove_folder(gone) => {
+      alike_at(one, other, names_of(gone))
+      alike_in(one, other, names_of(gone))
+    }
+    :move(from, to) => {
+      alike_at(one, other, names_of(from))
+      room_goes_by_paths(one, other, names_of(to))
+    }
+  }
+
+  prove (one.done + [step])[..one.done.size] == one.done
+  prove (other.done + [step])[..other.done.size] == other.done
+  prove every route: Route {
+    after(one.listed, one.done + [step]).entry(route.names)
+      == after(other.listed, other.done + [step]).entry(route.names)
+  } by {
+    if step is :move(from, to) and names_of(to).is_prefix_of(route.names) {
+      alike_at(one, other, names_of(from) + route.names[names_of(to).size..])
+    }
+  }
+}
+
+proof fn alike_in(one: Drive, other: Drive, folder: [[u8]]) {
+  require one.is_like(other)
+  claim every held: Name {
+    one.entry(folder + [held.text.bytes]) == other.entry(folder + [held.text.bytes])
+  } by {
+    alike_at(one, other, folder + [held.text.bytes])
+  }
+}
+
+proof fn room_goes_by_paths(one: Drive, other: Drive, path: [[u8]]) {
+  require one.is_like(other)
+  claim one.has_room_for(path) == other.has_room_for(path)
+
+  if path.size > 0 {
+    alike_at(one, other, path)
+    alike_at(one, other, path[..path.size - 1])
+    alike_in(one, other, path[..path.size - 1])
+  }
+}
