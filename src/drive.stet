@@ -67,3 +67,12 @@ pub spec fn is_safe(listed: Tree, plan: [Step]) -> Bool {
 pub spec fn Drive.matches(self, tree: Tree) -> Bool {
   every route: Route { @entry(route.names) == tree.entry(route.names) }
 }
+
+pub spec fn Drive.has_file(self, id: Int) -> Bool {
+  any route: Route { @entry(route.names) is :file(found) and found == id }
+}
+
+// The plan is safe on the first tree, and leaves exactly the last.
+pub spec fn leads(first: Tree, plan: [Step], last: Tree) -> Bool {
+  is_safe(first, plan) and after(first, plan).matches(last)
+}

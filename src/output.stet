@@ -7,8 +7,9 @@ import ./tree { Tree }
 
 // Returns the pair's number.
 pub fn write(folder: Path, first: Tree, last: Tree, plan: [Step]) -> Int {
-  // Nothing is saved that hasn't passed the check.
-  claim before save_pair(_, _, scripts) { script.leads_there_and_back(scripts, first, last) }
+  // Nothing is saved but a safe plan that gives the last tree, and a safe undo that gives the
+  // first.
+  claim before save_pair(_, _, scripts) { script.are_right(scripts, first, last) }
   claim never uses io.save_new except [save_pair]
 
   io.make_folders(folder)

@@ -1,6 +1,7 @@
 // A plan as a shell script, with one step on each line. The drive may have changed since it was
 // listed, so the script looks before each step, and stops at one that isn't safe.
 import shlex
+import ./drive
 import ./steps { Step }
 import ./tree { Tree }
 
@@ -16,9 +17,17 @@ pub fn plan_name(number: Int) -> Text { "plan-{number}.sh" }
 
 pub fn undo_name(number: Int) -> Text { "undo-{number}.sh" }
 
+// As `parse` reads them, the plan safely gives the last tree, and the undo safely gives the first.
+pub spec fn are_right(scripts: Scripts, first: Tree, last: Tree) -> Bool {
+  parse(scripts.plan) returns plan
+    and parse(scripts.undo) returns undo
+    and drive.leads(first, plan, last)
+    and drive.leads(last, undo, first)
+}
+
 // Both scripts are read back and replayed, so a fault in the planner can't reach the drive.
 pub fn make(first: Tree, last: Tree, plan: [Step], number: Int) -> Scripts {
-  claim if succeeds { leads_there_and_back(result, first, last) }
+  claim if succeeds { are_right(result, first, last) }
 
   scripts = Scripts {
     plan: render(plan, plan_name(number), undo_name(number)),
@@ -29,10 +38,14 @@ pub fn make(first: Tree, last: Tree, plan: [Step], number: Int) -> Scripts {
   scripts
 }
 
-pub fn leads_there_and_back(scripts: Scripts, first: Tree, last: Tree) -> Bool {
+fn leads_there_and_back(scripts: Scripts, first: Tree, last: Tree) -> Bool {
+  claim result == are_right(scripts, first, last)
+
   there = steps.replay(first, parse(scripts.plan)) catch _ { return false }
   if not steps.is_same_layout(there, last) { return false }
-  back = steps.replay(there, parse(scripts.undo)) catch _ { return false }
+  undo = parse(scripts.undo) catch _ { return false }
+  proof drive.plan_goes_by_paths(there, last, undo)
+  back = steps.replay(there, undo) catch _ { return false }
   steps.is_same_layout(back, first)
 }
 

@@ -29,9 +29,18 @@ pub fn replay(take tree: Tree, steps: [Step]) -> Tree {
   claim succeeds == drive.is_safe(old tree, steps)
   claim if succeeds { drive.after(old tree, steps).matches(result) }
 
+  // Whatever the rules for a step say, no plan that's accepted loses a file.
+  claim if succeeds {
+    every id in 0..(old tree).id_count() {
+      if (old tree).kind(id) is :file { drive.after(old tree, steps).has_file(id) }
+    }
+  }
+
   for index, step in steps {
     invariant drive.is_safe(old tree, steps[..index])
     invariant drive.after(old tree, steps[..index]).matches(tree)
+    invariant tree.id_count() >= (old tree).id_count()
+    invariant every id in 0..(old tree).id_count() { tree.kind(id) == (old tree).kind(id) }
 
     proof drive.step_goes_by_paths(
       drive.after(old tree, steps[..index]),
@@ -50,6 +59,7 @@ pub fn replay(take tree: Tree, steps: [Step]) -> Tree {
     }
   }
 
+  proof drive.has_every_file(drive.after(old tree, steps), tree)
   tree
 }
 

@@ -151,3 +151,28 @@ proof fn room_goes_by_paths(one: Drive, other: Drive, path: [[u8]]) {
     alike_in(one, other, path[..path.size - 1])
   }
 }
+
+pub proof fn plan_goes_by_paths(one: Tree, other: Tree, plan: [Step]) {
+  require every route: Route { one.entry(route.names) == other.entry(route.names) }
+  decreases plan.size
+  claim is_safe(one, plan) == is_safe(other, plan)
+  claim after(one, plan).is_like(after(other, plan))
+
+  if plan.last() is some(step) {
+    spec done = plan[..plan.size - 1]
+    plan_goes_by_paths(one, other, done)
+    step_goes_by_paths(after(one, done), after(other, done), step)
+    prove done + [step] == plan
+    prove every at in 0..plan.size { plan[..at] == done[..at] }
+  }
+}
+
+pub proof fn has_every_file(drive: Drive, same: Tree) {
+  require drive.matches(same)
+  claim every id in 0..same.id_count() {
+    if same.kind(id) is :file { drive.has_file(id) }
+  } by {
+    spec route = tree.route_to(same, id)
+    prove drive.entry(route.names) == same.entry(route.names)
+  }
+}

@@ -304,3 +304,13 @@ pub proof fn after_removing(before: Tree, after: Tree, id: Int, gone: [[u8]], pa
     has_one_path(before, path, gone)
   }
 }
+
+// Whatever has a place is at some path.
+pub spec fn route_to(tree: Tree, id: Id) -> Route {
+  require id < tree.items.size
+  decreases tree.ranks.of[id]
+  claim if id == top or tree.items[id].place is not none { tree.id_at(top, result.names) == id }
+
+  place = tree.items[id].place else return Route { names: [] }
+  Route { names: route_to(tree, place.folder).names + [place.name.text.bytes] }
+}
