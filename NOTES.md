@@ -27,6 +27,8 @@
 - Files are never removed or replaced. A merge removes each source folder that it empties, and a
   folder can't be merged into one below it.
 - Keeping both gives the arriving item a name such as "report (2).doc".
+- While an edit waits on a collision, the outline shows it half done, the plan is the one from before
+  it, and w does nothing.
 - With a file selected, "the selected folder" is the one that it's in.
 - Each write takes a number above that of every plan and undo in the output folder.
 - Ctrl-C, a hangup or SIGTERM writes a plan that hasn't been written, without any edit that was

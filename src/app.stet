@@ -28,7 +28,7 @@ pub type App {
   // While an edit waits on a collision, this is still the plan from before it.
   pub readonly plan: Frozen<Plan>,
   written: Written,
-  pub outline: Outline,
+  pub readonly outline: Outline,
   pub readonly marks: Set<Id> = Set(),
   // The marks that the edit in progress is using. They come back if it's canceled.
   used_marks: Set<Id> = Set(),
@@ -38,6 +38,9 @@ pub type App {
   pub is_confirming_quit: Bool = false,
   pub notice: Notice = Notice {},
 }
+  // Neither the rows nor the plan can fall behind the tree.
+  claim @outline.shows(@staging.tree())
+  claim if @staging.collision is none { @plan.value == planner.plan(@first.value, @staging.tree()) }
 
 // `last` is `first`, or what an earlier session's plan makes of it.
 pub fn App.new(take first: Tree, take last: Tree) -> App {
@@ -54,6 +57,8 @@ pub fn App.new(take first: Tree, take last: Tree) -> App {
 
 pub fn App.tree(self) -> read Tree { @staging.tree() }
 
+pub fn App.select_row(edit self, row: Size) { @outline.select_row(row) }
+
 pub fn App.open_selected(edit self) { @outline.open_selected(@staging.tree()) }
 
 pub fn App.close_selected(edit self) { @outline.close_selected(@staging.tree()) }
@@ -67,21 +72,26 @@ fn App.current_folder(self) -> Id {
 pub fn App.refuse(edit self, reason: Str) { @notice = Notice { text: reason, is_problem: true } }
 
 // Runs an edit, or the next part of one, and brings the rest of the state up to date.
-fn App.stage(edit self, action: nonblocking fn(edit Staging) -> Outcome fails Refusal) {
+inline fn App.stage(edit self, action: nonblocking fn(edit Staging) -> Outcome fails Refusal) {
   outcome = @staging.edit_value(action)
+  follow_tree(edit @outline, edit @plan, @first.value, @staging.value)
   if outcome is not :collided { @used_marks.clear() }
-  @follow_tree(match outcome {
+  @report_change(match outcome {
     :done(title) => title
     :unchanged => "nothing changed"
     :collided => ""
   })
 }
 
-fn App.follow_tree(edit self, notice: Str) {
+// It takes the fields, since an App that has fallen behind can't be passed to anything.
+fn follow_tree(edit outline: Outline, edit plan: Frozen<Plan>, first: Tree, staging: Staging) {
+  outline.refresh(staging.tree())
+  if staging.collision is none { plan = Frozen.of(planner.plan(first, staging.tree())) }
+}
+
+fn App.report_change(edit self, notice: Str) {
   @notice = Notice { text: notice }
   @marks.retain(id => @staging.tree().is_present(id))
-  @outline.refresh(@staging.tree())
-  if @staging.collision is none { @plan = Frozen.of(planner.plan(@first.value, @tree())) }
 }
 
 // Goes on to the next row, so that holding the key marks a run of items.
@@ -135,12 +145,14 @@ pub fn App.remove_selected(edit self) {
 
 pub fn App.undo(edit self) {
   title = @staging.edit_value(staging => staging.undo()) else return @refuse("nothing to undo")
-  @follow_tree("undone: {title}")
+  follow_tree(edit @outline, edit @plan, @first.value, @staging.value)
+  @report_change("undone: {title}")
 }
 
 pub fn App.redo(edit self) {
   title = @staging.edit_value(staging => staging.redo()) else return @refuse("nothing to redo")
-  @follow_tree("redone: {title}")
+  follow_tree(edit @outline, edit @plan, @first.value, @staging.value)
+  @report_change("redone: {title}")
 }
 
 pub fn App.settle(edit self, choice: Choice) {
@@ -150,8 +162,9 @@ pub fn App.settle(edit self, choice: Choice) {
 
 pub fn App.cancel_edit(edit self) {
   @staging.edit_value(staging => staging.cancel())
+  follow_tree(edit @outline, edit @plan, @first.value, @staging.value)
   @restore_marks()
-  @follow_tree("canceled, so nothing changed")
+  @report_change("canceled, so nothing changed")
 }
 
 pub fn App.ask(edit self, question: Question) {

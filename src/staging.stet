@@ -48,8 +48,11 @@ pub fn Staging.redo(edit self) -> Text? { @history.redo() }
 
 // `removed` is a folder to bring back, in place of making another.
 pub fn Staging.make_folder(edit self, place: Place, removed: Id? = none) -> Outcome {
+  claim if fails { identical(self, old self) }
+
   if @tree().occupant(place) is not none { fail Refusal.taken }
-  @history.relocate(removed else @history.reserve_folder(), place)
+  if not @tree().can_hold_items(place.folder) { fail Refusal.no_folder }
+  @relocate(removed else @history.reserve_folder(), place)
   @start("made {place.name.text}", [])
 }
 

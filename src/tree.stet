@@ -192,6 +192,9 @@ pub fn Tree.parent(self, id: Id) -> Id {
 
 pub fn Tree.is_present(self, id: Id) -> Bool { id == top or @place(id) is not none }
 
+// A file can't, and nor can a folder that has been removed or not made yet.
+pub fn Tree.can_hold_items(self, id: Id) -> Bool { @kind(id) is :folder and @is_present(id) }
+
 pub fn Tree.child_count(self, folder: Id) -> Size { @items[folder].children.size }
 
 pub fn Tree.is_empty(self, folder: Id) -> Bool { @child_count(folder) == 0 }
@@ -213,6 +216,8 @@ pub fn Tree.is_within(self, id: Id, folder: Id) -> Bool {
 
   var at = id
   while at != folder {
+    decreases @ranks.of.get(at) else 0
+
     place = @place(at) else return false
     at = place.folder
   }
@@ -243,7 +248,7 @@ pub fn Tree.paths(self) -> List<Text> {
 }
 
 pub fn Tree.add(edit self, kind: Kind, place: Place) -> Id {
-  if @kind(place.folder) is :file or not @is_present(place.folder) { fail Refusal.no_folder }
+  if not @can_hold_items(place.folder) { fail Refusal.no_folder }
   if @occupant(place) is not none { fail Refusal.taken }
   id = @items.size
   @items.push(Item { kind, place })
@@ -267,7 +272,7 @@ pub fn Tree.refusal(self, id: Id, to: Place?) -> Refusal? {
     return if @is_empty(id) { none } else { :not_empty }
   }
 
-  if @kind(place.folder) is :file or not @is_present(place.folder) { return :no_folder }
+  if not @can_hold_items(place.folder) { return :no_folder }
   if @is_within(place.folder, id) { return :inside_itself }
   if @occupant(place) is some(other) and other != id { return :taken }
   none

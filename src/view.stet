@@ -55,7 +55,7 @@ fn outline_panel(edit app: App) {
   ui.panel(title, () => {
     rows = copy app.outline.rows
     selected = ui.list("outline", rows.size, app.outline.selected, at => outline_row(app, rows[at]))
-    app.outline.select_row(selected)
+    app.select_row(selected)
   })
 }
 

@@ -130,6 +130,15 @@ test "a merge asks about collisions, and canceling gives the marks back" {
     and screen.app.marks.is_empty()
 }
 
+test "while a collision waits, no key writes, undoes or starts another edit" {
+  var screen = Screen("a/f a/g b/g")
+  screen.press("nnew\r\x1b[H{down}g{down}g")
+  screen.press(each("w", "u", "U", "d", "m", "n", "q"))
+  expect screen.text.contains("Arriving:  a/g") and screen.app.last_written() is none
+  expect shown(screen.app.tree()) == "a/ a/g b/ b/f b/g new/"
+  expect screen.app.plan.steps == [:make_folder("new")]
+}
+
 test "a move that's refused keeps the marks, and Esc clears them" {
   var screen = Screen("a/")
   screen.press("{down}mm")
@@ -219,7 +228,7 @@ test "the plan that's drawn follows an undo and a redo" {
 }
 
 fn Screen.select_at_random(edit self, edit rng: random.Rng) {
-  @app.outline.select_row(rng.below(@app.outline.rows.size))
+  @app.select_row(rng.below(@app.outline.rows.size))
 }
 
 // Makes a whole edit, since single keys at random seldom add up to one.
