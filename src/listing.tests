@@ -49,3 +49,34 @@ test "whatever is read can be listed and read again" (pieces: List<Piece>) {
   first = paths(listing) catch _ { return }
   expect paths(first.join("\n")) == first
 }
+
+const odd_names: List<Text> = ["a", "A", ".a", "#a", " a", "a ", "a\\b", "...", "é", "-"]
+
+// A line of a listing. Each number picks one of the names above.
+data Line { first: u8, rest: Below, has_slash: Bool, has_dot: Bool }
+type Below = List<u8> where it.size <= 3
+type Lines = List<Line> where it.size <= 8
+
+test "the tree has just the listed paths and their folders, unless two of those collide" (
+  lines: Lines,
+) {
+  var listing = "", expected = Set<Text>(), folders = Set<Text>()
+  for line in lines {
+    names = ([line.first] + line.rest).map(pick => odd_names[pick % odd_names.size])
+    path = names.join("/")
+    listing.add(
+      "{if line.has_dot { "./" } else { "" }}{path}{if line.has_slash { "/" } else { "" }}\n"
+    )
+    expected.add(path)
+    if line.has_slash { folders.add(path) }
+    for size in 1..names.size { folders.add(names[..size].join("/")) }
+  }
+
+  expected.add_all(folders)
+  if Set.of(expected.map(path => path.lower_ascii())).size < expected.size {
+    expect parse(listing) fails Invalid { .. }
+  } else {
+    expect paths(listing)
+      == expected.map(path => if folders.has(path) { "{path}/" } else { path }).sorted()
+  }
+}

@@ -74,6 +74,24 @@ test "names collide if they differ only in capitalization" {
   expect Name.parse(one).key == Name.parse(other).key
 }
 
+test "every letter collides with its other case" {
+  for code in 0..0x20000 {
+    letter = Char.of(u32(code)) else continue
+    text = "{letter}"
+    expect key_of(unicode.lower(text)) == key_of(text)
+
+    // Unicode's default rules keep Turkish's dotless i apart from I.
+    expect (key_of(unicode.upper(text)) == key_of(text)) == (letter != 'ı')
+  }
+}
+
+test "the shortcut for ASCII agrees with the full rule" {
+  for code in 0..128 {
+    text = "{Char(u8(code))}"
+    expect key_of(text) + key_of("é") == key_of("{text}é")
+  }
+}
+
 test "accents and spaces tell names apart" {
   expect key_of("resume") != key_of("résumé")
   expect key_of("notes") != key_of("notes ")

@@ -161,6 +161,11 @@ fn files_of(tree: Tree) -> List<Id> {
   reachable(tree).filter(id => tree.kind(id) is :file).sorted()
 }
 
+// It has ids as well as paths, so it shows if two files have traded places.
+fn snapshot(tree: Tree) -> List<(Text, Id)> {
+  reachable(tree).map(id => (tree.path(id), id)).sorted()
+}
+
 fn Staging.start_at_random(edit self, edit rng: random.Rng) -> Outcome {
   ids = reachable(@tree())
   folders = ids.filter(id => @tree().kind(id) is :folder)
@@ -203,15 +208,15 @@ fn Staging.edit_at_random(edit self, edit rng: random.Rng) -> Outcome {
   outcome
 }
 
-test "no edits lose a file, the plan gives what they left, and undo retraces them" {
+test "no edits lose a file, the plan gives what they left, and undo and redo retrace them" {
   set_time_limit(120s)
   for seed in 0..1500 {
     var rng = random.new(seed)
     first = tree_of("a/a/a/a a/a/b/a/ a/b/a/b/a a/b/b b/A/a b/A/b/b b/b/a/b c")
-    var staging = Staging(first), versions: List<List<Text>> = [first.paths()]
+    var staging = Staging(first), versions: List<List<(Text, Id)>> = [snapshot(first)]
     for _ in 0..8 {
-      if staging.edit_at_random(edit rng) is :done(_) { versions.push(staging.tree().paths()) }
-      expect versions.last() == staging.tree().paths()
+      if staging.edit_at_random(edit rng) is :done(_) { versions.push(snapshot(staging.tree())) }
+      expect versions.last() == snapshot(staging.tree())
         and files_of(staging.tree()) == files_of(first)
     }
 
@@ -220,9 +225,14 @@ test "no edits lose a file, the plan gives what they left, and undo retraces the
     drive.run(planner.plan(first, staging.tree()).steps)
     expect drive.paths() == staging.tree().paths()
 
-    while versions.pop() is some(version) {
-      expect staging.tree().paths() == version
-      expect (staging.undo() is none) == versions.is_empty()
+    for at, version in reverse versions {
+      expect snapshot(staging.tree()) == version
+      expect (staging.undo() is none) == (at == 0)
+    }
+
+    for at, version in versions {
+      expect snapshot(staging.tree()) == version
+      expect (staging.redo() is none) == (at == versions.size - 1)
     }
   }
 }
