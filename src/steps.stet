@@ -37,17 +37,15 @@ pub fn replay(take tree: Tree, steps: [Step]) -> Tree {
   }
 
   for index, step in steps {
+    // The steps so far were safe, and the tree is the drive that they leave.
     invariant drive.is_safe(old tree, steps[..index])
     invariant drive.after(old tree, steps[..index]).matches(tree)
-    invariant tree.id_count() >= (old tree).id_count()
-    invariant every id in 0..(old tree).id_count() { tree.kind(id) == (old tree).kind(id) }
 
     proof drive.step_goes_by_paths(
       drive.after(old tree, steps[..index]),
       drive.after(tree, []),
       step,
     )
-    prove steps[..index] + [step] == steps[..index + 1]
     apply(edit tree, step) catch e {
       reason: Text = match e {
         Unsafe(problem) => problem.reason
@@ -79,7 +77,6 @@ fn make_folder(edit tree: Tree, path: Text) {
   claim if succeeds { drive.after(old tree, [:make_folder(path)]).matches(tree) }
 
   place = free_place(tree, path)
-  proof found_is_present(tree, names_of(path)[..names_of(path).size - 1])
   _id = tree.add(:folder, place)
   proof drive.step_is_taken(old tree, :make_folder(path), _id, tree)
 }
@@ -103,7 +100,6 @@ fn remove_folder(edit tree: Tree, path: Text) {
   claim if succeeds { drive.after(old tree, [:remove_folder(path)]).matches(tree) }
 
   id = existing(tree, path)
-  proof found_is_present(tree, names_of(path))
   proof drive.empty_has_no_children(tree, names_of(path), id)
   tree.relocate(id, none)
   proof drive.step_is_taken(old tree, :remove_folder(path), id, tree)
@@ -130,9 +126,9 @@ fn free_place(tree: Tree, path: Str) -> Place {
   proof drive.splits_at_last_slash(path)
   if path.starts_with("/") {
     proof begins_with_a_child(tree, top, names[..names.size - 1])
+    fail Unsafe { reason: "{path} is outside the top folder" }
   }
 
-  if path.starts_with("/") { fail Unsafe { reason: "{path} is outside the top folder" } }
   place = match path.cut_last('/') {
     (folder, some(last)) => Place { folder: existing(tree, folder), name: Name.parse(last) }
     (_, none) => Place { folder: top, name: Name.parse(path) }

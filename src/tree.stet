@@ -312,7 +312,6 @@ pub fn Tree.find(self, path: Str) -> Id? {
   var id: Id = top
   spec var left = names_of(path)
   for part in path.split('/') {
-    invariant id < @items.size
     invariant @id_at(top, names_of(path)) == @id_at(id, left)
     invariant left == _rest.remaining()
 

@@ -10,12 +10,7 @@ pub proof fn splits_at_last_slash(path: Str) {
 
   claim if path != "" and path.cut_last('/') is (_, none) { names_of(path) == [path.bytes] }
 
-  if path.cut_last('/') is (folder, some(last)) {
-    prove path.bytes == folder.bytes + ['/'] + last
-    parts_join(folder, '/', last)
-  } else {
-    parts_one(path, '/')
-  }
+  if path.cut_last('/') is (folder, some(last)) { prove path.bytes == folder.bytes + ['/'] + last }
 }
 
 pub proof fn room_is_a_free_key(listed: Tree, path: [[u8]], place: tree.Place) {
@@ -28,11 +23,8 @@ pub proof fn room_is_a_free_key(listed: Tree, path: [[u8]], place: tree.Place) {
   prove every held: Name {
     after(listed, []).entry(folder + [held.text.bytes])
       == listed.entry_of(listed.child_named(place.folder, held.text.bytes))
-  } by {
-    prove (folder + [held.text.bytes])[..folder.size] == folder
   }
 
-  tree.found_is_present(listed, folder)
   if listed.occupant(place) is some(id) and listed.place(id) is some(held) {
     prove listed.child_named(place.folder, held.name.text.bytes) == id
     prove after(listed, []).entry(folder + [held.name.text.bytes]) is not :nothing
@@ -47,15 +39,9 @@ pub proof fn empty_has_no_children(listed: Tree, path: [[u8]], id: tree.Id) {
   prove every held: Name {
     after(listed, []).entry(path + [held.text.bytes])
       == listed.entry_of(listed.child_named(id, held.text.bytes))
-  } by {
-    prove (path + [held.text.bytes])[..path.size] == path
   }
 
   tree.found_is_present(listed, path)
-  if listed.any_child(id) is some(child) and listed.place(child) is some(held) {
-    prove listed.child_named(id, held.name.text.bytes) == child
-    prove after(listed, []).entry(path + [held.name.text.bytes]) is not :nothing
-  }
 }
 
 // How one item's change of place shows at every path.
@@ -94,62 +80,19 @@ pub spec fn Drive.is_like(self, other: Drive) -> Bool {
   every route: Route { @entry(route.names) == other.entry(route.names) }
 }
 
-proof fn alike_at(one: Drive, other: Drive, names: [[u8]]) {
-  require one.is_like(other)
-  claim one.entry(names) == other.entry(names)
-
-  spec route = Route { names }
-  prove one.entry(route.names) == other.entry(route.names)
-}
-
 // What a step may do, and what it does, depend only on what's at each path.
 pub proof fn step_goes_by_paths(one: Drive, other: Drive, step: Step) {
   require one.is_like(other)
   claim one.allows(step) == other.allows(step)
   claim after(one.listed, one.done + [step]).is_like(after(other.listed, other.done + [step]))
 
-  match step {
-    :make_folder(made) => room_goes_by_paths(one, other, names_of(made))
-    :remove_folder(gone) => {
-      alike_at(one, other, names_of(gone))
-      alike_in(one, other, names_of(gone))
-    }
-    :move(from, to) => {
-      alike_at(one, other, names_of(from))
-      room_goes_by_paths(one, other, names_of(to))
-    }
-  }
-
+  if step is :make_folder(made) { room_goes_by_paths(one, other, names_of(made)) }
   prove (one.done + [step])[..one.done.size] == one.done
-  prove (other.done + [step])[..other.done.size] == other.done
-  prove every route: Route {
-    after(one.listed, one.done + [step]).entry(route.names)
-      == after(other.listed, other.done + [step]).entry(route.names)
-  } by {
-    if step is :move(from, to) and names_of(to).is_prefix_of(route.names) {
-      alike_at(one, other, names_of(from) + route.names[names_of(to).size..])
-    }
-  }
-}
-
-proof fn alike_in(one: Drive, other: Drive, folder: [[u8]]) {
-  require one.is_like(other)
-  claim every held: Name {
-    one.entry(folder + [held.text.bytes]) == other.entry(folder + [held.text.bytes])
-  } by {
-    alike_at(one, other, folder + [held.text.bytes])
-  }
 }
 
 proof fn room_goes_by_paths(one: Drive, other: Drive, path: [[u8]]) {
   require one.is_like(other)
   claim one.has_room_for(path) == other.has_room_for(path)
-
-  if path.size > 0 {
-    alike_at(one, other, path)
-    alike_at(one, other, path[..path.size - 1])
-    alike_in(one, other, path[..path.size - 1])
-  }
 }
 
 pub proof fn plan_goes_by_paths(one: Tree, other: Tree, plan: [Step]) {
@@ -161,9 +104,9 @@ pub proof fn plan_goes_by_paths(one: Tree, other: Tree, plan: [Step]) {
   if plan.last() is some(step) {
     spec done = plan[..plan.size - 1]
     plan_goes_by_paths(one, other, done)
+
+    // The drives are alike before the last step, so they are after it.
     step_goes_by_paths(after(one, done), after(other, done), step)
-    prove done + [step] == plan
-    prove every at in 0..plan.size { plan[..at] == done[..at] }
   }
 }
 

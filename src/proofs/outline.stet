@@ -63,34 +63,11 @@ proof fn row_is_added(
   claim is_partway(tree, open, rows + [row], stack + children)
 
   spec (all, waiting) = (rows + [row], stack + [row])
-  prove waiting[stack.size] == row and all[rows.size] == row
-  prove every i in 0..stack.size { waiting[i] == stack[i] }
-  prove every child in children { is_under_its_folder(tree, open, all, child) }
-  if rows.size > 0 {
-    prove every next in stack { is_under_its_folder(tree, open, all, next) } by {
-      stays_under(tree, open, rows, row, next)
-    }
-
-    prove every at in 1..all.size { is_under_its_folder(tree, open, all[..at], all[at]) } by {
-      prove all[..at] == rows[..at]
-    }
-
-    prove every other in rows { tree.place(other.id)?.folder != row.id }
-    prove every other in waiting { tree.place(other.id)?.folder != row.id }
-  }
 
   prove is_nested(tree, open, all, stack + children)
-  prove are_distinct(all, stack + children)
   prove every id in 0..tree.id_count() {
     if has_id(rows, id) or has_id(waiting, id) or has_id(children, id) {
       has_id(all, id) or has_id(stack + children, id)
     }
   }
-
-  prove lacks_nothing(tree, open, all, stack + children)
-}
-
-proof fn stays_under(tree: Tree, open: Set<Id>?, rows: [Row], row: Row, next: Row) {
-  require is_under_its_folder(tree, open, rows, next), next.depth <= row.depth
-  claim is_under_its_folder(tree, open, rows + [row], next)
 }

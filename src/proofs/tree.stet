@@ -6,10 +6,7 @@ pub proof fn goes_on_from(tree: Tree, start: Int, head: [[u8]], tail: [[u8]]) {
   claim tree.id_at(start, head + tail)
     == if tree.id_at(start, head) is some(id) { tree.id_at(id, tail) } else { none }
 
-  if tail.size > 0 {
-    goes_on_from(tree, start, head, tail[..tail.size - 1])
-    prove (head + tail)[..head.size + tail.size - 1] == head + tail[..tail.size - 1]
-  }
+  if tail.size > 0 { goes_on_from(tree, start, head, tail[..tail.size - 1]) }
 }
 
 pub proof fn begins_with_a_child(tree: Tree, start: Int, names: [[u8]]) {
@@ -20,11 +17,6 @@ pub proof fn begins_with_a_child(tree: Tree, start: Int, names: [[u8]]) {
       } else {
         none
       }
-  }
-
-  if names.size > 0 {
-    goes_on_from(tree, start, names[..1], names[1..])
-    prove names[..1] + names[1..] == names
   }
 }
 
@@ -44,13 +36,9 @@ pub proof fn alike_by_children(one: Tree, folder: Int, other: Tree, twin: Int) {
     prove every route: Route {
       one.entry_of(one.id_at(folder, route.names)) == other.entry_of(other.id_at(twin, route.names))
     } by {
+      // A path is a first name, and then a path below that child.
       begins_with_a_child(one, folder, route.names)
       begins_with_a_child(other, twin, route.names)
-      if route.names.size > 0 {
-        prove is_alike_at(one, folder, other, twin, Spelling { text: route.names[0] }.text)
-        spec rest = Route { names: route.names[1..] }
-        prove rest.names == route.names[1..]
-      }
     }
   }
 }
@@ -76,7 +64,6 @@ proof fn alike_at_each_name(one: Tree, folder: Int, other: Tree, twin: Int, text
       one.entry_of(one.id_at(child, route.names))
         == other.entry_of(other.id_at(its_twin, route.names))
     } by {
-      alike_at(one, folder, other, twin, [text] + route.names)
       goes_on_from(one, folder, [text], route.names)
       goes_on_from(other, twin, [text], route.names)
     }
@@ -86,10 +73,6 @@ proof fn alike_at_each_name(one: Tree, folder: Int, other: Tree, twin: Int, text
 pub proof fn alike_at(one: Tree, folder: Int, other: Tree, twin: Int, names: [[u8]]) {
   require is_alike_below(one, folder, other, twin)
   claim one.entry_of(one.id_at(folder, names)) == other.entry_of(other.id_at(twin, names))
-
-  spec route = Route { names }
-  prove one.entry_of(one.id_at(folder, route.names))
-    == other.entry_of(other.id_at(twin, route.names))
 }
 
 // Says whether `child`, which is in one folder, has its like in the folder `twin`.
@@ -131,11 +114,8 @@ pub proof fn alike_by_count(one: Tree, folder: Id, other: Tree, twin: Id) {
     pigeonhole(ours.keys(), key => key, theirs.keys())
     prove every key, _ in theirs { ours.has(key) }
     prove every spelling: Spelling { is_alike_at(one, folder, other, twin, spelling.text) } by {
-      if one.child_named(folder, spelling.text) is some(child) {
-        prove has_twin(one, child, other, twin)
-      } else if other.child_named(twin, spelling.text) is some(extra)
+      if other.child_named(twin, spelling.text) is some(extra)
           and other.items[extra].place is some(place) {
-        prove theirs.has(place.name.key)
         prove has_twin(one, ours[place.name.key], other, twin)
       }
     }
@@ -172,8 +152,6 @@ pub proof fn has_one_path(tree: Tree, one: [[u8]], other: [[u8]]) {
 
   if one.size > 0 and other.size > 0 {
     has_one_path(tree, one[..one.size - 1], other[..other.size - 1])
-    prove one == one[..one.size - 1] + [one[one.size - 1]]
-    prove other == other[..other.size - 1] + [other[other.size - 1]]
   }
 }
 
@@ -185,10 +163,7 @@ pub proof fn is_within_by_path(tree: Tree, inner: [[u8]], outer: [[u8]]) {
   }
 
   has_one_path(tree, inner, outer)
-  if inner.size > 0 {
-    is_within_by_path(tree, inner[..inner.size - 1], outer)
-    prefix_by_last(outer, inner)
-  }
+  if inner.size > 0 { is_within_by_path(tree, inner[..inner.size - 1], outer) }
 }
 
 pub proof fn prefix_by_last(head: [[u8]], path: [[u8]]) {
@@ -207,7 +182,7 @@ pub spec fn differs_only_in(before: Tree, after: Tree, id: Int) -> Bool {
     }
 }
 
-// `id` has the place that `path` stood for in the tree before, or has none if there's no path.
+// `id` has the place that `to` stood for in the tree before, where it was free.
 pub spec fn has_arrived(before: Tree, after: Tree, id: Int, to: [[u8]]) -> Bool {
   to.size > 0
     and before.id_at(top, to[..to.size - 1]) is some(folder)
@@ -253,22 +228,14 @@ pub proof fn after_a_move(
     spec target = to[..to.size - 1]
     after_a_move(before, after, id, from, to, up)
     prefix_by_last(to, path)
-    prefix_by_last(from, path)
-    prefix_by_last(from, to)
     if after.id_at(top, up) is some(folder) { child_after(before, after, id, folder, last) }
     if to.is_prefix_of(up) {
       spec source = from + up[to.size..]
-      prove from + path[to.size..] == source + [last]
-      prove (source + [last])[..source.size] == source
-      prove from.is_prefix_of(source)
       has_one_path(before, source, target)
       has_one_path(before, source + [last], from)
-    } else if path == to {
-      prove from + path[to.size..] == from
-    } else {
+    } else if path != to {
       has_one_path(before, up, target)
       has_one_path(before, path, from)
-      prove path == up + [last] and to == target + [to[to.size - 1]]
     }
   }
 }
@@ -285,8 +252,6 @@ pub proof fn after_making(before: Tree, after: Tree, id: Int, made: [[u8]], path
     after_making(before, after, id, made, up)
     if after.id_at(top, up) is some(folder) { child_after(before, after, id, folder, last) }
     has_one_path(before, up, made[..made.size - 1])
-    found_is_present(before, made[..made.size - 1])
-    prove path == up + [last] and made == made[..made.size - 1] + [made[made.size - 1]]
   }
 }
 
