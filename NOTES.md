@@ -6,6 +6,10 @@
   refused, and every pair is named, to be renamed on the drive first.
 - **What form does a plan take?** The spec doesn't say. It's a shell script with a step on each
   line, so that it can be read and also run. The planner itself never touches the drive.
+- **Should a script look for a collision that appeared after the listing was made?** It asks the
+  drive whether a name is taken. So on a drive that tells capitals apart, a new "photos" doesn't
+  stop a step that makes "Photos". Nothing is overwritten, but rule 4 then holds only for what was
+  listed. Looking would mean reading a folder at every step, without Unicode's rules.
 
 ## Rules that must always hold
 1. No step overwrites anything, or uses a folder that doesn't exist yet.

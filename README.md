@@ -36,23 +36,53 @@ When a name is taken, in any capitalization, you can merge, keep both, swap, ren
 leave the item where it is, or cancel the whole edit.
 
 ## What's proved
+Each proof is about calls that return, so none of them rules out a panic.
+
+**The tree**
 - In every tree, whether on screen or between two steps, no folder holds two names that collide.
   Which names count as the same apart from capitalization is only tested.
+- No name is empty, is . or .., or has a slash, a line feed or a NUL in it.
 - No change to a tree drops a file, and every file is in a folder that leads up to the top.
 - In a tree, a move succeeds exactly when its folder exists, isn't inside what's moving, and has the
   name free. It displaces nothing else, and one that's refused changes nothing.
-- The program changes the disk only by making folders and new files. It saves a plan only
-  after its undo, and only if both have passed the check below. The files' names are only tested.
+
+**The outline and the plan beside it**
+- After every key, the outline's rows are the top folder and just what's in the open folders among
+  them. Each thing has one row, under its own folder and one level in.
+- Unless an edit is waiting on a collision, the plan is the planner's answer for the tree as it is
+  now, whatever has been edited, canceled, undone or redone.
+- Both proofs stop at the lists of rows and steps. Drawing those as text is only tested.
+
+**The check that a plan has to pass** (src/drive.stet defines these words by paths alone)
+- It accepts a list of steps exactly when each is safe in its turn. What a step moves exists, and
+  isn't the top or going inside itself. Where a step puts something, the folder exists and the name
+  is free in every capitalization. What a step removes is an empty folder. No plan that's accepted
+  loses a file.
+- It accepts a pair of scripts exactly when the plan is safe and gives the edited tree, and the undo
+  is then safe and gives the listing. Two trees are the same when every path, spelled exactly, leads
+  to the same file in both, or to a folder in both, or to nothing.
+- This is about the steps as reorg reads them back from a script, on a drive that matches the
+  listing. That a shell reads and runs them in the same way is only tested.
+
+**Writing**
+- The program changes the disk only by making folders and new files. It saves a plan only after its
+  undo, and only if the pair passes that check. The files' names are only tested, and so is that
+  the check is given the listing and the tree on screen.
 
 ## What's checked every time a plan is written
-Both scripts' steps are read back and replayed on the original listing. No step may overwrite
-anything or use a missing folder, the plan has to give exactly the edited tree, with each file where
-it was put, and the undo has to give the listing again. Otherwise nothing is written.
+The planner itself isn't proved. Its scripts go through the check above, and if they fail it,
+nothing is written.
 
 ## What's only tested
-That check itself, and that the planner always finds a plan that passes it, which is tried on
-thousands of random rearrangements against a plain model of a drive. So are reading a listing,
-merging, undo and the screen. The scripts are run on real files.
+- That the planner always finds a plan that passes, on thousands of random rearrangements against a
+  plain model of a drive.
+- The screen. After random edits, both panels are read back from its text, and the plan that's drawn
+  has to give the outline that's drawn. A row that's too long for its panel is cut short.
+- Reading a listing, against a plain set of its paths, and capitalization, for each letter.
+- That moving, merging, canceling, undo and redo put things where you asked.
+- Writing a plan through a power cut, a crash or a failing disk, and from several runs at once.
+- The scripts, on real files: with odd names in sh and bash, and each kind of step on a drive that
+  has changed so as to make it unsafe. They aren't tried on a drive that ignores capitalization.
 
 With a million paths, loading takes about a second, an edit a third of a second, and the program
 about 1 GB of memory.
