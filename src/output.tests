@@ -63,3 +63,8 @@ test "runs that write to one folder at once never replace or mix each other's sc
     }
   }
 }
+
+test "two runs that are stopped at the same moment both keep their work" {
+  names: List<Text> = ["b", "c"]
+  expect simulate(only: [], () => tasks.map(names, to => write_rename(to))).sorted() == [2, 3]
+}
