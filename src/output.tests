@@ -49,19 +49,27 @@ test "nor does a crash or a failing disk" {
   expect_only_pairs()
 }
 
-test "runs that write to one folder at once never replace or mix each other's scripts" {
+test "runs that write to one folder at once each get a pair of their own" {
   names: List<Text> = ["b", "c", "d"]
-  numbers = simulate(only: [], () => tasks.map(names, to => {
-    some(write_rename(to)) catch io.Error { reason: :exists, .. } { none }
-  }))
+  numbers = simulate(only: [], () => tasks.map(names, to => write_rename(to)))
 
   expect_only_pairs()
-  expect numbers.any(number => number is not none)
-  for at, written in numbers {
-    if written is some(number) {
-      expect steps_in("plan-{number}.sh") == [:move("a", names[at])]
-    }
+  for at, number in numbers {
+    expect steps_in("plan-{number}.sh") == [:move("a", names[at])]
   }
+}
+
+test "no file that's in the folder already keeps a plan from being written" {
+  Fs.ignores_case = each(false, true)
+  other = "plans/{each("plan", "undo", "PLAN", "UNDO")}-{each("2", "02", "4294967295", "x")}.sh"
+  Fs.files[other] = copy "precious".bytes
+  for to in ["b", "c"] {
+    number = write_rename(to)
+    expect steps_in("plan-{number}.sh") == [:move("a", to)]
+    expect steps_in("undo-{number}.sh") == [:move(to, "a")]
+  }
+
+  expect Fs.files[other] == "precious"
 }
 
 test "two runs that are stopped at the same moment both keep their work" {
