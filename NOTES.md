@@ -34,7 +34,8 @@
 - While an edit waits on a collision, the outline shows it half done, the plan is the one from before
   it, and w does nothing.
 - With a file selected, "the selected folder" is the one that it's in.
-- Each write takes a number above that of every plan and undo in the output folder.
+- Each write takes a number above that of every plan and undo in the output folder, not counting
+  numbers over four billion. If another run gets there first, it takes the next.
 - Ctrl-C, a hangup or SIGTERM writes a plan that hasn't been written, without any edit that was
   waiting on a collision. q asks first.
 - A resumed plan has to fit the listing that it was made from. The new plan starts from that listing

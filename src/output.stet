@@ -13,9 +13,17 @@ pub fn write(folder: Path, first: Tree, last: Tree, plan: [Step]) -> Int {
   claim never uses io.save_new except [save_pair]
 
   io.make_folders(folder)
-  number = next_number(io.list_names(folder))
-  save_pair(folder, number, script.make(first, last, plan, number))
-  number
+  var number = next_number(io.list_names(folder))
+  loop {
+    // Another run may have taken this number since the folder was listed.
+    scripts = script.make(first, last, plan, number)
+    save_pair(folder, number, scripts) catch io.Error { reason: :exists, .. } {
+      number += 1
+      continue
+    }
+
+    return number
+  }
 }
 
 // The undo goes first, so that a plan is never there without it.
@@ -32,10 +40,13 @@ fn save_pair(folder: Path, number: Int, scripts: Scripts) {
 
 fn next_number(names: [Text]) -> Int { Int(names.filter_map(number_in).max() else 0) + 1 }
 
+// The folder may be on a drive that ignores capitalization.
 fn number_in(file_name: Text) -> u32? {
-  rest = try (file_name.strip_prefix("plan-") else file_name.strip_prefix("undo-"))
+  lower = file_name.lower_ascii()
+  rest = try (lower.strip_prefix("plan-") else lower.strip_prefix("undo-"))
   u32.of(try (try rest.strip_suffix(".sh")).to_int())
 }
 
 expect next_number([]) == 1
+expect next_number(["Plan-3.SH"]) == 4
 expect next_number(["plan-2.sh", "undo-10.sh", "plan-99.txt", "plan-x.sh", "notes"]) == 11
