@@ -2,10 +2,12 @@
 import fcntl
 import os
 import pty
+import signal
 import struct
 import termios
 
 HOME, DOWN, CLEAR = "\x1b[H", "\x1b[B", "\x15"
+STOP_SIGNALS = [signal.SIGINT, signal.SIGTERM, signal.SIGHUP]
 
 
 def find(text):
@@ -17,20 +19,31 @@ def rename(text, to):
     return f"{find(text)}r{CLEAR}{to}\r"
 
 
-def type_keys(arguments, keys):
-    """Types the keys once the outline is up, and expects them to end the program cleanly."""
+def start(arguments):
+    """Returns the program's process id and its terminal, once the outline is up."""
     pid, terminal = pty.fork()
     if pid == 0:
         fcntl.ioctl(0, termios.TIOCSWINSZ, struct.pack("HHHH", 24, 80, 0, 0))
-        program = os.environ["PROGRAM"]
-        os.execvpe("timeout", ["timeout", "--foreground", "120", program, *arguments],
-                   {**os.environ, "TERM": "xterm"})
+        for stop in STOP_SIGNALS:
+            signal.signal(stop, signal.SIG_DFL)
 
+        signal.alarm(120)  # This ends the program if it hangs.
+        program = os.environ["PROGRAM"]
+        os.execve(program, [program, *arguments], {**os.environ, "TERM": "xterm"})
+
+    wait_for(terminal, "Outline")
+    return pid, terminal
+
+
+def wait_for(terminal, text):
     shown = b""
-    while b"Outline" not in shown:
+    while text.encode() not in shown:
         shown += os.read(terminal, 65536)
 
-    os.write(terminal, keys.encode())
+
+def finish(pid, terminal):
+    """Waits for the program to end. Returns its exit code, or minus the signal that ended it."""
+    shown = b""
     try:
         while chunk := os.read(terminal, 65536):
             shown += chunk
@@ -38,4 +51,12 @@ def type_keys(arguments, keys):
         pass
 
     os.close(terminal)
-    assert os.waitpid(pid, 0)[1] == 0 and b"panic" not in shown, shown[-2000:]
+    assert b"panic" not in shown, shown[-2000:]
+    return os.waitstatus_to_exitcode(os.waitpid(pid, 0)[1])
+
+
+def type_keys(arguments, keys):
+    """Types the keys once the outline is up, and expects them to end the program cleanly."""
+    pid, terminal = start(arguments)
+    os.write(terminal, keys.encode())
+    assert finish(pid, terminal) == 0
