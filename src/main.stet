@@ -90,6 +90,9 @@ fn resume(first: Tree, path: Path) -> Tree {
 }
 
 fn run(options: Options) -> u8 {
+  // Asking to exit by a signal starts a countdown, which a write to a slow disk might not beat.
+  claim before output.write(_, _, _, _) { Signals.exit_with_signal never called }
+
   first = load(options.listing.path())
   last = if options.resume is some(plan) { resume(first, plan.path()) } else { copy first }
   var app = App(first, last)
