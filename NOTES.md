@@ -37,7 +37,7 @@
 - Each write takes a number above that of every plan and undo in the output folder, not counting
   numbers over four billion. If another run gets there first, it takes the next.
 - Ctrl-C, a hangup or SIGTERM writes a plan that hasn't been written, without any edit that was
-  waiting on a collision. q asks first.
+  waiting on a collision. Another of them doesn't cut that short, but Ctrl-\ does. q asks first.
 - A resumed plan has to fit the listing that it was made from. The new plan starts from that listing
   too, so it replaces the old one and doesn't follow it. Undo doesn't reach earlier sessions.
 - A script stops at a step whose path goes through a symbolic link. A link itself moves like a file.

@@ -4,8 +4,10 @@
 import cli
 import io
 import screen_io { ScreenIo }
+import sockets
 import system
 import terminal
+import unix { SignalKind }
 import extra/term_ui as ui
 import ./app { App }
 import ./listing
@@ -33,7 +35,7 @@ type Failure { lines: List<Text> }
 claim never uses files except [files.read, io.make_folders, io.save_new]
 claim never uses io.save_new except [output.write]
 
-// How long the program has to finish after a signal such as SIGTERM.
+// How long the view has to end after a signal such as SIGTERM.
 const time_to_stop = 5s
 
 fn write_plan(edit app: App, folder: Path) {
@@ -54,17 +56,22 @@ fn write_on_screen(edit app: App, folder: Path) {
   write_plan(edit app, folder) catch failure { app.refuse(failure.lines.join(" ")) }
 }
 
-// Takes over the terminal, runs the view until it ends, and then puts the terminal back.
-fn run_on_screen(edit app: App, folder: Path) -> ui.Ending {
-  (ending, received) = terminal.full_screen(time_to_stop, screen => with ScreenIo = screen.io() {
+// Takes over the terminal, runs the view until it ends, and then puts the terminal back. If a
+// signal ended it, this returns that too.
+fn run_on_screen(edit app: App, folder: Path) -> (ui.Ending, SignalKind?) {
+  terminal.full_screen(time_to_stop, screen => with ScreenIo = screen.io() {
     ui.run(edit app, (edit draft, edit provider) => with ui.View = edit provider {
       view.show(edit draft, (edit current) => write_on_screen(edit current, folder))
     })
-  })
+  }) catch e {
+    fail Failure { lines: ["can't use the terminal: {e}"] }
+  }
+}
 
-  // If a signal stopped the program, it exits by that signal once main has returned.
-  if received is some(signal) { Signals.exit_with_signal(signal) }
-  ending
+// Ctrl-C or a dropped connection shouldn't cost an afternoon's work.
+fn keep_work(edit app: App, folder: Path) {
+  app.cancel_edit()
+  if app.has_unwritten_plan() { write_plan(edit app, folder) }
 }
 
 fn load(path: Path) -> Tree {
@@ -97,16 +104,16 @@ fn run(options: Options) -> u8 {
   last = if options.resume is some(plan) { resume(first, plan.path()) } else { copy first }
   var app = App(first, last)
   folder: Path = options.out?.path() else "."
-  ending = run_on_screen(edit app, folder) catch e {
-    fail Failure { lines: ["can't use the terminal: {e}"] }
-  }
 
-  // Ctrl-C or a dropped connection shouldn't cost an afternoon's work.
-  if ending is :interrupted {
-    app.cancel_edit()
-    if app.has_unwritten_plan() { write_plan(edit app, folder) }
-  }
+  // The screen catches these signals itself. Any that come after it would cut the last write short.
+  (ending, received) = sockets.ignore_signals([:int, :term, :hup], () => {
+    stop = run_on_screen(edit app, folder)
+    if stop.0 is :interrupted { keep_work(edit app, folder) }
+    stop
+  })
 
+  // If a signal stopped the program, it exits by that signal once main has returned.
+  if received is some(signal) { Signals.exit_with_signal(signal) }
   if app.last_written() is some(report) { Console.print(report) }
   match ending {
     :quit => 0
