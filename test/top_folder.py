@@ -1,6 +1,7 @@
 #!/usr/bin/env python3
 """A script has to rearrange the folder that other commands find by the same name, and no other."""
 import os
+import shutil
 import subprocess
 import sys
 
@@ -16,7 +17,23 @@ os.mkdir("home")
 os.symlink("../server/work", "home/work")
 WORK = os.path.abspath("home/work")
 
-fill(FIRST, "server/drive")
-fill(FIRST, "home/drive")
-subprocess.run(["sh", PLAN, "../drive"], cwd=WORK, env={**os.environ, "PWD": WORK}, check=True)
-assert (state("server/drive"), state("home/drive")) == (LAST, FIRST)
+# Each of these is a copy of the drive, so the plan would work in any of them.
+COPIES = [
+    os.path.abspath(f"{folder}/{name}")
+    for folder in ["home", "server", "server/work"] for name in ["drive", "-", "-P", "my drive"]
+]
+os.symlink("../drive", "server/work/link")
+SETTINGS = {"PWD": WORK, "OLDPWD": COPIES[0], "CDPATH": os.path.abspath("home")}
+
+for shell in filter(shutil.which, ["sh", "bash"]):
+    for way in ["", "./", "../", "../work/", "link/../", f"{WORK}/", f"{WORK}/../"]:
+        for name in ["drive", "drive/", "-", "-P", "my drive"]:
+            for copy in COPIES:
+                fill(FIRST, copy)
+
+            command = [shell, PLAN, way + name]
+            subprocess.run(command, cwd=WORK, env={**os.environ, **SETTINGS}, check=True,
+                           stdout=subprocess.DEVNULL)
+            for copy in COPIES:
+                is_named = os.path.samefile(copy, os.path.join(WORK, way + name))
+                assert state(copy) == (LAST if is_named else FIRST), (command, copy)
