@@ -9,7 +9,9 @@ usage() {
 first=${2:-1}
 case $first in '' | 0* | *[!0-9]*) usage ;; esac
 [ "$first" -le "$step_count" ] || [ "$first" = 1 ] || usage
-CDPATH= cd -- "$1" || exit 2
+
+# Without -P and ./, cd reads some paths in a way of its own, and may end up in another folder.
+case $1 in /*) cd -P "$1" ;; *) cd -P "./$1" ;; esac || exit 2
 step=0
 
 stop() {
