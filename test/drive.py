@@ -46,3 +46,10 @@ def run(script, *first_step, exit_code=0, shell="sh"):
     result = subprocess.run([shell, script, "drive", *first_step], capture_output=True, text=True)
     assert result.returncode == exit_code, result
     return result.stderr
+
+
+def follow(advice, label, folder="."):
+    """Runs the command that a stopped script gave after this label. The scripts are in `folder`."""
+    line = next(line for line in advice.splitlines() if line.startswith(label))
+    *_, script, _, step = line.split()
+    run(f"{folder}/{script}", step)

@@ -6,7 +6,7 @@ import sys
 from pathlib import Path
 
 sys.dont_write_bytecode = True
-from drive import run, state
+from drive import follow, run, state
 from keeper import find, rename, type_keys
 
 HOSTILE = "-rf it's $(touch pwned) `x` \"é\" \\*"
@@ -23,12 +23,6 @@ FILES = {
     "Pictures/cat": "Photos/cat",
     HOSTILE: f"-new/{HOSTILE}",
 }
-
-
-def follow(advice, label):
-    line = next(line for line in advice.splitlines() if line.startswith(label))
-    *_, script, _, step = line.split()
-    run(script, step)
 
 
 for path in FILES:
