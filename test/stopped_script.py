@@ -1,5 +1,6 @@
 #!/usr/bin/env python3
 """Sends a running script a signal. It has to finish, or else say truly how far it got."""
+import itertools
 import os
 import shutil
 import signal
@@ -16,6 +17,7 @@ PLAN, _ = write_scripts(FIRST, [
     ("move", "a", "spare"), ("move", "b", "a"), ("move", "spare", "b"),
     ("make_folder", "new"), ("remove_folder", "old"), ("remove_folder", "zz"),
 ])
+STEP_COUNT = 6
 
 
 def run_with_signal(shell, sent, step, moment):
@@ -38,8 +40,26 @@ def run_with_signal(shell, sent, step, moment):
         preexec_fn=lambda: signal.signal(sent, signal.SIG_DFL))
 
 
-# Ctrl-C comes in the middle of the swap.
-result = run_with_signal("sh", signal.SIGINT, 1, "after")
-assert "To go back" in result.stderr, result
-follow(result.stderr, "To go back", "plans")
-assert state() == FIRST, state()
+for shell in filter(shutil.which, ["sh", "bash"]):
+    for step, moment in itertools.product(range(1, STEP_COUNT + 1), ["before", "after"]):
+        for sent, (label, expected) in itertools.product(
+                [signal.SIGINT, signal.SIGTERM], [("To go back", FIRST), ("To carry on", LAST)]):
+            result = run_with_signal(shell, sent, step, moment)
+            if step == STEP_COUNT:
+                assert result.returncode == 0 and state() == LAST, result
+                continue
+
+            assert result.returncode == 1 and f"before step {step + 1} " in result.stderr, result
+            follow(result.stderr, label, "plans")
+            assert state() == expected, (result, label, state())
+
+        # After a hangup there's nobody to tell.
+        result = run_with_signal(shell, signal.SIGHUP, step, moment)
+        assert result.returncode == 0 and state() == LAST, result
+
+    # Nor may there be once the output's reader has gone.
+    fill(FIRST)
+    reader, writer = os.pipe()
+    os.close(reader)
+    result = subprocess.run([shell, PLAN, "drive"], stdout=writer, stderr=subprocess.PIPE)
+    assert result.returncode == 0 and result.stderr == b"" and state() == LAST, result
