@@ -40,5 +40,7 @@
   waiting on a collision. Another of them doesn't cut that short, but Ctrl-\ does. q asks first.
 - A resumed plan has to fit the listing that it was made from. The new plan starts from that listing
   too, so it replaces the old one and doesn't follow it. Undo doesn't reach earlier sessions.
+- At Ctrl-C or SIGTERM, a script finishes the step that it's in. After a hangup, or if its output is
+  closed, it goes on to the end, since nobody could be told where it had stopped.
 - A script stops at a step whose path goes through a symbolic link. A link itself moves like a file.
 - A folder that the undo script makes again has default permissions and times.

@@ -16,7 +16,8 @@ For a real folder, here called `drive`:
 
 A listing has a path on each line, from the top folder, in UTF-8. A path is a folder if it ends in a
 slash or has paths below it. Plans go in the working folder, or in `--out FOLDER`. If the drive has
-changed and a step isn't safe, the script stops, and says how to carry on or go back.
+changed and a step isn't safe, or you press Ctrl-C, the script stops between two steps, and says how
+to carry on or go back.
 
 | Key | |
 |-|-|

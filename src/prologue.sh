@@ -14,6 +14,17 @@ case $first in '' | 0* | *[!0-9]*) usage ;; esac
 case $1 in /*) cd -P "$1" ;; *) cd -P "./$1" ;; esac || exit 2
 step=0
 
+# The script stops only between steps, so that it can say how far it got. After a hangup or a closed
+# pipe nobody might see that, so it goes on to the end.
+is_interrupted=false
+trap 'is_interrupted=true' INT TERM
+trap '' HUP PIPE
+
+uninterrupted() (
+  trap '' INT TERM
+  exec "$@"
+)
+
 stop() {
   printf 'Stopped before step %s of %s: %s\n' "$step" "$step_count" "$1" >&2
   echo "To carry on: sh $name TOP_FOLDER $step" >&2
@@ -25,7 +36,8 @@ stop() {
 begin_step() {
   step=$((step + 1))
   [ "$step" -ge "$first" ] || return 1
-  printf '%s\n' "$step: $*" || :
+  ! "$is_interrupted" || stop "it was interrupted"
+  printf '%s\n' "$step: $*" 2>/dev/null || :
 }
 
 exists() { [ -e "./$1" ] || [ -L "./$1" ]; }
@@ -45,17 +57,17 @@ move() {
   stop_at_links "$1" "$2"
   exists "$1" || stop "$1 doesn't exist"
   ! exists "$2" || stop "$2 already exists"
-  mv -n "./$1" "./$2" && ! exists "$1" || stop "$1 couldn't be moved"
+  uninterrupted mv -n "./$1" "./$2" && ! exists "$1" || stop "$1 couldn't be moved"
 }
 
 make_folder() {
   begin_step make "$1" || return 0
   stop_at_links "$1"
-  mkdir "./$1" || stop "$1 couldn't be made"
+  uninterrupted mkdir "./$1" || stop "$1 couldn't be made"
 }
 
 remove_folder() {
   begin_step remove "$1" || return 0
   stop_at_links "$1"
-  rmdir "./$1" || stop "$1 couldn't be removed"
+  uninterrupted rmdir "./$1" || stop "$1 couldn't be removed"
 }
