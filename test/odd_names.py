@@ -31,3 +31,9 @@ for shell in filter(shutil.which, ["sh", "bash"]):
     assert state() == last, state().items() ^ last.items()
     run(undo, shell=shell)
     assert state() == first, state().items() ^ first.items()
+
+# Other people chose the drive's names, and this one would clear the keeper's screen.
+CLEARS = "\x1b[2J"
+plan, _ = write_scripts({CLEARS: "text"}, [("move", CLEARS, "plain")])
+fill({})
+assert "\x1b" not in run(plan, exit_code=1)
