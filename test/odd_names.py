@@ -2,6 +2,7 @@
 """The program's check reads a script with its own parser. This has real shells read the same steps,
 with every ASCII sign and control character that a name can hold, alone and at each end of one."""
 import shutil
+import subprocess
 import sys
 
 sys.dont_write_bytecode = True
@@ -11,6 +12,14 @@ CHARACTERS = [it for it in map(chr, range(1, 128)) if not it.isalnum() and it no
 NAMES = {form.format(it) for it in CHARACTERS for form in ["{}", "{}a", "a{}"]} - {"."}
 NAMES |= {"$HOME", "$(false)", "{a,b}", "[a]", "~root", "a=b", "\\n", "'\\''", "%s"}
 NAMES |= {"--help", "é\u00a0"}
+
+
+def printed(shell, script, *first_step):
+    output = subprocess.run([shell, script, "drive", *first_step],
+                            stdout=subprocess.PIPE, stderr=subprocess.STDOUT).stdout
+    assert all(byte == 10 or 32 <= byte != 127 for byte in output), output
+    return output.decode().splitlines()
+
 
 first, last, steps = {"old": None, "new": None}, {"old": None, "new": None}, []
 for number, name in enumerate(sorted(NAMES)):
@@ -32,8 +41,13 @@ for shell in filter(shutil.which, ["sh", "bash"]):
     run(undo, shell=shell)
     assert state() == first, state().items() ^ first.items()
 
-# Other people chose the drive's names, and this one would clear the keeper's screen.
-CLEARS = "\x1b[2J"
-plan, _ = write_scripts({CLEARS: "text"}, [("move", CLEARS, "plain")])
-fill({})
-assert "\x1b" not in run(plan, exit_code=1)
+    # Other people chose these names, so none of them may control the keeper's terminal. Each step
+    # prints just its own line, and the first one to be tried again says why it can't be taken.
+    progress = printed(shell, plan)
+    assert [line.split(":")[0] for line in progress] == [str(n + 1) for n in range(len(steps))]
+    assert any("é\u00a0" in line for line in progress)
+    for number, line in enumerate(progress):
+        if " move " in line and "?" in line:
+            assert "doesn't exist" in printed(shell, plan, str(number + 1))[1]
+
+    run(undo, shell=shell)
