@@ -25,8 +25,16 @@ uninterrupted() (
   exec "$@"
 )
 
+# A control character in a name could rewrite the screen, so it's shown as a question mark.
+say() {
+  case $1 in
+    *[[:cntrl:]]*) printf '%s\n' "$1" | LC_ALL=C tr '\001-\011\013-\037\177' '[?*]' ;;
+    *) printf '%s\n' "$1" ;;
+  esac
+}
+
 stop() {
-  printf 'Stopped before step %s of %s: %s\n' "$step" "$step_count" "$1" >&2
+  say "Stopped before step $step of $step_count: $1" >&2
   echo "To carry on: sh $name TOP_FOLDER $step" >&2
   [ "$step" -eq 1 ] || echo "To go back: sh $opposite TOP_FOLDER $((step_count - step + 2))" >&2
   exit 1
@@ -37,7 +45,7 @@ begin_step() {
   step=$((step + 1))
   [ "$step" -ge "$first" ] || return 1
   ! "$is_interrupted" || stop "it was interrupted"
-  printf '%s\n' "$step: $*" 2>/dev/null || :
+  say "$step: $*" 2>/dev/null || :
 }
 
 exists() { [ -e "./$1" ] || [ -L "./$1" ]; }
