@@ -110,3 +110,8 @@ test "a number goes before a file's extension" {
   expect Name.parse(".profile").numbered(true, _ => true).text == ".profile (2)"
   expect Name.parse("v1.0").numbered(false, other => other.text != "v1.0 (2)").text == "v1.0 (3)"
 }
+
+test "a long name is shortened to make room for its number" {
+  long = Name.parse("{"文".repeat(83)}.doc")
+  expect long.numbered(true, _ => true).text == "{"文".repeat(82)} (2).doc"
+}
