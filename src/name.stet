@@ -115,3 +115,15 @@ test "a long name is shortened to make room for its number" {
   long = Name.parse("{"文".repeat(83)}.doc")
   expect long.numbered(true, _ => true).text == "{"文".repeat(82)} (2).doc"
 }
+
+test "wherever a name fits, so does its numbered one" {
+  (letter, size, taken) = (each("a", "é", "文", "😀"), each(235..=262), each(0, 8, 98))
+  filler = letter.repeat(size / letter.size)
+  original = Name.parse(each(filler, "{filler}.doc", "a.{filler}"))
+  var tried = Set<Text>()
+  found = original.numbered(true, candidate => tried.add(candidate.key) and tried.size > taken)
+
+  expect found.text.size <= max(original.text.size, 255)
+  expect found.text.contains(" ({taken + 2})") and found.text.size > original.text.size - 4
+  expect found.text.ends_with(".doc") == original.text.ends_with(".doc")
+}
