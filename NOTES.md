@@ -30,7 +30,8 @@
   A leading ./, blank lines and repeats are fine. CR ends a line only if every line ends in CR LF.
 - Files are never removed or replaced. A merge removes each source folder that it empties, and a
   folder can't be merged into one below it.
-- Keeping both gives the arriving item a name such as "report (2).doc".
+- Keeping both gives the arriving item a name such as "report (2).doc". If that would be over 255
+  bytes, and longer than it was, the part before the number is shortened.
 - While an edit waits on a collision, the outline shows it half done, the plan is the one from before
   it, and w does nothing.
 - With a file selected, "the selected folder" is the one that it's in.

@@ -40,24 +40,33 @@ pub fn key_of(text: Str) -> Text {
 }
 
 // Returns the first of reorg-temp-1, reorg-temp-2 and so on that's free.
-pub fn temporary(is_free: fn(Name) -> Bool) -> Name { first_free("reorg-temp-", 1, "", is_free) }
-
-// For report.doc, returns the first of "report (2).doc", "report (3).doc" and so on that's free.
-pub fn Name.numbered(self, has_extension: Bool, is_free: fn(Name) -> Bool) -> Name {
-  if has_extension and @text.cut_last('.') is (stem, some(extension)) and not stem.is_empty() {
-    return first_free("{stem} (", 2, ").{extension}", is_free)
-  }
-
-  first_free("{@text} (", 2, ")", is_free)
+pub fn temporary(is_free: fn(Name) -> Bool) -> Name {
+  first_free(1, number => "reorg-temp-{number}", is_free)
 }
 
-fn first_free(before: Str, lowest: Int, after: Str, is_free: fn(Name) -> Bool) -> Name {
+// Most drives allow a name this many bytes. One that already has a longer name allows that.
+const usual_limit = 255
+
+// For report.doc, returns the first of "report (2).doc", "report (3).doc" and so on that's free. A
+// long name loses the end of its stem, to make room for the number.
+pub fn Name.numbered(self, has_extension: Bool, is_free: fn(Name) -> Bool) -> Name {
+  stem_size = if has_extension { stem_of(@text).size } else { @text.size }
+  first_free(2, number => {
+    ending = " ({number}){@text[stem_size..]}"
+    @text[..stem_size].first_bytes(max(@text.size, usual_limit) - ending.size) + ending
+  }, is_free)
+}
+
+// Leaves out the extension. What follows the last dot isn't one if it's most of a long name.
+fn stem_of(text: Str) -> Str {
+  (stem, some(extension)) = text.cut_last('.') else return text
+  if stem.is_empty() or extension.size > usual_limit / 2 { text } else { stem }
+}
+
+fn first_free(lowest: Int, spelled: fn(Int) -> Text, is_free: fn(Name) -> Bool) -> Name {
   var number = lowest
   loop {
-    candidate = Name.parse("{before}{number}{after}") catch _ {
-      panic("a number doesn't spoil a name")
-    }
-
+    candidate = Name.parse(spelled(number)) catch _ { panic("a number doesn't spoil a name") }
     if is_free(candidate) { return candidate }
     number += 1
   }
