@@ -81,6 +81,23 @@ test "folders are made from the outside in, and removed from the inside out" {
     == ["+ x", "+ x/y", "a/b/f x/y/f", "- a/b", "- a"]
 }
 
+// The outer folder waits on every folder of the chain. They're renamed one by one, which doesn't
+// free it, while the innermost is held up by a ring of its own.
+test "a deep folder is turned inside out in good time, even if all that's between is renamed" {
+  var paths = "1 y z", chain = "a"
+  var edits: List<Text> = ["1 t", "+ 1", "t 1/1", "y t", "+ y", "t y/y"]
+  var renamed = "a"
+  for level in 10..40 {
+    paths.add(" {chain}/c")
+    edits.extend(["{renamed}/c 1/{level}", "{renamed}/b {renamed}/c"])
+    chain.add("/b")
+    renamed.add("/c")
+  }
+
+  edits.extend(["z y/z", "{renamed}/inner z", "a z/a"])
+  expect plan_after("{paths} {chain}/inner/", edits.map(change => change[..])).size == edits.size
+}
+
 // There are few names, so that they're often in each other's way.
 fn random_place(edit rng: random.Rng, tree: Tree) -> Place {
   names = ["a", "A", "b", "c", "reorg-temp-1"]
