@@ -27,7 +27,7 @@ type Planner {
   current: Tree,
   last: read Tree,
   plan: Plan = Plan { steps: [], temporary_names: 0 },
-  waiting: Map<Id, List<Id>> = Map(),
+  waiting: Map<Id, Set<Id>> = Map(),
   tried: Set<Id> = Set(),
 }
 
@@ -90,7 +90,7 @@ fn Planner.advance(edit self, take stack: List<Id>) {
     }
 
     for blocker in obstacle.blockers() {
-      @waiting.get_or_insert(blocker, []).push(id)
+      @waiting.get_or_insert(blocker, Set()).add(id)
       if not @tried.has(blocker) { stack.push(blocker) }
     }
   }
@@ -106,7 +106,7 @@ fn Planner.take_step(edit self, id: Id, to: Place?) -> List<Id> {
     (some(path), some(_)) => :move(path, @current.path(id))
   })
 
-  (@waiting.swap_remove(id) else []).reversed()
+  (@waiting.swap_remove(id) else Set()).keys().reversed()
 }
 
 // Follows the waits from `start` until they go round, and returns a member of that ring whose name
