@@ -93,7 +93,7 @@ test "a collision offers only what's possible, and each key settles it" {
     ("s", "B a"),
     ("l", "a b"),
     ("r2\r", "B2 b"),
-    ("e\r2\r", "B B2"),
+    ("e\r2\r", "B b2"),
     ("g{escape}", "a b"),
   )
 
