@@ -104,6 +104,19 @@ test "a collision offers only what's possible, and each key settles it" {
   expect shown(screen.app.tree()) == expected and not screen.text.contains("name is taken")
 }
 
+test "every prompt to rename something begins with that item's own name" {
+  (arriving, there) = each(("f", "F"), ("F", "f"), ("ß", "SS"), ("e\u{301}", "\u{e9}"))
+  (keys, expected) = each(
+    ("r", "a/ a/{arriving}2 b/ b/{there}"),
+    ("m{down}mr", "a/ b/ b/{arriving}2 b/{there}"),
+    ("m{down}me", "a/ b/ b/{arriving} b/{there}2"),
+  )
+
+  var screen = Screen("a/{arriving} b/{there}")
+  screen.press("{down}{right}{down}{keys}2\r")
+  expect shown(screen.app.tree()) == shown(tree_of(expected))
+}
+
 test "one key picks an item up and puts it down" {
   var screen = Screen("a/x f")
   screen.press("{down}{down}m")
