@@ -176,7 +176,8 @@ pub fn App.ask(edit self, question: Question) {
     :find => @last_search
     :rename_incoming | :rename_existing => {
       collision = @staging.collision else panic("only a collision asks this")
-      collision.place.name.text
+      is_incoming = question is :rename_incoming
+      if is_incoming { collision.place.name.text } else { @tree().name(collision.existing).text }
     }
   }
 
