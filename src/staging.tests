@@ -142,6 +142,14 @@ test "the inner folder has to come out, even if its name is taken" {
   expect staging.shown() == "a/ a/2 a/old/ a/old/1"
 }
 
+test "the report says what came of an edit, once its collisions are settled" {
+  var staging = staging_of("a/b/a/ f g")
+  expect staging.move_paths("a", "a/b") == :collided
+  expect staging.settle(:skip) == :done("partly turned a and b inside out")
+  expect staging.rename(staging.id("f"), Name.parse("g")) == :collided
+  expect staging.settle(:keep_both) == :done("renamed f to g (2)")
+}
+
 fn random_name(edit rng: random.Rng) -> Name { Name.parse(["a", "A", "b", "a (2)"][rng.below(4)]) }
 
 // Returns everything that can be reached from the top, and expects no two names to collide.
