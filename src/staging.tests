@@ -191,7 +191,12 @@ fn Staging.start_at_random(edit self, edit rng: random.Rng) -> Outcome {
 }
 
 fn Staging.edit_at_random(edit self, edit rng: random.Rng) -> Outcome {
-  var outcome = @start_at_random(edit rng) catch Refusal(_) { :unchanged }
+  outcome = @start_at_random(edit rng) catch Refusal(_) { :unchanged }
+  @settle_at_random(outcome, edit rng)
+}
+
+fn Staging.settle_at_random(edit self, started: Outcome, edit rng: random.Rng) -> Outcome {
+  var outcome = started
   while outcome == :collided {
     if rng.below(20) == 0 {
       @cancel()
@@ -216,11 +221,38 @@ fn Staging.edit_at_random(edit self, edit rng: random.Rng) -> Outcome {
   outcome
 }
 
+const tangled = "a/a/a/a a/a/b/a/ a/b/a/b/a a/b/b b/A/a b/A/b/b b/b/a/b c"
+
+test "however collisions are settled, an edit's report is true of the tree" {
+  first = tree_of(tangled)
+  folders = reachable(first).filter(id => first.kind(id) is :folder)
+  for seed in 0..3000 {
+    var rng = random.new(seed), staging = Staging(first)
+    (id, folder) = (1 + rng.below(first.id_count() - 1), folders[rng.below(folders.size)])
+    started = match seed % 3 {
+      0 => staging.rename(id, random_name(edit rng))
+      1 => staging.move([id], folder) catch _ { continue }
+      else => staging.merge([id], folder) catch _ { continue }
+    }
+
+    :done(report) = staging.settle_at_random(started, edit rng) else continue
+    if report.starts_with("partly ") { continue }
+
+    // A folder that's gone has been merged into the one that had its name.
+    place = staging.tree().place(id) else continue
+    expect match seed % 3 {
+      0 => report.ends_with(" to {place.name.text}")
+      1 => place.folder == folder
+      else => false
+    }
+  }
+}
+
 test "no edits lose a file, the plan gives what they left, and undo and redo retrace them" {
   set_time_limit(120s)
   for seed in 0..1500 {
     var rng = random.new(seed)
-    first = tree_of("a/a/a/a a/a/b/a/ a/b/a/b/a a/b/b b/A/a b/A/b/b b/b/a/b c")
+    first = tree_of(tangled)
     var staging = Staging(first), versions: List<List<(Text, Id)>> = [snapshot(first)]
     for _ in 0..8 {
       if staging.edit_at_random(edit rng) is :done(_) { versions.push(snapshot(staging.tree())) }
