@@ -12,6 +12,8 @@ type Task =
   | rename(id: Id, to: Name)
   | merge(source: Id, target: Id)
   | remove_if_empty(Id)
+  // Ends a rename's title. A collision may have given the item another name than was asked for.
+  | report_name(id: Id, asked: Name)
 
 // `incoming` is headed for `place`, where `existing` has that name already.
 pub data Collision { incoming: Id, existing: Id, place: Place, must_arrive: Bool }
@@ -35,6 +37,8 @@ pub type Staging {
   title: Text = "",
   tasks: List<Task> = [],
   keeps_all: Bool = false,
+  // Something that the edit was to move or merge has stayed behind.
+  is_partial: Bool = false,
   pub readonly collision: Collision? = none,
 }
 
@@ -64,7 +68,7 @@ pub fn Staging.remove_folder(edit self, id: Id) -> Outcome {
 
 pub fn Staging.rename(edit self, id: Id, to: Name) -> Outcome {
   if id == tree.top { fail Refusal.is_top }
-  @start("renamed {@describe([id])} to {to.text}", [:rename(id, to)])
+  @start("renamed {@describe([id])}", [:rename(id, to), :report_name(id, to)])
 }
 
 // Moving one folder into a folder below it turns the two inside out.
@@ -74,7 +78,7 @@ pub fn Staging.move(edit self, ids: [Id], folder: Id) -> Outcome {
       and outer != tree.top
       and outer != folder
       and @tree().is_within(folder, outer) {
-    title = "turned {@describe([outer])} inside out, so it's in {@describe([folder])}"
+    title = "turned {@describe([outer])} and {@describe([folder])} inside out"
     return @start(title, [:lift(folder, @tree().parent(outer)), :move(outer, folder)])
   }
 
@@ -118,6 +122,7 @@ fn Staging.start(edit self, take title: Text, tasks: [Task]) -> Outcome {
   @title = title
   @tasks = tasks.reversed()
   @keeps_all = false
+  @is_partial = false
   @run()
 }
 
@@ -128,12 +133,21 @@ fn Staging.run(edit self) -> Outcome {
       :lift(id, folder) => @put(id, Place { folder, name: @tree().name(id) }, must_arrive: true)
       :rename(id, to) => @put(id, Place { folder: @tree().parent(id), name: to })
       :merge(source, target) => @push_merge(source, target)
-      :remove_if_empty(id) => if @tree().is_empty(id) { @relocate(id, none) }
+      :remove_if_empty(id) => if @tree().is_empty(id) {
+        @relocate(id, none)
+      } else {
+        @is_partial = true
+      }
+      :report_name(id, asked) => {
+        has_arrived = @tree().is_present(id) and not @is_partial
+        @title.add(" to {if has_arrived { @tree().name(id).text } else { asked.text }}")
+      }
     }
 
     if @collision is not none { return :collided }
   }
 
+  if @is_partial { @title = "partly {@title}" }
   if @history.finish(@title) { :done(@title) } else { :unchanged }
 }
 
@@ -230,7 +244,7 @@ fn Staging.apply(edit self, collision: Collision, choice: Choice) {
       @relocate(incoming, place)
       @relocate(existing, vacated)
     }
-    :skip => {}
+    :skip => @is_partial = true
   }
 }
 

@@ -128,7 +128,7 @@ test "a merge needs two folders, and can't go downward" {
 
 test "moving a folder into one below it turns them inside out" {
   var staging = staging_of("a/1 a/m/b/2")
-  expect staging.move_paths("a", "a/m/b") == :done("turned a inside out, so it's in b")
+  expect staging.move_paths("a", "a/m/b") == :done("turned a and b inside out")
   expect staging.shown() == "b/ b/2 b/a/ b/a/1 b/a/m/"
   expect staging.move_paths("b", "b") fails :inside_itself
   expect staging.move_paths("b/2 b/a", "b/a/m") fails :inside_itself
