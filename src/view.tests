@@ -325,3 +325,11 @@ test "it works on a tiny screen" {
   screen.press("??/a\rr{clear}b\rk")
   expect shown(screen.app.tree()) == "b b (2)"
 }
+
+test "two long names that differ only at their ends can be told apart" {
+  stem = "Minutes_of_the_quarterly_meeting_of_the_board,_final_version_"
+  var screen = Screen("{stem}1.doc {stem}2.doc")
+  screen.session.resize((120, 24))
+  screen.press("{down}{down}")
+  expect screen.text.contains("version_2.doc")
+}
