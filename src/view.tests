@@ -333,3 +333,12 @@ test "two long names that differ only at their ends can be told apart" {
   screen.press("{down}{down}")
   expect screen.text.contains("version_2.doc")
 }
+
+test "the selected item's name is on screen, at any depth and in either layout" {
+  columns = each(40, 80, 109, 110, 160)
+  name = "first{each("n", "文").repeat(each(0, 14, (columns - 10) / 2))}last"
+  var screen = Screen("{"folder/".repeat(each(0, 10, 30, 90))}{name}")
+  screen.session.resize((columns, 24))
+  screen.press("/first\r")
+  expect screen.text.contains(name)
+}
