@@ -78,7 +78,8 @@ nothing is written.
 - That the planner always finds a plan that passes, on thousands of random rearrangements against a
   plain model of a drive.
 - The screen. After random edits, both panels are read back from its text, and the plan that's drawn
-  has to give the outline that's drawn. A row that's too long for its panel is cut short.
+  has to give the outline that's drawn. A row that's too long for its panel is cut short, and the
+  line below the panels shows the end of the selected item's path.
 - Reading a listing, against a plain set of its paths, and capitalization, for each letter.
 - That moving, merging, canceling, undo and redo put things where you asked.
 - Writing a plan through a power cut, a crash or a failing disk, and from several runs at once.

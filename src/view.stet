@@ -1,4 +1,5 @@
 // What the screen shows, and what each key does.
+import unicode
 import extra/term_ui as ui
 import extra/tui { Run, Style }
 import ./app { App }
@@ -13,14 +14,20 @@ const side_by_side_columns = 110
 
 // `write` writes the plan out, and leaves a notice of how that went.
 pub fn show(edit app: App, write: fn(edit App)) {
-  ui.with_size((columns, _) => if columns >= side_by_side_columns {
-    ui.row(() => {
+  ui.with_size((columns, _) => {
+    if columns >= side_by_side_columns {
+      ui.row(() => {
+        outline_panel(edit app)
+        plan_panel(app.plan.value, height: :fill)
+      })
+    } else {
       outline_panel(edit app)
-      plan_panel(app.plan.value, height: :fill)
-    })
-  } else {
-    outline_panel(edit app)
-    plan_panel(app.plan.value, height: :percent(33))
+      plan_panel(app.plan.value, height: :percent(33))
+    }
+
+    // The panel cuts off the end of a long or deep row, so this keeps the end of its path.
+    path = app.tree().path(app.outline.selected_id())
+    ui.label(unicode.truncate_start(path, columns), style: ui.theme().muted)
   })
 
   color: tui.Color = if app.notice.is_problem { :red } else { :green }
