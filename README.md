@@ -67,8 +67,9 @@ Each proof is about calls that return, so none of them rules out a panic.
 
 **Writing**
 - The program changes the disk only by making folders and new files. It saves a plan only after its
-  undo, and only if the pair passes that check. The files' names are only tested, and so is that
-  the check is given the listing and the tree on screen.
+  undo, and only if the pair passes that check. A write succeeds only if it has saved the plan.
+  The files' names are only tested, and so are that the check is given the listing and the tree on
+  screen, and that the screen reports a write that failed.
 
 ## What's checked every time a plan is written
 The planner itself isn't proved. Its scripts go through the check above, and if they fail it,

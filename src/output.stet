@@ -12,6 +12,9 @@ pub fn write(folder: Path, first: Tree, last: Tree, plan: [Step]) -> Int {
   claim before save_pair(_, _, scripts) { script.are_right(scripts, first, last) }
   claim never uses io.save_new except [save_pair]
 
+  // It reports a number only if it has saved that pair.
+  claim if succeeds { save_pair(number: result) returned _ }
+
   io.make_folders(folder)
   var number = next_number(io.list_names(folder))
   loop {
@@ -32,6 +35,10 @@ fn save_pair(folder: Path, number: Int, scripts: Scripts) {
     text == scripts.undo.bytes
       or (text == scripts.plan.bytes
         and any io.save_new(_, saved, _) returned _ { saved == scripts.undo.bytes })
+  }
+
+  claim if succeeds {
+    any io.save_new(_, saved, _) returned _ { saved == scripts.plan.bytes }
   }
 
   io.save_new("{folder}/{script.undo_name(number)}", scripts.undo)
