@@ -8,7 +8,7 @@ and writes two shell scripts: the plan, and one that reverses it. It never touch
 
 For a real folder, here called `drive`:
 
-    find drive -mindepth 1 -type d -printf '%P/\n' -o -printf '%P\n' > listing.txt
+    find -H drive -mindepth 1 -type d -printf '%P/\n' -o -printf '%P\n' > listing.txt
     out/reorg listing.txt                       # w writes plan-1.sh and undo-1.sh
     out/reorg listing.txt --resume plan-1.sh    # to go on editing another day
     sh plan-1.sh drive                          # rearranges it

@@ -34,9 +34,10 @@ first = state()
 last = {to: origin for origin, to in FILES.items()}
 last.update({folder: None for folder in ["-new", "Acme", "Acme/Clients", "Photos", "Photos/2019"]})
 
-# This is the command that README.md gives.
+# This is the command that README.md gives. A shared drive is often reached by a link.
+os.symlink("drive", "share")
 subprocess.run(
-    r"find drive -mindepth 1 -type d -printf '%P/\n' -o -printf '%P\n' > listing.txt",
+    r"find -H share -mindepth 1 -type d -printf '%P/\n' -o -printf '%P\n' > listing.txt",
     shell=True, check=True)
 
 type_keys(["listing.txt"], "".join([
