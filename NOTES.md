@@ -10,6 +10,22 @@
   drive whether a name is taken. So on a drive that tells capitals apart, a new "photos" doesn't
   stop a step that makes "Photos". Nothing is overwritten, but rule 4 then holds only for what was
   listed. Looking would mean reading a folder at every step, without Unicode's rules.
+- **Should the undo give a folder its permissions back?** A listing doesn't have them, so a folder
+  that the undo makes again gets the default permissions, owner and times. A private folder that was
+  merged away comes back open to others, with its files in it. The plan could record them as it
+  runs, but it would need somewhere to keep them.
+- **Should a script know whether it's whole, and whether it has been run?** It only asks whether
+  each step is safe. So running a swap twice swaps back, and so does running plan-2 after plan-1 if
+  both have that swap. A copy that has been cut short runs as far as it goes, even to half a name.
+  All of these report success. Knowing would take a record on the drive, and a closing line.
+- **What should marks that overlap mean?** What's inside a marked folder goes along with that, so a
+  marked folder inside another isn't merged itself. Marks are taken in the order they were made. So
+  merging Old and then Photos into the top puts Old/Photos in Photos and empties that too, while the
+  other order keeps Old/Photos as a folder. Such marks could be refused instead.
+- **Which names does the drive refuse?** The planner doesn't know its kind. It accepts a typed name
+  that's over 255 bytes or has a sign such as :, and if the drive doesn't, the script stops there.
+- **Can a name on the drive hold a line break?** A listing shows it as two paths that don't exist,
+  and a script stops at a step that needs the real one. A listing split by NULs could hold it.
 
 ## Rules that must always hold
 1. No step overwrites anything, or uses a folder that doesn't exist yet.
@@ -30,6 +46,8 @@
   A leading ./, blank lines and repeats are fine. CR ends a line only if every line ends in CR LF.
 - Files are never removed or replaced. A merge removes each source folder that it empties, and a
   folder can't be merged into one below it.
+- To turn Photos/Photos inside out, one of the two has to take another name first.
+- An edit's report begins with "partly" if something stayed behind.
 - Keeping both gives the arriving item a name such as "report (2).doc". If that would be over 255
   bytes, and longer than it was, the part before the number is shortened.
 - While an edit waits on a collision, the outline shows it half done, the plan is the one from before
@@ -44,4 +62,4 @@
 - At Ctrl-C or SIGTERM, a script finishes the step that it's in. After a hangup, or if its output is
   closed, it goes on to the end, since nobody could be told where it had stopped.
 - A script stops at a step whose path goes through a symbolic link. A link itself moves like a file.
-- A folder that the undo script makes again has default permissions and times.
+- A script prints a control character in a name as a question mark.

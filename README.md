@@ -84,8 +84,10 @@ nothing is written.
 - Reading a listing, against a plain set of its paths, and capitalization, for each letter.
 - That moving, merging, canceling, undo and redo put things where you asked.
 - Writing a plan through a power cut, a crash or a failing disk, and from several runs at once.
-- The scripts, on real files: with odd names in sh and bash, and each kind of step on a drive that
-  has changed so as to make it unsafe. They aren't tried on a drive that ignores capitalization.
+  That Ctrl-C or a signal writes the plan, even if more signals follow.
+- The scripts, on real files: with odd names in sh and bash, with a signal at each step, and each
+  kind of step on a drive that has changed so as to make it unsafe. They aren't tried on a drive
+  that ignores capitalization, or on one that's made of several file systems.
 
 With a million paths, loading takes about a second, an edit a third of a second, and the program
 about 1 GB of memory.

@@ -119,6 +119,16 @@ test "a folder can be merged upward, and doesn't collide with its own contents" 
   expect merged("a/a/f a/z z", "a", "", [:skip, :merge]) == "a/ a/f a/z z"
 }
 
+test "marks that overlap go along with their folder, or else are merged in their order" {
+  (marks, expected) = each(("a a/b", "b/ b/f b/g"), ("a b", "f g"), ("b a", "b/ b/f g"))
+  var staging = staging_of("a/b/f b/g")
+  if staging.merge(marks.words().map(path => staging.id(path)), 0) == :collided {
+    _ = staging.settle(:keep_all)
+  }
+
+  expect staging.shown() == expected
+}
+
 test "a merge needs two folders, and can't go downward" {
   var staging = staging_of("a/b/ f")
   expect staging.merge([staging.id("f")], staging.id("a")) fails :not_folder
