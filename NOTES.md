@@ -50,8 +50,8 @@
 - An edit's report begins with "partly" if something stayed behind.
 - Keeping both gives the arriving item a name such as "report (2).doc". If that would be over 255
   bytes, and longer than it was, the part before the number is shortened.
-- While an edit waits on a collision, the outline shows it half done, the plan is the one from before
-  it, and w does nothing.
+- While an edit waits on a collision, the outline shows it half done, the plan is the one from
+  before it, and w does nothing.
 - With a file selected, "the selected folder" is the one that it's in.
 - Each write takes a number above that of every plan and undo in the output folder, not counting
   numbers over four billion. If another run gets there first, it takes the next.
