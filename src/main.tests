@@ -117,3 +117,14 @@ test "a file that isn't a plan can't be resumed" {
   Env.arguments = ["drive.txt", "--resume", "drive.txt"]
   expect main() == 1 and Log.lines == ["reorg: can't resume: that file isn't a plan"]
 }
+
+test "nor can a plan that has lost its end" {
+  run_as_written()
+  Stdin.after(1s, "{an_edit}wq")
+  expect main() == 0
+
+  Fs.files["cut.sh"] = copy Fs.files["plan-1.sh"].utf8_lossy().trim_suffix("es.txt\n").bytes
+  Env.arguments = ["drive.txt", "--resume", "cut.sh"]
+  Stdin.after(1s, "q")
+  expect main() == 1 and Log.lines == ["reorg: can't resume: that plan is incomplete"]
+}
