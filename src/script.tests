@@ -54,3 +54,37 @@ test "other text isn't a plan" {
     each("", "move a b\n", "\n# The steps\nrm a\n", "\n# The steps\nmove 'a b\n")
   ) fails NotAPlan {}
 }
+
+fn expect_only_whole_is_read(script: Str, plan: [Step]) {
+  expect parse(script) == plan
+  for size in 0..script.size { expect parse(script.first_bytes(size)) fails _ }
+}
+
+test "no script is read once it has lost its end, wherever it was cut" {
+  path = each("a", "it's é", "a # b", "step_count=0")
+  plan: List<Step> = [:make_folder(path), :move("b", "{path}/b"), :remove_folder("c")]
+  count = each(1..=3)
+  expect_only_whole_is_read(render(plan[..count], "a", "b"), plan[..count])
+}
+
+test "a plan from an earlier version is read if it's whole" {
+  earlier = """
+    #!/bin/sh
+    # Rearranges a folder in 3 steps, which are listed at the end.
+    # undo-1.sh reverses it. To run it: sh plan-1.sh TOP_FOLDER [FIRST_STEP]
+    name=plan-1.sh opposite=undo-1.sh step_count=3
+    set -u
+
+    # The steps
+    move a reorg-temp-1
+    move b a
+    move reorg-temp-1 b
+
+    """
+
+  expect_only_whole_is_read(earlier, [
+    :move("a", "reorg-temp-1"),
+    :move("b", "a"),
+    :move("reorg-temp-1", "b"),
+  ])
+}

@@ -1,14 +1,59 @@
 #!/usr/bin/env python3
 """Runs copies of a script that have lost their ends. None of them may change the drive."""
+import shutil
+import subprocess
 import sys
+from concurrent.futures import ThreadPoolExecutor
 from pathlib import Path
 
 sys.dont_write_bytecode = True
 from drive import fill, run, state, write_scripts
 
+HEADING = b"\n# The steps\n"
+
+
+def expect_cuts_do_nothing(script, shell="sh", *first_step, only_in_steps=False):
+    whole, before = Path(script).read_bytes(), state()
+    steps_start = whole.index(HEADING) + len(HEADING)
+
+    def run_cut(size):
+        copy = Path(f"plans/cut-{size}.sh")
+        copy.write_bytes(whole[:size])
+        result = subprocess.run([shell, copy, "drive", *first_step], capture_output=True)
+        copy.unlink()
+        assert state() == before, (whole[:size][-40:], state())
+        if size >= steps_start:
+            assert result.returncode == 1 and b"incomplete" in result.stderr, result
+
+    with ThreadPoolExecutor(4) as pool:
+        list(pool.map(run_cut, range(steps_start if only_in_steps else 0, len(whole))))
+
+
 FIRST = {"Archive": None, "report.doc": "report.doc"}
-plan, undo = write_scripts(FIRST, [("move", "report.doc", "Archive/report.doc")])
+scripts = write_scripts(FIRST, [("move", "report.doc", "Archive/report.doc")])
 fill(FIRST)
-Path("plans/cut.sh").write_bytes(Path(plan).read_bytes().removesuffix(b"ort.doc\n"))
-assert "incomplete" in run("plans/cut.sh", exit_code=1)
+for script in scripts:
+    expect_cuts_do_nothing(script)
+    run(script)
+
+assert state() == FIRST, state()
+
+# Here a cut may fall between steps, inside quotes or inside a letter.
+FIRST = {"a": "a", "it's é": "b", "old": None}
+scripts = write_scripts(FIRST, [
+    ("move", "a", "spare"), ("move", "it's é", "a"), ("move", "spare", "it's é"),
+    ("make_folder", "new one"), ("remove_folder", "old"),
+])
+fill(FIRST)
+for script in scripts:
+    for shell in filter(shutil.which, ["sh", "bash"]):
+        for first_step in [[], ["1"], ["4"]]:
+            expect_cuts_do_nothing(script, shell, *first_step, only_in_steps=True)
+
+    # A copy that was interrupted may have its full size, and end in zeros.
+    before = state()
+    Path("plans/cut.sh").write_bytes(Path(script).read_bytes()[:-2] + bytes(2))
+    assert "incomplete" in run("plans/cut.sh", exit_code=1) and state() == before
+    run(script)
+
 assert state() == FIRST, state()
