@@ -14,10 +14,8 @@
   that the undo makes again gets the default permissions, owner and times. A private folder that was
   merged away comes back open to others, with its files in it. The plan could record them as it
   runs, but it would need somewhere to keep them.
-- **Should a script know whether it's whole, and whether it has been run?** It only asks whether
-  each step is safe. So running a swap twice swaps back, and so does running plan-2 after plan-1 if
-  both have that swap. A copy that has been cut short runs as far as it goes, even to half a name.
-  All of these report success. Knowing would take a record on the drive, and a closing line.
+- **Should a script know whether it has been run?** It only asks whether each step is safe. So
+  running a swap twice swaps back, and reports success.
 - **What should marks that overlap mean?** What's inside a marked folder goes along with that, so a
   marked folder inside another isn't merged itself. Marks are taken in the order they were made. So
   merging Old and then Photos into the top puts Old/Photos in Photos and empties that too, while the
@@ -34,6 +32,7 @@
 4. No folder ever holds two names that differ only in capitalization, on screen or between steps.
 5. No file is ever lost from the outline, however I move, merge, cancel or undo.
 6. Writing a plan never replaces a file, and no plan is written without its undo plan.
+7. A script that has lost its end, at any byte, changes nothing on the drive.
 
 ## Other rules
 - A temporary name is used only when no remaining step can be taken directly. The planner doesn't
@@ -59,6 +58,9 @@
   waiting on a collision. Another of them doesn't cut that short, but Ctrl-\ does. q asks first.
 - A resumed plan has to fit the listing that it was made from. The new plan starts from that listing
   too, so it replaces the old one and doesn't follow it. Undo doesn't reach earlier sessions.
+- A script is whole if it has the number of steps that it states, and ends in a line break. It reads
+  its own file to find out, so it can't be piped to a shell. --resume refuses a plan with fewer
+  steps or no last line break, even one from an earlier version.
 - At Ctrl-C or SIGTERM, a script finishes the step that it's in. After a hangup, or if its output is
   closed, it goes on to the end, since nobody could be told where it had stopped.
 - A script stops at a step whose path goes through a symbolic link. A link itself moves like a file.

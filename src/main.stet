@@ -89,6 +89,7 @@ fn resume(first: Tree, path: Path) -> Tree {
     reason: Text = match e {
       io.Error(problem) => "{problem}"
       script.NotAPlan(_) => "that file isn't a plan"
+      script.Incomplete(_) => "that plan is incomplete"
       steps.BadStep(bad) => "step {bad.number} doesn't fit this listing: {bad.reason}"
     }
 

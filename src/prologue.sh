@@ -1,5 +1,19 @@
 set -u
 
+refuse() {
+  echo "Nothing was changed: $1" >&2
+  exit 1
+}
+
+case $0 in /*) script=$0 ;; *) script=$PWD/$0 ;; esac
+[ -f "$script" ] || refuse "$name has to be run from its file"
+
+step_lines() { LC_ALL=C grep -E '^(make_folder|move|remove_folder) ' "$script"; }
+
+# A shell runs each line as it reads it, so a copy that has lost its end must find that out first.
+[ $(step_lines | wc -l) -eq "$step_count" ] && [ $(tail -c 1 "$script" | wc -l) -eq 1 ] ||
+  refuse "this copy of $name is incomplete"
+
 usage() {
   echo "usage: sh $name TOP_FOLDER [FIRST_STEP]" >&2
   exit 2

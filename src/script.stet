@@ -11,6 +11,7 @@ const steps_heading = "\n# The steps\n"
 pub data Scripts { plan: Text, undo: Text }
 
 pub type NotAPlan {}
+pub type Incomplete {}
 pub type FailedCheck {}
 
 pub fn plan_name(number: Int) -> Text { "plan-{number}.sh" }
@@ -72,7 +73,10 @@ fn render(plan: [Step], name: Str, opposite: Str) -> Text {
 }
 
 pub fn parse(script: Str) -> List<Step> {
-  (_, some(lines)) = script.cut_text(steps_heading) else fail NotAPlan {}
+  (head, some(lines)) = script.cut_text(steps_heading) else fail NotAPlan {}
+  step_count = stated_step_count(head)
+  if step_count is not none and not script.ends_with("\n") { fail Incomplete {} }
+
   var plan = List<Step>()
   for line in lines.split('\n') {
     words = shlex.split(line, skip_comments: true) else fail NotAPlan {}
@@ -85,5 +89,12 @@ pub fn parse(script: Str) -> List<Step> {
     }
   }
 
+  if step_count is some(stated) and plan.size < stated { fail Incomplete {} }
   plan
+}
+
+// Every version of this program has written the count. A list that was written by hand has none.
+fn stated_step_count(head: Str) -> Int? {
+  (_, rest) = head.cut_text(" step_count=")
+  (try rest).cut('\n').0.to_int()
 }
