@@ -31,9 +31,11 @@ def fill(entries, top="drive"):
             Path(top, path).write_text(contents)
 
 
-def write_scripts(entries, steps):
+def write_scripts(entries, steps, keep_folder=False):
     """Has the program write the plan that has these steps' effect. Returns it and its undo."""
-    shutil.rmtree("plans", ignore_errors=True)
+    if not keep_folder:
+        shutil.rmtree("plans", ignore_errors=True)
+
     lines = [path + ("/" if contents is None else "") for path, contents in entries.items()]
     Path("listing.txt").write_text("".join(f"{line}\n" for line in lines))
     Path("wanted.sh").write_text("\n# The steps\n" + "\n".join(map(shlex.join, steps)))
@@ -41,9 +43,9 @@ def write_scripts(entries, steps):
     return "plans/plan-1.sh", "plans/undo-1.sh"
 
 
-def run(script, *first_step, exit_code=0, shell="sh"):
+def run(script, *first_step, exit_code=0, shell="sh", top="drive"):
     """Returns what the script printed on standard error."""
-    result = subprocess.run([shell, script, "drive", *first_step], capture_output=True, text=True)
+    result = subprocess.run([shell, script, top, *first_step], capture_output=True, text=True)
     assert result.returncode == exit_code, result
     return result.stderr
 

@@ -1,0 +1,45 @@
+#!/usr/bin/env python3
+"""A swap is safe at any time, so only its record can keep it from being run out of turn."""
+import os
+import sys
+
+sys.dont_write_bytecode = True
+from drive import fill, run, state, write_scripts
+
+FIRST, LAST = {"a": "a", "b": "b"}, {"a": "b", "b": "a"}
+SWAP = [("move", "a", "spare"), ("move", "b", "a"), ("move", "spare", "b")]
+
+plan, undo = write_scripts(FIRST, SWAP)
+fill(FIRST)
+assert "0 of 3 steps are in effect" in run(undo, exit_code=1) and state() == FIRST
+run(plan)
+assert state() == LAST
+
+os.symlink("drive", "link")
+for top in [os.path.abspath("drive"), "link"]:
+    assert "all 3 steps are in effect" in run(plan, top=top, exit_code=1) and state() == LAST
+
+run(undo)
+assert state() == FIRST
+run(undo, exit_code=1)
+assert state() == FIRST
+run(plan)
+assert state() == LAST
+run(undo)
+
+# Each top folder has its own count, and FIRST_STEP overrides it.
+fill(FIRST, "copy")
+for top in ["copy", "drive"]:
+    run(plan, top=top)
+    assert state(top) == LAST
+
+run(plan, "1")
+assert state() == FIRST
+
+# The record isn't that of a later pair with the same number, even one with the same steps.
+for steps, last in [(SWAP, LAST), ([("move", "a", "c")], {"c": "b", "b": "a"})]:
+    os.remove(plan)
+    os.remove(undo)
+    assert write_scripts(FIRST, steps, keep_folder=True) == (plan, undo)
+    run(plan)
+    assert state() == last, state()
