@@ -7,6 +7,8 @@ from pathlib import Path
 
 from keeper import type_keys
 
+STEP_COMMANDS = ["mv", "mkdir", "rmdir"]
+
 
 def state(top="drive"):
     """Every path, with a file's contents, a link's target after an arrow, or None for a folder."""
@@ -43,11 +45,27 @@ def write_scripts(entries, steps, keep_folder=False):
     return "plans/plan-1.sh", "plans/undo-1.sh"
 
 
-def run(script, *first_step, exit_code=0, shell="sh", top="drive"):
+def run(script, *first_step, exit_code=0, shell="sh", top="drive", **options):
     """Returns what the script printed on standard error."""
-    result = subprocess.run([shell, script, top, *first_step], capture_output=True, text=True)
+    command = [shell, script, top, *first_step]
+    result = subprocess.run(command, capture_output=True, text=True, **options)
     assert result.returncode == exit_code, result
     return result.stderr
+
+
+def stand_in(commands, before="", after=""):
+    """Returns variables under which each of these commands has shell code run around it. In that
+    code, $call counts their calls from 1."""
+    shutil.rmtree("bin", ignore_errors=True)
+    os.mkdir("bin")
+    calls = shlex.quote(os.path.abspath("bin/calls"))
+    for command in commands:
+        Path("bin", command).write_text("\n".join([
+            "#!/bin/sh", f"echo >> {calls}", f"call=$(wc -l < {calls})",
+            before, f'{shutil.which(command)} "$@" || exit', after, "exit 0"]))
+        Path("bin", command).chmod(0o755)
+
+    return {**os.environ, "PATH": f"{os.path.abspath('bin')}:{os.environ['PATH']}"}
 
 
 def follow(advice, label, folder="."):

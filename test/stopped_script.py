@@ -6,10 +6,9 @@ import shutil
 import signal
 import subprocess
 import sys
-from pathlib import Path
 
 sys.dont_write_bytecode = True
-from drive import fill, follow, state, write_scripts
+from drive import STEP_COMMANDS, fill, follow, stand_in, state, write_scripts
 
 FIRST = {"a": "one", "b": "two", "old": None, "zz": None}
 LAST = {"a": "two", "b": "one", "new": None}
@@ -23,20 +22,11 @@ STEP_COUNT = 6
 def run_with_signal(shell, sent, step, moment):
     """The signal goes to the script and its command, as from a terminal, just before or after the
     command of that step does its work."""
-    shutil.rmtree("bin", ignore_errors=True)
-    os.mkdir("bin")
-    calls = os.path.abspath("bin/calls")
-    send = f'[ "$(wc -l < "{calls}")" -ne {step} ] || kill -{sent.value} 0'
-    for command in ["mv", "mkdir", "rmdir"]:
-        work = f'{shutil.which(command)} "$@" || exit'
-        lines = [send, work] if moment == "before" else [work, send]
-        Path("bin", command).write_text("\n".join(["#!/bin/sh", f'echo >> "{calls}"', *lines]))
-        Path("bin", command).chmod(0o755)
-
+    send = f"[ $call -ne {step} ] || kill -{sent.value} 0"
     fill(FIRST)
     return subprocess.run(
         [shell, PLAN, "drive"], capture_output=True, text=True, start_new_session=True,
-        env={**os.environ, "PATH": f"{os.path.abspath('bin')}:{os.environ['PATH']}"},
+        env=stand_in(STEP_COMMANDS, **{moment: send}),
         preexec_fn=lambda: signal.signal(sent, signal.SIG_DFL))
 
 

@@ -1,0 +1,113 @@
+#!/usr/bin/env python3
+"""Tries a pair's record where it's hard to keep: it can't be written, things move, or runs meet."""
+import os
+import resource
+import shutil
+import subprocess
+import sys
+from pathlib import Path
+
+sys.dont_write_bytecode = True
+from drive import fill, follow, run, stand_in, state, write_scripts
+
+FIRST, LAST = {"a": "a", "b": "b"}, {"a": "b", "b": "a"}
+SWAP = [("move", "a", "spare"), ("move", "b", "a"), ("move", "spare", "b")]
+
+
+def start_afresh():
+    fill(FIRST)
+    return write_scripts(FIRST, SWAP)
+
+
+def records(folder="plans"):
+    return [path for path in Path(folder).iterdir() if path.suffix != ".sh"]
+
+
+# A run that's refused writes nothing, and one that goes ahead writes only beside the scripts.
+plan, undo = start_afresh()
+before = set(os.listdir())
+run(undo, exit_code=1)
+assert records() == []
+run(plan)
+[record] = records()
+assert set(os.listdir()) == before and state() == LAST
+
+# A script finds its record by any path to the script, and after the top folder has been renamed.
+os.symlink(plan, "link.sh")
+os.rename("drive", "renamed")
+for script, folder in [("link.sh", "."), ("plan-1.sh", "plans"), (os.path.abspath(plan), "/")]:
+    assert "all 3" in run(script, top=os.path.abspath("renamed"), cwd=folder, exit_code=1)
+
+# A new folder is another folder, even at the same path, if the system can tell.
+os.rename("renamed", "drive")
+fill(FIRST)
+if subprocess.run(["stat", "-c", "%W", "drive"], capture_output=True).stdout.strip() != b"0":
+    run(plan)
+    assert state() == LAST
+
+# A drive may have other device and file numbers each time that it's mounted.
+plan, undo = start_afresh()
+run(plan)
+remounted = stand_in(["stat"], before=f'{shutil.which("stat")} "$@" | sed "s/:/:9/"; exit')
+assert "all 3" in run(plan, env=remounted, exit_code=1)
+
+# Something else is in the record's place.
+[record] = records()
+record.unlink()
+record.symlink_to("../elsewhere")
+for first_step in [[], ["1"]]:
+    assert "record" in run(plan, *first_step, exit_code=1) and not os.path.exists("elsewhere")
+
+record.unlink()
+record.mkdir()
+assert "record" in run(plan, "1", exit_code=1) and state() == LAST
+record.rmdir()
+
+# The disk fills up at each point of a run. The record still has to lead back to the listing.
+fill(FIRST)
+run(plan)
+for room in range(0, record.stat().st_size, 7):
+    record.unlink()
+    fill(FIRST)
+    result = subprocess.run(
+        ["sh", plan, "drive"], capture_output=True, text=True,
+        preexec_fn=lambda: resource.setrlimit(resource.RLIMIT_FSIZE, (room, room)))
+    if state() == LAST:
+        assert result.returncode == 0 and room > 0, result
+        run(undo)
+    else:
+        assert result.returncode == 1 and "record" in result.stderr, result
+        advice = run(undo, exit_code=1)
+        follow(advice, "To carry on", "plans")
+        if state() == LAST:
+            run(undo)
+
+    assert state() == FIRST, (room, state())
+
+# The scripts are on the drive, in a folder that they move.
+NESTED = {**FIRST, "plans": None}
+write_scripts(NESTED, [("move", "plans", "Done"), *SWAP])
+fill(FIRST)
+os.rename("plans", "drive/plans")
+before = state()
+run("drive/plans/plan-1.sh")
+assert "all 4" in run("drive/Done/plan-1.sh", exit_code=1)
+run("drive/Done/undo-1.sh")
+[record] = records("drive/plans")
+record.unlink()
+assert state() == before, state()
+
+# Of several runs at once, just one goes ahead on each top folder.
+if shutil.which("flock"):
+    plan, undo = start_afresh()
+    fill(FIRST, "copy")
+    for script, expected in [(plan, LAST), (undo, FIRST)] * 10:
+        runs = {
+            top: [subprocess.Popen(["sh", script, top], stdout=subprocess.DEVNULL,
+                                   stderr=subprocess.PIPE) for _ in range(4)]
+            for top in ["drive", "copy"]
+        }
+        for top, started in runs.items():
+            said = [each.communicate()[1] for each in started]
+            assert sorted(each.returncode for each in started) == [0, 1, 1, 1], said
+            assert state(top) == expected and b"Stopped" not in b"".join(said), said
