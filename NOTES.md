@@ -14,8 +14,6 @@
   that the undo makes again gets the default permissions, owner and times. A private folder that was
   merged away comes back open to others, with its files in it. The plan could record them as it
   runs, but it would need somewhere to keep them.
-- **Should a script know whether it has been run?** It only asks whether each step is safe. So
-  running a swap twice swaps back, and reports success.
 - **What should marks that overlap mean?** What's inside a marked folder goes along with that, so a
   marked folder inside another isn't merged itself. Marks are taken in the order they were made. So
   merging Old and then Photos into the top puts Old/Photos in Photos and empties that too, while the
@@ -33,6 +31,10 @@
 5. No file is ever lost from the outline, however I move, merge, cancel or undo.
 6. Writing a plan never replaces a file, and no plan is written without its undo plan.
 7. A script that has lost its end, at any byte, changes nothing on the drive.
+8. Nor does one that's run out of turn without FIRST_STEP. It's the plan's turn when none of its
+   steps is in effect on that top folder, and the undo's when all are.
+9. A finished run leaves exactly the planned tree, apart from the scripts' own record. That's kept
+   in the folder that they're in, and nowhere else.
 
 ## Other rules
 - A temporary name is used only when no remaining step can be taken directly. The planner doesn't
@@ -61,6 +63,16 @@
 - A script is whole if it has the number of steps that it states, and ends in a line break. It reads
   its own file to find out, so it can't be piped to a shell. --resume refuses a plan with fewer
   steps or no last line break, even one from an earlier version.
+- Each write makes a different pair, with a record of its own, even if its steps are the same.
+- A top folder that's renamed, or mounted again, is still the same one, though not after both. A
+  copy is another, even at the same path, unless the system doesn't say when a folder was made.
+- A script that's reached by a link keeps its record beside the script itself.
+- With FIRST_STEP, the steps before it count as taken once that step has been. A run that stops
+  sooner leaves the count as it was.
+- A script that's killed in a step is counted by whether that step shows on the drive. One whose
+  record can no longer be written stops before its next step.
+- A script changes nothing while another is running on the same top folder, even with FIRST_STEP.
+  That takes the flock command, and without it they aren't kept apart.
 - At Ctrl-C or SIGTERM, a script finishes the step that it's in. After a hangup, or if its output is
   closed, it goes on to the end, since nobody could be told where it had stopped.
 - A script stops at a step whose path goes through a symbolic link. A link itself moves like a file.

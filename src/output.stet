@@ -1,7 +1,8 @@
 // Writes a plan and its undo. Each pair gets a new number, since an earlier plan may have been run,
 // and then its undo is the only way back.
+import clock
 import io
-import ./script { Scripts }
+import ./script { Pair, Scripts }
 import ./steps { Step }
 import ./tree { Tree }
 
@@ -16,10 +17,11 @@ pub fn write(folder: Path, first: Tree, last: Tree, plan: [Step]) -> Int {
   claim if succeeds { save_pair(number: result) returned _ }
 
   io.make_folders(folder)
+  id = clock.random_id(Int.max_value())
   var number = next_number(io.list_names(folder))
   loop {
     // Another run may have taken this number since the folder was listed.
-    scripts = script.make(first, last, plan, number)
+    scripts = script.make(first, last, plan, Pair { number, id })
     save_pair(folder, number, scripts) catch io.Error { reason: :exists, .. } {
       number += 1
       continue

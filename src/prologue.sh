@@ -7,6 +7,7 @@ refuse() {
 
 case $0 in /*) script=$0 ;; *) script=$PWD/$0 ;; esac
 [ -f "$script" ] || refuse "$name has to be run from its file"
+[ ! -L "$script" ] || script=$(readlink -f "$script") || refuse "$name can't find its own folder"
 
 step_lines() { LC_ALL=C grep -E '^(make_folder|move|remove_folder) ' "$script"; }
 
@@ -26,13 +27,93 @@ case $first in '' | 0* | *[!0-9]*) usage ;; esac
 
 # Without -P and ./, cd reads some paths in a way of its own, and may end up in another folder.
 case $1 in /*) cd -P "$1" ;; *) cd -P "./$1" ;; esac || exit 2
-step=0
 
-# The script stops only between steps, so that it can say how far it got. After a hangup or a closed
-# pipe nobody might see that, so it goes on to the end.
-is_interrupted=false
-trap 'is_interrupted=true' INT TERM
-trap '' HUP PIPE
+exists() { [ -e "./$1" ] || [ -L "./$1" ]; }
+
+# Some awks fail if standard error is closed.
+run_awk() { LC_ALL=C awk "$@" 2>/dev/null; }
+
+# The record. A plan and its undo add notes to one file, and the latest of each kind counts.
+#   steps N           N of the plan's steps are in effect.
+#   steps N M PATH    A step has begun. N are in effect if PATH exists, and M if it doesn't.
+# A note begins with the top folder's time of birth, its device and file numbers, and a checksum of
+# its path. It ends in //, which no path has, so that one that was half written is passed over.
+record=${script%/*}/$record_name
+
+# GNU's stat, or else BSD's.
+if stat -c %i . >/dev/null 2>&1; then
+  describe_top() { LC_ALL=C stat -c '%.9W %d:%i' .; }
+else
+  describe_top() { LC_ALL=C stat -f '%FB %d:%i' .; }
+fi
+
+note() { printf '\n%s %s //' "$top_id" "$*" 2>/dev/null >&3; }
+
+# Prints this top folder's notes of one kind. A folder's path changes when it's renamed, and its
+# numbers may when it's mounted again, so either will do. Its birth tells it from a later folder.
+notes() {
+  [ ! -e "$record" ] || run_awk -v id="$top_id" -v kind="$1" '
+    BEGIN { split(id, top) }
+    $1 "" == top[1] && ($2 == top[2] || $3 == top[3]) && $4 == kind && sub(/ \/\/$/, "") {
+      sub(/^[^ ]+ [^ ]+ [^ ]+ [^ ]+ /, "")
+      print
+    }' "$record"
+}
+
+read_record() {
+  top_id="$(describe_top)" && top_id="$top_id $(pwd -P | cksum | tr ' ' :)" || return 1
+  [ ! -L "$record" ] && { [ ! -e "$record" ] || [ -f "$record" ]; } || return 1
+  latest=$(notes steps) || return 1
+  latest=$(printf '%s\n' "$latest" | tail -n 1)
+  case $latest in
+    '') in_effect=0 ;;
+    *' '*)
+      in_effect=${latest%% *} latest=${latest#* }
+      exists "${latest#* }" || in_effect=${latest%% *} ;;
+    *) in_effect=$latest ;;
+  esac
+
+  case $in_effect in '' | *[!0-9]*) return 1 ;; esac
+}
+
+# It stays open, since a step may move the folder that it's in.
+open_record() { { command exec 3>>"$record"; } 2>/dev/null && note steps "$in_effect"; }
+
+# Given a script, its opposite and how many of its steps have been taken.
+advise() {
+  [ "$3" -eq "$step_count" ] || echo "To carry on: sh $1 TOP_FOLDER $(($3 + 1))"
+  [ "$3" -eq 0 ] || echo "To go back: sh $2 TOP_FOLDER $((step_count - $3 + 1))"
+} >&2
+
+check_turn() {
+  if "$is_undo"; then taken=$((step_count - in_effect)); else taken=$in_effect; fi
+  [ "$taken" -ne 0 ] || return 0
+  case $in_effect/$step_count in
+    0/1) count="0 of 1 step is" ;;
+    1/1) count="1 of 1 step is" ;;
+    1/*) count="1 of $step_count steps is" ;;
+    "$step_count"/*) count="all $step_count steps are" ;;
+    *) count="$in_effect of $step_count steps are" ;;
+  esac
+
+  echo "Nothing was changed: $count in effect on this folder, by the record beside $name." >&2
+  case $in_effect in
+    0) advise "$opposite" "$name" 0 ;;
+    *) advise "$name" "$opposite" "$taken" ;;
+  esac
+
+  echo "If the record is wrong or missing, giving FIRST_STEP overrides it." >&2
+  exit 1
+}
+
+# Two runs at once would both find that it's their turn. The lock ends with the script.
+lock_top() {
+  { command exec 4<.; } 2>/dev/null || return 0
+  flock -n 4 2>/dev/null
+  [ $? -ne 1 ] || refuse "another script is running on this folder"
+}
+
+# Taking steps.
 
 uninterrupted() (
   trap '' INT TERM
@@ -48,9 +129,9 @@ say() {
 }
 
 stop() {
+  note steps "$in_effect"
   say "Stopped before step $step of $step_count: $1" >&2
-  echo "To carry on: sh $name TOP_FOLDER $step" >&2
-  [ "$step" -eq 1 ] || echo "To go back: sh $opposite TOP_FOLDER $((step_count - step + 2))" >&2
+  advise "$name" "$opposite" $((step - 1))
   exit 1
 }
 
@@ -62,7 +143,18 @@ begin_step() {
   say "$step: $*" 2>/dev/null || :
 }
 
-exists() { [ -e "./$1" ] || [ -L "./$1" ]; }
+# Given a path that the step makes or takes away. If the script is killed, that shows what happened.
+note_attempt() {
+  if "$is_undo"; then after=$((step_count - step)); else after=$step; fi
+  if exists "$1"; then counts="$in_effect $after"; else counts="$after $in_effect"; fi
+  note steps "$counts" "$1" || stop "its record, $record_name, can't be written"
+}
+
+# If this can't be written, the note of the attempt does as well.
+note_success() {
+  in_effect=$after
+  note steps "$in_effect" || :
+}
 
 # A link in place of a folder would lead the step somewhere else, perhaps off the drive.
 stop_at_links() {
@@ -79,17 +171,36 @@ move() {
   stop_at_links "$1" "$2"
   exists "$1" || stop "$1 doesn't exist"
   ! exists "$2" || stop "$2 already exists"
+  note_attempt "$1"
   uninterrupted mv -n "./$1" "./$2" && ! exists "$1" || stop "$1 couldn't be moved"
+  note_success
 }
 
 make_folder() {
   begin_step make "$1" || return 0
   stop_at_links "$1"
+  note_attempt "$1"
   uninterrupted mkdir "./$1" || stop "$1 couldn't be made"
+  note_success
 }
 
 remove_folder() {
   begin_step remove "$1" || return 0
   stop_at_links "$1"
+  note_attempt "$1"
   uninterrupted rmdir "./$1" || stop "$1 couldn't be removed"
+  note_success
 }
+
+# After a hangup or a closed pipe, nobody might see where the script had stopped, so it goes on to
+# the end. XFSZ would kill it for a record that's too large, with nothing said.
+trap '' HUP PIPE XFSZ
+
+lock_top
+read_record || refuse "its record, $record_name, can't be read or written"
+[ $# -eq 2 ] || check_turn
+open_record || refuse "its record, $record_name, can't be written in the folder that $name is in"
+
+# From here it stops only between steps, so that it can say how far it got.
+step=0 is_interrupted=false
+trap 'is_interrupted=true' INT TERM

@@ -10,6 +10,11 @@ const steps_heading = "\n# The steps\n"
 
 pub data Scripts { plan: Text, undo: Text }
 
+// A plan and its undo. A later pair may get the same number, so their record goes by the id too.
+pub data Pair { number: Int, id: Int }
+
+type Role = plan | undo
+
 pub type NotAPlan {}
 pub type Incomplete {}
 pub type FailedCheck {}
@@ -27,12 +32,12 @@ pub spec fn are_right(scripts: Scripts, first: Tree, last: Tree) -> Bool {
 }
 
 // Both scripts are read back and replayed, so a fault in the planner can't reach the drive.
-pub fn make(first: Tree, last: Tree, plan: [Step], number: Int) -> Scripts {
+pub fn make(first: Tree, last: Tree, plan: [Step], pair: Pair) -> Scripts {
   claim if succeeds { are_right(result, first, last) }
 
   scripts = Scripts {
-    plan: render(plan, plan_name(number), undo_name(number)),
-    undo: render(steps.undo_of(plan), undo_name(number), plan_name(number)),
+    plan: render(plan, pair, :plan),
+    undo: render(steps.undo_of(plan), pair, :undo),
   }
 
   if not leads_there_and_back(scripts, first, last) { fail FailedCheck {} }
@@ -50,12 +55,18 @@ fn leads_there_and_back(scripts: Scripts, first: Tree, last: Tree) -> Bool {
   steps.is_same_layout(back, first)
 }
 
-fn render(plan: [Step], name: Str, opposite: Str) -> Text {
+fn render(plan: [Step], pair: Pair, role: Role) -> Text {
+  (name, opposite) = match role {
+    :plan => (plan_name(pair.number), undo_name(pair.number))
+    :undo => (undo_name(pair.number), plan_name(pair.number))
+  }
+
   var text = """
     #!/bin/sh
     # Rearranges a folder in {plan.size.with_noun("step", "steps")}, which are listed at the end.
     # {opposite} reverses it. To run it: sh {name} TOP_FOLDER [FIRST_STEP]
     name={name} opposite={opposite} step_count={plan.size}
+    is_undo={role is :undo} record_name=record-{pair.number}-{pair.id.hex(16)}.txt
 
     """
 

@@ -1,6 +1,8 @@
 import ./name { Name }
 import ./samples { move_path, tree_of }
 
+const a_pair = Pair { number: 1, id: 0 }
+
 fn moved() -> (Tree, Tree) {
   first = tree_of("a/f g")
   var last = first
@@ -8,11 +10,13 @@ fn moved() -> (Tree, Tree) {
   (first, last)
 }
 
-test "a script names its opposite, and ends in its steps" {
+test "a script names its opposite and their record, and ends in its steps" {
   (first, last) = moved()
-  scripts = make(first, last, [:move("g", "a/it's here")], 3)
+  scripts = make(first, last, [:move("g", "a/it's here")], Pair { number: 3, id: 255 })
   expect scripts.plan.contains("\nname=plan-3.sh opposite=undo-3.sh step_count=1\n")
   expect scripts.undo.contains("\nname=undo-3.sh opposite=plan-3.sh step_count=1\n")
+  expect scripts.plan.contains("\nis_undo=false record_name=record-3-00000000000000ff.txt\n")
+  expect scripts.undo.contains("\nis_undo=true record_name=record-3-00000000000000ff.txt\n")
   expect scripts.plan.ends_with("# The steps\nmove g {shlex.quote("a/it's here")}\n")
   expect scripts.undo.ends_with("# The steps\nmove {shlex.quote("a/it's here")} g\n")
 }
@@ -26,18 +30,22 @@ test "no script is made of a plan that's unsafe, or that leads somewhere else" {
     [:move("a/f", "a/it's here"), :move("g", "a/f")],
   ]
 
-  for plan in wrong { expect make(first, last, plan, 1) fails FailedCheck {} }
+  for plan in wrong { expect make(first, last, plan, a_pair) fails FailedCheck {} }
 }
 
 test "the check looks at the undo script too" {
   (first, last) = moved()
-  scripts = make(first, last, [:move("g", "a/it's here")], 1)
-  expect not leads_there_and_back(Scripts { ..scripts, undo: render([], "a", "b") }, first, last)
+  scripts = make(first, last, [:move("g", "a/it's here")], a_pair)
+  expect not leads_there_and_back(
+    Scripts { ..scripts, undo: render([], a_pair, :undo) },
+    first,
+    last,
+  )
 }
 
 fn expect_read_back(path: Str) {
   plan: List<Step> = [:make_folder(path), :move(path, "x/{path}"), :remove_folder(path)]
-  expect parse(render(plan, "a", "b")) == plan
+  expect parse(render(plan, a_pair, :plan)) == plan
 }
 
 test "any name is read back as it was written" (text: Text) {
@@ -64,7 +72,7 @@ test "no script is read once it has lost its end, wherever it was cut" {
   path = each("a", "it's é", "a # b", "step_count=0")
   plan: List<Step> = [:make_folder(path), :move("b", "{path}/b"), :remove_folder("c")]
   count = each(1..=3)
-  expect_only_whole_is_read(render(plan[..count], "a", "b"), plan[..count])
+  expect_only_whole_is_read(render(plan[..count], a_pair, :plan), plan[..count])
 }
 
 test "a plan from an earlier version is read if it's whole" {

@@ -5,7 +5,7 @@ import os
 import sys
 
 sys.dont_write_bytecode = True
-from drive import fill, run, state, write_scripts
+from drive import fill, forget_runs, run, state, write_scripts
 
 LISTED = {"from": None, "from/item": "the item", "from/empty": None, "to": None, "zz": None}
 FOLDER, FILE = None, "precious"
@@ -42,10 +42,11 @@ CASES = {
 }
 
 
-def expect_stop(script, changed):
+def expect_stop(script, changed, *first_step):
+    forget_runs()
     fill(changed)
     fill(ELSEWHERE, "elsewhere")
-    advice = run(script, exit_code=1)
+    advice = run(script, *first_step, exit_code=1)
     assert "Stopped before step 1 of " in advice and "To go back" not in advice, advice
     assert state() == changed, (changed, state())
     assert state("elsewhere") == ELSEWHERE, (changed, state("elsewhere"))
@@ -66,7 +67,7 @@ for step, changed_drives in CASES.items():
 
     # The undo begins by making the folder that the plan removed.
     for thing in [FOLDER, FILE]:
-        expect_stop(undo, {**last, "zz": thing})
+        expect_stop(undo, {**last, "zz": thing}, "1")
 
 # The link may be any of the folders on the way.
 DEEP = {"a": None, "a/empty": None}

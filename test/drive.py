@@ -45,6 +45,12 @@ def write_scripts(entries, steps, keep_folder=False):
     return "plans/plan-1.sh", "plans/undo-1.sh"
 
 
+def forget_runs():
+    """Removes the record. Not every system can tell a refilled drive from the one before."""
+    for record in Path("plans").glob("record-*"):
+        record.unlink()
+
+
 def run(script, *first_step, exit_code=0, shell="sh", top="drive", **options):
     """Returns what the script printed on standard error."""
     command = [shell, script, top, *first_step]

@@ -8,7 +8,7 @@ import subprocess
 import sys
 
 sys.dont_write_bytecode = True
-from drive import STEP_COMMANDS, fill, follow, stand_in, state, write_scripts
+from drive import STEP_COMMANDS, fill, follow, forget_runs, run, stand_in, state, write_scripts
 
 FIRST = {"a": "one", "b": "two", "old": None, "zz": None}
 LAST = {"a": "two", "b": "one", "new": None}
@@ -24,6 +24,7 @@ def run_with_signal(shell, sent, step, moment):
     command of that step does its work."""
     send = f"[ $call -ne {step} ] || kill -{sent.value} 0"
     fill(FIRST)
+    forget_runs()
     return subprocess.run(
         [shell, PLAN, "drive"], capture_output=True, text=True, start_new_session=True,
         env=stand_in(STEP_COMMANDS, **{moment: send}),
@@ -49,7 +50,9 @@ for shell in filter(shutil.which, ["sh", "bash"]):
 
     # Nor may there be once the output's reader has gone.
     fill(FIRST)
+    forget_runs()
     reader, writer = os.pipe()
     os.close(reader)
     result = subprocess.run([shell, PLAN, "drive"], stdout=writer, stderr=subprocess.PIPE)
     assert result.returncode == 0 and result.stderr == b"" and state() == LAST, result
+    assert "all 6 steps" in run(PLAN, exit_code=1)

@@ -6,7 +6,7 @@ import subprocess
 import sys
 
 sys.dont_write_bytecode = True
-from drive import fill, state, write_scripts
+from drive import fill, forget_runs, state, write_scripts
 
 FIRST, LAST = {"draft": "text"}, {"final": "text"}
 PLAN = os.path.abspath(write_scripts(FIRST, [("move", "draft", "final")])[0])
@@ -31,6 +31,7 @@ for shell in filter(shutil.which, ["sh", "bash"]):
             for copy in COPIES:
                 fill(FIRST, copy)
 
+            forget_runs()
             command = [shell, PLAN, way + name]
             subprocess.run(command, cwd=WORK, env={**os.environ, **SETTINGS}, check=True,
                            stdout=subprocess.DEVNULL)
