@@ -1,12 +1,16 @@
 #!/usr/bin/env python3
 """A folder that the plan removed has to come back as private as it was."""
+import itertools
 import os
+import random
 import shutil
+import signal
 import stat
 import sys
+from pathlib import Path
 
 sys.dont_write_bytecode = True
-from drive import fill, run, state, write_scripts
+from drive import fill, follow, run, stand_in, state, write_scripts
 
 os.umask(0o022)
 FIRST = {"HR": None, "HR/pay.xls": "HR/pay.xls", "Staff": None, "Staff/list.doc": "Staff/list.doc"}
@@ -33,3 +37,100 @@ shutil.copy(undo, "alone")
 run("undo-1.sh", top="../drive", cwd="alone", exit_code=1)
 assert state() == last
 assert "Warning: HR " in run("undo-1.sh", "1", top="../drive", cwd="alone") and state() == FIRST
+
+# Folders are removed from inside others that are removed or moved, and one's name is used again.
+FIRST = {
+    "-a b": None, "-a b/in": None, "-a b/in/f": "f", "keep": None, "keep/old": None,
+    "keep/old/g": "g", "x": None, "x/h": "h", "y": None, "y/i": "i",
+}
+plan, undo = write_scripts(FIRST, [
+    ("move", "-a b/in/f", "f"), ("remove_folder", "-a b/in"), ("remove_folder", "-a b"),
+    ("move", "keep", "kept"), ("move", "kept/old/g", "g"), ("remove_folder", "kept/old"),
+    ("move", "x/h", "h"), ("remove_folder", "x"), ("move", "y", "x"),
+])
+IS_ROOT = os.geteuid() == 0
+rng = random.Random(1)
+
+
+def all_permissions(top="drive"):
+    return {path: permissions(f"{top}/{path}") for path, it in FIRST.items() if it is None}
+
+
+def scramble(top="drive"):
+    """Gives each folder any mode, owner and group that still lets this user run the scripts."""
+    for path in [".", *all_permissions(top)]:
+        if IS_ROOT:
+            os.chown(f"{top}/{path}", rng.choice([0, 1234]), rng.choice([0, 4321]))
+        os.chmod(f"{top}/{path}", rng.randrange(0o10000) | (0 if IS_ROOT else 0o700))
+
+    return all_permissions(top)
+
+
+# Each top folder gets its own back, from the latest run, and before anything is moved into them.
+fill(FIRST)
+fill(FIRST, "copy")
+for shell, umask in itertools.product(filter(shutil.which, ["sh", "bash"]), [0, 0o022, 0o077] * 3):
+    wanted = {top: scramble(top) for top in ["drive", "copy"]}
+    for top in wanted:
+        assert run(plan, top=top, shell=shell, umask=umask) == ""
+
+    for top in wanted:
+        watched = stand_in(["mv"], before='stat -c "%a %u %g $2" "${3%/*}" >> "${0%/*}/seen"')
+        assert run(undo, top=top, shell=shell, umask=umask, env=watched) == ""
+        assert all_permissions(top) == wanted[top] and state(top) == FIRST
+        for file, folder in [("f", "-a b/in"), ("g", "keep/old"), ("h", "x")]:
+            mode, owner, group = wanted[top][folder]
+            assert f"{mode:o} {owner} {group} ./{file}\n" in Path("bin/seen").read_text()
+
+# So it does if either script is killed around any command that makes or removes a folder.
+for (script, command), call, moment, way_on in itertools.product(
+        [(plan, "rmdir"), (undo, "mkdir"), (undo, "chmod")], range(1, 5), ["before", "after"],
+        [plan, undo]):
+    wanted = scramble()
+    if script == undo:
+        run(plan)
+
+    killed = stand_in([command], **{moment: f"[ $call -ne {call} ] || kill -KILL 0"})
+    run(script, env=killed, start_new_session=True, exit_code=-signal.SIGKILL)
+    if state() != FIRST and way_on == undo and script == undo:
+        follow(run(undo, exit_code=1), "To carry on", "plans")
+    elif state() != FIRST:
+        advice = run(plan, exit_code=1)
+        if way_on == plan and "To carry on" in advice:
+            follow(advice, "To carry on", "plans")
+            run(undo)
+        else:
+            follow(advice, "To go back", "plans")
+
+    assert all_permissions() == wanted and state() == FIRST, (script, command, call, moment)
+
+# A step that fails doesn't make the record forget. Here it meets another folder by the same name.
+wanted = scramble()
+run(plan)
+steps = Path(plan).read_text().split("\n# The steps\n")[1].splitlines()
+for number, step in enumerate(steps, 1):
+    if step.startswith("remove_folder"):
+        assert "couldn't be removed" in run(plan, str(number), exit_code=1)
+
+run(undo)
+assert all_permissions() == wanted
+
+# What can't be set is named, and the rest is set all the same.
+REMOVED = ["-a b", "-a b/in", "x"]
+REFUSALS = [("chmod", "exit 1", [1, 2]), ("chmod", "exit 0", [1, 2])]
+if IS_ROOT:
+    REFUSALS.append(("chown", "exit 1", [0, 2]))
+
+for command, refusal, still_set in REFUSALS:
+    for path in REMOVED:
+        if IS_ROOT:
+            os.chown(f"drive/{path}", 1234, 4321)
+        os.chmod(f"drive/{path}", 0o2750)
+
+    wanted = all_permissions()
+    run(plan)
+    warnings = run(undo, env=stand_in([command], before=refusal))
+    assert state() == FIRST
+    for path, part in itertools.product(REMOVED, still_set):
+        assert f"Warning: {path} " in warnings, warnings
+        assert permissions(f"drive/{path}")[part] == wanted[path][part]
