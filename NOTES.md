@@ -10,10 +10,6 @@
   drive whether a name is taken. So on a drive that tells capitals apart, a new "photos" doesn't
   stop a step that makes "Photos". Nothing is overwritten, but rule 4 then holds only for what was
   listed. Looking would mean reading a folder at every step, without Unicode's rules.
-- **Should the undo give a folder its permissions back?** A listing doesn't have them, so a folder
-  that the undo makes again gets the default permissions, owner and times. A private folder that was
-  merged away comes back open to others, with its files in it. The plan could record them as it
-  runs, but it would need somewhere to keep them.
 - **What should marks that overlap mean?** What's inside a marked folder goes along with that, so a
   marked folder inside another isn't merged itself. Marks are taken in the order they were made. So
   merging Old and then Photos into the top puts Old/Photos in Photos and empties that too, while the
@@ -35,6 +31,8 @@
    steps is in effect on that top folder, and the undo's when all are.
 9. A finished run leaves exactly the planned tree, apart from the scripts' own record. That's kept
    in the folder that they're in, and nowhere else.
+10. With its record, the undo gives every folder that the plan removed its mode back, before
+    anything goes back into it.
 
 ## Other rules
 - A temporary name is used only when no remaining step can be taken directly. The planner doesn't
@@ -73,6 +71,8 @@
   record can no longer be written stops before its next step.
 - A script changes nothing while another is running on the same top folder, even with FIRST_STEP.
   That takes the flock command, and without it they aren't kept apart.
+- If the undo may not set a folder's owner, it still sets the group if it may, and the mode. A folder
+  that it knows nothing of gets the default permissions, and so does each one that the plan makes.
 - At Ctrl-C or SIGTERM, a script finishes the step that it's in. After a hangup, or if its output is
   closed, it goes on to the end, since nobody could be told where it had stopped.
 - A script stops at a step whose path goes through a symbolic link. A link itself moves like a file.

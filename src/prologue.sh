@@ -29,13 +29,15 @@ case $first in '' | 0* | *[!0-9]*) usage ;; esac
 case $1 in /*) cd -P "$1" ;; *) cd -P "./$1" ;; esac || exit 2
 
 exists() { [ -e "./$1" ] || [ -L "./$1" ]; }
+is_folder() { [ -d "./$1" ] && [ ! -L "./$1" ]; }
 
 # Some awks fail if standard error is closed.
 run_awk() { LC_ALL=C awk "$@" 2>/dev/null; }
 
-# The record. A plan and its undo add notes to one file, and the latest of each kind counts.
-#   steps N           N of the plan's steps are in effect.
-#   steps N M PATH    A step has begun. N are in effect if PATH exists, and M if it doesn't.
+# The record. A plan and its undo add notes to one file, and the latest on a subject counts.
+#   steps N                     N of the plan's steps are in effect.
+#   steps N M ACTION PATH       A step has begun. N are in effect if PATH exists, and M if not.
+#   removed N MODE OWNER GROUP  What the folder was like when the plan's step N removed it.
 # A note begins with the top folder's time of birth, its device and file numbers, and a checksum of
 # its path. It ends in //, which no path has, so that one that was half written is passed over.
 record=${script%/*}/$record_name
@@ -43,8 +45,10 @@ record=${script%/*}/$record_name
 # GNU's stat, or else BSD's.
 if stat -c %i . >/dev/null 2>&1; then
   describe_top() { LC_ALL=C stat -c '%.9W %d:%i' .; }
+  permissions() { stat -c '%a %u %g' "./$1"; }
 else
   describe_top() { LC_ALL=C stat -f '%FB %d:%i' .; }
+  permissions() { stat -f '%Op %u %g' "./$1" | sed 's/^40*\([0-7]\)/\1/'; }
 fi
 
 note() { printf '\n%s %s //' "$top_id" "$*" 2>/dev/null >&3; }
@@ -65,16 +69,27 @@ read_record() {
   [ ! -L "$record" ] && { [ ! -e "$record" ] || [ -f "$record" ]; } || return 1
   latest=$(notes steps) || return 1
   latest=$(printf '%s\n' "$latest" | tail -n 1)
+  in_effect=${latest%% *} half_remade=
   case $latest in
     '') in_effect=0 ;;
     *' '*)
-      in_effect=${latest%% *} latest=${latest#* }
-      exists "${latest#* }" || in_effect=${latest%% *} ;;
-    *) in_effect=$latest ;;
+      if_missing=${latest#* } action=${latest#* * } path=${latest#* * * }
+      if ! exists "$path"; then
+        in_effect=${if_missing%% *}
+      elif [ "${action%% *}" = remake ] && is_folder "$path"; then
+        half_remade=$path
+      fi ;;
   esac
 
   case $in_effect in '' | *[!0-9]*) return 1 ;; esac
+
+  # This sets removed_N for each N. Nothing but digits and spaces gets from the record to eval.
+  removals=$(notes removed) || return 1
+  eval "$(printf '%s\n' "$removals" | sed -n 's/^\([0-9][0-9]*\) \([0-9 ]*\)$/removed_\1="\2"/p')"
 }
+
+# Sets `recalled` to the permissions of the folder that this step of the plan removed, if any.
+recall() { eval "recalled=\${removed_$1-}"; }
 
 # It stays open, since a step may move the folder that it's in.
 open_record() { { command exec 3>>"$record"; } 2>/dev/null && note steps "$in_effect"; }
@@ -143,11 +158,13 @@ begin_step() {
   say "$step: $*" 2>/dev/null || :
 }
 
-# Given a path that the step makes or takes away. If the script is killed, that shows what happened.
+note_or_stop() { note "$@" || stop "its record, $record_name, can't be written"; }
+
+# Given an action, and the path that it makes or takes away. After a kill, that shows what happened.
 note_attempt() {
   if "$is_undo"; then after=$((step_count - step)); else after=$step; fi
-  if exists "$1"; then counts="$in_effect $after"; else counts="$after $in_effect"; fi
-  note steps "$counts" "$1" || stop "its record, $record_name, can't be written"
+  if exists "$2"; then counts="$in_effect $after"; else counts="$after $in_effect"; fi
+  note_or_stop steps "$counts" "$1" "$2"
 }
 
 # If this can't be written, the note of the attempt does as well.
@@ -171,7 +188,7 @@ move() {
   stop_at_links "$1" "$2"
   exists "$1" || stop "$1 doesn't exist"
   ! exists "$2" || stop "$2 already exists"
-  note_attempt "$1"
+  note_attempt move "$1"
   uninterrupted mv -n "./$1" "./$2" && ! exists "$1" || stop "$1 couldn't be moved"
   note_success
 }
@@ -179,16 +196,56 @@ move() {
 make_folder() {
   begin_step make "$1" || return 0
   stop_at_links "$1"
-  note_attempt "$1"
-  uninterrupted mkdir "./$1" || stop "$1 couldn't be made"
+  if "$is_undo"; then
+    remake_folder "$1"
+  else
+    note_attempt make "$1"
+    uninterrupted mkdir "./$1" || stop "$1 couldn't be made"
+  fi
+
   note_success
+}
+
+# It's private until it has its owner and group, so that its mode lets nobody else in.
+remake_folder() {
+  ! exists "$1" || stop "$1 couldn't be made, since it already exists"
+  recall $((step_count - step + 1))
+  note_attempt remake "$1"
+  uninterrupted mkdir ${recalled:+-m 700} "./$1" || stop "$1 couldn't be made"
+  restore_permissions "$1" $recalled
+}
+
+# Given a folder, and its mode, owner and group if they're known.
+restore_permissions() {
+  if [ $# -ne 4 ]; then
+    say "Warning: $1 has default permissions, since the record doesn't say what it had" >&2
+    return 0
+  fi
+
+  # It takes five digits to clear a setgid bit that was inherited. A drive may ignore any of this.
+  {
+    uninterrupted chown -h "$3:$4" "./$1" || uninterrupted chgrp -h "$4" "./$1"
+    uninterrupted chmod "0000$2" "./$1"
+  } 2>/dev/null
+  [ "$(trap '' INT TERM; permissions "$1")" = "$2 $3 $4" ] ||
+    say "Warning: $1 had mode $2, owner $3 and group $4, and they couldn't all be set" >&2
 }
 
 remove_folder() {
   begin_step remove "$1" || return 0
   stop_at_links "$1"
-  note_attempt "$1"
-  uninterrupted rmdir "./$1" || stop "$1 couldn't be removed"
+  if ! "$is_undo"; then
+    had=$(trap '' INT TERM; permissions "$1") || stop "$1 couldn't be removed"
+    note_or_stop removed "$step" "$had"
+  fi
+
+  note_attempt remove "$1"
+  if ! uninterrupted rmdir "./$1"; then
+    # This may be another folder than the one that an earlier run removed.
+    "$is_undo" || { recall "$step"; note removed "$step" "$recalled"; }
+    stop "$1 couldn't be removed"
+  fi
+
   note_success
 }
 
@@ -204,3 +261,9 @@ open_record || refuse "its record, $record_name, can't be written in the folder 
 # From here it stops only between steps, so that it can say how far it got.
 step=0 is_interrupted=false
 trap 'is_interrupted=true' INT TERM
+
+# An undo was killed after it had made this folder, and perhaps before it had set its permissions.
+if [ -n "$half_remade" ]; then
+  recall $((in_effect + 1))
+  restore_permissions "$half_remade" $recalled
+fi

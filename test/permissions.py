@@ -6,6 +6,7 @@ import random
 import shutil
 import signal
 import stat
+import subprocess
 import sys
 from pathlib import Path
 
@@ -37,6 +38,11 @@ shutil.copy(undo, "alone")
 run("undo-1.sh", top="../drive", cwd="alone", exit_code=1)
 assert state() == last
 assert "Warning: HR " in run("undo-1.sh", "1", top="../drive", cwd="alone") and state() == FIRST
+
+# It goes on even if the warning can't be printed.
+run(plan, "1")
+subprocess.run("sh alone/undo-1.sh drive 1 >&- 2>&-", shell=True, check=True)
+assert state() == FIRST
 
 # Folders are removed from inside others that are removed or moved, and one's name is used again.
 FIRST = {
@@ -92,9 +98,7 @@ for (script, command), call, moment, way_on in itertools.product(
 
     killed = stand_in([command], **{moment: f"[ $call -ne {call} ] || kill -KILL 0"})
     run(script, env=killed, start_new_session=True, exit_code=-signal.SIGKILL)
-    if state() != FIRST and way_on == undo and script == undo:
-        follow(run(undo, exit_code=1), "To carry on", "plans")
-    elif state() != FIRST:
+    if state() != FIRST:
         advice = run(plan, exit_code=1)
         if way_on == plan and "To carry on" in advice:
             follow(advice, "To carry on", "plans")
@@ -103,6 +107,19 @@ for (script, command), call, moment, way_on in itertools.product(
             follow(advice, "To go back", "plans")
 
     assert all_permissions() == wanted and state() == FIRST, (script, command, call, moment)
+
+# Nor does Ctrl-C come between a folder and its permissions.
+for script, command in [(plan, "stat"), (undo, "stat"), (undo, "chown"), (undo, "chmod")]:
+    wanted = scramble()
+    if script == undo:
+        run(plan)
+
+    interrupted = stand_in([command], before='case $* in *"./-a b/in") kill -INT 0 ;; esac')
+    advice = run(script, env=interrupted, start_new_session=True, exit_code=1,
+                 preexec_fn=lambda: signal.signal(signal.SIGINT, signal.SIG_DFL))
+    assert "interrupted" in advice and "Warning" not in advice, advice
+    follow(advice, "To go back" if script == plan else "To carry on", "plans")
+    assert all_permissions() == wanted and state() == FIRST, (script, command)
 
 # A step that fails doesn't make the record forget. Here it meets another folder by the same name.
 wanted = scramble()
