@@ -1,17 +1,16 @@
 #!/usr/bin/env python3
 """Runs a pair of scripts in random order on several folders, and cuts some runs short. A run has to
 go ahead exactly when it's its turn, and otherwise say truly how far the pair has got."""
+import itertools
 import os
 import random
 import re
-import shlex
 import shutil
 import signal
 import sys
-from pathlib import Path
 
 sys.dont_write_bytecode = True
-from drive import STEP_COMMANDS, fill, run, stand_in, state, write_scripts
+from drive import STEP_COMMANDS, after_step, fill, run, stand_in, state, steps_in, write_scripts
 
 FIRST = {"a": "a", "b": "b", "old": None, "old/it's  \\n ": "c", "zz": None}
 PLAN, UNDO = write_scripts(FIRST, [
@@ -20,18 +19,7 @@ PLAN, UNDO = write_scripts(FIRST, [
 ])
 
 # STATES[n] is a drive on which n steps are in effect.
-STATES = [FIRST]
-for line in Path(PLAN).read_text().split("\n# The steps\n")[1].splitlines():
-    kind, path, *to = shlex.split(line)
-    after = dict(STATES[-1])
-    if kind == "make_folder":
-        after[path] = None
-    elif kind == "move":
-        after[to[0]] = after.pop(path)
-    else:
-        del after[path]
-    STATES.append(after)
-
+STATES = list(itertools.accumulate(steps_in(PLAN), after_step, initial=FIRST))
 COUNT = len(STATES) - 1
 TOPS = ["drive", "drive 2", "other\\n\ndrive"]
 

@@ -1,13 +1,16 @@
 #!/usr/bin/env python3
 """A name may turn up after the listing. No step may put one beside it that differs in capitals."""
+import itertools
 import os
+import random
+import shutil
 import sys
 
 sys.dont_write_bytecode = True
-from drive import fill, follow, run, state, write_scripts
+from drive import after_step, fill, follow, forget_runs, run, state, steps_in, write_scripts
 
 FIRST = {"Archive": None, "a.doc": "a.doc", "b.doc": "b.doc"}
-plan, undo = write_scripts(FIRST, [("move", name, f"Archive/{name}") for name in ["a.doc", "b.doc"]])
+plan, undo = write_scripts(FIRST, [("move", it, f"Archive/{it}") for it in ["a.doc", "b.doc"]])
 fill({**FIRST, "Archive/B.DOC": "late"})
 said = run(plan, exit_code=1)
 assert "before step 2 " in said and "Archive/b.doc" in said and "Archive/B.DOC" in said, said
@@ -33,3 +36,79 @@ run(plan)
 assert state() == {"Photos": None, "Photos/x.jpg": "photos/x.jpg"}, state()
 run(undo)
 assert state() == FIRST, state()
+
+# Random plans and undos, from any step, on drives where names have turned up.
+WORDS = ["ab", "cz", ".d", "-e [f]* \\n'é ", "1e3"]
+rng = random.Random(1)
+
+
+def any_path(entries):
+    folder = rng.choice(["", *(f"{path}/" for path, it in entries.items() if it is None)])
+    letters = rng.choice(WORDS)
+    return folder + "".join(rng.choice([it, it.upper()]) if it.isascii() else it for it in letters)
+
+
+def rivals(entries, path):
+    return [each for each in entries
+            if os.path.dirname(each) == os.path.dirname(path) and each.lower() == path.lower()]
+
+
+def is_safe(entries, step):
+    if step[0] == "remove_folder":
+        return entries[step[1]] is None and not any(it.startswith(f"{step[1]}/") for it in entries)
+    return not rivals(entries, step[-1]) and not step[-1].startswith(f"{step[1]}/")
+
+
+def random_scripts():
+    first = {}
+    for number in range(12):
+        if not rivals(first, path := any_path(first)):
+            first[path] = rng.choice([None, None, f"file {number}"])
+
+    last, steps = first, []
+    while len(steps) < 12:
+        old, new = rng.choice([*last]), any_path(last)
+        step = rng.choice([("make_folder", new), ("remove_folder", old), *[("move", old, new)] * 3])
+        if is_safe(last, step):
+            last, steps = after_step(last, step), [*steps, step]
+
+    return zip(write_scripts(first, steps), [first, last])
+
+
+def expect_first_unsafe_step_to_stop(script, entries, first_step):
+    """Returns true if that was for a collision of capitals."""
+    fill(entries)
+    forget_runs()
+    shell = rng.choice([*filter(shutil.which, ["sh", "bash"])])
+    for number, step in [*enumerate(steps_in(script), 1)][first_step - 1:]:
+        if not is_safe(entries, step):
+            said = run(script, str(first_step), exit_code=1, shell=shell)
+            assert f"Stopped before step {number} " in said and state() == entries, (said, step)
+            if step[0] == "remove_folder" or step[-1] in entries:
+                return False
+
+            assert any(f"{step[-1]} would collide with {rival}," in said
+                       for rival in rivals(entries, step[-1])), said
+            return True
+
+        entries = after_step(entries, step)
+
+    run(script, str(first_step), shell=shell)
+    assert state() == entries, state()
+    return False
+
+
+collisions = 0
+for _ in range(20):
+    for script, listed in random_scripts():
+        states = list(itertools.accumulate(steps_in(script), after_step, initial=listed))
+        for first_step in [1, 1, *rng.choices(range(1, len(states)), k=4)]:
+            entries = dict(states[first_step - 1])
+            for _ in range(rng.randrange(12)):
+                # A name with a line break mustn't be taken for two.
+                path = any_path(entries) + rng.choice(["", "", "", "\nab"])
+                entries.setdefault(path, rng.choice([None, "late", "-> nowhere"]))
+
+            collisions += expect_first_unsafe_step_to_stop(script, entries, first_step)
+
+assert collisions > 40, collisions

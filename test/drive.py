@@ -45,6 +45,22 @@ def write_scripts(entries, steps, keep_folder=False):
     return "plans/plan-1.sh", "plans/undo-1.sh"
 
 
+def steps_in(script):
+    lines = Path(script).read_bytes().decode().split("\n# The steps\n")[1].split("\n")
+    return [tuple(shlex.split(line)) for line in lines[:-1]]
+
+
+def after_step(entries, step):
+    """What `state` should return once this step has been taken."""
+    kind, path, *to = step
+    if kind == "make_folder":
+        return {**entries, path: None}
+    if kind == "remove_folder":
+        return {each: it for each, it in entries.items() if each != path}
+    return {to[0] + each[len(path):] if f"{each}/".startswith(f"{path}/") else each: it
+            for each, it in entries.items()}
+
+
 def forget_runs():
     """Removes the record. Not every system can tell a refilled drive from the one before."""
     for record in Path("plans").glob("record-*"):

@@ -11,7 +11,7 @@ import sys
 from pathlib import Path
 
 sys.dont_write_bytecode = True
-from drive import fill, follow, run, stand_in, state, write_scripts
+from drive import fill, follow, run, stand_in, state, steps_in, write_scripts
 
 os.umask(0o022)
 FIRST = {"HR": None, "HR/pay.xls": "HR/pay.xls", "Staff": None, "Staff/list.doc": "Staff/list.doc"}
@@ -124,9 +124,8 @@ for script, command in [(plan, "stat"), (undo, "stat"), (undo, "chown"), (undo, 
 # A step that fails doesn't make the record forget. Here it meets another folder by the same name.
 wanted = scramble()
 run(plan)
-steps = Path(plan).read_text().split("\n# The steps\n")[1].splitlines()
-for number, step in enumerate(steps, 1):
-    if step.startswith("remove_folder"):
+for number, step in enumerate(steps_in(plan), 1):
+    if step[0] == "remove_folder":
         assert "couldn't be removed" in run(plan, str(number), exit_code=1)
 
 run(undo)
