@@ -6,10 +6,6 @@
   refused, and every pair is named, to be renamed on the drive first.
 - **What form does a plan take?** The spec doesn't say. It's a shell script with a step on each
   line, so that it can be read and also run. The planner itself never touches the drive.
-- **Should a script look for a collision that appeared after the listing was made?** It asks the
-  drive whether a name is taken. So on a drive that tells capitals apart, a new "photos" doesn't
-  stop a step that makes "Photos". Nothing is overwritten, but rule 4 then holds only for what was
-  listed. Looking would mean reading a folder at every step, without Unicode's rules.
 - **What should marks that overlap mean?** What's inside a marked folder goes along with that, so a
   marked folder inside another isn't merged itself. Marks are taken in the order they were made. So
   merging Old and then Photos into the top puts Old/Photos in Photos and empties that too, while the
@@ -24,6 +20,7 @@
 2. Applying the plan to the original listing gives exactly the tree on screen.
 3. Applying the undo plan after that gives exactly the original listing.
 4. No folder ever holds two names that differ only in capitalization, on screen or between steps.
+   For a name that's on the drive when a script starts, and wasn't listed, that's in A to Z.
 5. No file is ever lost from the outline, however I move, merge, cancel or undo.
 6. Writing a plan never replaces a file, and no plan is written without its undo plan.
 7. A script that has lost its end, at any byte, changes nothing on the drive.
@@ -71,8 +68,8 @@
   record can no longer be written stops before its next step.
 - A script changes nothing while another is running on the same top folder, even with FIRST_STEP.
   That takes the flock command, and without it they aren't kept apart.
-- If the undo may not set a folder's owner, it still sets the group if it may, and the mode. A folder
-  that it knows nothing of gets the default permissions, and so does each one that the plan makes.
+- If the undo may not set a folder's owner, it still sets the group if it may, and the mode. A
+  folder that it knows nothing of gets the default permissions, as does each that the plan makes.
 - At Ctrl-C or SIGTERM, a script finishes the step that it's in. After a hangup, or if its output is
   closed, it goes on to the end, since nobody could be told where it had stopped.
 - A script stops at a step whose path goes through a symbolic link. A link itself moves like a file.

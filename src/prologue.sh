@@ -128,6 +128,81 @@ lock_top() {
   [ $? -ne 1 ] || refuse "another script is running on this folder"
 }
 
+# Capitals. Reading a folder at each step would be slow, so the steps are first followed on paper,
+# and each folder that they put something in is read once. A step may move a folder, so here each
+# goes by the path that it has at the start. The stages pass on lines of KIND/STEP/FOLDER/NAME/.
+
+# Two lines for each step that's to be taken: the path that it takes away, and the one it makes.
+step_paths() (
+  make_folder() { printf '\n%s\n' "$1"; }
+  move() { printf '%s\n%s\n' "$1" "$2"; }
+  remove_folder() { printf '%s\n\n' "$1"; }
+  eval "$(step_lines | tail -n "+$first")"
+)
+
+# Says what leaves each folder and what arrives, and asks for a folder before its first arrival.
+follow_steps() {
+  run_awk -v step="$first" -v step_count="$step_count" '
+    function origin(at) { return (at in arrived) ? arrived[at] : at }
+
+    # This sets folder too.
+    function place(path,    names, count, i) {
+      count = split(path, names, "/")
+      folder = "."
+      for (i = 1; i < count; i++) folder = origin(folder "/" names[i])
+      return folder "/" names[count]
+    }
+
+    NR % 2 { from = $0; next }
+    { item = "made" step }
+    from != "" {
+      at = place(from)
+      item = origin(at)
+      delete arrived[at]
+      print "leaves/" step "/" at "/"
+    }
+    $0 != "" {
+      at = place($0)
+      arrived[at] = item
+      if (folder !~ /^made/ && !asked[folder]++) print "read//" folder
+      print "arrives/" step "/" at "/"
+    }
+    { step++ }
+    END { if (step > step_count) print "end////" }'
+}
+
+read_folders() (
+  LC_ALL=C
+  while IFS= read -r line; do
+    case $line in
+      read//*) printf 'holds//%s/\n' "${line#read//}"/* "${line#read//}"/.* ;;
+      *) printf '%s\n' "$line" ;;
+    esac
+  done
+)
+
+# Prints STEP/NAME for the first step that meets such a name, or 0/. Fails if a stage before it did.
+first_collision() {
+  run_awk -F / '
+    NF < 5 || $NF != "" { next }  # part of a name that has a line break
+    $1 == "end" { is_complete = 1; next }
+    {
+      name = $(NF - 1) ""
+      folder = substr($0, length($1 $2) + 3, length($0) - length($1 $2 name) - 3)
+      key = folder tolower(name)
+    }
+    $1 == "holds" { held[key] = held[key] name "/" }
+    $1 == "leaves" { has_left[folder name] = 1 }
+    $1 == "arrives" && found == "" && (key in held) {
+      for (i = split(held[key], others, "/") - 1; i > 0; i--)
+        if (others[i] != name && !((folder others[i]) in has_left)) found = $2 "/" others[i]
+    }
+    END {
+      if (!is_complete) exit 1
+      print (found == "" ? "0/" : found)
+    }'
+}
+
 # Taking steps.
 
 uninterrupted() (
@@ -183,10 +258,16 @@ stop_at_links() {
   done
 }
 
+stop_at_collision() {
+  [ "$step" -ne "${collision%%/*}" ] ||
+    stop "$1 would collide with ${1%"${1##*/}"}${collision#*/}, which differs only in capitals"
+}
+
 move() {
   begin_step move "$1" to "$2" || return 0
   stop_at_links "$1" "$2"
   exists "$1" || stop "$1 doesn't exist"
+  stop_at_collision "$2"
   ! exists "$2" || stop "$2 already exists"
   note_attempt move "$1"
   uninterrupted mv -n "./$1" "./$2" && ! exists "$1" || stop "$1 couldn't be moved"
@@ -196,6 +277,7 @@ move() {
 make_folder() {
   begin_step make "$1" || return 0
   stop_at_links "$1"
+  stop_at_collision "$1"
   if "$is_undo"; then
     remake_folder "$1"
   else
@@ -256,6 +338,8 @@ trap '' HUP PIPE XFSZ
 lock_top
 read_record || refuse "its record, $record_name, can't be read or written"
 [ $# -eq 2 ] || check_turn
+collision=$(step_paths | follow_steps | read_folders | first_collision) ||
+  refuse "$name couldn't look for names that differ only in capitals"
 open_record || refuse "its record, $record_name, can't be written in the folder that $name is in"
 
 # From here it stops only between steps, so that it can say how far it got.

@@ -37,6 +37,17 @@ assert state() == {"Photos": None, "Photos/x.jpg": "photos/x.jpg"}, state()
 run(undo)
 assert state() == FIRST, state()
 
+# Two folders trade names before the undo puts a file in one. Only that one's names count.
+FIRST = {"a": None, "a/f": "f", "b": None}
+plan, undo = write_scripts(FIRST, [
+    ("move", "a/f", "f"), ("move", "a", "spare"), ("move", "b", "a"), ("move", "spare", "b")])
+for late, exit_code in [("a/F", 0), ("b/F", 1)]:
+    fill(FIRST)
+    forget_runs()
+    run(plan)
+    os.mkdir(f"drive/{late}")
+    assert ("a/f would collide with a/F" in run(undo, exit_code=exit_code)) == (exit_code == 1)
+
 # Random plans and undos, from any step, on drives where names have turned up.
 WORDS = ["ab", "cz", ".d", "-e [f]* \\n'é ", "1e3"]
 rng = random.Random(1)
@@ -99,12 +110,12 @@ def expect_first_unsafe_step_to_stop(script, entries, first_step):
 
 
 collisions = 0
-for _ in range(20):
+for _ in range(25):
     for script, listed in random_scripts():
         states = list(itertools.accumulate(steps_in(script), after_step, initial=listed))
         for first_step in [1, 1, *rng.choices(range(1, len(states)), k=4)]:
             entries = dict(states[first_step - 1])
-            for _ in range(rng.randrange(12)):
+            for _ in range(rng.randrange(24)):
                 # A name with a line break mustn't be taken for two.
                 path = any_path(entries) + rng.choice(["", "", "", "\nab"])
                 entries.setdefault(path, rng.choice([None, "late", "-> nowhere"]))
