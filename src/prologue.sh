@@ -337,7 +337,7 @@ trap '' HUP PIPE XFSZ
 
 lock_top
 read_record || refuse "its record, $record_name, can't be read or written"
-[ $# -eq 2 ] || check_turn
+[ -n "${2-}" ] || check_turn
 collision=$(step_paths | follow_steps | read_folders | first_collision) ||
   refuse "$name couldn't look for names that differ only in capitals"
 open_record || refuse "its record, $record_name, can't be written in the folder that $name is in"

@@ -33,6 +33,7 @@ for top in ["copy", "drive"]:
     run(plan, top=top)
     assert state(top) == LAST
 
+assert "all 3 steps" in run(plan, "", exit_code=1)
 run(plan, "1")
 assert state() == FIRST
 
