@@ -1,26 +1,14 @@
 # Notes
 
 ## Open questions
-- **What if the listing already holds names that differ only in capitalization?** The spec calls
-  that a collision, and the plan that goes back would have to make it again. So such a listing is
-  refused, and every pair is named, to be renamed on the drive first.
-- **What form does a plan take?** The spec doesn't say. It's a shell script with a step on each
-  line, so that it can be read and also run. The planner itself never touches the drive.
-- **What should marks that overlap mean?** What's inside a marked folder goes along with that, so a
-  marked folder inside another isn't merged itself. Marks are taken in the order they were made. So
-  merging Old and then Photos into the top puts Old/Photos in Photos and empties that too, while the
-  other order keeps Old/Photos as a folder. Such marks could be refused instead.
-- **Which names does the drive refuse?** The planner doesn't know its kind. It accepts a typed name
-  that's over 255 bytes or has a sign such as :, and if the drive doesn't, the script stops there.
-- **Can a name on the drive hold a line break?** A listing shows it as two paths that don't exist,
-  and a script stops at a step that needs the real one. A listing split by NULs could hold it.
+None.
 
 ## Rules that must always hold
 1. No step overwrites anything, or uses a folder that doesn't exist yet.
 2. Applying the plan to the original listing gives exactly the tree on screen.
 3. Applying the undo plan after that gives exactly the original listing.
 4. No folder ever holds two names that differ only in capitalization, on screen or between steps.
-   For a name that's on the drive when a script starts, and wasn't listed, that's in A to Z.
+   A script stops before it puts such a name, in A to Z, beside one that was there as it started.
 5. No file is ever lost from the outline, however I move, merge, cancel or undo.
 6. Writing a plan never replaces a file, and no plan is written without its undo plan.
 7. A script that has lost its end, at any byte, changes nothing on the drive.
@@ -40,6 +28,9 @@
   itself whether it's one character or two. Spaces at a name's ends count.
 - A listing is refused for a path that's absolute, isn't UTF-8, or has an empty name, . or .. in it.
   A leading ./, blank lines and repeats are fine. CR ends a line only if every line ends in CR LF.
+- A listing with names that differ only in capitalization is refused whole, and each pair is named.
+- Marks are taken in the order they were made. What's inside a marked folder goes along with that,
+  so a marked folder inside another isn't merged itself.
 - Files are never removed or replaced. A merge removes each source folder that it empties, and a
   folder can't be merged into one below it.
 - To turn Photos/Photos inside out, one of the two has to take another name first.
@@ -70,6 +61,7 @@
   That takes the flock command, and without it they aren't kept apart.
 - If the undo may not set a folder's owner, it still sets the group if it may, and the mode. A
   folder that it knows nothing of gets the default permissions, as does each that the plan makes.
+- If a folder's old mode doesn't let the user write to it, the undo stops at the first step into it.
 - At Ctrl-C or SIGTERM, a script finishes the step that it's in. After a hangup, or if its output is
   closed, it goes on to the end, since nobody could be told where it had stopped.
 - A script stops at a step whose path goes through a symbolic link. A link itself moves like a file.

@@ -36,6 +36,33 @@ With nothing marked, m or g marks the selected item: go to its destination and p
 When a name is taken, in any capitalization, you can merge, keep both, swap, rename either one,
 leave the item where it is, or cancel the whole edit.
 
+## Running the scripts
+A plan and its undo keep a record in the folder that they're in, such as record-1-5f0c….txt, so they
+have to be able to write there. Keep it with them. It says how many steps are in effect on each top
+folder, however its path is spelled, and what each removed folder's permissions were.
+
+- The plan runs only if none of its steps is in effect, and the undo only if all are. Otherwise the
+  script changes nothing, prints the commands that apply, and exits with 1. With no record, no step
+  counts as taken. Giving a first step, as in `sh undo-1.sh drive 1`, overrides this check.
+- The undo gives a removed folder its mode back before anything goes into it, and its owner and
+  group as far as you may set them. If it doesn't know them or can't set them, it warns and goes on.
+- A script stops before it puts a name beside one that differs only in capitals, and names both.
+- A copy that has lost its end changes nothing, and can't be resumed.
+
+Scripts from earlier versions do none of this. For a plan that hasn't been run, `--resume` and w
+write a new pair.
+
+## Limits
+- One pair knows nothing of another pair's runs. If plan-1 and plan-2 both have a swap, running one
+  after the other swaps back.
+- The undo doesn't restore a folder's times or access lists.
+- For a name that wasn't listed, a script compares only the letters A to Z. It doesn't see a name
+  that turns up after it has started, or one in a folder that you may not read.
+- A name that the drive refuses, such as one that's too long, is caught only when a script runs.
+- So is a name on the drive with a line break in it. A listing shows that as two paths that don't
+  exist, and a script stops at a step that needs the real one.
+- The record isn't synced, so after a power cut its count may not match the drive.
+
 ## What's proved
 Each proof is about calls that return, so none of them rules out a panic.
 
@@ -87,7 +114,10 @@ nothing is written.
   That Ctrl-C or a signal writes the plan, even if more signals follow.
 - The scripts, on real files: with odd names in sh and bash, with a signal at each step, and each
   kind of step on a drive that has changed so as to make it unsafe. They aren't tried on a drive
-  that ignores capitalization, or on one that's made of several file systems.
+  that ignores capitalization, on one that spans file systems, or without GNU's commands.
+- All of "Running the scripts": scripts that are cut at each byte, run in random order, killed, run
+  at once or short of disk space, on folders with random permissions and names that turned up late.
+  A user who may not set an owner is stood in for by a chown that fails.
 
 With a million paths, loading takes about a second, an edit a third of a second, and the program
-about 1 GB of memory.
+about 1 GB of memory. A script moves 20,000 files in about 30 seconds (slow/many_moves.py).
