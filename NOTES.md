@@ -18,6 +18,10 @@ None.
    in the folder that they're in, and nowhere else.
 10. With its record, the undo gives every folder that the plan removed its mode back, before
     anything goes back into it.
+11. After carrying a plan over, the outline has every file of the fresh listing exactly once, and no
+    other. Rules 2 and 3 then hold with the fresh listing as the original.
+12. On its own listing, a plan carries over to exactly the tree that --resume gives, with no
+    question.
 
 ## Other rules
 - A temporary name is used only when no remaining step can be taken directly. The planner doesn't
@@ -38,7 +42,7 @@ None.
 - Keeping both gives the arriving item a name such as "report (2).doc". If that would be over 255
   bytes, and longer than it was, the part before the number is shortened.
 - While an edit waits on a collision, the outline shows it half done, the plan is the one from
-  before it, and w does nothing.
+  before it, and w does nothing. While carrying over waits, the outline is still the fresh listing.
 - With a file selected, "the selected folder" is the one that it's in.
 - Each write takes a number above that of every plan and undo in the output folder, not counting
   numbers over four billion. If another run gets there first, it takes the next.
@@ -66,3 +70,22 @@ None.
   closed, it goes on to the end, since nobody could be told where it had stopped.
 - A script stops at a step whose path goes through a symbolic link. A link itself moves like a file.
 - A script prints a control character in a name as a question mark.
+
+## Other rules for carrying over
+- A plan remembers its merges, and which of the items that it moves are folders, in comments above
+  its steps. A plan whose merges have changed counts as unwritten, even if its steps haven't.
+- A merge counts only if it removed its source. If that folder is made again, what's new stays in
+  it, and if it's then removed again, the later removal is the one that counts.
+- A merge is forgotten once the folder that took it in is removed by d, or is gone from a fresh
+  listing and isn't made again.
+- A file that's now a folder still goes where the plan puts it. In a plan from an earlier version,
+  so does a folder that's now a file, unless a step shows that it was a folder.
+- Only a new folder of the plan's uses one that the drive has in its place. A gone folder that's
+  made again collides with it. A folder that the plan moves or removes isn't used, unless it's kept.
+- If the plan places both items of a collision, or neither, and both move, the one that's arriving
+  is the one from a folder that was merged here, or else the later in the listing.
+- The question gives the arriving item's path in the fresh listing, and the other's planned path.
+  A name that's typed there is refused if anything else is to have it.
+- The list counts a gone item as dropped if the plan moved or removed it. One is inside another if
+  its old path was. The list says how things stood after carrying over, whatever is edited later.
+- The warning goes by whether the record is there, even if that says the plan has been undone.
