@@ -1,6 +1,6 @@
 // The keeper's edits. One edit is a stack of tasks, which runs until it's done or meets a
 // collision, and goes on when he has settled that. Nothing here can replace or remove a file.
-import ./history { History }
+import ./history { History, Merges }
 import ./name { Name }
 import ./tree { Id, Place, Refusal, Tree }
 
@@ -11,7 +11,8 @@ type Task =
   | lift(id: Id, folder: Id)
   | rename(id: Id, to: Name)
   | merge(source: Id, target: Id)
-  | remove_if_empty(Id)
+  // Removes the source, if nothing has stayed behind in it.
+  | end_merge(source: Id, target: Id)
   // Ends a rename's title. A collision may have given the item another name than was asked for.
   | report_name(id: Id, asked: Name)
 
@@ -42,9 +43,13 @@ pub type Staging {
   pub readonly collision: Collision? = none,
 }
 
-pub fn Staging.new(take tree: Tree) -> Staging { Staging { history: History(tree) } }
+pub fn Staging.new(take tree: Tree, take earlier_merges: Merges = Map()) -> Staging {
+  Staging { history: History(tree, earlier_merges) }
+}
 
 pub fn Staging.tree(self) -> read Tree { @history.tree }
+
+pub fn Staging.merges(self) -> Merges { @history.merges() }
 
 pub fn Staging.undo(edit self) -> Text? { @history.undo() }
 
@@ -133,8 +138,8 @@ fn Staging.run(edit self) -> Outcome {
       :lift(id, folder) => @put(id, Place { folder, name: @tree().name(id) }, must_arrive: true)
       :rename(id, to) => @put(id, Place { folder: @tree().parent(id), name: to })
       :merge(source, target) => @push_merge(source, target)
-      :remove_if_empty(id) => if @tree().is_empty(id) {
-        @relocate(id, none)
+      :end_merge(source, target) => if @tree().is_empty(source) {
+        @history.merge_away(source, target) catch _ { panic("an empty folder can be removed") }
       } else {
         @is_partial = true
       }
@@ -159,7 +164,7 @@ fn Staging.push_merge(edit self, source: Id, target: Id) {
     (@tree().occupant(place) is some(other) and @tree().is_within(source, other), place.name.key)
   })
 
-  @tasks.push(:remove_if_empty(source))
+  @tasks.push(:end_merge(source, target))
   for child in reverse children { @tasks.push(:move(child, target)) }
 }
 
@@ -184,10 +189,14 @@ fn Staging.goes_away_without(self, folder: Id, inner: Id) -> Bool {
   var at = inner
   while at != folder {
     at = @tree().parent(at)
-    if @tree().child_count(at) > 1 or not @tasks.has(:remove_if_empty(at)) { return false }
+    if @tree().child_count(at) > 1 or not @is_being_merged(at) { return false }
   }
 
   true
+}
+
+fn Staging.is_being_merged(self, folder: Id) -> Bool {
+  @tasks.any(task => task is :end_merge(source, _) and source == folder)
 }
 
 fn Staging.relocate(edit self, id: Id, to: Place?) {

@@ -160,6 +160,64 @@ test "the report says what came of an edit, once its collisions are settled" {
   expect staging.settle(:keep_both) == :done("renamed f to g (2)")
 }
 
+fn Staging.merge_paths(edit self, source: Str, target: Str) -> Outcome {
+  @merge([@id(source)], @id(target))
+}
+
+// Gives each source by its path in the first tree.
+fn Staging.shown_merges(self, first: Tree) -> Text {
+  @merges().map((from, to) => "{first.path(from)}>{@tree().path(to)}").sorted().join(" ")
+}
+
+test "merges are remembered, with those that settled a collision, and lead on through later ones" {
+  first = tree_of("a/s/f b/s/g c/")
+  var staging = Staging(first)
+  _ = staging.merge_paths("a", "b")
+  _ = staging.settle(each(Choice.merge, :keep_all))
+  expect staging.shown_merges(first) == "a/s>b/s a>b"
+
+  if each(false, true) { staging = Staging(staging.tree(), staging.merges()) }
+  _ = staging.merge_paths("b", "c")
+  expect staging.shown_merges(first) == "a/s>c/s a>c b>c"
+  _ = staging.undo()
+  expect staging.shown_merges(first) == "a/s>b/s a>b"
+  _ = staging.redo()
+  expect staging.shown_merges(first) == "a/s>c/s a>c b>c"
+}
+
+test "a merge doesn't count if it's canceled, or leaves its source" {
+  first = tree_of("a/e/ a/f b/e/ b/f")
+  var staging = Staging(first)
+  _ = staging.merge_paths("a", "b")
+  expect staging.settle(:merge) == :collided
+  staging.cancel()
+  expect staging.shown_merges(first) == ""
+
+  _ = staging.merge_paths("a", "b")
+  _ = staging.settle(:merge)
+  _ = staging.settle(:skip)
+  expect staging.shown_merges(first) == "a/e>b/e"
+}
+
+test "nor if its target is removed another way" {
+  first = tree_of("a/ b/")
+  var staging = Staging(first)
+  _ = staging.merge_paths("a", "b")
+  _ = staging.remove_folder(staging.id("b"))
+  expect staging.shown_merges(first) == ""
+}
+
+test "a folder that's made again isn't merged away, but what it had taken in still is" {
+  first = tree_of("a/ b/ c/")
+  var staging = Staging(first)
+  _ = staging.merge_paths("a", "b")
+  _ = staging.merge_paths("b", "c")
+  _ = staging.make_folder(place_of(first, "b"), id_of(first, "b"))
+  expect staging.shown_merges(first) == "a>c"
+  _ = staging.remove_folder(staging.id("b"))
+  expect staging.shown_merges(first) == "a>c"
+}
+
 fn random_name(edit rng: random.Rng) -> Name { Name.parse(["a", "A", "b", "a (2)"][rng.below(4)]) }
 
 // Returns everything that can be reached from the top, and expects no two names to collide.
@@ -268,6 +326,9 @@ test "no edits lose a file, the plan gives what they left, and undo and redo ret
       if staging.edit_at_random(edit rng) is :done(_) { versions.push(snapshot(staging.tree())) }
       expect versions.last() == snapshot(staging.tree())
         and files_of(staging.tree()) == files_of(first)
+      for source, target in staging.merges() {
+        expect not staging.tree().is_present(source) and staging.tree().can_hold_items(target)
+      }
     }
 
     expect not staging.shown().contains("reorg-temp")
