@@ -1,4 +1,6 @@
 // The state of the interface, and what the keeper can do to it. It knows nothing about the screen.
+import ./history { Merges }
+import ./memory { Merge }
 import ./name { Name }
 import ./outline { Outline }
 import ./planner { Plan }
@@ -19,7 +21,7 @@ pub table Question | title: Str {
 pub data Prompt { question: Question, text: Text, problem: Text = "" }
 
 // The plan that was written last, and a line that says where, if that was in this session.
-type Written { plan: Frozen<Plan>, report: Text? = none }
+type Written { plan: Frozen<Plan>, merges: Frozen<List<Merge>>, report: Text? = none }
 
 // The screen copies this at every key, so whatever grows with the listing is frozen.
 pub type App {
@@ -42,17 +44,12 @@ pub type App {
   claim @outline.shows(@staging.tree())
   claim if @staging.collision is none { @plan.value == planner.plan(@first.value, @staging.tree()) }
 
-// `last` is `first`, or what an earlier session's plan makes of it.
-pub fn App.new(take first: Tree, take last: Tree) -> App {
+// `last` is `first`, or what an earlier session's plan makes of it, with these merges.
+pub fn App.new(take first: Tree, take last: Tree, take merges: Merges = Map()) -> App {
   plan = Frozen.of(planner.plan(first, last))
+  written = Written { plan, merges: Frozen.of(memory.by_path(first, last, merges)) }
   outline = Outline(last)
-  App {
-    first: Frozen.of(first),
-    staging: Frozen.of(Staging(last)),
-    plan,
-    written: Written { plan },
-    outline,
-  }
+  App { first: Frozen.of(first), staging: Frozen.of(Staging(last, merges)), plan, written, outline }
 }
 
 pub fn App.tree(self) -> read Tree { @staging.tree() }
@@ -233,12 +230,14 @@ fn App.settle_by_name(edit self, choice: Choice) {
   @settle(choice)
 }
 
+fn App.merges(self) -> List<Merge> { memory.by_path(@first.value, @tree(), @staging.merges()) }
+
 pub fn App.has_unwritten_plan(self) -> Bool {
-  not @plan.steps.is_empty() and @written.plan != @plan
+  not @plan.steps.is_empty() and (@written.plan != @plan or @written.merges.value != @merges())
 }
 
 pub fn App.note_written(edit self, report: Str) {
-  @written = Written { plan: @plan, report }
+  @written = Written { plan: @plan, merges: Frozen.of(@merges()), report }
   @notice = Notice { text: report }
 }
 

@@ -11,6 +11,7 @@ import unix { SignalKind }
 import extra/term_ui as ui
 import ./app { App }
 import ./listing
+import ./memory { Memory }
 import ./output
 import ./script
 import ./steps
@@ -39,7 +40,8 @@ claim never uses io.save_new except [output.write]
 const time_to_stop = 5s
 
 fn write_plan(edit app: App, folder: Path) {
-  number = output.write(folder, app.first.value, app.tree(), app.plan.steps) catch e {
+  remembered = Memory.of(app.first.value, app.tree(), app.staging.merges())
+  number = output.write(folder, app.first.value, app.tree(), app.plan.steps, remembered) catch e {
     reason: Text = match e {
       io.Error(problem) => "{problem}"
       script.FailedCheck(_) => "it failed its check, which is a bug in this program"
@@ -84,8 +86,13 @@ fn load(path: Path) -> Tree {
 }
 
 // A plan is also the record of a session's work, so nothing else has to be saved.
-fn resume(first: Tree, path: Path) -> Tree {
-  steps.replay(first, script.parse(io.read_text(path))) catch e {
+fn resume(take first: Tree, path: Path) -> App {
+  {
+    text = io.read_text(path)
+    last = steps.replay(first, script.parse(text))
+    merges = memory.by_id(first, last, script.memory_of(text).merges)
+    App(first, last, merges)
+  } catch e {
     reason: Text = match e {
       io.Error(problem) => "{problem}"
       script.NotAPlan(_) => "that file isn't a plan"
@@ -99,11 +106,15 @@ fn resume(first: Tree, path: Path) -> Tree {
 
 fn run(options: Options) -> u8 {
   // Asking to exit by a signal starts a countdown, which a write to a slow disk might not beat.
-  claim before output.write(_, _, _, _) { Signals.exit_with_signal never called }
+  claim before output.write(_, _, _, _, _) { Signals.exit_with_signal never called }
 
   first = load(options.listing.path())
-  last = if options.resume is some(plan) { resume(first, plan.path()) } else { copy first }
-  var app = App(first, last)
+  var app = if options.resume is some(plan) {
+    resume(first, plan.path())
+  } else {
+    App(first, first)
+  }
+
   folder: Path = options.out?.path() else "."
 
   // The screen catches these signals itself. Any that come after it would cut the last write short.

@@ -128,3 +128,23 @@ test "nor can a plan that has lost its end" {
   Stdin.after(1s, "q")
   expect main() == 1 and Log.lines == ["reorg: can't resume: that plan is incomplete"]
 }
+
+fn merges_in(path: Str) -> List<Text> {
+  merges = script.memory_of(Fs.files[path].utf8_lossy()).merges
+  merges.map(merge => "{merge.source}>{merge.target}")
+}
+
+const merge_first_into_second = "\x1b[H\x1b[Bg\x1b[Bg"
+
+test "a plan remembers its merges, and keeps them when it's resumed" {
+  run_as_written()
+  Fs.files["drive.txt"] = copy "A/2019/a\nB/2019/b\nC/c".bytes
+  Stdin.after(1s, "{merge_first_into_second}gwq")
+  expect main() == 0 and merges_in("plan-1.sh") == ["A>B", "A/2019>B/2019"]
+
+  Env.arguments = ["drive.txt", "--resume", "plan-1.sh"]
+  Stdin.after(1s, "q")
+  expect main() == 0
+  Stdin.after(1s, "{merge_first_into_second}wq")
+  expect main() == 0 and merges_in("plan-2.sh") == ["A>C", "A/2019>C/2019", "B>C"]
+}

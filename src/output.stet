@@ -2,12 +2,13 @@
 // and then its undo is the only way back.
 import clock
 import io
+import ./memory { Memory }
 import ./script { Pair, Scripts }
 import ./steps { Step }
 import ./tree { Tree }
 
 // Returns the pair's number.
-pub fn write(folder: Path, first: Tree, last: Tree, plan: [Step]) -> Int {
+pub fn write(folder: Path, first: Tree, last: Tree, plan: [Step], memory: Memory) -> Int {
   // Nothing is saved but a safe plan that gives the last tree, and a safe undo that gives the
   // first.
   claim before save_pair(_, _, scripts) { script.are_right(scripts, first, last) }
@@ -21,7 +22,7 @@ pub fn write(folder: Path, first: Tree, last: Tree, plan: [Step]) -> Int {
   var number = next_number(io.list_names(folder))
   loop {
     // Another run may have taken this number since the folder was listed.
-    scripts = script.make(first, last, plan, Pair { number, id })
+    scripts = script.make(first, last, plan, Pair { number, id }, memory)
     save_pair(folder, number, scripts) catch io.Error { reason: :exists, .. } {
       number += 1
       continue

@@ -16,7 +16,7 @@ fn write_rename(to: Str) -> Int {
   first = tree_of("a")
   var last = copy first
   move_path(edit last, "a", to)
-  write("plans", first, last, [:move("a", to)])
+  write("plans", first, last, [:move("a", to)], Memory {})
 }
 
 fn steps_in(name: Str) -> List<Step>? {

@@ -2,10 +2,14 @@
 // listed, so the script looks before each step, and stops at one that isn't safe.
 import shlex
 import ./drive
+import ./memory { Memory, Merge }
 import ./steps { Step }
 import ./tree { Tree }
 
 const prologue: [u8] = embed "prologue.sh"
+
+// What a plan remembers comes before its steps, so a plan that has all of those has all of that.
+const memory_heading = "\n# For reorg --carry\n"
 const steps_heading = "\n# The steps\n"
 
 pub data Scripts { plan: Text, undo: Text }
@@ -32,11 +36,17 @@ pub spec fn are_right(scripts: Scripts, first: Tree, last: Tree) -> Bool {
 }
 
 // Both scripts are read back and replayed, so a fault in the planner can't reach the drive.
-pub fn make(first: Tree, last: Tree, plan: [Step], pair: Pair) -> Scripts {
+pub fn make(
+  first: Tree,
+  last: Tree,
+  plan: [Step],
+  pair: Pair,
+  memory: Memory = Memory {},
+) -> Scripts {
   claim if succeeds { are_right(result, first, last) }
 
   scripts = Scripts {
-    plan: render(plan, pair, :plan),
+    plan: render(plan, pair, :plan, memory),
     undo: render(steps.undo_of(plan), pair, :undo),
   }
 
@@ -55,7 +65,7 @@ fn leads_there_and_back(scripts: Scripts, first: Tree, last: Tree) -> Bool {
   steps.is_same_layout(back, first)
 }
 
-fn render(plan: [Step], pair: Pair, role: Role) -> Text {
+fn render(plan: [Step], pair: Pair, role: Role, memory: Memory = Memory {}) -> Text {
   (name, opposite) = match role {
     :plan => (plan_name(pair.number), undo_name(pair.number))
     :undo => (undo_name(pair.number), plan_name(pair.number))
@@ -71,6 +81,12 @@ fn render(plan: [Step], pair: Pair, role: Role) -> Text {
     """
 
   text.add(prologue.utf8() else panic("prologue.sh is ASCII"))
+  if memory != Memory {} { text.add(memory_heading) }
+  for merge in memory.merges {
+    text.add("# merged {shlex.quote(merge.source)} {shlex.quote(merge.target)}\n")
+  }
+
+  for path in memory.moved_folders { text.add("# folder {shlex.quote(path)}\n") }
   text.add(steps_heading)
   for step in plan {
     text.add(match step {
@@ -102,6 +118,22 @@ pub fn parse(script: Str) -> List<Step> {
 
   if step_count is some(stated) and plan.size < stated { fail Incomplete {} }
   plan
+}
+
+// A plan from an earlier version remembers nothing.
+pub fn memory_of(script: Str) -> Memory {
+  var memory = Memory {}
+  (_, some(lines)) = script.cut_text(steps_heading).0.cut_text(memory_heading) else return memory
+  for line in lines.split('\n') {
+    words = shlex.split(line) else continue
+    match words {
+      ["#", "merged", source, target] => memory.merges.push(Merge { source, target })
+      ["#", "folder", path] => memory.moved_folders.push(path)
+      else => {}  // It's an ordinary comment.
+    }
+  }
+
+  memory
 }
 
 // Every version of this program has written the count. A list that was written by hand has none.

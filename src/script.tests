@@ -45,7 +45,13 @@ test "the check looks at the undo script too" {
 
 fn expect_read_back(path: Str) {
   plan: List<Step> = [:make_folder(path), :move(path, "x/{path}"), :remove_folder(path)]
-  expect parse(render(plan, a_pair, :plan)) == plan
+  memory = Memory {
+    merges: [Merge { source: path, target: "" }, Merge { source: "x", target: path }],
+    moved_folders: [path],
+  }
+
+  script = render(plan, a_pair, :plan, memory)
+  expect parse(script) == plan and memory_of(script) == memory
 }
 
 test "any name is read back as it was written" (text: Text) {
@@ -72,7 +78,9 @@ test "no script is read once it has lost its end, wherever it was cut" {
   path = each("a", "it's é", "a # b", "step_count=0")
   plan: List<Step> = [:make_folder(path), :move("b", "{path}/b"), :remove_folder("c")]
   count = each(1..=3)
-  expect_only_whole_is_read(render(plan[..count], a_pair, :plan), plan[..count])
+  memory = Memory { merges: [Merge { source: "c", target: path }], moved_folders: ["b"] }
+  script = render(plan[..count], a_pair, :plan, each(Memory {}, memory))
+  expect_only_whole_is_read(script, plan[..count])
 }
 
 test "a plan from an earlier version is read if it's whole" {
@@ -90,6 +98,7 @@ test "a plan from an earlier version is read if it's whole" {
 
     """
 
+  expect memory_of(earlier) == Memory {}
   expect_only_whole_is_read(earlier, [
     :move("a", "reorg-temp-1"),
     :move("b", "a"),

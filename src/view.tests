@@ -294,6 +294,13 @@ test "q asks first only if the plan on screen hasn't been written" {
   expect screen.session.has_quit() == quits and screen.text.contains("hasn't been written") != quits
 }
 
+test "the same steps are unwritten if their merges have changed" {
+  (keys, quits) = each(("g{down}g", false), ("d", true))
+  var screen = Screen("a/ b/")
+  screen.press("{down}dwu\x1b[H{down}{keys}q")
+  expect screen.app.plan.steps == [:remove_folder("a")] and screen.session.has_quit() == quits
+}
+
 test "/ finds each match in turn, even in a closed folder" {
   var screen = Screen("a/b/Tax1 c/x tax2")
   screen.press("/TAX\r")
