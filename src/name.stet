@@ -40,8 +40,8 @@ pub fn key_of(text: Str) -> Text {
 }
 
 // Returns the first of reorg-temp-1, reorg-temp-2 and so on that's free.
-pub fn temporary(is_free: fn(Name) -> Bool) -> Name {
-  first_free(1, number => "reorg-temp-{number}", is_free)
+pub fn temporary(lowest: Int = 1, is_free: fn(Name) -> Bool) -> Name {
+  first_free(lowest, number => "reorg-temp-{number}", is_free)
 }
 
 // Most drives allow a name this many bytes. One that already has a longer name allows that.
