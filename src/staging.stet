@@ -1,7 +1,10 @@
 // The keeper's edits. One edit is a stack of tasks, which runs until it's done or meets a
 // collision, and goes on when he has settled that. Nothing here can replace or remove a file.
+import ./carry
 import ./history { History, Merges }
+import ./layout { Layout }
 import ./name { Name }
+import ./sketch { Sketch }
 import ./tree { Id, Place, Refusal, Tree }
 
 type Task =
@@ -15,6 +18,8 @@ type Task =
   | end_merge(source: Id, target: Id)
   // Ends a rename's title. A collision may have given the item another name than was asked for.
   | report_name(id: Id, asked: Name)
+  // Goes on to the next collision of a plan that's being carried over, or else changes the tree.
+  | carry
 
 // `incoming` is headed for `place`, where `existing` has that name already.
 pub data Collision { incoming: Id, existing: Id, place: Place, must_arrive: Bool }
@@ -41,6 +46,8 @@ pub type Staging {
   // Something that the edit was to move or merge has stayed behind.
   is_partial: Bool = false,
   pub readonly collision: Collision? = none,
+  // While a plan is being carried over, its collisions are in here and not in the tree.
+  carrying: Layout? = none,
 }
 
 pub fn Staging.new(take tree: Tree, take earlier_merges: Merges = Map()) -> Staging {
@@ -102,6 +109,12 @@ pub fn Staging.merge(edit self, ids: [Id], target: Id) -> Outcome {
   @start(title, sources.map(source => :merge(source, target)))
 }
 
+// The tree has to be a listing that hasn't been edited.
+pub fn Staging.carry(edit self, sketch: Sketch) -> Outcome {
+  @carrying = carry.fit(sketch, edit @history)
+  @start("carried the plan over", [:carry])
+}
+
 // Leaves out whatever is inside another of these, since it goes along with that.
 fn Staging.outermost(self, ids: [Id]) -> List<Id> {
   all = Set.of(ids)
@@ -147,6 +160,7 @@ fn Staging.run(edit self) -> Outcome {
         has_arrived = @tree().is_present(id) and not @is_partial
         @title.add(" to {if has_arrived { @tree().name(id).text } else { asked.text }}")
       }
+      :carry => @carry_on()
     }
 
     if @collision is not none { return :collided }
@@ -154,6 +168,17 @@ fn Staging.run(edit self) -> Outcome {
 
   if @is_partial { @title = "partly {@title}" }
   if @history.finish(@title) { :done(@title) } else { :unchanged }
+}
+
+fn Staging.carry_on(edit self) {
+  edit layout = @carrying else panic("this task comes with a layout")
+  if layout.next_collision(@history.tree) is some(collision) {
+    @tasks.push(:carry)
+    return @meet(collision)
+  }
+
+  layout.apply(edit @history)
+  @carrying = none
 }
 
 // If the target is above the source, one child may collide with a folder around itself. That child
@@ -176,11 +201,13 @@ fn Staging.put(edit self, id: Id, place: Place, must_arrive: Bool = false) {
   } else if @goes_away_without(existing, id) {
     @step_aside(existing)
     @relocate(id, place)
-  } else if @keeps_all {
-    @apply(collision, :keep_all)
   } else {
-    @collision = collision
+    @meet(collision)
   }
+}
+
+fn Staging.meet(edit self, collision: Collision) {
+  if @keeps_all { @apply(collision, :keep_all) } else { @collision = collision }
 }
 
 // Returns true if this folder is being merged away, and `inner` is all that's left in it.
@@ -208,10 +235,12 @@ pub fn Staging.cancel(edit self) {
   @history.cancel()
   @tasks.clear()
   @collision = none
+  @carrying = none
 }
 
 pub fn Staging.allows(self, choice: Choice) -> Bool {
   collision = @collision else return false
+  if @carrying is not none and choice is :swap | :skip { return false }
   match choice {
     :keep_both => true
     :keep_all | :skip => not collision.must_arrive
@@ -234,6 +263,10 @@ pub fn Staging.settle(edit self, choice: Choice) -> Outcome {
 }
 
 fn Staging.apply(edit self, collision: Collision, choice: Choice) {
+  if choice is not :keep_all and edit @carrying is some(layout) {
+    return layout.settle(@history.tree, collision, choice)
+  }
+
   Collision { incoming, existing, place, .. } = collision
   match choice {
     :merge => @tasks.push(:merge(incoming, existing))
@@ -258,11 +291,13 @@ fn Staging.apply(edit self, collision: Collision, choice: Choice) {
 }
 
 fn Staging.is_free(self, folder: Id, candidate: Name) -> Bool {
+  if @carrying is some(layout) { return layout.occupant(@tree(), candidate) is none }
   @tree().occupant(Place { folder, name: candidate }) is none
 }
 
 // It also avoids the names beside the incoming item, since they may be about to follow it.
 pub fn Staging.numbered_name(self, collision: Collision) -> Name {
+  if @carrying is some(layout) { return layout.numbered_name(@tree(), collision) }
   source = @tree().parent(collision.incoming)
   collision.place.name.numbered(@tree().kind(collision.incoming) is :file, candidate => {
     @is_free(collision.place.folder, candidate) and @is_free(source, candidate)

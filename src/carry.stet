@@ -1,0 +1,86 @@
+// Fits a plan to a fresh listing, by the rules for where things go in README.md.
+import ./history { History }
+import ./layout { Layout }
+import ./sketch { Sketch }
+import ./tree { Id, Place, Tree, top }
+
+// For each of the sketch's items, `twins` has its id in the fresh tree, or none if it's gone. A
+// folder that's to be made gets one when it's first needed.
+type Fitting { sketch: read Sketch, twins: List<Id?>, layout: Layout = Layout() }
+
+// The history's tree has to be the fresh listing. This only reserves folders in it.
+pub fn fit(sketch: Sketch, edit history: History) -> Layout {
+  var fitting = Fitting { sketch, twins: twins_in(history.tree, sketch) }
+  fitting.place_planned_items(edit history)
+  fitting.remove_folders(edit history)
+  fitting.follow_merges(history.tree)
+  take fitting.layout
+}
+
+fn twins_in(fresh: Tree, sketch: Sketch) -> List<Id?> {
+  var twins: List<Id?> = [top]
+  for id in 1..sketch.first.id_count() { twins.push(twin_of(fresh, sketch, twins, id)) }
+  twins
+}
+
+// An item is known by its old path, spelled exactly. A folder that's now a file is gone.
+fn twin_of(fresh: Tree, sketch: Sketch, twins: [Id?], id: Id) -> Id? {
+  was = try sketch.first.place(id)
+  found = try fresh.occupant(Place { folder: try twins[was.folder], name: was.name })
+  is_same_kind = fresh.kind(found) is :folder or not sketch.is_known_folder(id)
+  if fresh.name(found) == was.name and is_same_kind { found } else { none }
+}
+
+fn Fitting.place_planned_items(edit self, edit history: History) {
+  // Only those that are in the listing, and not a folder that's made again along the way.
+  moving = List
+    .filled_by(@twins.size, id => id)
+    .filter(id => @sketch.change(id) is :moves and @twins[id] is not none)
+  for id in moving {
+    @layout.send(@twin(id), @planned_place(edit history, id), :planned)
+  }
+
+  for id in 0..@twins.size {
+    if @sketch.change(id) is :is_made { _ = @needed_folder(edit history, id) }
+  }
+}
+
+fn Fitting.twin(self, id: Id) -> Id { @twins[id] else panic("it was found, or has been made") }
+
+fn Fitting.planned_place(edit self, edit history: History, id: Id) -> Place {
+  folder = @needed_folder(edit history, @sketch.last.parent(id))
+  Place { folder, name: @sketch.last.name(id) }
+}
+
+// Returns a folder's twin. If it's new or gone, it's made in its planned place.
+fn Fitting.needed_folder(edit self, edit history: History, id: Id) -> Id {
+  if @twins[id] is some(twin) { return twin }
+  place = @planned_place(edit history, id)
+  made = history.reserve_folder()
+  @twins[id] = made
+  @layout.send(made, place, if @sketch.change(id) is :is_made { :new_folder } else { :planned })
+  made
+}
+
+// Inner folders go first, since one that's kept counts as new in the folder around it.
+fn Fitting.remove_folders(edit self, edit history: History) {
+  for id in reverse 0..@twins.size {
+    if @sketch.change(id) is not :is_removed { continue }
+    folder = @twins[id] else continue
+    if not @layout.staying_in(history.tree, folder).is_empty() {
+      target = @sketch.merges.get(id) else continue  // It's kept, by staying as a new item does.
+      _ = @needed_folder(edit history, target)
+    }
+
+    @layout.remove(folder)
+  }
+}
+
+fn Fitting.follow_merges(edit self, fresh: Tree) {
+  var merges = List<(Id, Id)>()
+  for source, target in @sketch.merges {
+    if (@twins[source], @twins[target]) is (some(from), some(to)) { merges.push((from, to)) }
+  }
+
+  for (source, target) in merges.sorted() { @layout.merge(fresh, source, target) }
+}

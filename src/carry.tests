@@ -1,0 +1,121 @@
+import ./memory { Memory }
+import ./name { Name }
+import ./planner
+import ./samples { id_of, place_of, shown, tree_of }
+import ./staging { Choice, Outcome, Staging }
+
+fn sketch_of(first: Tree, staging: Staging) -> Sketch {
+  plan = planner.plan(first, staging.tree())
+  Sketch(plan.steps, Memory.of(first, staging.tree(), staging.merges()))
+}
+
+// Each edit is a key and its operands. Folders that collide are merged.
+fn planned(paths: Str, edits: [Str]) -> Sketch {
+  first = tree_of(paths)
+  var staging = Staging(first)
+  for line in edits {
+    now = copy staging.tree()
+    var outcome = match line.words().map(word => word.trim_prefix(".")) {
+      ["m", path, folder] => staging.move([id_of(now, path)], id_of(now, folder))
+      ["g", path, folder] => staging.merge([id_of(now, path)], id_of(now, folder))
+      ["r", path, to] => staging.rename(id_of(now, path), Name.parse(to))
+      ["n", path] => staging.make_folder(place_of(now, path))
+      ["d", path] => staging.remove_folder(id_of(now, path))
+      else => panic("that isn't an edit")
+    }
+
+    while outcome == :collided { outcome = staging.settle(:merge) }
+  }
+
+  sketch_of(first, staging)
+}
+
+// Its collisions have to be settled by exactly these choices.
+fn carried(sketch: Sketch, fresh: Str, choices: [Choice] = []) -> Staging {
+  var staging = Staging(tree_of(fresh))
+  var outcome = staging.carry(sketch)
+  for choice in choices {
+    expect outcome == :collided
+    outcome = staging.settle(choice)
+  }
+
+  expect outcome != :collided
+  staging
+}
+
+fn tree_after(sketch: Sketch, fresh: Str, choices: [Choice] = []) -> Text {
+  shown(carried(sketch, fresh, choices).tree())
+}
+
+test "what's new stays in its folder, or follows that folder's merge" {
+  sketch = planned("HR/pay Old/x Staff/list", ["g HR Staff", "r Old Archive"])
+  expect tree_after(sketch, "HR/pay HR/new/f Old/x Old/y Staff/list z")
+    == "Archive/ Archive/x Archive/y Staff/ Staff/list Staff/new/ Staff/new/f Staff/pay z"
+}
+
+test "it follows later merges too, even through a folder that the plan made, or to the top" {
+  sketch = planned("a/s/1 b/s/2 c/3", ["n t", "g a b", "g b t", "g t c", "g c ."])
+  expect tree_after(sketch, "a/x a/s/1 a/s/y b/s/2 b/z c/3") == "3 s/ s/1 s/2 s/y x z"
+}
+
+test "a gone folder is made again only for something that's to go into it" {
+  sketch = planned("p/q/ f", ["m f p/q", "r p P"])
+  expect tree_after(sketch, "f") == "P/ P/q/ P/q/f"
+  expect tree_after(sketch, "F") == "F"
+  expect tree_after(planned("p/", ["n p/n"]), "") == "p/ p/n/"
+
+  merged = planned("a/ b/", ["g a b"])
+  expect tree_after(merged, "a/") == "" and tree_after(merged, "a/new") == "b/ b/new"
+}
+
+test "a folder that's now a file is gone, and the file is new" {
+  expect tree_after(planned("a/", ["r a b"]), "a") == "a"
+  expect tree_after(planned("a/", ["d a"]), "a") == "a"
+  expect tree_after(planned("a/s/ b/", ["g a b"]), "a/s b/") == "b/ b/s"
+  expect tree_after(planned("a/ f", ["m f a", "r a b"]), "a f") == "a b/ b/f"
+  expect tree_after(planned("a/ f", ["m f a"]), "a f", [:keep_both]) == "a a (2)/ a (2)/f"
+}
+
+test "a file that's now a folder still moves" {
+  expect tree_after(planned("a", ["r a b"]), "a/f") == "b/ b/f"
+}
+
+test "a new folder uses the drive's, wherever the folder around it goes" {
+  sketch = planned("p/ f", ["n p/n", "n p/n/m", "m f p/n/m", "r p q"])
+  expect tree_after(sketch, "p/n/m/g f") == "q/ q/n/ q/n/m/ q/n/m/f q/n/m/g"
+  expect tree_after(planned("a/ f", ["d a", "n a", "m f a"]), "a/g f") == "a/ a/f a/g"
+}
+
+test "a folder that was removed another way is kept for what's new, and placed like a new item" {
+  expect tree_after(planned("a/b/", ["d a/b", "d a"]), "a/b/new") == "a/ a/b/ a/b/new"
+  expect tree_after(planned("a/ b/", ["g a b", "d b"]), "a/new b/") == "a/ a/new"
+  expect tree_after(planned("a/s/ b/", ["d a/s", "g a b"]), "a/s/new b/") == "b/ b/s/ b/s/new"
+}
+
+test "the one that's there doesn't move, or else is the one that the plan places" {
+  sketch = planned("a/ b/ F", ["g a b", "m F b"])
+  fresh = each("a/f b/ F", "a/f b/f F")
+  choices = List.filled(fresh.count("f"), Choice.keep_both)
+  staging = carried(sketch, fresh, choices)
+  paths = ["F", "a/f"].map(path => staging.tree().path(id_of(tree_of(fresh), path)))
+  expect paths.join(" ") == if choices.size == 1 { "b/F b/f (2)" } else { "b/F (2) b/f (3)" }
+}
+
+test "there's no swap or leave, and a name is refused only if something is to have it" {
+  var staging = Staging(tree_of("a b c"))
+  expect staging.carry(planned("a b", ["r a c", "r b d"])) == :collided
+  expect not staging.allows(each(Choice.swap, :skip, :merge))
+  expect not staging.allows(:rename_incoming(Name.parse(each("C", "D"))))
+  expect staging.allows(:rename_existing(Name.parse("b")))
+}
+
+test "one choice settles the rest" {
+  expect tree_after(planned("a/", ["r a b"]), "a/f a/s/g b/f b/s/g", [:keep_all])
+    == "b/ b/f b/f (2) b/s/ b/s/g b/s/g (2)"
+}
+
+test "the plan's merges are kept, and so are those that settle a collision here" {
+  (fresh, sketch) = ("a/1 b/ c/2", planned("a/1 b/", ["g a b", "r b c"]))
+  again = sketch_of(tree_of(fresh), carried(sketch, fresh, [:merge]))
+  expect tree_after(again, "{fresh} a/3 b/4") == "c/ c/1 c/2 c/3 c/4"
+}
