@@ -1,13 +1,6 @@
-import ./memory { Memory }
 import ./name { Name }
-import ./planner
-import ./samples { id_of, place_of, shown, tree_of }
+import ./samples { id_of, place_of, shown, sketch_of, tree_of }
 import ./staging { Choice, Outcome, Staging }
-
-fn sketch_of(first: Tree, staging: Staging) -> Sketch {
-  plan = planner.plan(first, staging.tree())
-  Sketch(plan.steps, Memory.of(first, staging.tree(), staging.merges()))
-}
 
 // Each edit is a key and its operands. Folders that collide are merged.
 fn planned(paths: Str, edits: [Str]) -> Sketch {

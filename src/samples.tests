@@ -1,6 +1,10 @@
 // Helpers that the tests share.
 import ./listing
+import ./memory { Memory }
 import ./name { Name }
+import ./planner
+import ./sketch { Sketch }
+import ./staging { Staging }
 import ./tree { Id, Place, Tree }
 
 // The paths have spaces between them.
@@ -17,4 +21,10 @@ pub fn place_of(tree: Tree, path: Str) -> Place {
 
 pub fn move_path(edit tree: Tree, from: Str, to: Str) {
   tree.relocate(id_of(tree, from), place_of(tree, to))
+}
+
+// What --carry would read from the plan for these edits.
+pub fn sketch_of(first: Tree, staging: Staging) -> Sketch {
+  plan = planner.plan(first, staging.tree())
+  Sketch(plan.steps, Memory.of(first, staging.tree(), staging.merges()))
 }
