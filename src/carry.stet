@@ -1,20 +1,45 @@
 // Fits a plan to a fresh listing, by the rules for where things go in README.md.
+import ./differences { Difference, Finding }
 import ./history { History }
 import ./layout { Layout }
 import ./sketch { Sketch }
+import ./staging { Choice, Collision }
 import ./tree { Id, Place, Tree, top }
+
+// A plan that's being carried over, and what has been found to differ so far.
+pub type Carry { pub layout: Layout, findings: List<Finding> }
 
 // For each of the sketch's items, `twins` has its id in the fresh tree, or none if it's gone. A
 // folder that's to be made gets one when it's first needed.
-type Fitting { sketch: read Sketch, twins: List<Id?>, layout: Layout = Layout() }
+type Fitting {
+  sketch: read Sketch,
+  twins: List<Id?>,
+  layout: Layout = Layout(),
+  kept: Set<Id> = Set(),
+  findings: List<Finding> = [],
+}
 
 // The history's tree has to be the fresh listing. This only reserves folders in it.
-pub fn fit(sketch: Sketch, edit history: History) -> Layout {
+pub fn Carry.new(sketch: Sketch, edit history: History) -> Carry {
   var fitting = Fitting { sketch, twins: twins_in(history.tree, sketch) }
   fitting.place_planned_items(edit history)
   fitting.remove_folders(edit history)
   fitting.follow_merges(history.tree)
-  take fitting.layout
+  fitting.note_dropped_items()
+  Carry { layout: take fitting.layout, findings: take fitting.findings }
+}
+
+pub fn Carry.settle(edit self, fresh: Tree, collision: Collision, choice: Choice) {
+  (arriving, there) = @layout.paths_of(fresh, collision)
+  @findings.push(:collided(arriving, there, collision, choice))
+  @layout.settle(fresh, collision, choice)
+}
+
+// Changes the tree, once no collision is left.
+pub fn Carry.finish(self, edit history: History) -> List<Difference> {
+  found = differences.describe(@findings, @layout, history.tree)
+  @layout.apply(edit history)
+  found
 }
 
 fn twins_in(fresh: Tree, sketch: Sketch) -> List<Id?> {
@@ -58,7 +83,13 @@ fn Fitting.needed_folder(edit self, edit history: History, id: Id) -> Id {
   place = @planned_place(edit history, id)
   made = history.reserve_folder()
   @twins[id] = made
-  @layout.send(made, place, if @sketch.change(id) is :is_made { :new_folder } else { :planned })
+  if @sketch.change(id) is :is_made {
+    @layout.send(made, place, :new_folder)
+  } else {
+    @layout.send(made, place, :planned)
+    @findings.push(:made_again("{@sketch.first.path(id)}/", made))
+  }
+
   made
 }
 
@@ -68,7 +99,13 @@ fn Fitting.remove_folders(edit self, edit history: History) {
     if @sketch.change(id) is not :is_removed { continue }
     folder = @twins[id] else continue
     if not @layout.staying_in(history.tree, folder).is_empty() {
-      target = @sketch.merges.get(id) else continue  // It's kept, by staying as a new item does.
+      target = @sketch.merges.get(id) else {
+        // It stays in its folder, as a new item does.
+        @kept.add(folder)
+        @findings.push(:kept(folder))
+        continue
+      }
+
       _ = @needed_folder(edit history, target)
     }
 
@@ -82,5 +119,25 @@ fn Fitting.follow_merges(edit self, fresh: Tree) {
     if (@twins[source], @twins[target]) is (some(from), some(to)) { merges.push((from, to)) }
   }
 
-  for (source, target) in merges.sorted() { @layout.merge(fresh, source, target) }
+  for (source, target) in merges.sorted() {
+    for id in @layout.staying_in(fresh, source) {
+      if not @kept.has(id) { @findings.push(:followed_merge(id)) }
+    }
+
+    @layout.merge(fresh, source, target)
+  }
+}
+
+// Leaves out an item that was inside another that's dropped.
+fn Fitting.note_dropped_items(edit self) {
+  var is_accounted_for = List.filled(@twins.size, false)
+  for id in 0..@twins.size {
+    was = @sketch.first.place(id) else continue
+    is_dropped = @twins[id] is none and @sketch.change(id) is not :stays
+    is_accounted_for[id] = is_dropped or is_accounted_for[was.folder]
+    if is_dropped and not is_accounted_for[was.folder] {
+      slash = if @sketch.is_known_folder(id) { "/" } else { "" }
+      @findings.push(:dropped(@sketch.first.path(id) + slash))
+    }
+  }
 }

@@ -112,3 +112,55 @@ test "the plan's merges are kept, and so are those that settle a collision here"
   again = sketch_of(tree_of(fresh), carried(sketch, fresh, [:merge]))
   expect tree_after(again, "{fresh} a/3 b/4") == "c/ c/1 c/2 c/3 c/4"
 }
+
+// Each line is followed by the path of the item that it selects.
+fn lines_after(sketch: Sketch, fresh: Str, choices: [Choice] = []) -> List<Text> {
+  staging = carried(sketch, fresh, choices)
+  lines = staging.differences else panic("it has been carried over")
+  lines.value.map(line => match line.item {
+    some(id) => "{line.text} [{staging.tree().path(id)}]"
+    none => line.text
+  })
+}
+
+test "the list has each dropped item, except inside another" {
+  sketch = planned("a/s/f b/g b/h c/i e/ t/", ["m a/s/f t", "r a A", "m b/g t", "g c t", "d e"])
+  expect lines_after(sketch, "") == [
+    "a/ is gone, so it's dropped",
+    "b/g is gone, so it's dropped",
+    "c/ is gone, so it's dropped",
+    "e/ is gone, so it's dropped",
+  ]
+}
+
+test "and each folder that's made again or kept, and each new item that followed a merge" {
+  sketch = planned("a/e/ b/x k/ t/ f", ["d a/e", "g a t", "d k", "m b/x .", "m f b", "r b c"])
+  expect lines_after(sketch, "a/e/1 a/n/2 a/3 k/4 f") == [
+    "b/x is gone, so it's dropped",
+    "a/e/ is kept for what's new, as t/e/ [t/e]",
+    "b/ is made again, as c/ [c]",
+    "k/ is kept for what's new [k]",
+    "t/ is made again [t]",
+    "a/3 followed a merge to t/3 [t/3]",
+    "a/n/ followed a merge to t/n/ [t/n]",
+  ]
+}
+
+test "and each collision, with how it was settled" {
+  cases: List<(Choice, Text, Text)> = [
+    (:merge, "c/N/ [c/N]", "merged into c/N/ [c/N]"),
+    (:keep_all, "c/N/ [c/N]", "merged into c/N/ [c/N]"),
+    (:keep_both, "c/n (2)/ [c/n (2)]", "kept both, this one as c/n (2)/ [c/n (2)]"),
+    (:rename_incoming(Name.parse("x")), "c/x/ [c/x]", "renamed this one to c/x/ [c/x]"),
+    (:rename_existing(Name.parse("x")), "c/n/ [c/n]", "renamed that one to c/x/ [c/x]"),
+  ]
+
+  for (choice, where_to, how) in cases {
+    expect lines_after(planned("a/ b/", ["g a b", "r b c"]), "a/n/1 b/N/2", [choice])
+      == ["a/n/ followed a merge to {where_to}", "a/n/ collided with c/N/: {how}"]
+  }
+}
+
+test "a new item that stays in its folder isn't listed, and nor is a folder that's used" {
+  expect lines_after(planned("a/", ["r a b", "n n"]), "a/f n/g h").is_empty()
+}

@@ -176,6 +176,18 @@ pub fn Layout.path(self, tree: Tree, id: Id) -> Text {
   names.reversed().join("/")
 }
 
+// Returns where the incoming item is in the tree, or is to be made, and where the other is to be.
+pub fn Layout.paths_of(self, tree: Tree, collision: Collision) -> (Text, Text) {
+  Collision { incoming, existing, place, .. } = collision
+  arriving: Text = if tree.is_present(incoming) {
+    tree.path(incoming)
+  } else {
+    "{@path(tree, place.folder)}/{place.name.text}".trim_prefix("/")
+  }
+
+  (arriving + tree.slash(incoming), @path(tree, existing) + tree.slash(existing))
+}
+
 // Changes the tree, once no collision is left. It has to be a listing's, in which an item's id is
 // above its folder's.
 pub fn Layout.apply(self, edit history: History) {

@@ -1,8 +1,8 @@
 // The keeper's edits. One edit is a stack of tasks, which runs until it's done or meets a
 // collision, and goes on when he has settled that. Nothing here can replace or remove a file.
-import ./carry
+import ./carry { Carry }
+import ./differences { Difference }
 import ./history { History, Merges }
-import ./layout { Layout }
 import ./name { Name }
 import ./sketch { Sketch }
 import ./tree { Id, Place, Refusal, Tree }
@@ -47,7 +47,9 @@ pub type Staging {
   is_partial: Bool = false,
   pub readonly collision: Collision? = none,
   // While a plan is being carried over, its collisions are in here and not in the tree.
-  carrying: Layout? = none,
+  carrying: Carry? = none,
+  // What differed, once a plan has been carried over.
+  pub readonly differences: Frozen<List<Difference>>? = none,
 }
 
 pub fn Staging.new(take tree: Tree, take earlier_merges: Merges = Map()) -> Staging {
@@ -111,7 +113,7 @@ pub fn Staging.merge(edit self, ids: [Id], target: Id) -> Outcome {
 
 // The tree has to be a listing that hasn't been edited.
 pub fn Staging.carry(edit self, sketch: Sketch) -> Outcome {
-  @carrying = carry.fit(sketch, edit @history)
+  @carrying = Carry(sketch, edit @history)
   @start("carried the plan over", [:carry])
 }
 
@@ -171,13 +173,13 @@ fn Staging.run(edit self) -> Outcome {
 }
 
 fn Staging.carry_on(edit self) {
-  edit layout = @carrying else panic("this task comes with a layout")
-  if layout.next_collision(@history.tree) is some(collision) {
+  edit carry = @carrying else panic("that task comes with a plan to carry over")
+  if carry.layout.next_collision(@history.tree) is some(collision) {
     @tasks.push(:carry)
     return @meet(collision)
   }
 
-  layout.apply(edit @history)
+  @differences = Frozen.of(carry.finish(edit @history))
   @carrying = none
 }
 
@@ -263,8 +265,8 @@ pub fn Staging.settle(edit self, choice: Choice) -> Outcome {
 }
 
 fn Staging.apply(edit self, collision: Collision, choice: Choice) {
-  if choice is not :keep_all and edit @carrying is some(layout) {
-    return layout.settle(@history.tree, collision, choice)
+  if choice is not :keep_all and edit @carrying is some(carry) {
+    return carry.settle(@history.tree, collision, choice)
   }
 
   Collision { incoming, existing, place, .. } = collision
@@ -291,13 +293,13 @@ fn Staging.apply(edit self, collision: Collision, choice: Choice) {
 }
 
 fn Staging.is_free(self, folder: Id, candidate: Name) -> Bool {
-  if @carrying is some(layout) { return layout.occupant(@tree(), candidate) is none }
+  if @carrying is some(carry) { return carry.layout.occupant(@tree(), candidate) is none }
   @tree().occupant(Place { folder, name: candidate }) is none
 }
 
 // It also avoids the names beside the incoming item, since they may be about to follow it.
 pub fn Staging.numbered_name(self, collision: Collision) -> Name {
-  if @carrying is some(layout) { return layout.numbered_name(@tree(), collision) }
+  if @carrying is some(carry) { return carry.layout.numbered_name(@tree(), collision) }
   source = @tree().parent(collision.incoming)
   collision.place.name.numbered(@tree().kind(collision.incoming) is :file, candidate => {
     @is_free(collision.place.folder, candidate) and @is_free(source, candidate)

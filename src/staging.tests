@@ -385,7 +385,7 @@ fn Staging.expect_carries_to_its_own_listing(self, first: Tree) {
   for remembered in [Memory {}, Memory.of(first, @tree(), @merges())] {
     var carried = Staging(first)
     expect carried.carry(Sketch(plan.steps, remembered)) != :collided
-    expect steps.is_same_layout(carried.tree(), resumed)
+    expect steps.is_same_layout(carried.tree(), resumed) and carried.differences?.size == 0
     expect planner.plan(first, carried.tree()).steps.size == plan.steps.size
     expect memory.by_path(first, carried.tree(), carried.merges())
       == if remembered.merges.is_empty() { [] } else { merges }

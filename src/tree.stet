@@ -236,12 +236,17 @@ pub fn Tree.path(self, id: Id) -> Text {
   names.reversed().join("/")
 }
 
+// What comes after an item's path, to show if it's a folder.
+pub fn Tree.slash(self, id: Id) -> Str {
+  if @kind(id) is :folder { "/" } else { "" }
+}
+
 // Returns the paths of everything in the tree, sorted, with a slash after each folder.
 pub fn Tree.paths(self) -> List<Text> {
   var paths = List<Text>()
   for id, item in @items {
     if item.place is none { continue }
-    paths.push(@path(id) + if item.kind is :folder { "/" } else { "" })
+    paths.push(@path(id) + @slash(id))
   }
 
   paths.sorted()
