@@ -1,9 +1,11 @@
 // The state of the interface, and what the keeper can do to it. It knows nothing about the screen.
+import ./differences { Difference }
 import ./history { Merges }
 import ./memory { Merge }
 import ./name { Name }
 import ./outline { Outline }
 import ./planner { Plan }
+import ./sketch { Sketch }
 import ./staging { Choice, Outcome, Staging }
 import ./tree { Id, Place, Refusal, Tree, top }
 
@@ -19,6 +21,12 @@ pub table Question | title: Str {
 
 // `problem` says why the last answer was refused.
 pub data Prompt { question: Question, text: Text, problem: Text = "" }
+
+pub data DifferenceList {
+  lines: Frozen<List<Difference>>,
+  selected: Size = 0,
+  is_open: Bool = false,
+}
 
 // The plan that was written last, and a line that says where, if that was in this session.
 type Written { plan: Frozen<Plan>, merges: Frozen<List<Merge>>, report: Text? = none }
@@ -36,6 +44,8 @@ pub type App {
   used_marks: Set<Id> = Set(),
   pub prompt: Prompt? = none,
   last_search: Text = "",
+  // It's none until a plan has been carried over.
+  pub differences: DifferenceList? = none,
   pub is_showing_help: Bool = false,
   pub is_confirming_quit: Bool = false,
   pub notice: Notice = Notice {},
@@ -155,6 +165,36 @@ pub fn App.redo(edit self) {
 pub fn App.settle(edit self, choice: Choice) {
   // allow(slow-guard): it only walks up from one item, once for each key.
   @stage(staging => staging.settle(choice)) catch _ { panic("settling is never refused") }
+  @report_carry()
+}
+
+// This has to be the first edit of the listing.
+pub fn App.carry(edit self, sketch: Sketch) {
+  @stage(staging => staging.carry(sketch)) catch _ { panic("carrying over is never refused") }
+  @report_carry()
+}
+
+// Does nothing unless carrying over has just ended.
+fn App.report_carry(edit self) {
+  if @differences is not none { return }
+  lines = @staging.differences else return
+  ending: Str = if lines.is_empty() { "nothing differed" } else { "c lists what differed" }
+  @notice = Notice { text: "carried the plan over, and {ending}" }
+  @differences = DifferenceList { lines, is_open: not lines.is_empty() }
+}
+
+pub fn App.reopen_differences(edit self) {
+  edit list = @differences else return
+  if list.lines.is_empty() {
+    @notice = Notice { text: "nothing differed" }
+  } else {
+    list.is_open = true
+  }
+}
+
+// Does nothing if the item isn't in the tree now.
+pub fn App.select_item(edit self, id: Id) {
+  if @tree().is_present(id) { @outline.reveal_item(@staging.tree(), id) }
 }
 
 pub fn App.cancel_edit(edit self) {
@@ -174,7 +214,7 @@ pub fn App.ask(edit self, question: Question) {
     :rename_incoming | :rename_existing => {
       collision = @staging.collision else panic("only a collision asks this")
       is_incoming = question is :rename_incoming
-      if is_incoming { collision.place.name.text } else { @tree().name(collision.existing).text }
+      if is_incoming { collision.place.name.text } else { @staging.existing_name(collision).text }
     }
   }
 

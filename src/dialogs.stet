@@ -4,7 +4,7 @@ import extra/term_ui as ui
 import extra/tui { Run, Style }
 import ./app { App }
 import ./staging { Choice, Collision }
-import ./tree { Id, Tree }
+import ./tree { Id }
 
 const width = 70
 
@@ -17,6 +17,8 @@ pub fn show(edit app: App, write: fn(edit App)) {
     quit_dialog(edit app, write)
   } else if app.is_showing_help {
     help_dialog(edit app)
+  } else if app.differences?.is_open == true {
+    differences_dialog(edit app)
   }
 }
 
@@ -32,6 +34,7 @@ const help: List<(Text, Text)> = [
   ("d", "remove an empty folder"),
   ("u U", "undo, redo"),
   ("Tab", "go to the plan, to scroll it, and back"),
+  ("c", "list what differed, after --carry"),
   ("w", "write the plan and its undo"),
   ("q", "quit"),
 ]
@@ -44,6 +47,20 @@ fn help_dialog(edit app: App) {
       app.is_showing_help = false
     }
   })
+}
+
+fn differences_dialog(edit app: App) {
+  edit list = app.differences else return
+  lines = copy list.lines
+  var chosen: Id? = none
+  ui.dialog("differences", "What differed", width: :percent(95), height: :percent(80), () => {
+    list.selected = ui.list("lines", lines.size, list.selected, at => ui.text(lines[at].text))
+    ui.label("Enter select its item   Esc close   c reopens this", style: ui.theme().muted)
+    if ui.is_pressed(:enter) { (chosen, list.is_open) = (lines[list.selected].item, false) }
+    if ui.is_pressed(:escape) { list.is_open = false }
+  })
+
+  if chosen is some(id) { app.select_item(id) }
 }
 
 fn quit_dialog(edit app: App, write: fn(edit App)) {
@@ -88,9 +105,10 @@ fn collision_dialog(edit app: App, collision: Collision) {
     ('a', :keep_all, "for all that remain: merge folders, and keep both of the rest"),
   ]
 
+  (arriving, there) = app.staging.paths_of(collision)
   ui.dialog("collision", "That name is taken", width: :fixed(width), () => {
-    ui.label("Arriving:  {short_path(app.tree(), collision.incoming)}")
-    ui.label("There now: {short_path(app.tree(), collision.existing)}")
+    ui.label("Arriving:  {short_path(arriving)}")
+    ui.label("There now: {short_path(there)}")
     ui.label("")
     var chosen: Choice? = none
     for (key, choice, text) in offers {
@@ -106,12 +124,7 @@ fn collision_dialog(edit app: App, collision: Collision) {
 }
 
 // Keeps the end of the path, which has the name that collides.
-fn short_path(tree: Tree, id: Id) -> Text {
-  unicode.truncate_start(
-    tree.path(id) + if tree.kind(id) is :folder { "/" } else { "" },
-    width - 15,
-  )
-}
+fn short_path(path: Str) -> Text { unicode.truncate_start(path, width - 15) }
 
 // Lists a key, and returns true when it's pressed.
 fn offer(key: Char, text: Str) -> Bool {

@@ -165,6 +165,10 @@ fn Layout.place(self, tree: Tree, id: Id) -> read Place? {
   if @placed.has(id) { @placed.get(id) } else { tree.place(id) }
 }
 
+pub fn Layout.name(self, tree: Tree, id: Id) -> Name {
+  @place(tree, id)?.name else panic("only what has a place has a name")
+}
+
 // Returns the path that an item is to have, once its folder has been visited.
 pub fn Layout.path(self, tree: Tree, id: Id) -> Text {
   var names = List<Str>(), at = id

@@ -306,6 +306,21 @@ pub fn Staging.numbered_name(self, collision: Collision) -> Name {
   })
 }
 
+// Returns the paths of the item that's arriving, and of the one that's there.
+pub fn Staging.paths_of(self, collision: Collision) -> (Text, Text) {
+  if @carrying is some(carry) { return carry.layout.paths_of(@tree(), collision) }
+  Collision { incoming, existing, .. } = collision
+  (
+    @tree().path(incoming) + @tree().slash(incoming),
+    @tree().path(existing) + @tree().slash(existing),
+  )
+}
+
+pub fn Staging.existing_name(self, collision: Collision) -> Name {
+  if @carrying is some(carry) { return carry.layout.name(@tree(), collision.existing) }
+  @tree().name(collision.existing)
+}
+
 // After a rename the two trade names. After a move, each keeps its own capitalization.
 fn Staging.name_after_swap(self, collision: Collision) -> Name {
   (vacated, own) = (@tree().name(collision.incoming), @tree().name(collision.existing))

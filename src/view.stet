@@ -51,6 +51,7 @@ fn handle_keys(edit app: App, write: fn(edit App)) {
   if ui.is_pressed(:char('U')) { app.redo() }
   if ui.is_pressed(:char('w'), help: "write") { write(edit app) }
   if ui.is_pressed(:char('/')) { app.ask(:find) }
+  if ui.is_pressed(:char('c')) { app.reopen_differences() }
   if ui.is_pressed(:char('?'), help: "help") { app.is_showing_help = true }
   if ui.is_pressed(:char('q'), help: "quit") {
     if app.has_unwritten_plan() { app.is_confirming_quit = true } else { ui.quit() }
