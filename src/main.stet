@@ -1,4 +1,4 @@
-// reorg LISTING [--out FOLDER] [--resume PLAN]
+// reorg LISTING [--out FOLDER] [--resume PLAN | --carry PLAN]
 //
 // Plans how to rearrange the files in a listing, without touching them.
 import cli
@@ -14,7 +14,8 @@ import ./listing
 import ./memory { Memory }
 import ./output
 import ./script
-import ./steps
+import ./sketch { Sketch }
+import ./steps { Step }
 import ./tree { Tree }
 import ./view
 
@@ -23,14 +24,17 @@ data Options {
   listing: cli.File,
   out: cli.File?,     // write plans here, and not in the working folder
   resume: cli.File?,  // go on editing a plan that was written for this listing
-}
+  carry: cli.File?,   // fit a plan that was written for an earlier listing to this one
+} where resume is none or carry is none, "--resume and --carry can't be given together"
 
 Options is cli.Cli {
-  listing as "LISTING", out as "--out FOLDER", resume as "--resume PLAN"
+  listing as "LISTING", out as "--out FOLDER", resume as "--resume PLAN", carry as "--carry PLAN"
 }
 
 // Why the program can't go on, in a line or more.
 type Failure { lines: List<Text> }
+
+type SavedPlan { steps: List<Step>, memory: Memory }
 
 // The program changes no file but by making new ones, and only `output.write` does that.
 claim never uses files except [files.read, io.make_folders, io.save_new]
@@ -85,36 +89,61 @@ fn load(path: Path) -> Tree {
   }
 }
 
-// A plan is also the record of a session's work, so nothing else has to be saved.
-fn resume(take first: Tree, path: Path) -> App {
+// `action` is what it's read for, in a message's words.
+fn read_plan(path: Path, action: Str) -> SavedPlan {
   {
     text = io.read_text(path)
-    last = steps.replay(first, script.parse(text))
-    merges = memory.by_id(first, last, script.memory_of(text).merges)
-    App(first, last, merges)
+    SavedPlan { steps: script.parse(text), memory: script.memory_of(text) }
   } catch e {
     reason: Text = match e {
       io.Error(problem) => "{problem}"
       script.NotAPlan(_) => "that file isn't a plan"
       script.Incomplete(_) => "that plan is incomplete"
-      steps.BadStep(bad) => "step {bad.number} doesn't fit this listing: {bad.reason}"
     }
 
-    fail Failure { lines: ["can't resume: {reason}"] }
+    fail Failure { lines: ["can't {action}: {reason}"] }
   }
+}
+
+// A plan is also the record of a session's work, so nothing else has to be saved.
+fn resume(take first: Tree, path: Path) -> App {
+  plan = read_plan(path, "resume")
+  last = steps.replay(first, plan.steps) catch bad {
+    fail Failure {
+      lines: [
+        "can't resume: step {bad.number} doesn't fit this listing: {bad.reason}",
+        "to fit the plan to this listing, give --carry in place of --resume",
+      ],
+    }
+  }
+
+  merges = memory.by_id(first, last, plan.memory.merges)
+  App(first, last, merges)
+}
+
+fn carry(take fresh: Tree, path: Path) -> App {
+  plan = read_plan(path, "carry over")
+  sketch = Sketch(plan.steps, plan.memory) catch bad {
+    fail Failure { lines: ["can't carry over: step {bad.number} fits no listing: {bad.reason}"] }
+  }
+
+  var app = App(fresh, fresh)
+  app.carry(sketch)
+  app
+}
+
+fn open(options: Options) -> App {
+  first = load(options.listing.path())
+  if options.resume is some(plan) { return resume(first, plan.path()) }
+  if options.carry is some(plan) { return carry(first, plan.path()) }
+  App(first, first)
 }
 
 fn run(options: Options) -> u8 {
   // Asking to exit by a signal starts a countdown, which a write to a slow disk might not beat.
   claim before output.write(_, _, _, _, _) { Signals.exit_with_signal never called }
 
-  first = load(options.listing.path())
-  var app = if options.resume is some(plan) {
-    resume(first, plan.path())
-  } else {
-    App(first, first)
-  }
-
+  var app = open(options)
   folder: Path = options.out?.path() else "."
 
   // The screen catches these signals itself. Any that come after it would cut the last write short.

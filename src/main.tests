@@ -2,6 +2,7 @@
 import sockets { FakeSignals }
 import system { FakeDisk, FakeEnv, FakeLog, FakeStdin, FakeStdout }
 import unix { FakeTerminal }
+import ./samples { shown }
 import ./steps { Step }
 
 fn disk_with_listing() -> FakeDisk {
@@ -108,8 +109,10 @@ test "a resumed plan can be added to, and still starts from the listing" {
 
   Fs.files["drive.txt"] = copy "Photos/".bytes
   expect main() == 1
-  expect Log.lines
-    == ["reorg: can't resume: step 1 doesn't fit this listing: notes.txt doesn't exist"]
+  expect Log.lines == [
+    "reorg: can't resume: step 1 doesn't fit this listing: notes.txt doesn't exist",
+    "reorg: to fit the plan to this listing, give --carry in place of --resume",
+  ]
 }
 
 test "a file that isn't a plan can't be resumed" {
@@ -136,9 +139,24 @@ fn merges_in(path: Str) -> List<Text> {
 
 const merge_first_into_second = "\x1b[H\x1b[Bg\x1b[Bg"
 
-test "a plan remembers its merges, and keeps them when it's resumed" {
+fn list_drive(paths: Str) { Fs.files["drive.txt"] = copy paths.replace(" ", "\n").bytes }
+
+// Runs the program on this listing, and types the keys. Returns its exit code.
+fn carry_to(paths: Str, plan: Str, keys: Str) -> u8 {
+  list_drive(paths)
+  Env.arguments = ["drive.txt", "--carry", plan]
+  Stdout.out.clear()
+  Stdin.after(1s, keys)
+  main()
+}
+
+fn tree_after(plan: Str) -> Text {
+  shown(steps.replay(listing.parse(Fs.files["drive.txt"]), steps_in(plan)))
+}
+
+test "a plan remembers its merges, and keeps them when it's resumed or carried over" {
   run_as_written()
-  Fs.files["drive.txt"] = copy "A/2019/a\nB/2019/b\nC/c".bytes
+  list_drive("A/2019/a B/2019/b C/c")
   Stdin.after(1s, "{merge_first_into_second}gwq")
   expect main() == 0 and merges_in("plan-1.sh") == ["A>B", "A/2019>B/2019"]
 
@@ -147,4 +165,56 @@ test "a plan remembers its merges, and keeps them when it's resumed" {
   expect main() == 0
   Stdin.after(1s, "{merge_first_into_second}wq")
   expect main() == 0 and merges_in("plan-2.sh") == ["A>C", "A/2019>C/2019", "B>C"]
+
+  fresh = "A/2019/a B/2019/b C/c A/n1 A/2019/n2"
+  result = "C/ C/2019/ C/2019/a C/2019/b C/2019/n2 C/c C/n1"
+  expect carry_to(fresh, "plan-2.sh", "\rwq") == 0 and tree_after("plan-3.sh") == result
+  expect carry_to("{fresh} A/n3", "plan-3.sh", "\rqw") == 0
+  expect tree_after("plan-4.sh") == "{result} C/n3"
+
+  Env.arguments = ["drive.txt", "--resume", "plan-4.sh"]
+  Stdin.after(1s, "wq")
+  expect main() == 0 and merges_in("plan-5.sh") == merges_in("plan-2.sh")
+}
+
+fn save_earlier_plan(lines: [Str]) {
+  head = "#!/bin/sh\nname=plan-1.sh opposite=undo-1.sh step_count={lines.size}\n"
+  Fs.files["plan-1.sh"] = copy "{head}\n# The steps\n{lines.join("\n")}\n".bytes
+}
+
+test "a plan from an earlier version carries over with no merges known" {
+  run_as_written()
+  save_earlier_plan(["move Tmp/a Keep/a", "remove_folder Tmp"])
+  expect carry_to("Keep/ Tmp/a Tmp/b", "plan-1.sh", "\rwq") == 0
+  expect steps_in("plan-2.sh") == [:move("Tmp/a", "Keep/a")] and Stdout.out.contains("Tmp/ is kept")
+}
+
+test "Ctrl-C writes a plan that has been carried over, but not one that's waiting on a question" {
+  run_as_written()
+  save_earlier_plan(["move a.doc Archive/a.doc", "move b.doc Archive/b.doc"])
+  expect carry_to("Archive/B.DOC a.doc b.doc", "plan-1.sh", "\x03") == 130 and Fs.files.size == 2
+  expect carry_to("Archive/B.DOC a.doc b.doc", "plan-1.sh", "k\x03") == 130
+  expect tree_after("plan-2.sh") == "Archive/ Archive/B.DOC Archive/a.doc Archive/b (2).doc"
+}
+
+test "a plan that's incomplete, or that fits no listing, can't be carried over" {
+  run_as_written()
+  Stdin.after(1s, "{an_edit}wq")
+  expect main() == 0
+  _ = Fs.files["plan-1.sh"].pop()
+  expect carry_to("notes.txt", "plan-1.sh", "") == 1 and Stdout.out == ""
+
+  save_earlier_plan(["move a b", "move a c"])
+  expect carry_to("a", "plan-1.sh", "") == 1 and Stdout.out == ""
+  expect Log.lines == [
+    "reorg: can't carry over: that plan is incomplete",
+    "reorg: can't carry over: step 2 fits no listing: a doesn't exist",
+  ]
+}
+
+test "a plan can't be both resumed and carried over" {
+  run_as_written()
+  save_earlier_plan(["move notes.txt a"])
+  Env.arguments = ["drive.txt", "--resume", "plan-1.sh", "--carry", "plan-1.sh"]
+  expect main() == 2 and Stdout.out == ""
 }
