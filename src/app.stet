@@ -46,6 +46,7 @@ pub type App {
   last_search: Text = "",
   // It's none until a plan has been carried over.
   pub differences: DifferenceList? = none,
+  is_carrying_started_plan: Bool = false,
   pub is_showing_help: Bool = false,
   pub is_confirming_quit: Bool = false,
   pub notice: Notice = Notice {},
@@ -169,7 +170,8 @@ pub fn App.settle(edit self, choice: Choice) {
 }
 
 // This has to be the first edit of the listing.
-pub fn App.carry(edit self, sketch: Sketch) {
+pub fn App.carry(edit self, sketch: Sketch, was_started: Bool) {
+  @is_carrying_started_plan = was_started
   @stage(staging => staging.carry(sketch)) catch _ { panic("carrying over is never refused") }
   @report_carry()
 }
@@ -177,9 +179,13 @@ pub fn App.carry(edit self, sketch: Sketch) {
 // Does nothing unless carrying over has just ended.
 fn App.report_carry(edit self) {
   if @differences is not none { return }
-  lines = @staging.differences else return
+  var lines = @staging.differences else return
   ending: Str = if lines.is_empty() { "nothing differed" } else { "c lists what differed" }
   @notice = Notice { text: "carried the plan over, and {ending}" }
+  if @is_carrying_started_plan {
+    lines.edit_value(list => list.insert(0, Difference { text: differences.started_warning }))
+  }
+
   @differences = DifferenceList { lines, is_open: not lines.is_empty() }
 }
 

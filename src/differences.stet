@@ -14,6 +14,9 @@ pub type Finding =
 // One line of the list, and the item that it's about.
 pub data Difference { text: Text, item: Id? = none }
 
+pub const started_warning =
+  "Warning: this plan has been started, and should be undone before the drive is listed"
+
 // The layout has to be settled, and not applied yet. Lines of a kind come together.
 pub fn describe(findings: [Finding], layout: Layout, fresh: Tree) -> List<Difference> {
   var lines = findings.map(finding => (finding.rank(), finding.describe(layout, fresh)))

@@ -34,11 +34,14 @@ Options is cli.Cli {
 // Why the program can't go on, in a line or more.
 type Failure { lines: List<Text> }
 
-type SavedPlan { steps: List<Step>, memory: Memory }
+type SavedPlan { steps: List<Step>, memory: Memory, record_name: Text? }
 
 // The program changes no file but by making new ones, and only `output.write` does that.
 claim never uses files except [files.read, io.make_folders, io.save_new]
 claim never uses io.save_new except [output.write]
+
+// The limits can't name the folder that a plan is in, so this says what may read instead.
+claim never uses files.read except [load, read_plan, is_beside, output.write]
 
 // How long the view has to end after a signal such as SIGTERM.
 const time_to_stop = 5s
@@ -93,7 +96,11 @@ fn load(path: Path) -> Tree {
 fn read_plan(path: Path, action: Str) -> SavedPlan {
   {
     text = io.read_text(path)
-    SavedPlan { steps: script.parse(text), memory: script.memory_of(text) }
+    SavedPlan {
+      steps: script.parse(text),
+      memory: script.memory_of(text),
+      record_name: script.record_name_of(text),
+    }
   } catch e {
     reason: Text = match e {
       io.Error(problem) => "{problem}"
@@ -121,14 +128,26 @@ fn resume(take first: Tree, path: Path) -> App {
   App(first, last, merges)
 }
 
+// If the plan is reached by a link, this looks beside the plan itself, as the script does.
+fn is_beside(plan: Path, name: Str) -> Bool {
+  // A pipe isn't in any folder.
+  real_path = io.real_path(plan) catch io.Error { reason: :missing, .. } { return false }
+  folder = system.any_path("{real_path.cut_last('/').0}/")
+  io.exists("{folder}/{name}")
+}
+
 fn carry(take fresh: Tree, path: Path) -> App {
   plan = read_plan(path, "carry over")
   sketch = Sketch(plan.steps, plan.memory) catch bad {
     fail Failure { lines: ["can't carry over: step {bad.number} fits no listing: {bad.reason}"] }
   }
 
+  was_started = (plan.record_name is some(name) and is_beside(path, name)) catch e {
+    fail Failure { lines: ["can't look for the plan's record: {e}"] }
+  }
+
   var app = App(fresh, fresh)
-  app.carry(sketch)
+  app.carry(sketch, was_started)
   app
 }
 

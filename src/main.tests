@@ -218,3 +218,16 @@ test "a plan can't be both resumed and carried over" {
   Env.arguments = ["drive.txt", "--resume", "plan-1.sh", "--carry", "plan-1.sh"]
   expect main() == 2 and Stdout.out == ""
 }
+
+test "only the plan's own record, beside it, brings the warning" {
+  run_as_written()
+  Env.arguments = ["drive.txt", "--out", "plans"]
+  Stdin.after(1s, "{an_edit}wq")
+  expect main() == 0
+
+  own = script.record_name_of(Fs.files["plans/plan-1.sh"].utf8_lossy()) else panic("it has one")
+  record = each("plans/{own}", own, "plans/record-1-0000000000000000.txt")
+  Fs.files[record] = []
+  expect carry_to("Photos/ notes.txt", "plans/plan-1.sh", "\rqx") == 0
+  expect Stdout.out.contains("has been started") == (record == "plans/{own}")
+}

@@ -136,6 +136,12 @@ pub fn memory_of(script: Str) -> Memory {
   memory
 }
 
+// Returns the name of the file in which the script keeps its record. Earlier versions kept none.
+pub fn record_name_of(script: Str) -> Str? {
+  (_, rest) = script.cut_text(steps_heading).0.cut_text(" record_name=")
+  (try rest).cut('\n').0
+}
+
 // Every version of this program has written the count. A list that was written by hand has none.
 fn stated_step_count(head: Str) -> Int? {
   (_, rest) = head.cut_text(" step_count=")

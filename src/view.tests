@@ -351,10 +351,10 @@ test "the selected item's name is on screen, at any depth and in either layout" 
 }
 
 // Carries the plan that these keys make on the first listing over to the fresh one.
-fn Screen.carried(first: Str, keys: Str, fresh: Str) -> Screen {
+fn Screen.carried(first: Str, keys: Str, fresh: Str, was_started: Bool = false) -> Screen {
   var earlier = Screen(first), screen = Screen(fresh)
   earlier.press(keys)
-  screen.app.carry(sketch_of(earlier.app.first.value, earlier.app.staging.value))
+  screen.app.carry(sketch_of(earlier.app.first.value, earlier.app.staging.value), was_started)
   screen.press("")
   screen
 }
@@ -488,6 +488,16 @@ test "a swap carries over, and its temporary name is nobody's business" {
   expect Screen.carried("a b", keys, "a b reorg-temp-1").app.plan.steps
     == [:move("a", "reorg-temp-2"), :move("b", "a"), :move("reorg-temp-2", "b")]
   expect Screen.carried("a b", keys, "a").app.plan.steps == [:move("a", "b")]
+}
+
+test "if the plan has been started, the list begins with a warning, even after a question" {
+  (fresh, keys, count) = each(("a", "", 1), ("a b", "k", 2))
+  var screen = Screen.carried("a", "{down}r{clear}b\r", fresh, was_started: true)
+  screen.press(keys)
+  expect screen.selection.starts_with("Warning: this plan has been started, and should be undone")
+  expect screen.app.differences?.lines.size == count
+  screen.press("\r")
+  expect screen.selection == "▾ ./" and not screen.is_listing_differences()
 }
 
 test "the list works on a tiny screen" {
