@@ -19,8 +19,8 @@ def rename(text, to):
     return f"{find(text)}r{CLEAR}{to}\r"
 
 
-def start(arguments):
-    """Returns the program's process id and its terminal, once the outline is up."""
+def start(arguments, first_text="Outline"):
+    """Returns the program's process id and its terminal, once it has shown this text."""
     pid, terminal = pty.fork()
     if pid == 0:
         fcntl.ioctl(0, termios.TIOCSWINSZ, struct.pack("HHHH", 24, 80, 0, 0))
@@ -31,7 +31,7 @@ def start(arguments):
         program = os.environ["PROGRAM"]
         os.execve(program, [program, *arguments], {**os.environ, "TERM": "xterm"})
 
-    wait_for(terminal, "Outline")
+    wait_for(terminal, first_text)
     return pid, terminal
 
 
