@@ -16,6 +16,14 @@ pub type History {
   done: List<Frozen<Edit>> = [],
   undone: List<Frozen<Edit>> = [],
 }
+  // However the tree is edited, no file is dropped, and none is added.
+  claim every method { has_same_files((old self).tree, @tree) }
+
+spec fn has_same_files(before: Tree, after: Tree) -> Bool {
+  after.id_count() >= before.id_count() and every id in 0..after.id_count() {
+    (after.kind(id) is :file) == (id < before.id_count() and before.kind(id) is :file)
+  }
+}
 
 // `earlier_merges` led to this tree, in another session.
 pub fn History.new(take tree: Tree, take earlier_merges: Merges = Map()) -> History {
