@@ -82,10 +82,12 @@ None.
   so does a folder that's now a file, unless a step shows that it was a folder.
 - Only a new folder of the plan's uses one that the drive has in its place. A gone folder that's
   made again collides with it. A folder that the plan moves or removes isn't used, unless it's kept.
-- If the plan places both items of a collision, or neither, and both move, the one that's arriving
-  is the one from a folder that was merged here, or else the later in the listing.
+- If both items of a collision move, and the plan places both or neither, the one that's arriving
+  is the one from a folder that was merged here, or else from the later folder in the listing.
 - The question gives the arriving item's path in the fresh listing, and the other's planned path.
   A name that's typed there is refused if anything else is to have it.
 - The list counts a gone item as dropped if the plan moved or removed it. One is inside another if
   its old path was. The list says how things stood after carrying over, whatever is edited later.
-- The warning goes by whether the record is there, even if that says the plan has been undone.
+- The warning goes by whether the record is there, even if that says the plan has been undone. For
+  a plan that's reached by a link, that's beside the plan itself.
+- A plan whose steps contradict each other, as they may if changed by hand, can't be carried over.

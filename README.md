@@ -11,6 +11,7 @@ For a real folder, here called `drive`:
     find -H drive -mindepth 1 -type d -printf '%P/\n' -o -printf '%P\n' > listing.txt
     out/reorg listing.txt                       # w writes plan-1.sh and undo-1.sh
     out/reorg listing.txt --resume plan-1.sh    # to go on editing another day
+    out/reorg fresh.txt --carry plan-1.sh       # or with a fresh listing, if the drive has changed
     sh plan-1.sh drive                          # rearranges it
     sh undo-1.sh drive                          # puts it back
 
@@ -30,11 +31,34 @@ to carry on or go back.
 | n, d | Make a folder, remove an empty one |
 | u, U | Undo, redo |
 | Tab | Go to the plan, to scroll it, and back |
+| c | After `--carry`, list what differed |
 | w, q, ? | Write the plan and its undo, quit, list the keys |
 
 With nothing marked, m or g marks the selected item: go to its destination and press the key again.
 When a name is taken, in any capitalization, you can merge, keep both, swap, rename either one,
 leave the item where it is, or cancel the whole edit.
+
+## Carrying a plan over
+If the drive has changed since you listed it, list it again and give `--carry PLAN` in place of
+`--resume`. The old listing isn't needed. If you've started to run the plan, undo it first.
+
+1. An item that the plan moves is known by its old path, spelled exactly. It goes into its planned
+   folder, under its planned name.
+2. If that path is gone, the item is dropped. But a gone folder that something is to go into is made
+   again. A folder that's now a file is gone, and the file is new.
+3. The plan's new folders are still made, unless the drive has one there that's spelled the same.
+4. Everything else stays in its folder, wherever that goes. If the folder was merged away, what's
+   new in it follows that merge and any later ones.
+5. If the folder, or the one that took it in, was removed another way, the folder is kept for what's
+   new in it, and is placed like a new item.
+
+Where two items would end up with one name, you get the usual question, without swap or leave. Then
+a list shows what differed. Enter selects a line's item, Esc closes the list and c reopens it. It
+begins with a warning if the plan's record is beside the plan.
+
+Carrying over is one edit, so Esc at a question cancels it and u undoes it. Press w to write the new
+plan, which can be resumed or carried over in turn. A plan from an earlier version doesn't remember
+its merges, so rule 5 applies to the folders that it merged away.
 
 ## Running the scripts
 A plan and its undo keep a record in the folder that they're in, such as record-1-5f0c….txt, so they
@@ -53,6 +77,8 @@ Scripts from earlier versions do none of this. For a plan that hasn't been run, 
 write a new pair.
 
 ## Limits
+- To `--carry`, a rename on the drive looks like one item gone and another new.
+- If you carry over a swap that has been run, it's swapped back.
 - One pair knows nothing of another pair's runs. If plan-1 and plan-2 both have a swap, running one
   after the other swaps back.
 - The undo doesn't restore a folder's times or access lists.
@@ -71,6 +97,8 @@ Each proof is about calls that return, so none of them rules out a panic.
   Which names count as the same apart from capitalization is only tested.
 - No name is empty, is . or .., or has a slash, a line feed or a NUL in it.
 - No change to a tree drops a file, and every file is in a folder that leads up to the top.
+- No change that an edit makes, or that cancels, undoes or redoes one, adds a file either. Carrying
+  over is such an edit. That it starts from the fresh listing is only tested.
 - In a tree, a move succeeds exactly when its folder exists, isn't inside what's moving, and has the
   name free. It displaces nothing else, and one that's refused changes nothing.
 
@@ -110,6 +138,8 @@ nothing is written.
   line below the panels shows the end of the selected item's path.
 - Reading a listing, against a plain set of its paths, and capitalization, for each letter.
 - That moving, merging, canceling, undo and redo put things where you asked.
+- All of "Carrying a plan over". Thousands of random plans are carried over to random listings,
+  against a plain model, and to their own, where they have to give what `--resume` does.
 - Writing a plan through a power cut, a crash or a failing disk, and from several runs at once.
   That Ctrl-C or a signal writes the plan, even if more signals follow.
 - The scripts, on real files: with odd names in sh and bash, with a signal at each step, and each
@@ -121,3 +151,4 @@ nothing is written.
 
 With a million paths, loading takes about a second, an edit a third of a second, and the program
 about 1 GB of memory. A script moves 20,000 files in about 30 seconds (slow/many_moves.py).
+With 500,000 steps, `--carry` takes about twice as long as `--resume` (test/large_carry.py).
