@@ -1,7 +1,13 @@
 # Notes
 
 ## Open questions
-None.
+The ticket for b leaves out three cases. Are these the answers that you want?
+- The item's old folder has been removed or merged away. b makes it again, in its own old place,
+  since the item would otherwise keep its old path and its step.
+- Its old name is taken. b asks the usual question. An item that's then merged, or given another
+  name, doesn't count as put back.
+- Its old folder is now inside it, as after turning two folders inside out. b refuses, and changes
+  nothing, unless a folder that's marked too takes the old one out.
 
 ## Rules that must always hold
 1. No step overwrites anything, or uses a folder that doesn't exist yet.
@@ -22,6 +28,9 @@ None.
     other. Rules 2 and 3 then hold with the fresh listing as the original.
 12. On its own listing, a plan carries over to exactly the tree that --resume gives, with no
     question.
+13. Once an item has been put back, the outline shows no old path beside it, and the plan has no
+    step that moves it, except along with a folder around it.
+14. u after b gives exactly the tree and the plan from before it.
 
 ## Other rules
 - A temporary name is used only when no remaining step can be taken directly. The planner doesn't
@@ -33,8 +42,8 @@ None.
 - A listing is refused for a path that's absolute, isn't UTF-8, or has an empty name, . or .. in it.
   A leading ./, blank lines and repeats are fine. CR ends a line only if every line ends in CR LF.
 - A listing with names that differ only in capitalization is refused whole, and each pair is named.
-- Marks are taken in the order they were made. What's inside a marked folder goes along with that,
-  so a marked folder inside another isn't merged itself.
+- Marks are taken in the order they were made. For m and g, what's inside a marked folder goes along
+  with that, so a marked folder inside another isn't merged itself.
 - Files are never removed or replaced. A merge removes each source folder that it empties, and a
   folder can't be merged into one below it.
 - To turn Photos/Photos inside out, one of the two has to take another name first.
@@ -70,6 +79,16 @@ None.
   closed, it goes on to the end, since nobody could be told where it had stopped.
 - A script stops at a step whose path goes through a symbolic link. A link itself moves like a file.
 - A script prints a control character in a name as a question mark.
+
+## Other rules for putting back
+- Whatever can go back without a question goes first, all at once. So marked items that have each
+  other's names or folders go back whatever order they were marked in.
+- If one marked folder is refused for holding its old folder, so is the whole edit. The marks stay.
+- A folder that's made again comes back empty, with any gone folders around it. If its name is
+  taken, you can only keep both, rename either one or cancel, and "for all that remain" keeps both.
+- An item stays behind if an answer has merged its old folder away, or has left that inside it.
+- The report counts only items that end up with their old folder and name, and begins with "partly"
+  if any doesn't. If none does, the first is selected, or the folder that it was merged into.
 
 ## Other rules for carrying over
 - A plan remembers its merges, and which of the items that it moves are folders, in comments above
