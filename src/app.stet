@@ -106,7 +106,7 @@ fn App.report_change(edit self, notice: Str) {
 pub fn App.toggle_mark(edit self) {
   id = @outline.selected_id()
   if id == top { return @refuse(Refusal.is_top.message) }
-  if not @marks.add(id) { _ = @marks.swap_remove(id) }
+  if not @marks.add(id) { @marks.retain(marked => marked != id) }
   if @outline.selected + 1 < @outline.rows.size { @outline.select_row(@outline.selected + 1) }
   @notice = Notice {}
 }

@@ -160,6 +160,12 @@ test "a move that's refused keeps the marks, and Esc clears them" {
   expect screen.app.marks.is_empty()
 }
 
+test "unmarking one item leaves the others in the order they were marked" {
+  var screen = Screen("1 2 3")
+  screen.press("{down}   {up}{up} ")
+  expect screen.app.marks.keys().map(id => screen.app.tree().path(id)) == ["2", "3"]
+}
+
 test "a mark goes when its folder does" {
   var screen = Screen("a/")
   screen.press("{down} d")
