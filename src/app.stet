@@ -151,6 +151,24 @@ pub fn App.remove_selected(edit self) {
   @stage(staging => staging.remove_folder(id)) catch refusal { @refuse(refusal.message) }
 }
 
+// Puts back what's marked, or else the selected item.
+pub fn App.put_back(edit self) {
+  ids: List<Id> = if @marks.is_empty() { [@outline.selected_id()] } else { @marks.keys() }
+  first = copy @first
+  @used_marks = replace(edit @marks, Set())
+  @stage(staging => staging.put_back(first.value, ids)) catch refusal {
+    @restore_marks()
+    return @refuse(refusal.message)
+  }
+
+  @select_put_back()
+}
+
+// Does nothing unless putting back has just ended.
+fn App.select_put_back(edit self) {
+  if @staging.to_select is some(id) { @select_item(id) }
+}
+
 pub fn App.undo(edit self) {
   title = @staging.edit_value(staging => staging.undo()) else return @refuse("nothing to undo")
   follow_tree(edit @outline, edit @plan, @first.value, @staging.value)
@@ -166,6 +184,7 @@ pub fn App.redo(edit self) {
 pub fn App.settle(edit self, choice: Choice) {
   // allow(slow-guard): it only walks up from one item, once for each key.
   @stage(staging => staging.settle(choice)) catch _ { panic("settling is never refused") }
+  @select_put_back()
   @report_carry()
 }
 

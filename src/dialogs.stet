@@ -32,6 +32,8 @@ const help: List<(Text, Text)> = [
   ("r", "rename. To swap two names, give one the other's"),
   ("n", "make a folder in the selected folder"),
   ("d", "remove an empty folder"),
+  ("b", "put back what's marked, or else the selected item, in"),
+  ("", "its old folder and under its old name"),
   ("u U", "undo, redo"),
   ("Tab", "go to the plan, to scroll it, and back"),
   ("c", "list what differed, after --carry"),

@@ -231,3 +231,19 @@ test "only the plan's own record, beside it, brings the warning" {
   expect carry_to("Photos/ notes.txt", "plans/plan-1.sh", "\rqx") == 0
   expect Stdout.out.contains("has been started") == (record == "plans/{own}")
 }
+
+test "b goes by the listing that was given with --resume or --carry" {
+  run_as_written()
+  list_drive("Archive/ a.doc b.doc")
+  Stdin.after(1s, "/a.doc\r  \x1b[H\x1b[Bmwq")
+  expect main() == 0 and steps_in("plan-1.sh").size == 2
+
+  // If q didn't ask first, w would come too late.
+  Env.arguments = ["drive.txt", "--resume", "plan-1.sh"]
+  Stdin.after(1s, "/b.doc\rbqw")
+  expect main() == 0 and steps_in("plan-2.sh") == [:move("a.doc", "Archive/a.doc")]
+
+  expect carry_to("Archive/ a.doc b.doc c.doc", "plan-1.sh", "/b.doc\rbwq") == 0
+  expect tree_after("plan-3.sh") == "Archive/ Archive/a.doc b.doc c.doc"
+  expect steps_in("plan-3.sh").size == 1
+}

@@ -3,6 +3,7 @@
 import ./carry { Carry }
 import ./differences { Difference }
 import ./history { History, Merges }
+import ./homecoming { Home }
 import ./name { Name }
 import ./sketch { Sketch }
 import ./tree { Id, Place, Refusal, Tree }
@@ -20,6 +21,9 @@ type Task =
   | report_name(id: Id, asked: Name)
   // Goes on to the next collision of a plan that's being carried over, or else changes the tree.
   | carry
+  | put_back(Home)
+  // Makes the title for putting these back. A collision may have kept some of them away.
+  | report_put_back(List<Home>)
 
 // `incoming` is headed for `place`, where `existing` has that name already.
 pub data Collision { incoming: Id, existing: Id, place: Place, must_arrive: Bool }
@@ -50,6 +54,8 @@ pub type Staging {
   carrying: Carry? = none,
   // What differed, once a plan has been carried over.
   pub readonly differences: Frozen<List<Difference>>? = none,
+  // The item to select, if the latest edit put something back.
+  pub readonly to_select: Id? = none,
 }
 
 pub fn Staging.new(take tree: Tree, take earlier_merges: Merges = Map()) -> Staging {
@@ -111,6 +117,15 @@ pub fn Staging.merge(edit self, ids: [Id], target: Id) -> Outcome {
   @start(title, sources.map(source => :merge(source, target)))
 }
 
+// Gives each item the folder and the name that it has in `first`, which is the listing.
+pub fn Staging.put_back(edit self, first: Tree, ids: [Id]) -> Outcome {
+  claim if fails { identical(self, old self) }
+
+  homes = homecoming.homes_of(first, @tree(), ids)
+  if homes.is_empty() { fail Refusal.nothing_away }
+  @start("", homes.map(home => Task.put_back(home)) + [:report_put_back(homes)])
+}
+
 // The tree has to be a listing that hasn't been edited.
 pub fn Staging.carry(edit self, sketch: Sketch) -> Outcome {
   @carrying = Carry(sketch, edit @history)
@@ -143,6 +158,7 @@ fn Staging.start(edit self, take title: Text, tasks: [Task]) -> Outcome {
   @tasks = tasks.reversed()
   @keeps_all = false
   @is_partial = false
+  @to_select = none
   @run()
 }
 
@@ -163,6 +179,8 @@ fn Staging.run(edit self) -> Outcome {
         @title.add(" to {if has_arrived { @tree().name(id).text } else { asked.text }}")
       }
       :carry => @carry_on()
+      :put_back(home) => @send_home(home)
+      :report_put_back(homes) => @report_put_back(homes)
     }
 
     if @collision is not none { return :collided }
@@ -181,6 +199,34 @@ fn Staging.carry_on(edit self) {
 
   @differences = Frozen.of(carry.finish(edit @history))
   @carrying = none
+}
+
+fn Staging.send_home(edit self, home: Home) {
+  Home { id, place } = home
+
+  // An answer to an earlier collision may have merged it away.
+  if not @tree().is_present(id) { return }
+  if @tree().is_present(place.folder) and not @tree().is_within(place.folder, id) {
+    @put(id, place)
+  }
+}
+
+fn Staging.report_put_back(edit self, homes: [Home]) {
+  back = homes.filter(home => @tree().place(home.id) == home.place)
+  @is_partial = back.size < homes.size
+  @title = match homes {
+    [only] => "put back {only.place.name.text}"
+    _ if @is_partial => "put back {back.size} of {homes.size} items"
+    else => "put back {homes.size} items"
+  }
+
+  // A folder that's gone has been merged into the one that has its place.
+  chosen = back.first() else homes[0]
+  @to_select = if @tree().is_present(chosen.id) {
+    chosen.id
+  } else {
+    @tree().occupant(chosen.place)
+  }
 }
 
 // If the target is above the source, one child may collide with a folder around itself. That child

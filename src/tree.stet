@@ -168,6 +168,7 @@ pub table Refusal | message: Str {
   is_file         | "files are never removed"
   not_folder      | "only folders can be merged"
   not_empty       | "that folder isn't empty"
+  nothing_away    | "there's nothing to put back"
 }
 
 pub fn Tree.new() -> Tree {

@@ -47,6 +47,7 @@ fn handle_keys(edit app: App, write: fn(edit App)) {
   if ui.is_pressed(:char('r'), help: "rename") { app.ask(:rename) }
   if ui.is_pressed(:char('n'), help: "new") { app.ask(:new_folder) }
   if ui.is_pressed(:char('d')) or ui.is_pressed(:delete) { app.remove_selected() }
+  if ui.is_pressed(:char('b')) { app.put_back() }
   if ui.is_pressed(:char('u'), help: "undo") { app.undo() }
   if ui.is_pressed(:char('U')) { app.redo() }
   if ui.is_pressed(:char('w'), help: "write") { write(edit app) }
