@@ -4,6 +4,7 @@ import ./carry { Carry }
 import ./differences { Difference }
 import ./history { History, Merges }
 import ./homecoming { Home }
+import ./layout { Layout }
 import ./name { Name }
 import ./sketch { Sketch }
 import ./tree { Id, Place, Refusal, Tree }
@@ -123,7 +124,8 @@ pub fn Staging.put_back(edit self, first: Tree, ids: [Id]) -> Outcome {
 
   homes = homecoming.homes_of(first, @tree(), ids)
   if homes.is_empty() { fail Refusal.nothing_away }
-  @start("", homes.map(home => Task.put_back(home)) + [:report_put_back(homes)])
+  going = homecoming.with_gone_folders(first, @tree(), homes)
+  @start("", going.map(home => Task.put_back(home)) + [:report_put_back(homes)])
 }
 
 // The tree has to be a listing that hasn't been edited.
@@ -202,12 +204,12 @@ fn Staging.carry_on(edit self) {
 }
 
 fn Staging.send_home(edit self, home: Home) {
-  Home { id, place } = home
+  Home { id, place, is_gone } = home
 
   // An answer to an earlier collision may have merged it away.
-  if not @tree().is_present(id) { return }
+  if not is_gone and not @tree().is_present(id) { return }
   if @tree().is_present(place.folder) and not @tree().is_within(place.folder, id) {
-    @put(id, place)
+    @put(id, place, must_arrive: is_gone)
   }
 }
 
@@ -292,15 +294,17 @@ pub fn Staging.allows(self, choice: Choice) -> Bool {
   match choice {
     :keep_both => true
     :keep_all | :skip => not collision.must_arrive
-    :merge => not collision.must_arrive and @are_folders(collision)
+    :merge => @can_merge(collision)
     :rename_incoming(to) | :rename_existing(to) => @is_free(collision.place.folder, to)
     :swap =>
       not collision.must_arrive and not @tree().is_within(collision.incoming, collision.existing)
   }
 }
 
-fn Staging.are_folders(self, collision: Collision) -> Bool {
-  @tree().kind(collision.incoming) is :folder and @tree().kind(collision.existing) is :folder
+fn Staging.can_merge(self, collision: Collision) -> Bool {
+  not collision.must_arrive
+    and @tree().kind(collision.incoming) is :folder
+    and @tree().kind(collision.existing) is :folder
 }
 
 pub fn Staging.settle(edit self, choice: Choice) -> Outcome {
@@ -320,7 +324,7 @@ fn Staging.apply(edit self, collision: Collision, choice: Choice) {
     :merge => @tasks.push(:merge(incoming, existing))
     :keep_all => {
       @keeps_all = true
-      @apply(collision, if @are_folders(collision) { :merge } else { :keep_both })
+      @apply(collision, if @can_merge(collision) { :merge } else { :keep_both })
     }
     :keep_both => @relocate(incoming, Place { ..place, name: @numbered_name(collision) })
     :rename_incoming(to) => @relocate(incoming, Place { ..place, name: to })
@@ -346,7 +350,7 @@ fn Staging.is_free(self, folder: Id, candidate: Name) -> Bool {
 // It also avoids the names beside the incoming item, since they may be about to follow it.
 pub fn Staging.numbered_name(self, collision: Collision) -> Name {
   if @carrying is some(carry) { return carry.layout.numbered_name(@tree(), collision) }
-  source = @tree().parent(collision.incoming)
+  source = @tree().place(collision.incoming)?.folder else collision.place.folder
   collision.place.name.numbered(@tree().kind(collision.incoming) is :file, candidate => {
     @is_free(collision.place.folder, candidate) and @is_free(source, candidate)
   })
@@ -355,11 +359,9 @@ pub fn Staging.numbered_name(self, collision: Collision) -> Name {
 // Returns the paths of the item that's arriving, and of the one that's there.
 pub fn Staging.paths_of(self, collision: Collision) -> (Text, Text) {
   if @carrying is some(carry) { return carry.layout.paths_of(@tree(), collision) }
-  Collision { incoming, existing, .. } = collision
-  (
-    @tree().path(incoming) + @tree().slash(incoming),
-    @tree().path(existing) + @tree().slash(existing),
-  )
+
+  // An empty layout leaves everything where it is.
+  Layout().paths_of(@tree(), collision)
 }
 
 pub fn Staging.existing_name(self, collision: Collision) -> Name {

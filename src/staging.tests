@@ -498,3 +498,35 @@ test "a new file ends up where it would have, if it had been listed from the sta
     expect snapshot(carried.tree()) == snapshot(both[1].tree())
   }
 }
+
+fn Staging.put_back_paths(edit self, first: Tree, paths: Str) -> Outcome {
+  @put_back(first, paths.words().map(path => @id(path)))
+}
+
+test "an old folder that's gone is made again, empty, with the gone folders around it" {
+  first = tree_of("a/s/f a/s/g a/s/h a/t/ b/s/")
+  var staging = Staging(first)
+  _ = staging.merge_paths("a", "b")
+  _ = staging.settle(:merge)
+  if each(false, true) { staging = Staging(staging.tree(), staging.merges()) }
+
+  expect staging.put_back_paths(first, "b/s/f b/s/g") == :done("put back 2 items")
+  expect staging.shown() == "a/ a/s/ a/s/f a/s/g b/ b/s/ b/s/h b/t/"
+  expect planner.plan(first, staging.tree()).steps == [:move("a/s/h", "b/s/h"), :move("a/t", "b/t")]
+  expect staging.shown_merges(first) == ""
+  _ = staging.undo()
+  expect staging.shown() == "b/ b/s/ b/s/f b/s/g b/s/h b/t/"
+  expect staging.shown_merges(first) == "a/s>b/s a>b"
+}
+
+test "a folder that's made again is never merged, even when one choice settles the rest" {
+  first = tree_of("a/f b/ g")
+  var staging = Staging(first)
+  _ = staging.merge_paths("a", "b")
+  _ = staging.rename(staging.id("b"), Name.parse("a"))
+  _ = staging.move_paths("g", "a")
+  _ = staging.make_folder(place_of(first, "g"))
+  expect staging.put_back_paths(first, "a/g a/f") == :collided
+  expect staging.settle(:keep_all) == :done("partly put back 1 of 2 items")
+  expect staging.tree().paths() == ["a (2)/", "a (2)/f", "a/", "g (2)", "g/"]
+}

@@ -655,3 +655,21 @@ test "the first marked item that went back is selected, but not by a later edit'
   screen.press("k")
   expect screen.selected_path() == "f (2)"
 }
+
+test "if a gone folder's name is taken, it can keep both, rename either one or cancel" {
+  (keys, tree, selection) = each(
+    ("k", "p/ p/A/ p/a (2)/ p/a (2)/f", "f"),
+    ("r2\r", "p/ p/A/ p/a2/ p/a2/f", "f"),
+    ("e2\r", "p/ p/A2/ p/a/ p/a/f", "f"),
+    (escape, "p/ p/A/ p/A/f", "f  ← p/a/f"),
+  )
+
+  var screen = Screen("p/a/f p/b/")
+  screen.mark("p/a")
+  screen.press_on("p/b", "g")
+  screen.rename("p/b", "A")
+  screen.press_on("p/A/f", "bgsla")
+  expect screen.text.contains("Arriving:  p/a/") and screen.text.contains("There now: p/A/")
+  screen.press(keys)
+  expect shown(screen.app.tree()) == tree and screen.selection == selection
+}
