@@ -192,8 +192,8 @@ pub fn Layout.paths_of(self, tree: Tree, collision: Collision) -> (Text, Text) {
   (arriving + tree.slash(incoming), @path(tree, existing) + tree.slash(existing))
 }
 
-// Changes the tree, once no collision is left. It has to be a listing's, in which an item's id is
-// above its folder's.
+// Changes the tree, once no collision is left. If any folder is to be removed, the tree has to be a
+// listing's, in which an item's id is above its folder's.
 pub fn Layout.apply(self, edit history: History) {
   {
     for id, place in @placed {

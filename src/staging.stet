@@ -124,8 +124,10 @@ pub fn Staging.put_back(edit self, first: Tree, ids: [Id]) -> Outcome {
 
   homes = homecoming.homes_of(first, @tree(), ids)
   if homes.is_empty() { fail Refusal.nothing_away }
-  going = homecoming.with_gone_folders(first, @tree(), homes)
-  @start("", going.map(home => Task.put_back(home)) + [:report_put_back(homes)])
+  var (at_once, in_turn) = homecoming.sort_out(first, @tree(), homes)
+  if at_once.next_collision(@tree()) is not none { panic("whatever collides takes its turn") }
+  at_once.apply(edit @history)
+  @start("", in_turn.map(home => Task.put_back(home)) + [:report_put_back(homes)])
 }
 
 // The tree has to be a listing that hasn't been edited.
@@ -209,8 +211,18 @@ fn Staging.send_home(edit self, home: Home) {
   // An answer to an earlier collision may have merged it away.
   if not is_gone and not @tree().is_present(id) { return }
   if @tree().is_present(place.folder) and not @tree().is_within(place.folder, id) {
-    @put(id, place, must_arrive: is_gone)
+    return @put(id, place, must_arrive: is_gone)
   }
+
+  // It stays behind, unless one whose turn is to come makes its folder, or takes that out of it.
+  turn = @tasks.find_last_where(task => {
+    :put_back(other) = task else return false
+    if not @tree().is_present(place.folder) { return other.id == place.folder }
+    @tree().is_within(place.folder, other.id) and @tree().is_within(other.id, id)
+  }) else return
+
+  earlier = @tasks.remove(turn)
+  @tasks.extend([:put_back(home), earlier])
 }
 
 fn Staging.report_put_back(edit self, homes: [Home]) {

@@ -160,15 +160,16 @@ pub spec fn is_alike_below(one: Tree, folder: Int, other: Tree, twin: Int) -> Bo
   }
 }
 
-pub table Refusal | message: Str {
-  taken           | "that name is taken"
-  no_folder       | "there's no such folder"
-  inside_itself   | "a folder can't go inside itself"
-  is_top          | "the top folder stays as it is"
-  is_file         | "files are never removed"
-  not_folder      | "only folders can be merged"
-  not_empty       | "that folder isn't empty"
-  nothing_away    | "there's nothing to put back"
+pub table Refusal  | message: Str {
+  taken            | "that name is taken"
+  no_folder        | "there's no such folder"
+  inside_itself    | "a folder can't go inside itself"
+  is_top           | "the top folder stays as it is"
+  is_file          | "files are never removed"
+  not_folder       | "only folders can be merged"
+  not_empty        | "that folder isn't empty"
+  nothing_away     | "there's nothing to put back"
+  holds_old_folder | "a folder can't go back while its old folder is inside it"
 }
 
 pub fn Tree.new() -> Tree {

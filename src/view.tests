@@ -673,3 +673,22 @@ test "if a gone folder's name is taken, it can keep both, rename either one or c
   screen.press(keys)
   expect shown(screen.app.tree()) == tree and screen.selection == selection
 }
+
+test "two folders that were turned inside out go back together, or one after the other" {
+  var screen = Screen("a/b/f")
+  screen.move("a", "a/b")
+  screen.mark("b")
+  screen.press("b")
+  expect screen.text.contains("its old folder is inside it") and screen.app.marks.size == 1
+  screen.expect_plan("b/ b/a/ b/f", 2)
+
+  if each(false, true) {
+    screen.mark("b/a")
+  } else {
+    screen.press(escape)
+    screen.press_on("b/a", "b")
+  }
+
+  screen.press_on("b", "b")
+  screen.expect_plan("a/ a/b/ a/b/f", 0)
+}
