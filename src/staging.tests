@@ -3,6 +3,7 @@ import ./listing
 import ./memory { Memory }
 import ./model_carry { Model }
 import ./model_drive { Drive }
+import ./model_put_back
 import ./planner
 import ./samples { id_of, move_path, place_of, shown, sketch_of, tree_of }
 import ./steps
@@ -607,4 +608,89 @@ test "what goes back into a folder follows it when that's merged" {
   expect staging.put_back_paths(first, "b f") == :collided
   expect staging.settle(:merge) == :done("partly put back 0 of 2 items")
   expect staging.shown() == "a/ a/f"
+}
+
+// Marks a few items or many, in any order.
+fn random_marks(tree: Tree, edit rng: random.Rng) -> List<Id> {
+  var ids = reachable(tree)
+  rng.shuffle(edit ids)
+  copy ids.first_items([1, 3, 8, 99][rng.below(4)])
+}
+
+test "items go back as the model says, and b asks only if names would collide" {
+  set_time_limit(120s)
+  first = tree_of(tangled)
+  var refusals = 0, questions = 0
+  for seed in 0..5000 {
+    var rng = random.new(seed), staging = randomly_edited(first, edit rng)
+    (before, ids) = (copy staging.tree(), random_marks(staging.tree(), edit rng))
+    match model_put_back.verdict(first, before, ids) {
+      :nothing_to_do => expect staging.put_back(first, ids) fails :nothing_away
+      :inside_itself => {
+        expect staging.put_back(first, ids) fails :holds_old_folder
+        refusals += 1
+      }
+      :gives(places) => {
+        expect staging.put_back(first, ids) is :done(_)
+        expect model_put_back.places_of(staging.tree()) == places
+      }
+      :collides => {
+        expect staging.put_back(first, ids) == :collided
+        questions += 1
+
+        // If what's in the way is renamed each time, everything gets back.
+        var count = 0
+        while staging.settle(:rename_existing(Name.parse("n{count}"))) == :collided { count += 1 }
+        expect model_put_back.verdict(first, staging.tree(), ids) == :nothing_to_do
+      }
+    }
+  }
+
+  // The random edits have to reach the hard cases.
+  expect refusals >= 20 and questions >= 100
+}
+
+// Runs the plan on a model of the listing. Returns the old path of each item that a step names.
+fn items_with_steps(first: Tree, last: Tree) -> List<Text> {
+  var drive = Drive(first.paths()), found = List<Text>()
+  for step in planner.plan(first, last).steps {
+    if step is :move(path, _) | :remove_folder(path) {
+      found.extend(drive.entries.filter(entry => entry.path == path).filter_map(it => it.origin))
+    }
+
+    drive.run([step])
+  }
+
+  expect drive.paths() == last.paths()
+  found
+}
+
+test "however b is answered, what it reports as put back has no step, and u takes it all back" {
+  set_time_limit(120s)
+  first = tree_of(tangled)
+  for seed in 0..3000 {
+    var rng = random.new(seed), staging = randomly_edited(first, edit rng)
+    (before, merges) = (copy staging.tree(), staging.merges())
+    ids = random_marks(before, edit rng)
+    started = staging.put_back(first, ids) catch _ { continue }
+    if staging.settle_at_random(started, edit rng) is :done(report) {
+      after = copy staging.tree()
+      expect files_of(after) == files_of(first) and not shown(after).contains("reorg-temp")
+      staging.expect_carries_to_its_own_listing(first)
+
+      (had_steps, has_steps) = (items_with_steps(first, before), items_with_steps(first, after))
+      away = ids.filter(id => id < first.id_count() and had_steps.has(first.path(id)))
+      back = away.filter(id => not has_steps.has(first.path(id)))
+      expect back == away.filter(id => after.place(id) == first.place(id))
+      expect report.starts_with("partly ") == (back != away)
+      expect away.size == 1 or report.contains("put back {back.size} ")
+      expect back.is_empty() or staging.to_select == back[0]
+
+      expect staging.undo() == report and staging.redo() == report
+      expect snapshot(staging.tree()) == snapshot(after) and staging.undo() == report
+    }
+
+    expect snapshot(staging.tree()) == snapshot(before) and staging.merges() == merges
+    expect planner.plan(first, staging.tree()) == planner.plan(first, before)
+  }
 }

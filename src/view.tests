@@ -254,13 +254,17 @@ fn Screen.select_at_random(edit self, edit rng: random.Rng) {
 fn Screen.edit_at_random(edit self, edit rng: random.Rng) {
   typed = "{clear}{["a", "A", "b", "x", ".x"][rng.below(5)]}\r"
   @select_at_random(edit rng)
-  match rng.below(12) {
+  match rng.below(14) {
     0 | 1 => @press("r{typed}")
     2 => @press("n{typed}")
     3 => @press("d")
     4 => @press(left)
     5 | 6 => @press("u")
     7 => @press("U")
+    8 | 9 => {
+      if rng.below(2) == 0 { @press("    ") }
+      @press("b")
+    }
     else => {
       @press(" ")
       @select_at_random(edit rng)
@@ -283,7 +287,7 @@ test "after any edits, the plan that's drawn gives the outline that's drawn" {
   for seed in 0..30 {
     var rng = random.new(seed), screen = Screen.large(cluttered)
     screen.open_all()
-    for _ in 0..20 {
+    for _ in 0..24 {
       screen.edit_at_random(edit rng)
       screen.expect_plan_gives_outline(cluttered)
     }
