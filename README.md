@@ -29,6 +29,7 @@ to carry on or go back.
 | g | Merge the marked folders into the selected folder |
 | r | Rename. To swap two names, give one the other's, and choose swap |
 | n, d | Make a folder, remove an empty one |
+| b | Put back what's marked, or else the selected item, in its old folder and under its old name |
 | u, U | Undo, redo |
 | Tab | Go to the plan, to scroll it, and back |
 | c | After `--carry`, list what differed |
@@ -37,6 +38,18 @@ to carry on or go back.
 With nothing marked, m or g marks the selected item: go to its destination and press the key again.
 When a name is taken, in any capitalization, you can merge, keep both, swap, rename either one,
 leave the item where it is, or cancel the whole edit.
+
+## Putting an item back
+b takes an item to the folder that it was in when the listing was loaded, wherever that folder is
+now, and gives it the name that it had. A folder takes along what's in it now. With items marked, b
+puts back each of those, even one that's inside another, and unmarks them all. It passes over the
+top folder, new folders and whatever has its old folder and name already. It's one edit, and after
+`--resume` or `--carry` it goes by the listing that was given then.
+
+- If the old folder has been removed or merged away, it's made again.
+- If the old name is taken, you get the usual question. Marked items that only have each other's
+  names go back without one.
+- A folder can't go back while its old folder is inside it. Put that one back first, or mark both.
 
 ## Carrying a plan over
 If the drive has changed since you listed it, list it again and give `--carry PLAN` in place of
@@ -99,6 +112,8 @@ Each proof is about calls that return, so none of them rules out a panic.
 - No change to a tree drops a file, and every file is in a folder that leads up to the top.
 - No change that an edit makes, or that cancels, undoes or redoes one, adds a file either. Carrying
   over is such an edit. That it starts from the fresh listing is only tested.
+- If putting back is refused, the tree and what can be undone or redone stay as they were. When
+  it's refused is only tested, and so is that the marks stay.
 - In a tree, a move succeeds exactly when its folder exists, isn't inside what's moving, and has the
   name free. It displaces nothing else, and one that's refused changes nothing.
 
@@ -138,6 +153,9 @@ nothing is written.
   line below the panels shows the end of the selected item's path.
 - Reading a listing, against a plain set of its paths, and capitalization, for each letter.
 - That moving, merging, canceling, undo and redo put things where you asked.
+- All of "Putting an item back", with thousands of random marks against a plain model. However its
+  questions are answered, what's reported as put back has no step of its own, and u gives the tree
+  and the plan from before.
 - All of "Carrying a plan over". Thousands of random plans are carried over to random listings,
   against a plain model, and to their own, where they have to give what `--resume` does.
 - Writing a plan through a power cut, a crash or a failing disk, and from several runs at once.
@@ -152,3 +170,4 @@ nothing is written.
 With a million paths, loading takes about a second, an edit a third of a second, and the program
 about 1 GB of memory. A script moves 20,000 files in about 30 seconds (slow/many_moves.py).
 With 500,000 steps, `--carry` takes about twice as long as `--resume` (test/large_carry.py).
+Putting back 45,000 marked files among a million paths takes about a second.
