@@ -49,7 +49,8 @@ top folder, new folders and whatever has its old folder and name already. It's o
 - If the old folder has been removed or merged away, it's made again.
 - If the old name is taken, you get the usual question. Marked items that only have each other's
   names go back without one.
-- A folder can't go back while its old folder is inside it. Put that one back first, or mark both.
+- A folder can't go back while its old folder is inside it. First put back the folder that you moved
+  into it, or mark both.
 
 ## Carrying a plan over
 If the drive has changed since you listed it, list it again and give `--carry PLAN` in place of
