@@ -104,43 +104,50 @@ write a new pair.
 - The record isn't synced, so after a power cut its count may not match the drive.
 
 ## What's proved
-Each proof is about calls that return, so none of them rules out a panic.
+Three things hold for all of these proofs.
+- None rules out a crash, a hang or a long wait.
+- They're about the tree and the steps as reorg sees them, and not about your drive. That it reads
+  the listing correctly, and that a shell runs the steps as reorg reads them, is only tested.
+- They take reorg's word for which names differ only in capitalization. That's only tested too.
 
 **The tree**
-- In every tree, whether on screen or between two steps, no folder holds two names that collide.
-  Which names count as the same apart from capitalization is only tested.
+- In every tree, whether on screen or between two steps, no folder holds two names that differ only
+  in capitalization.
 - No name is empty, is . or .., or has a slash, a line feed or a NUL in it.
-- No change to a tree drops a file, and every file is in a folder that leads up to the top.
-- No change that an edit makes, or that cancels, undoes or redoes one, adds a file either. Carrying
-  over is such an edit. That it starts from the fresh listing is only tested.
-- If putting back is refused, the tree and what can be undone or redone stay as they were. When
-  it's refused is only tested, and so is that the marks stay.
-- In a tree, a move succeeds exactly when its folder exists, isn't inside what's moving, and has the
-  name free. It displaces nothing else, and one that's refused changes nothing.
+- Every file is in a folder that leads up to the top.
+- Editing, carrying over, canceling, undoing and redoing never drop a file or add one. That the tree
+  begins with the listing's files is only tested.
+- If b is refused, the tree and what can be undone or redone stay as they were. When it's refused is
+  only tested, and so is that the marks stay.
+- Edits are built from moves of one item. Such a move succeeds exactly when its destination exists,
+  isn't inside the item, and has the name free. It displaces nothing else, and if it's refused it
+  changes nothing. That a key makes the right moves is only tested.
 
 **The outline and the plan beside it**
-- After every key, the outline's rows are the top folder and just what's in the open folders among
-  them. Each thing has one row, under its own folder and one level in.
-- Unless an edit is waiting on a collision, the plan is the planner's answer for the tree as it is
-  now, whatever has been edited, canceled, undone or redone.
-- Both proofs stop at the lists of rows and steps. Drawing those as text is only tested.
+- After every key, the outline has the top folder, everything in each open folder that it shows, and
+  nothing else. Each item has one row, under its own folder and one level in.
+- The plan is never out of date, except while an edit waits on a collision. That doesn't prove it
+  right: it's put through the check below only when it's written.
+- Drawing the rows and the steps as text is only tested.
 
 **The check that a plan has to pass** (src/drive.stet defines these words by paths alone)
-- It accepts a list of steps exactly when each is safe in its turn. What a step moves exists, and
-  isn't the top or going inside itself. Where a step puts something, the folder exists and the name
-  is free in every capitalization. What a step removes is an empty folder. No plan that's accepted
-  loses a file.
+- It accepts a list of steps exactly when each is safe in its turn, on a drive that matches the
+  listing. What a step moves exists, and isn't the top or going inside itself. Where a step puts
+  something, the folder exists and the name is free in every capitalization. What a step removes is
+  an empty folder. No plan that's accepted loses a file.
 - It accepts a pair of scripts exactly when the plan is safe and gives the edited tree, and the undo
   is then safe and gives the listing. Two trees are the same when every path, spelled exactly, leads
   to the same file in both, or to a folder in both, or to nothing.
-- This is about the steps as reorg reads them back from a script, on a drive that matches the
-  listing. That a shell reads and runs them in the same way is only tested.
+- It looks only at a script's steps. The rest of the script is only tested: its own checks, its
+  record, its advice on going back, and what it remembers for `--carry`.
 
 **Writing**
-- The program changes the disk only by making folders and new files. It saves a plan only after its
-  undo, and only if the pair passes that check. A write succeeds only if it has saved the plan.
-  The files' names are only tested, and so are that the check is given the listing and the tree on
-  screen, and that the screen reports a write that failed.
+- reorg itself changes the disk only by making folders and new files.
+- It saves a plan only after its undo, and only if the pair passes that check. That the check is
+  given the listing and the tree on screen is only tested.
+- A write counts as a success only if the plan has been saved. The files' names and folder are only
+  tested, and so is that the screen reports a failure.
+- It isn't proved that your work gets written, whether by w, at Ctrl-C or after a hangup.
 
 ## What's checked every time a plan is written
 The planner itself isn't proved. Its scripts go through the check above, and if they fail it,
