@@ -78,3 +78,70 @@ README.md or NOTES.md names each of these gaps. I tried them, and each could hur
   idle, while drawing, and while writing a plan of a million steps.
 
 I didn't try a drive that ignores capitalization, a network drive, or a user other than root.
+
+## 2027-01-07, a second look, at aa70945
+Three more bugs, each seen in a release build. The first is rare, and the other two are small. The
+code hasn't changed since the review above, so its four bugs stand too.
+
+### Bugs, worst first
+**1. A script that's cut short or replaced while it runs takes wrong steps, and exits with 0.**
+- Input: the listing has `Archive/`, `Trash/` and `In/report-0000.doc` to `In/report-1999.doc`. The
+  plan moves each file into Archive. Start `sh plan-1.sh drive`, and 0.7 s later do either of these.
+  - Cut plan-1.sh just after the `Archive/rep` of report-1500's line, as copying it again would if
+    the copy broke off.
+  - `cp` over it another session's plan-1.sh, which moves the files into Trash.
+- Right: it takes the steps that it began with, or stops between two and says so. NOTES.md's rule 9
+  is that a finished run leaves exactly the planned tree, and rule 7 is meant to keep a cut line
+  from being run.
+- Seen, in dash and bash: the cut script renames report-1500.doc to `Archive/rep`, leaves 499 files
+  unmoved, and exits with 0 and no warning. The undo is refused, and the command that it advises
+  stops at once with "Archive/report-1500.doc doesn't exist". The replaced script puts over 1,500
+  files in Trash, skips 10 to 20, and also exits with 0.
+
+**2. A script prints the control characters U+0080 to U+009F as they are.**
+- Input: rename a file whose name has U+009B and then `2J`, write, and run the plan. Names that
+  were once decoded wrongly have such characters too: `”` becomes `â`, U+0080, U+009D.
+- Right: a question mark for each, as the outline shows. NOTES.md: "A script prints a control
+  character in a name as a question mark." A terminal that obeys these takes U+009B for `ESC [`.
+- Seen: the step's line has the bytes `c2 9b`, or `c2 80 c2 9d`, in dash and bash.
+
+**3. g refuses a marked folder if a file inside it is marked too.**
+- Input: the listing is `A/f`, `A/g`, `B/`. Open A, press Space on A, f and g, and press g on B.
+- Right: A is merged into B. NOTES.md: "For m and g, what's inside a marked folder goes along with
+  that". Holding Space over an open folder makes just these marks, and m accepts them.
+- Seen: "only folders can be merged", and nothing changes.
+
+### For the owner to decide
+- **A step from one file system to another can be left half done, and is reported as not taken.**
+  README.md says only that this isn't tried. I moved a folder of 50,000 files across, and killed the
+  script and its mv. The new folder had all 50,000, and the old one 39,567. The undo then said that
+  0 steps were in effect, and the plan that the new folder "already exists". Whoever clears that
+  away to carry on loses 10,433 files. When the copy fails partway (I used a limit on file size),
+  the messages are the same, but the old folder is the whole one, and a cut file is left in the
+  new. Should a script refuse such a step, or say which copy to keep?
+- **The undo drops a removed folder's extended attributes.** `user.xdg.comment` was gone after a
+  merge and its undo, with no warning. README.md names only times and access lists.
+- **One deleted file stops the undo, with advice that can't work.** If a moved file has since been
+  deleted, "To carry on" gives the same step, which fails again. Giving the next step skips it, and
+  the rest is undone correctly, but neither the script nor README.md says so.
+- **One line that ends in LF changes every name in a CR LF listing.** NOTES.md gives this rule.
+  After a path is appended with `echo`, each other file's name ends in CR, and each folder that was
+  listed with a slash holds a file named CR. The only sign is a `?` in the outline. Should it warn?
+
+### What else I tried, and found nothing wrong with
+- Chains of up to five sessions on real files, with the drive changed at random between them, and
+  each plan carried over, edited, run and undone: about 2,500 plans, 1,900 of them after `--carry`.
+  None panicked, stopped or lost a file, and each undo restored every path and mode.
+- Ctrl-Z and then `fg`, `bg`, `kill`, `exit` or a closed terminal. A closed terminal with SIGHUP
+  ignored, and SIGQUIT. Each kept the work. Resizing down to one cell, and the mouse wheel.
+- An output folder that's renamed, removed or replaced in a session, or that has a name or holds one
+  that isn't UTF-8. Scripts kept in a folder that their plan merges away, which stop safely.
+  An `--out` that's a file isn't noticed at the start, as in the first review's bug 1.
+- A listing from `<(…)`. One that's piped to `/dev/stdin` is refused at the start, though the
+  message blames the terminal.
+- The scripts' check of capitals, in folders with 30 odd names, in dash and bash. Renaming names
+  that have control characters. A name that's too long for the drive.
+- A script of 400,000 steps starts in under 20 s, and memory stays flat over 125 edits among a
+  million paths.
+
+I too didn't try a drive that ignores capitalization, a network drive, or a user other than root.
