@@ -1,0 +1,42 @@
+#!/usr/bin/env python3
+"""Between file systems, mv copies and then removes. Here a stand-in does that, and is cut short."""
+import shutil
+import signal
+import sys
+
+sys.dont_write_bytecode = True
+from drive import fill, forget_runs, run, stand_in, state, write_scripts
+
+KILLED = -signal.SIGKILL
+
+
+def expect_half_done(said, old, new):
+    assert f"half done: {old} was being moved to {new}, " in said, said
+    assert "Compare them before removing either" in said and "TOP_FOLDER" not in said, said
+
+
+FIRST = {"Archive": None, "Jobs": None, "Jobs/a": "Jobs/a", "Jobs/b": "Jobs/b"}
+LAST = {"Archive": None, "Archive/Jobs": None, "Archive/Jobs/a": "Jobs/a",
+        "Archive/Jobs/b": "Jobs/b"}
+plan, undo = write_scripts(FIRST, [("move", "Jobs", "Archive/Jobs")])
+
+# It's killed as it removes the old folder, so the new one is whole.
+fill(FIRST)
+env = stand_in(["mv"], before="cp -R Jobs Archive; rm Jobs/a; kill -KILL 0")
+run(plan, env=env, start_new_session=True, exit_code=KILLED)
+for command in [[plan], [undo], [plan, "1"], [undo, "1"]]:
+    expect_half_done(run(*command, exit_code=1), "Jobs", "Archive/Jobs")
+    assert state() == {**LAST, "Jobs": None, "Jobs/b": "Jobs/b"}, state()
+
+shutil.rmtree("drive/Jobs")
+assert run(undo) == "" and state() == FIRST, state()
+
+# The copy fails, so the old one is.
+fill(FIRST)
+forget_runs()
+env = stand_in(["mv"], before="cp -R Jobs Archive; printf Jo > Archive/Jobs/b; exit 1")
+said = run(plan, env=env, exit_code=1)
+expect_half_done(said, "Jobs", "Archive/Jobs")
+assert run(plan, exit_code=1) == said
+shutil.rmtree("drive/Archive/Jobs")
+assert run(plan) == "" and state() == LAST, state()
