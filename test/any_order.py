@@ -1,21 +1,24 @@
 #!/usr/bin/env python3
 """Runs a pair of scripts in random order on several folders, and cuts some runs short. A run has to
-go ahead exactly when it's its turn, and otherwise say truly how far the pair has got."""
+go ahead exactly when it's its turn, and otherwise say truly how far the pair has got, or that a
+move is half done."""
 import itertools
 import os
 import random
 import re
 import shutil
 import signal
+import subprocess
 import sys
 
 sys.dont_write_bytecode = True
-from drive import STEP_COMMANDS, after_step, fill, run, stand_in, state, steps_in, write_scripts
+from drive import (
+    STEP_COMMANDS, after_step, expect_half_done, fill, run, stand_in, state, steps_in, write_scripts)
 
-FIRST = {"a": "a", "b": "b", "old": None, "old/it's  \\n ": "c", "zz": None}
+FIRST = {"a": "a", "b": None, "b/f": "f", "old": None, "old/it's  \\n ": "c", "zz": None}
 PLAN, UNDO = write_scripts(FIRST, [
     ("move", "a", "spare"), ("move", "b", "a"), ("move", "spare", "b"), ("make_folder", "new"),
-    ("move", "old/it's  \\n ", "new/c"), ("remove_folder", "old"), ("remove_folder", "zz"),
+    ("move", "old/it's  \\n ", "new/ c "), ("remove_folder", "old"), ("remove_folder", "zz"),
 ])
 
 # STATES[n] is a drive on which n steps are in effect.
@@ -23,11 +26,18 @@ STATES = list(itertools.accumulate(steps_in(PLAN), after_step, initial=FIRST))
 COUNT = len(STATES) - 1
 TOPS = ["drive", "drive 2", "other\\n\ndrive"]
 
-# Each way for a run to end at a step: when, by what, whether the step is taken, and the exit code.
-MISHAPS = [
-    ("before", "exit 1", False, 1),
-    ("before", "kill -KILL 0", False, -signal.SIGKILL),
-    ("after", "kill -KILL 0", True, -signal.SIGKILL),
+# Each way for a step's command to end early, with the script's exit code.
+FAILS, IS_KILLED = ("exit 1", 1), ("kill -KILL $$", 1)
+BOTH_ARE_KILLED = ("kill -KILL 0", -signal.SIGKILL)
+
+# How far a move between file systems may get, and which of its two paths are then whole.
+COPY = 'cp -R "$2" "$3"'
+STAGES = [
+    (":", ["old"]),
+    ('if [ -d "$2" ]; then command -p mkdir "$3"; else : > "$3"; fi', ["old"]),
+    (COPY, ["old", "new"]),
+    (f'{COPY}; rm -f "$2/f"', ["new"]),
+    (f'{COPY}; rm -r "$2"', ["new"]),
 ]
 
 
@@ -36,12 +46,38 @@ def commands_for(in_effect):
         (PLAN, COUNT + 1), (UNDO, COUNT + 1)}
 
 
+def expect_commands(said, in_effect):
+    offered = re.findall(r"^To (?:carry on|go back): sh (\S+) TOP_FOLDER (\d+)$", said, re.M)
+    assert {(f"plans/{name}", int(step)) for name, step in offered} == commands_for(in_effect), said
+
+
 def expect_refusal(script, in_effect, **options):
     said = run(script, exit_code=1, **options)
     count = f"all {COUNT}" if in_effect == COUNT else f"{in_effect} of {COUNT}"
     assert f"{count} steps {'is' if in_effect == 1 else 'are'} in effect" in said, said
-    offered = re.findall(r"^To (?:carry on|go back): sh (\S+) TOP_FOLDER (\d+)$", said, re.M)
-    assert {(f"plans/{name}", int(step)) for name, step in offered} == commands_for(in_effect), said
+    expect_commands(said, in_effect)
+
+
+def any_mishap(rng, step):
+    """Returns when it comes, the stand-in's code, the exit code and which paths are left whole."""
+    if step[0] == "move":
+        (work, whole), (ending, exit_code) = rng.choice(STAGES), rng.choice(
+            [FAILS, IS_KILLED, BOTH_ARE_KILLED])
+        return "before", f"{work}; {ending}", exit_code, whole
+
+    return rng.choice([
+        ("before", *FAILS, ["old"]),
+        ("before", *BOTH_ARE_KILLED, ["old"]),
+        ("after", *BOTH_ARE_KILLED, ["new"]),
+    ])
+
+
+def expect_no_run_goes_ahead(rng, old, new, **options):
+    before = state(options["top"])
+    for script in [PLAN, UNDO]:
+        for first_step in [[], [str(rng.randint(1, COUNT))]]:
+            expect_half_done(run(script, *first_step, exit_code=1, **options), old, new)
+            assert state(options["top"]) == before
 
 
 def take_turn(rng, top, in_effect):
@@ -57,15 +93,29 @@ def take_turn(rng, top, in_effect):
         expect_refusal(script, in_effect, **options)
         return in_effect
 
-    taken = COUNT - first_step + 1
-    if rng.random() < 0.6:
-        call, (moment, action, is_taken, exit_code) = rng.randint(1, taken), rng.choice(MISHAPS)
-        env = stand_in(STEP_COMMANDS, **{moment: f"[ $call -ne {call} ] || {action}"})
-        options.update(env=env, exit_code=exit_code)
-        taken = call - 1 + is_taken
+    command = [script, *([] if first_step == 1 else [str(first_step)])]
+    if rng.random() < 0.3:
+        run(*command, **options)
+        return COUNT if script == PLAN else 0
 
-    run(script, *([] if first_step == 1 else [str(first_step)]), **options)
-    return in_effect + (taken if script == PLAN else -taken)
+    call, step = rng.choice([*enumerate(steps_in(script)[first_step - 1:], 1)])
+    moment, code, exit_code, whole = any_mishap(rng, step)
+    env = stand_in(STEP_COMMANDS, **{moment: f"[ $call -ne {call} ] || {{ {code}; }}"})
+    said = run(*command, env=env, exit_code=exit_code, **options)
+    kept = rng.choice(whole)
+    taken = call - 1 + (kept == "new")
+    in_effect += taken if script == PLAN else -taken
+    if step[0] == "move" and {*step[1:]} <= state(top).keys():
+        _, old, new = step
+        if exit_code == 1:
+            expect_half_done(said, old, new)
+
+        expect_no_run_goes_ahead(rng, old, new, **options)
+        subprocess.run(["rm", "-r", f"{top}/{old if kept == 'new' else new}"], check=True)
+    elif exit_code == 1:
+        expect_commands(said, in_effect)
+
+    return in_effect
 
 
 for top in TOPS:
@@ -73,7 +123,7 @@ for top in TOPS:
     os.symlink(top, f"link to {top}")
 
 rng, in_effect = random.Random(1), dict.fromkeys(TOPS, 0)
-for _ in range(400):
+for _ in range(500):
     top = rng.choice(TOPS)
     in_effect[top] = take_turn(rng, top, in_effect[top])
     for each in TOPS:

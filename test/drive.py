@@ -95,3 +95,8 @@ def follow(advice, label, folder="."):
     line = next(line for line in advice.splitlines() if line.startswith(label))
     *_, script, _, step = line.split()
     run(f"{folder}/{script}", step)
+
+
+def expect_half_done(said, old, new):
+    assert f"half done: {old} was being moved to {new}, " in said, said
+    assert "Compare them before removing either" in said and "TOP_FOLDER" not in said, said

@@ -5,15 +5,7 @@ import signal
 import sys
 
 sys.dont_write_bytecode = True
-from drive import fill, forget_runs, run, stand_in, state, write_scripts
-
-KILLED = -signal.SIGKILL
-
-
-def expect_half_done(said, old, new):
-    assert f"half done: {old} was being moved to {new}, " in said, said
-    assert "Compare them before removing either" in said and "TOP_FOLDER" not in said, said
-
+from drive import expect_half_done, fill, forget_runs, run, stand_in, state, write_scripts
 
 FIRST = {"Archive": None, "Jobs": None, "Jobs/a": "Jobs/a", "Jobs/b": "Jobs/b"}
 LAST = {"Archive": None, "Archive/Jobs": None, "Archive/Jobs/a": "Jobs/a",
@@ -23,7 +15,7 @@ plan, undo = write_scripts(FIRST, [("move", "Jobs", "Archive/Jobs")])
 # It's killed as it removes the old folder, so the new one is whole.
 fill(FIRST)
 env = stand_in(["mv"], before="cp -R Jobs Archive; rm Jobs/a; kill -KILL 0")
-run(plan, env=env, start_new_session=True, exit_code=KILLED)
+run(plan, env=env, start_new_session=True, exit_code=-signal.SIGKILL)
 for command in [[plan], [undo], [plan, "1"], [undo, "1"]]:
     expect_half_done(run(*command, exit_code=1), "Jobs", "Archive/Jobs")
     assert state() == {**LAST, "Jobs": None, "Jobs/b": "Jobs/b"}, state()
