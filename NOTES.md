@@ -31,6 +31,8 @@ The ticket for b leaves out three cases. Are these the answers that you want?
 13. Once an item has been put back, the outline shows no old path beside it, and the plan has no
     step that moves it, except along with a folder around it.
 14. u after b gives exactly the tree and the plan from before it.
+15. While the record is right, the commands that a script prints carry on or go back from exactly
+    where the drive is, and a half-done move is called that.
 
 ## Other rules
 - A temporary name is used only when no remaining step can be taken directly. The planner doesn't
@@ -70,6 +72,8 @@ The ticket for b leaves out three cases. Are these the answers that you want?
   sooner leaves the count as it was.
 - A script that's killed in a step is counted by whether that step shows on the drive. One whose
   record can no longer be written stops before its next step.
+- If mv reports a failure, but only the new path is left, the script stops after that step. If a
+  move was killed or left half done, and neither of its paths is left, it counts as taken.
 - A script changes nothing while another is running on the same top folder, even with FIRST_STEP.
   That takes the flock command, and without it they aren't kept apart.
 - If the undo may not set a folder's owner, it still sets the group if it may, and the mode. A

@@ -82,6 +82,10 @@ folder, however its path is spelled, and what each removed folder's permissions 
 - The plan runs only if none of its steps is in effect, and the undo only if all are. Otherwise the
   script changes nothing, prints the commands that apply, and exits with 1. With no record, no step
   counts as taken. Giving a first step, as in `sh undo-1.sh drive 1`, overrides this check.
+- A move between file systems copies and then removes, so a kill or a full disk can leave both its
+  paths on the drive. The scripts then say that the step is half done, and name both. **Compare them
+  before you remove either.** Until only one is left, both scripts change nothing and exit with 1,
+  even with a first step. The step counts as taken if the one that's left is the new path.
 - The undo gives a removed folder its mode back before anything goes into it, and its owner and
   group as far as you may set them. If it doesn't know them or can't set them, it warns and goes on.
 - A script stops before it puts a name beside one that differs only in capitals, and names both.
@@ -173,7 +177,8 @@ nothing is written.
   that ignores capitalization, on one that spans file systems, or without GNU's commands.
 - All of "Running the scripts": scripts that are cut at each byte, run in random order, killed, run
   at once or short of disk space, on folders with random permissions and names that turned up late.
-  A user who may not set an owner is stood in for by a chown that fails.
+  A user who may not set an owner is stood in for by a chown that fails, and a second file system by
+  an mv that copies and then removes, and is cut short at each stage.
 
 With a million paths, loading takes about a second, an edit a third of a second, and the program
 about 1 GB of memory. A script moves 20,000 files in about 30 seconds (slow/many_moves.py).

@@ -37,6 +37,7 @@ run_awk() { LC_ALL=C awk "$@" 2>/dev/null; }
 # The record. A plan and its undo add notes to one file, and the latest on a subject counts.
 #   steps N                     N of the plan's steps are in effect.
 #   steps N M ACTION PATH       A step has begun. N are in effect if PATH exists, and M if not.
+#                               A move's PATH is followed by /./ and its new path.
 #   removed N MODE OWNER GROUP  What the folder was like when the plan's step N removed it.
 # A note begins with the top folder's time of birth, its device and file numbers, and a checksum of
 # its path. It ends in //, which no path has, so that one that was half written is passed over.
@@ -69,15 +70,18 @@ read_record() {
   [ ! -L "$record" ] && { [ ! -e "$record" ] || [ -f "$record" ]; } || return 1
   latest=$(notes steps) || return 1
   latest=$(printf '%s\n' "$latest" | tail -n 1)
-  in_effect=${latest%% *} half_remade=
+  in_effect=${latest%% *} half_remade= old_path= new_path=
   case $latest in
     '') in_effect=0 ;;
     *' '*)
-      if_missing=${latest#* } action=${latest#* * } path=${latest#* * * }
+      if_missing=${latest#* } action=${latest#* * } paths=${latest#* * * }
+      path=${paths%%/./*}
       if ! exists "$path"; then
         in_effect=${if_missing%% *}
       elif [ "${action%% *}" = remake ] && is_folder "$path"; then
         half_remade=$path
+      elif [ "${action%% *}" = move ]; then
+        old_path=$path new_path=${paths#*/./}
       fi ;;
   esac
 
@@ -225,6 +229,16 @@ stop() {
   exit 1
 }
 
+# Between file systems, mv copies and then removes, so either path may be the only whole one. The
+# note of the attempt has to stay the latest, for later runs to find.
+stop_if_half_done() {
+  exists "$1" && exists "$2" || return 0
+  say "A step is half done: $1 was being moved to $2, and both are on the drive."
+  echo "Warning: files may be missing or cut short in one. Compare them before removing either."
+  say "Neither script will run until only one is left. The step counts as taken if that's $2."
+  exit 1
+} >&2
+
 # Fails for a step that comes before FIRST_STEP.
 begin_step() {
   step=$((step + 1))
@@ -236,10 +250,11 @@ begin_step() {
 note_or_stop() { note "$@" || stop "its record, $record_name, can't be written"; }
 
 # Given an action, and the path that it makes or takes away. After a kill, that shows what happened.
+# A move gives its new path too.
 note_attempt() {
   if "$is_undo"; then after=$((step_count - step)); else after=$step; fi
   if exists "$2"; then counts="$in_effect $after"; else counts="$after $in_effect"; fi
-  note_or_stop steps "$counts" "$1" "$2"
+  note_or_stop steps "$counts" "$1" "$2${3+/./$3}"
 }
 
 # If this can't be written, the note of the attempt does as well.
@@ -269,9 +284,18 @@ move() {
   exists "$1" || stop "$1 doesn't exist"
   stop_at_collision "$2"
   ! exists "$2" || stop "$2 already exists"
-  note_attempt move "$1"
-  uninterrupted mv -n "./$1" "./$2" && ! exists "$1" || stop "$1 couldn't be moved"
+  note_attempt move "$1" "$2"
+  uninterrupted mv -n "./$1" "./$2" && ! exists "$1" || stop_at_failed_move "$1" "$2"
   note_success
+}
+
+stop_at_failed_move() {
+  stop_if_half_done "$1" "$2"
+  exists "$2" || stop "$1 couldn't be moved"
+  note_success
+  say "Stopped after step $step of $step_count: $1 is now $2, but mv reported a failure" >&2
+  advise "$name" "$opposite" "$step"
+  exit 1
 }
 
 make_folder() {
@@ -337,6 +361,7 @@ trap '' HUP PIPE XFSZ
 
 lock_top
 read_record || refuse "its record, $record_name, can't be read or written"
+[ -z "$old_path" ] || stop_if_half_done "$old_path" "$new_path"
 [ -n "${2-}" ] || check_turn
 collision=$(step_paths | follow_steps | read_folders | first_collision) ||
   refuse "$name couldn't look for names that differ only in capitals"

@@ -13,7 +13,8 @@ import sys
 
 sys.dont_write_bytecode = True
 from drive import (
-    STEP_COMMANDS, after_step, expect_half_done, fill, run, stand_in, state, steps_in, write_scripts)
+    STEP_COMMANDS, after_step, expect_half_done, fill, run, stand_in, state, steps_in,
+    write_scripts)
 
 FIRST = {"a": "a", "b": None, "b/f": "f", "old": None, "old/it's  \\n ": "c", "zz": None}
 PLAN, UNDO = write_scripts(FIRST, [
