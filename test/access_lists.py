@@ -2,13 +2,17 @@
 """With an access list, a mode's middle digit is the most that the list may give, and not what the
 folder's group has. So the same mode without that list can let in people who were kept out."""
 import os
+import random
+import shutil
+import signal
 import stat
 import struct
+import subprocess
 import sys
 from pathlib import Path
 
 sys.dont_write_bytecode = True
-from drive import fill, run, state, write_scripts
+from drive import fill, forget_runs, run, stand_in, state, write_scripts
 
 # Linux keeps a folder's own list, and the one that it hands down, in these attributes.
 OWN, DEFAULT = "system.posix_acl_access", "system.posix_acl_default"
@@ -47,3 +51,73 @@ for listed, old_mode, new_mode in [
     said = run(undo)
     assert mode("drive/HR") == new_mode and state() == FIRST, oct(mode("drive/HR"))
     assert said.startswith(f"Warning: HR had mode {old_mode:o}") if listed else said == "", said
+
+# Any folder may have either kind of list, including those around the ones that are removed.
+FIRST = {"-a b": None, "-a b/in": None, "-a b/in/f": "f", "keep": None, "keep/old": None,
+         "keep/old/g": "g"}
+plan, undo = write_scripts(FIRST, [
+    ("move", "-a b/in/f", "f"), ("remove_folder", "-a b/in"), ("remove_folder", "-a b"),
+    ("move", "keep/old/g", "g"), ("remove_folder", "keep/old")])
+REMOVED = ["-a b", "-a b/in", "keep/old"]
+rng = random.Random(1)
+
+
+def has_list(path):
+    return bool({OWN, DEFAULT} & {*os.listxattr(f"drive/{path}")})
+
+
+def scramble():
+    fill(FIRST)
+    forget_runs()
+    for path in [".", "keep", *REMOVED]:
+        for kind in [OWN, DEFAULT]:
+            if rng.random() < 0.2:
+                set_list(f"drive/{path}", kind, *rng.choices(range(8), k=3))
+
+        os.chmod(f"drive/{path}", rng.randrange(0o10000) | (0o700 if os.geteuid() else 0))
+
+
+def undo_and_watch(shell):
+    """Runs the undo, which may be killed and carried on. Returns what it said, and each folder and
+    mode that was there just before or after any of its commands."""
+    look = 'stat -c "%a %n" ./*/ ./*/*/ >> ../seen 2>/dev/null'
+    kill = f"[ $call -ne {rng.randint(1, 16)} ] || kill -KILL 0"
+    Path("seen").write_text("")
+    env = stand_in(["mkdir", "chown", "chmod", "mv"], before=f"{look}; {kill}", after=look)
+    result = subprocess.run([shell, undo, "drive"], env=env, capture_output=True, text=True,
+                            start_new_session=True)
+    said = result.stderr
+    if result.returncode != 0:
+        assert result.returncode == -signal.SIGKILL, result
+        killed_at = run(plan, exit_code=1).split("To go back: ")[1].split()[3]
+        said += run(undo, killed_at, env=env, shell=shell)
+
+    seen = [line.split(" ", 1) for line in Path("seen").read_text().splitlines()]
+    return said, [(path[2:-1], int(digits, 8)) for digits, path in seen]
+
+
+for _ in range(60):
+    scramble()
+    modes = {path: mode(f"drive/{path}") for path in REMOVED}
+    had_list = {path: has_list(path) for path in REMOVED}
+    shell = rng.choice([*filter(shutil.which, ["sh", "bash"])])
+    assert run(plan, shell=shell) == ""
+    said, seen = undo_and_watch(shell)
+    assert state() == FIRST
+    for path in REMOVED:
+        is_private = had_list[path] or has_list(path)
+        if is_private:
+            assert not any(it & 0o77 for each, it in seen if each == path), (path, seen)
+
+        assert mode(f"drive/{path}") == modes[path] & (0o7700 if is_private else 0o7777)
+        assert (f"Warning: {path} had mode {modes[path]:o}" in said) == is_private, (path, said)
+
+# Without its record, the undo can still see that a folder inherits a list.
+fill(FIRST)
+forget_runs()
+set_list("drive/keep", DEFAULT)
+run(plan)
+forget_runs()
+said = run(undo, "1", umask=0o022)
+assert "Warning: keep/old " in said and state() == FIRST, said
+assert [mode(f"drive/{path}") for path in REMOVED] == [0o755, 0o755, 0o700]
