@@ -23,7 +23,8 @@ The ticket for b leaves out three cases. Are these the answers that you want?
 9. A finished run leaves exactly the planned tree, apart from the scripts' own record. That's kept
    in the folder that they're in, and nowhere else.
 10. With its record, the undo gives every folder that the plan removed its mode back, before
-    anything goes back into it.
+    anything goes back into it. But it never opens one that had an access list, or inherits one, to
+    anyone but its owner.
 11. After carrying a plan over, the outline has every file of the fresh listing exactly once, and no
     other. Rules 2 and 3 then hold with the fresh listing as the original.
 12. On its own listing, a plan carries over to exactly the tree that --resume gives, with no
@@ -78,6 +79,8 @@ The ticket for b leaves out three cases. Are these the answers that you want?
   That takes the flock command, and without it they aren't kept apart.
 - If the undo may not set a folder's owner, it still sets the group if it may, and the mode. A
   folder that it knows nothing of gets the default permissions, as does each that the plan makes.
+- A default access list counts as a list, as does anything else that `ls -l` marks with a +. A
+  folder that inherits one keeps it, and is closed to its group and others even with no record.
 - If a folder's old mode doesn't let the user write to it, the undo stops at the first step into it.
 - At Ctrl-C or SIGTERM, a script finishes the step that it's in. After a hangup, or if its output is
   closed, it goes on to the end, since nobody could be told where it had stopped.

@@ -88,6 +88,8 @@ folder, however its path is spelled, and what each removed folder's permissions 
   even with a first step. The step counts as taken if the one that's left is the new path.
 - The undo gives a removed folder its mode back before anything goes into it, and its owner and
   group as far as you may set them. If it doesn't know them or can't set them, it warns and goes on.
+- A folder that had an access list, or inherits one as it's made again, comes back with no
+  permissions for its group or others. The undo warns, gives the old mode and goes on.
 - A script stops before it puts a name beside one that differs only in capitals, and names both.
 - A copy that has lost its end changes nothing, and can't be resumed.
 
@@ -176,9 +178,9 @@ nothing is written.
   kind of step on a drive that has changed so as to make it unsafe. They aren't tried on a drive
   that ignores capitalization, on one that spans file systems, or without GNU's commands.
 - All of "Running the scripts": scripts that are cut at each byte, run in random order, killed, run
-  at once or short of disk space, on folders with random permissions and names that turned up late.
-  A user who may not set an owner is stood in for by a chown that fails, and a second file system by
-  an mv that copies and then removes, and is cut short at each stage.
+  at once or short of disk space, on folders with random permissions, Linux access lists and names
+  that turned up late. A user who may not set an owner is stood in for by a chown that fails, and a
+  second file system by an mv that copies and then removes, and is cut short at each stage.
 
 With a million paths, loading takes about a second, an edit a third of a second, and the program
 about 1 GB of memory. A script moves 20,000 files in about 30 seconds (slow/many_moves.py).

@@ -35,10 +35,11 @@ is_folder() { [ -d "./$1" ] && [ ! -L "./$1" ]; }
 run_awk() { LC_ALL=C awk "$@" 2>/dev/null; }
 
 # The record. A plan and its undo add notes to one file, and the latest on a subject counts.
-#   steps N                     N of the plan's steps are in effect.
-#   steps N M ACTION PATH       A step has begun. N are in effect if PATH exists, and M if not.
-#                               A move's PATH is followed by /./ and its new path.
-#   removed N MODE OWNER GROUP  What the folder was like when the plan's step N removed it.
+#   steps N                       N of the plan's steps are in effect.
+#   steps N M ACTION PATH         A step has begun. N are in effect if PATH exists, and M if not.
+#                                 A move's PATH is followed by /./ and its new path.
+#   removed N MODE OWNER GROUP L  What the folder was like when the plan's step N removed it. L is 1
+#                                 if it had an access list, and 0 if not.
 # A note begins with the top folder's time of birth, its device and file numbers, and a checksum of
 # its path. It ends in //, which no path has, so that one that was half written is passed over.
 record=${script%/*}/$record_name
@@ -51,6 +52,11 @@ else
   describe_top() { LC_ALL=C stat -f '%FB %d:%i' .; }
   permissions() { stat -f '%Op %u %g' "./$1" | sed 's/^40*\([0-7]\)/\1/'; }
 fi
+
+# ls marks one with a +. If ls fails, it's safer to suppose that there is one.
+has_access_list() {
+  case $(trap '' INT TERM; LC_ALL=C ls -ld "./$1") in ??????????+* | '') ;; *) return 1 ;; esac
+}
 
 note() { printf '\n%s %s //' "$top_id" "$*" 2>/dev/null >&3; }
 
@@ -321,19 +327,29 @@ remake_folder() {
   restore_permissions "$1" $recalled
 }
 
-# Given a folder, and its mode, owner and group if they're known.
+# Given a folder, and what the record says of its removal, if anything. A mode's group digit is the
+# most that an access list may give, so with no list or another, it could let in someone new.
 restore_permissions() {
-  if [ $# -ne 4 ]; then
+  if [ $# -ne 5 ]; then
     say "Warning: $1 has default permissions, since the record doesn't say what it had" >&2
+    has_access_list "$1" && uninterrupted chmod go-rwx "./$1" &&
+      say "Warning: $1 inherits an access list, so it's closed to its group and others" >&2
     return 0
+  fi
+
+  mode=$2
+  if [ "$5" = 1 ] || has_access_list "$1"; then
+    mode=$((mode / 100 * 100))  # The last two digits become 0.
+    say "Warning: $1 had mode $2, but is closed to its group and others, since it had or inherits \
+an access list" >&2
   fi
 
   # It takes five digits to clear a setgid bit that was inherited. A drive may ignore any of this.
   {
     uninterrupted chown -h "$3:$4" "./$1" || uninterrupted chgrp -h "$4" "./$1"
-    uninterrupted chmod "0000$2" "./$1"
+    uninterrupted chmod "0000$mode" "./$1"
   } 2>/dev/null
-  [ "$(trap '' INT TERM; permissions "$1")" = "$2 $3 $4" ] ||
+  [ "$(trap '' INT TERM; permissions "$1")" = "$mode $3 $4" ] ||
     say "Warning: $1 had mode $2, owner $3 and group $4, and they couldn't all be set" >&2
 }
 
@@ -342,6 +358,7 @@ remove_folder() {
   stop_at_links "$1"
   if ! "$is_undo"; then
     had=$(trap '' INT TERM; permissions "$1") || stop "$1 couldn't be removed"
+    if has_access_list "$1"; then had="$had 1"; else had="$had 0"; fi
     note_or_stop removed "$step" "$had"
   fi
 
