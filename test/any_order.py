@@ -31,6 +31,9 @@ TOPS = ["drive", "drive 2", "other\\n\ndrive"]
 FAILS, IS_KILLED = ("exit 1", 1), ("kill -KILL $$", 1)
 BOTH_ARE_KILLED = ("kill -KILL 0", -signal.SIGKILL)
 
+# These stand-ins fail any step, or the look for capitals that comes before the steps.
+EARLY_STOPS = [(STEP_COMMANDS, "exit 1"), (["awk"], "case $* in *step_count=*) exit 1 ;; esac")]
+
 # How far a move between file systems may get, and which of its two paths are then whole.
 COPY = 'cp -R "$2" "$3"'
 STAGES = [
@@ -52,8 +55,8 @@ def expect_commands(said, in_effect):
     assert {(f"plans/{name}", int(step)) for name, step in offered} == commands_for(in_effect), said
 
 
-def expect_refusal(script, in_effect, **options):
-    said = run(script, exit_code=1, **options)
+def expect_refusal(script, in_effect, *first_step, **options):
+    said = run(script, *first_step, exit_code=1, **options)
     count = f"all {COUNT}" if in_effect == COUNT else f"{in_effect} of {COUNT}"
     assert f"{count} steps {'is' if in_effect == 1 else 'are'} in effect" in said, said
     expect_commands(said, in_effect)
@@ -89,6 +92,12 @@ def take_turn(rng, top, in_effect):
         "start_new_session": True,
     }
     script = rng.choice([PLAN, UNDO])
+    if rng.random() < 0.2:
+        # Whatever step it's given, a run that takes none has to go by the record.
+        env = stand_in(*rng.choice(EARLY_STOPS))
+        expect_refusal(script, in_effect, str(rng.randint(1, COUNT)), env=env, **options)
+        return in_effect
+
     first_step = dict(commands_for(in_effect)).get(script)
     if first_step is None or (first_step > 1 and rng.random() < 0.5):
         expect_refusal(script, in_effect, **options)
@@ -124,7 +133,7 @@ for top in TOPS:
     os.symlink(top, f"link to {top}")
 
 rng, in_effect = random.Random(1), dict.fromkeys(TOPS, 0)
-for _ in range(500):
+for _ in range(600):
     top = rng.choice(TOPS)
     in_effect[top] = take_turn(rng, top, in_effect[top])
     for each in TOPS:
