@@ -82,6 +82,8 @@ folder, however its path is spelled, and what each removed folder's permissions 
 - The plan runs only if none of its steps is in effect, and the undo only if all are. Otherwise the
   script changes nothing, prints the commands that apply, and exits with 1. With no record, no step
   counts as taken. Giving a first step, as in `sh undo-1.sh drive 1`, overrides this check.
+- A run that stops before it has taken a step says why, and then gives the record's count and the
+  commands that go with that, whatever first step it was given.
 - A move between file systems copies and then removes, so a kill or a full disk can leave both its
   paths on the drive. The scripts then say that the step is half done, and name both. **Compare them
   before you remove either.** Until only one is left, both scripts change nothing and exit with 1,

@@ -110,9 +110,10 @@ advise() {
   [ "$3" -eq 0 ] || echo "To go back: sh $2 TOP_FOLDER $((step_count - $3 + 1))"
 } >&2
 
-check_turn() {
-  if "$is_undo"; then taken=$((step_count - in_effect)); else taken=$in_effect; fi
-  [ "$taken" -ne 0 ] || return 0
+# Ends a run that has taken no step, with the reason if there's one. FIRST_STEP may be wrong, so
+# only the record says where the drive is.
+stop_at_start() {
+  [ $# -eq 0 ] || say "$1" >&2
   case $in_effect/$step_count in
     0/1) count="0 of 1 step is" ;;
     1/1) count="1 of 1 step is" ;;
@@ -122,10 +123,11 @@ check_turn() {
   esac
 
   echo "Nothing was changed: $count in effect on this folder, by the record beside $name." >&2
-  case $in_effect in
-    0) advise "$opposite" "$name" 0 ;;
-    *) advise "$name" "$opposite" "$taken" ;;
-  esac
+  if "$is_undo" && [ "$in_effect" -eq 0 ]; then
+    advise "$opposite" "$name" 0
+  else
+    advise "$name" "$opposite" "$taken"
+  fi
 
   echo "If the record is wrong or missing, giving FIRST_STEP overrides it." >&2
   exit 1
@@ -230,7 +232,9 @@ say() {
 
 stop() {
   note steps "$in_effect"
-  say "Stopped before step $step of $step_count: $1" >&2
+  reason="Stopped before step $step of $step_count: $1"
+  [ "$step" -gt "$first" ] || stop_at_start "$reason"
+  say "$reason" >&2
   advise "$name" "$opposite" $((step - 1))
   exit 1
 }
@@ -379,10 +383,14 @@ trap '' HUP PIPE XFSZ
 lock_top
 read_record || refuse "its record, $record_name, can't be read or written"
 [ -z "$old_path" ] || stop_if_half_done "$old_path" "$new_path"
-[ -n "${2-}" ] || check_turn
+
+# How many of this script's own steps count as taken. It's this script's turn if none does.
+if "$is_undo"; then taken=$((step_count - in_effect)); else taken=$in_effect; fi
+[ -n "${2-}" ] || [ "$taken" -eq 0 ] || stop_at_start
 collision=$(step_paths | follow_steps | read_folders | first_collision) ||
-  refuse "$name couldn't look for names that differ only in capitals"
-open_record || refuse "its record, $record_name, can't be written in the folder that $name is in"
+  stop_at_start "Stopped: $name couldn't look for names that differ only in capitals"
+open_record ||
+  stop_at_start "Stopped: its record, $record_name, can't be written in the folder that $name is in"
 
 # From here it stops only between steps, so that it can say how far it got.
 step=0 is_interrupted=false
