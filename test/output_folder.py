@@ -1,5 +1,6 @@
 #!/usr/bin/env python3
 """Whatever --out names, the program has to refuse it at the start or else write the plan there."""
+import itertools
 import os
 import shutil
 import subprocess
@@ -10,6 +11,10 @@ sys.dont_write_bytecode = True
 from keeper import finish, rename, start, wait_for
 
 TOP = os.getcwd()
+LINKS = {
+    "plans": "../elsewhere", "inner": "real", "up": "..", "../chain": "work/plans",
+    "to notes": "notes", "broken": "../unmounted", "loop": "loop",
+}
 Path("listing.txt").write_text("draft\n")
 
 
@@ -21,24 +26,36 @@ def start_afresh():
 
     os.chdir("home/work")
     Path("notes").touch()
-    os.symlink("../elsewhere", "plans")
-    os.symlink("real", "inner")
+    for link, target in LINKS.items():
+        os.symlink(target, link)
+
+
+def everything():
+    """Every path below home, without following links."""
+    return {os.path.join(folder, name)
+            for folder, folders, files in os.walk(f"{TOP}/home") for name in folders + files}
 
 
 def expect_written(out):
+    before = everything()
     pid, terminal = start([f"{TOP}/listing.txt", "--out", out])
+    assert everything() == before
     os.write(terminal, rename("draft", "final").encode())
     wait_for(terminal, "renamed")
     os.write(terminal, b"\x03")
     assert finish(pid, terminal) == 130, out
     assert Path(out, "plan-1.sh").read_text().endswith("\nmove draft final\n")
     assert Path(out, "undo-1.sh").read_text().endswith("\nmove final draft\n")
+    files = {path for path in everything() - before if not os.path.isdir(path)}
+    assert files == {os.path.realpath(f"{out}/{name}-1.sh") for name in ["plan", "undo"]}, files
 
 
 def expect_refused(out):
+    before = everything()
     result = subprocess.run([os.environ["PROGRAM"], f"{TOP}/listing.txt", "--out", out],
                             stdin=subprocess.DEVNULL, capture_output=True, text=True)
     assert result.returncode == 1 and f"can't write plans in {out}: " in result.stderr, result
+    assert everything() == before
 
 
 for out in ["plans", "plans/", "plans/sub", f"{TOP}/home/work/plans", "../elsewhere", "new/deep",
@@ -48,3 +65,25 @@ for out in ["plans", "plans/", "plans/sub", f"{TOP}/home/work/plans", "../elsewh
 
 for out in ["notes", "notes/sub"]:
     expect_refused(out)
+
+
+def can_be_used(out):
+    """Asks the system. It makes a missing folder, but not one that the path goes back out of."""
+    start_afresh()
+    names = out.split("/")
+    for count in range(1, len(names) + 1):
+        path = "/".join(names[:count]) + "/"
+        if not os.path.isdir(path) and ".." not in names[count:]:
+            subprocess.run(["mkdir", path], capture_output=True)
+
+    return os.path.isdir(out)
+
+
+# Every kind of thing, reached in each way, and with each kind of ending.
+for way, name, ending in itertools.product(
+        ["", f"{TOP}/home/work/"], ["real", "new", "notes", ".", *LINKS],
+        ["", "/", "/.", "/sub/deep", "/../sub"]):
+    out = way + name + ending
+    expect = expect_written if can_be_used(out) else expect_refused
+    start_afresh()
+    expect(out)
