@@ -16,9 +16,12 @@ For a real folder, here called `drive`:
     sh undo-1.sh drive                          # puts it back
 
 A listing has a path on each line, from the top folder, in UTF-8. A path is a folder if it ends in a
-slash or has paths below it. Plans go in the working folder, or in `--out FOLDER`. If the drive has
-changed and a step isn't safe, or you press Ctrl-C, the script stops between two steps, and says how
-to carry on or go back.
+slash or has paths below it. Plans go in the working folder, or in `--out FOLDER`, which may be a
+link, and is made if it's missing. One that's a file or a broken link, or is below one, is refused
+at the start. So is a link that's inside the folder that it leads to: give the real path for that.
+
+If the drive has changed and a step isn't safe, or you press Ctrl-C, the script stops between two
+steps, and says how to carry on or go back.
 
 | Key | |
 |-|-|

@@ -4,4 +4,5 @@ stet 55 sha384:26ddffcae810c9e652173bd82c143449b901fbec22662ef3d37be99e9c436ea6b
 limits src/main.stet
   // --carry looks for a record beside its plan, which may be in any folder.
   may read anything
-  may edit $--out, .
+  // If the whole working folder were listed, --out couldn't be a link that leads out of it.
+  may edit $--out, plan-*.sh, undo-*.sh

@@ -41,7 +41,7 @@ claim never uses files except [files.read, io.make_folders, io.save_new]
 claim never uses io.save_new except [output.write]
 
 // The limits can't name the folder that a plan is in, so this says what may read instead.
-claim never uses files.read except [load, read_plan, is_beside, output.write]
+claim never uses files.read except [load, read_plan, is_beside, output.check_folder, output.write]
 
 // How long the view has to end after a signal such as SIGTERM.
 const time_to_stop = 5s
@@ -151,6 +151,18 @@ fn carry(take fresh: Tree, path: Path) -> App {
   app
 }
 
+// No key chooses another folder, so a bad one has to be found before there's work to lose.
+fn check_out(out: cli.File) {
+  output.check_folder(out.setting()) catch e {
+    reason: Text = match e {
+      io.Error(problem) => "{problem}"
+      output.NeedsRealPath(_) => "it's reached by a link that's inside it, so give its real path"
+    }
+
+    fail Failure { lines: ["can't write plans in {out.text()}: {reason}"] }
+  }
+}
+
 fn open(options: Options) -> App {
   first = load(options.listing.path())
   if options.resume is some(plan) { return resume(first, plan.path()) }
@@ -162,6 +174,7 @@ fn run(options: Options) -> u8 {
   // Asking to exit by a signal starts a countdown, which a write to a slow disk might not beat.
   claim before output.write(_, _, _, _, _) { Signals.exit_with_signal never called }
 
+  if options.out is some(out) { check_out(out) }
   var app = open(options)
   folder: Path = options.out?.path() else "."
 

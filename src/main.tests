@@ -77,6 +77,14 @@ test "on quitting, the plan is written to --out or thrown away" {
   expect main() == 0 and steps_in("plans/plan-1.sh") == its_plan
 }
 
+test "an --out that's a file, or is below one, is refused at the start" {
+  run_as_written()
+  out = each("drive.txt", "drive.txt/plans")
+  Env.arguments = ["drive.txt", "--out", out]
+  expect main() == 1 and Stdout.out == ""
+  expect Log.lines == ["reorg: can't write plans in {out}: \"./drive.txt\": it isn't a folder"]
+}
+
 test "a plan that can't be written keeps the program open" {
   run_as_written()
   Fs.free_bytes = 0

@@ -11,29 +11,31 @@ sys.dont_write_bytecode = True
 from keeper import finish, rename, start, wait_for
 
 TOP = os.getcwd()
+HOME, WORK = f"{TOP}/disk/home", f"{TOP}/disk/home/work"
 LINKS = {
     "plans": "../elsewhere", "inner": "real", "up": "..", "../chain": "work/plans",
     "to notes": "notes", "broken": "../unmounted", "loop": "loop",
+    "self": ".", "../../far": "home/work/up",
 }
 Path("listing.txt").write_text("draft\n")
 
 
 def start_afresh():
     os.chdir(TOP)
-    shutil.rmtree("home", ignore_errors=True)
-    for folder in ["home/work/real", "home/elsewhere"]:
+    shutil.rmtree("disk", ignore_errors=True)
+    for folder in [f"{WORK}/real", f"{HOME}/elsewhere"]:
         os.makedirs(folder)
 
-    os.chdir("home/work")
+    os.chdir(WORK)
     Path("notes").touch()
     for link, target in LINKS.items():
         os.symlink(target, link)
 
 
 def everything():
-    """Every path below home, without following links."""
+    """Every path in the test's folder, without following links."""
     return {os.path.join(folder, name)
-            for folder, folders, files in os.walk(f"{TOP}/home") for name in folders + files}
+            for folder, folders, files in os.walk(TOP) for name in folders + files}
 
 
 def expect_written(out):
@@ -50,15 +52,15 @@ def expect_written(out):
     assert files == {os.path.realpath(f"{out}/{name}-1.sh") for name in ["plan", "undo"]}, files
 
 
-def expect_refused(out):
+def expect_refused(out, reason=""):
     before = everything()
     result = subprocess.run([os.environ["PROGRAM"], f"{TOP}/listing.txt", "--out", out],
                             stdin=subprocess.DEVNULL, capture_output=True, text=True)
     assert result.returncode == 1 and f"can't write plans in {out}: " in result.stderr, result
-    assert everything() == before
+    assert reason in result.stderr and everything() == before, result
 
 
-for out in ["plans", "plans/", "plans/sub", f"{TOP}/home/work/plans", "../elsewhere", "new/deep",
+for out in ["plans", "plans/", "plans/sub", f"{WORK}/plans", "../elsewhere", "new/deep",
             "inner"]:
     start_afresh()
     expect_written(out)
@@ -81,9 +83,15 @@ def can_be_used(out):
 
 # Every kind of thing, reached in each way, and with each kind of ending.
 for way, name, ending in itertools.product(
-        ["", f"{TOP}/home/work/"], ["real", "new", "notes", ".", *LINKS],
+        ["", f"{WORK}/"], ["real", "new", "notes", ".", *LINKS],
         ["", "/", "/.", "/sub/deep", "/../sub"]):
     out = way + name + ending
-    expect = expect_written if can_be_used(out) else expect_refused
+    is_usable = can_be_used(out)
     start_afresh()
-    expect(out)
+    if not is_usable:
+        expect_refused(out)
+    elif name in ["up", "../../far"] and os.path.realpath(out) == HOME:
+        # The link is inside the folder that it leads to, so the limits don't trust it.
+        expect_refused(out, "give its real path")
+    else:
+        expect_written(out)
