@@ -1,7 +1,10 @@
 #!/usr/bin/env python3
-"""Changes a script's file while it runs. It has to take the steps that it began with."""
+"""Changes a script's file while it runs. It has to take the steps that it began with, or none."""
+import itertools
 import os
+import random
 import shutil
+import subprocess
 import sys
 from pathlib import Path
 
@@ -33,3 +36,51 @@ for changed in [cut, other]:
     change = f"cp ../changed.sh '{PLAN}'; ln -sf {shutil.which('mv')} \"$0\""
     run(PLAN, env=stand_in(["mv"], after=f"[ $call -ne 100 ] || {{ {change}; }}"))
     assert state() == LAST, sorted(state().keys() - LAST.keys())[:3]
+
+# Now it changes in any way, just before or after any command that the script runs. The names are
+# long, so that the steps don't fit in what a shell reads at once.
+NAMES = [f"{number}{'x' * 240}" for number in range(24)]
+FIRST = {**FOLDERS, **{f"In/{name}": name for name in NAMES}}
+LAST = {**FOLDERS, **{f"Archive/{name}": name for name in NAMES}}
+other, whole = plan_to("Trash"), plan_to("Archive")
+undo = Path("plans/undo-1.sh").read_bytes()
+COMMANDS = [*filter(shutil.which, "awk cat cksum flock grep mv sed stat tail tr".split())]
+rng = random.Random(1)
+
+
+def any_change():
+    """Returns what the file is to hold."""
+    at = rng.randrange(len(whole))
+    return rng.choice([
+        b"", whole[:at], whole[:at] + bytes(len(whole) - at), other, other[:at], undo,
+        whole + b"move Archive Trash/Archive\n"])
+
+
+def run_with(shell, **code):
+    Path(PLAN).write_bytes(whole)
+    fill(FIRST)
+    forget_runs()
+    return subprocess.run([shell, PLAN, "drive"], env=stand_in(COMMANDS, **code),
+                          capture_output=True, text=True, errors="replace")
+
+
+for shell in filter(shutil.which, ["sh", "bash"]):
+    assert run_with(shell).returncode == 0
+    calls_before_steps = len(Path("bin/calls").read_text()) - len(NAMES)
+    for call, moment in itertools.product(range(1, calls_before_steps + 4), ["before", "after"]):
+        Path("changed.sh").write_bytes(any_change())
+        change = rng.choice(["cp", "cp --remove-destination"])
+        change += f" '{os.path.abspath('changed.sh')}' '{PLAN}'"
+        result = run_with(shell, **{moment: f"[ $call -lt {call} ] || {change}"})
+        if result.returncode == 0:
+            assert state() == LAST, (shell, call, result.stderr)
+        else:
+            assert result.returncode == 1 and "Nothing was changed" in result.stderr, result
+            assert state() == FIRST and call <= calls_before_steps, result
+
+    # If it stops for another reason, its advice names a file that's no longer the same script.
+    Path("changed.sh").write_bytes(other)
+    for change, is_changed in [(f"cp ../changed.sh '{PLAN}'", True), (":", False)]:
+        result = run_with(shell, before=f"case $* in *Archive/5*) {change}; exit 1 ;; esac")
+        assert result.returncode == 1 and "To carry on" in result.stderr, result
+        assert ("plan-1.sh has changed" in result.stderr) == is_changed, result

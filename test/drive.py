@@ -78,6 +78,7 @@ def run(script, *first_step, exit_code=0, shell="sh", top="drive", **options):
 def stand_in(commands, before="", after=""):
     """Returns variables under which each of these commands has shell code run around it. In that
     code, $call counts their calls from 1."""
+    assert "wc" not in commands, "its stand-in would call itself"
     shutil.rmtree("bin", ignore_errors=True)
     os.mkdir("bin")
     calls = shlex.quote(os.path.abspath("bin/calls"))
