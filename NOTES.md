@@ -34,6 +34,7 @@ The ticket for b leaves out three cases. Are these the answers that you want?
 14. u after b gives exactly the tree and the plan from before it.
 15. While the record is right, the commands that a script prints carry on or go back from exactly
     where the drive is, and a half-done move is called that.
+16. A script that exits with 0 has taken exactly the steps that it began with, from FIRST_STEP on.
 
 ## Other rules
 - A temporary name is used only when no remaining step can be taken directly. The planner doesn't

@@ -97,6 +97,8 @@ folder, however its path is spelled, and what each removed folder's permissions 
   permissions for its group or others. The undo warns, gives the old mode and goes on.
 - A script stops before it puts a name beside one that differs only in capitals, and names both.
 - A copy that has lost its end changes nothing, and can't be resumed.
+- A running script keeps to the steps that it began with, even if its file is cut short or replaced.
+  If it then has to stop, it warns that the file has changed.
 
 Scripts from earlier versions do none of this. For a plan that hasn't been run, `--resume` and w
 write a new pair.
@@ -182,12 +184,14 @@ nothing is written.
 - The scripts, on real files: with odd names in sh and bash, with a signal at each step, and each
   kind of step on a drive that has changed so as to make it unsafe. They aren't tried on a drive
   that ignores capitalization, on one that spans file systems, or without GNU's commands.
-- All of "Running the scripts": scripts that are cut at each byte, run in random order, killed, run
-  at once or short of disk space, on folders with random permissions, Linux access lists and names
-  that turned up late. A user who may not set an owner is stood in for by a chown that fails, and a
-  second file system by an mv that copies and then removes, and is cut short at each stage.
+- All of "Running the scripts": scripts that are cut at each byte, changed as they run, run in
+  random order, killed, run at once or short of disk space, on folders with random permissions,
+  Linux access lists and names that turned up late. A user who may not set an owner is stood in for
+  by a chown that fails, and a second file system by an mv that copies and then removes, and is cut
+  short at each stage.
 
 With a million paths, loading takes about a second, an edit a third of a second, and the program
-about 1 GB of memory. A script moves 20,000 files in about 30 seconds (slow/many_moves.py).
+about 1 GB of memory. A script moves 20,000 files in 30 to 35 seconds (slow/many_moves.py). It holds
+its steps in memory, so with 400,000 each takes about twice as long.
 With 500,000 steps, `--carry` takes about twice as long as `--resume` (test/large_carry.py).
 Putting back 45,000 marked files among a million paths takes about a second.

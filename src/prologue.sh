@@ -1,19 +1,35 @@
-set -u
+# A shell reads its file as it goes, and that may be cut short or replaced at any time. So this
+# block, which is read whole before any of it runs, checks a copy and runs the rest from that.
+{
+  set -u
 
-refuse() {
-  echo "Nothing was changed: $1" >&2
-  exit 1
+  refuse() {
+    echo "Nothing was changed: $1" >&2
+    exit 1
+  }
+
+  case $0 in /*) script=$0 ;; *) script=$PWD/$0 ;; esac
+  [ -f "$script" ] || refuse "$name has to be run from its file"
+  [ ! -L "$script" ] || script=$(readlink -f "$script") || refuse "$name can't find its own folder"
+
+  # The # gets a line of its own only if the file ends in a line break.
+  read_file() { cat "$script" && echo '#'; }
+  script_copy=$(read_file)
+  print_copy() { printf '%s\n' "$script_copy"; }
+  step_lines() { print_copy | LC_ALL=C grep -E '^(make_folder|move|remove_folder) '; }
+  [ $(step_lines | wc -l) -eq "$step_count" ] && [ "$(print_copy | tail -n 1)" = '#' ] ||
+    refuse "this copy of $name is incomplete"
+
+  # The copy has to be of the script that the shell began, and not of two files, half and half.
+  checksum=$(print_copy | cksum)
+  is_unchanged() { [ "$(trap '' INT TERM; read_file | cksum)" = "$checksum" ]; }
+  print_copy | LC_ALL=C grep -Fx "is_undo=$is_undo record_name=$record_name" >/dev/null &&
+    is_unchanged || refuse "$name is damaged, or changed as it started"
+
+  block_end=$(printf '\n}')
+  eval "${script_copy#*"$block_end"}"
+  exit
 }
-
-case $0 in /*) script=$0 ;; *) script=$PWD/$0 ;; esac
-[ -f "$script" ] || refuse "$name has to be run from its file"
-[ ! -L "$script" ] || script=$(readlink -f "$script") || refuse "$name can't find its own folder"
-
-step_lines() { LC_ALL=C grep -E '^(make_folder|move|remove_folder) ' "$script"; }
-
-# A shell runs each line as it reads it, so a copy that has lost its end must find that out first.
-[ $(step_lines | wc -l) -eq "$step_count" ] && [ $(tail -c 1 "$script" | wc -l) -eq 1 ] ||
-  refuse "this copy of $name is incomplete"
 
 usage() {
   echo "usage: sh $name TOP_FOLDER [FIRST_STEP]" >&2
@@ -108,6 +124,8 @@ open_record() { { command exec 3>>"$record"; } 2>/dev/null && note steps "$in_ef
 advise() {
   [ "$3" -eq "$step_count" ] || echo "To carry on: sh $1 TOP_FOLDER $(($3 + 1))"
   [ "$3" -eq 0 ] || echo "To go back: sh $2 TOP_FOLDER $((step_count - $3 + 1))"
+  [ ! -f "$script" ] || is_unchanged ||
+    echo "Warning: $name has changed since this run began. Restore it before you run it again."
 } >&2
 
 # Ends a run that has taken no step, with the reason if there's one. FIRST_STEP may be wrong, so
@@ -391,6 +409,7 @@ collision=$(step_paths | follow_steps | read_folders | first_collision) ||
   stop_at_start "Stopped: $name couldn't look for names that differ only in capitals"
 open_record ||
   stop_at_start "Stopped: its record, $record_name, can't be written in the folder that $name is in"
+unset script_copy  # The more memory a shell has, the slower it starts each command.
 
 # From here it stops only between steps, so that it can say how far it got.
 step=0 is_interrupted=false
