@@ -1,13 +1,7 @@
 # Notes
 
 ## Open questions
-The ticket for b leaves out three cases. Are these the answers that you want?
-- The item's old folder has been removed or merged away. b makes it again, in its own old place,
-  since the item would otherwise keep its old path and its step.
-- Its old name is taken. b asks the usual question. An item that's then merged, or given another
-  name, doesn't count as put back.
-- Its old folder is now inside it, as after turning two folders inside out. b refuses, and changes
-  nothing, unless a folder that's marked too takes the old one out.
+None.
 
 ## Rules that must always hold
 1. No step overwrites anything, or uses a folder that doesn't exist yet.
@@ -47,7 +41,7 @@ The ticket for b leaves out three cases. Are these the answers that you want?
   A leading ./, blank lines and repeats are fine. CR ends a line only if every line ends in CR LF.
 - A listing with names that differ only in capitalization is refused whole, and each pair is named.
 - Marks are taken in the order they were made. For m and g, what's inside a marked folder goes along
-  with that, so a marked folder inside another isn't merged itself.
+  with that, so a marked folder inside another isn't merged itself. But g refuses any marked file.
 - Files are never removed or replaced. A merge removes each source folder that it empties, and a
   folder can't be merged into one below it.
 - To turn Photos/Photos inside out, one of the two has to take another name first.
@@ -61,6 +55,7 @@ The ticket for b leaves out three cases. Are these the answers that you want?
   numbers over four billion. If another run gets there first, it takes the next.
 - Ctrl-C, a hangup or SIGTERM writes a plan that hasn't been written, without any edit that was
   waiting on a collision. Another of them doesn't cut that short, but Ctrl-\ does. q asks first.
+  A hangup or SIGTERM writes nothing if the program stays busy, or its terminal stuck, for seconds.
 - A resumed plan has to fit the listing that it was made from. The new plan starts from that listing
   too, so it replaces the old one and doesn't follow it. Undo doesn't reach earlier sessions.
 - A script is whole if it has the number of steps that it states, and ends in a line break. It reads
@@ -86,14 +81,15 @@ The ticket for b leaves out three cases. Are these the answers that you want?
 - At Ctrl-C or SIGTERM, a script finishes the step that it's in. After a hangup, or if its output is
   closed, it goes on to the end, since nobody could be told where it had stopped.
 - A script stops at a step whose path goes through a symbolic link. A link itself moves like a file.
-- A script prints a control character in a name as a question mark.
+- A script prints an ASCII control character in a name as a question mark.
 
 ## Other rules for putting back
 - Whatever can go back without a question goes first, all at once. So marked items that have each
   other's names or folders go back whatever order they were marked in.
 - If one marked folder is refused for holding its old folder, so is the whole edit. The marks stay.
-- A folder that's made again comes back empty, with any gone folders around it. If its name is
-  taken, you can only keep both, rename either one or cancel, and "for all that remain" keeps both.
+- A folder that's made again comes back empty, in its own old place, with any gone folders around
+  it. If its name is taken, you can only keep both, rename either one or cancel, and "for all that
+  remain" keeps both.
 - An item stays behind if an answer has merged its old folder away, or has left that inside it.
 - The report counts only items that end up with their old folder and name, and begins with "partly"
   if any doesn't. If none does, the first is selected, or the folder that it was merged into.

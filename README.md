@@ -95,26 +95,48 @@ folder, however its path is spelled, and what each removed folder's permissions 
   group as far as you may set them. If it doesn't know them or can't set them, it warns and goes on.
 - A folder that had an access list, or inherits one as it's made again, comes back with no
   permissions for its group or others. The undo warns, gives the old mode and goes on.
-- A script stops before it puts a name beside one that differs only in capitals, and names both.
+- A script stops before it puts a name beside one that differs only in the capitals A to Z, and
+  names both.
 - A copy that has lost its end changes nothing, and can't be resumed.
 - A running script keeps to the steps that it began with, even if its file is cut short or replaced.
   If it then has to stop, it warns that the file has changed.
 
-Scripts from earlier versions do none of this. For a plan that hasn't been run, `--resume` and w
-write a new pair.
+Scripts from earlier versions lack some or all of this. For a plan that hasn't been run, `--resume`
+and w write a new pair.
 
 ## Limits
+**Planning**
+- A hangup or SIGTERM loses unwritten work if reorg is busy with a long edit, or its terminal is
+  stuck. Press w often. Ctrl-C waits for the edit, and then writes.
+- An output folder that you may not write to is found only when you write. Press w early, and if it
+  fails, change the folder's permissions from another terminal and press it again.
+- Merging many folders whose files have the same names is slow: 3 seconds for 500 folders of 100
+  files, and over two minutes for 3,000. Merge them into several folders, and not all into one.
+- g refuses if a file is marked, even one inside a marked folder. Close the folders before you mark.
+- If one line of a CR LF listing ends in just LF, every other name gets a CR, which shows as `?`.
+  Use one kind of line end, as `tr -d '\r'` gives.
 - To `--carry`, a rename on the drive looks like one item gone and another new.
-- If you carry over a swap that has been run, it's swapped back.
-- One pair knows nothing of another pair's runs. If plan-1 and plan-2 both have a swap, running one
-  after the other swaps back.
-- The undo doesn't restore a folder's times or access lists.
-- For a name that wasn't listed, a script compares only the letters A to Z. It doesn't see a name
-  that turns up after it has started, or one in a folder that you may not read.
+
+**Running**
+- One pair knows nothing of another pair's runs, and `--resume` doesn't warn that its plan has been
+  run. So a swap that has been run is swapped back if it's resumed or carried over and run again.
+  Undo the old plan first, or start from a fresh listing.
+- A copy of a drive is another drive, even with `cp -a`, so a plan's swaps can be run on it again.
+- Moving a relative symbolic link, or what it leads to, can break it with no warning. Make it again.
+- The undo doesn't restore a folder's times, access lists or extended attributes. Save those that
+  you need first, as with `getfacl -R` and `getfattr -Rd`.
+- A file that has since been deleted stops a script, and carrying on from that step stops again. To
+  skip it, give the next step's number as the first step.
+- For a name that wasn't listed, a script compares only the letters A to Z, so it can put `été`
+  beside `Été`. To catch that, list the drive again and `--carry` just before you run it. Nor does a
+  script see a name that turns up after it has started, or one in a folder that you may not read.
+- A script prints the control characters U+0080 to U+009F as they are, and a terminal may obey them.
+  If names may have them, send its output to a file.
 - A name that the drive refuses, such as one that's too long, is caught only when a script runs.
 - So is a name on the drive with a line break in it. A listing shows that as two paths that don't
   exist, and a script stops at a step that needs the real one.
-- The record isn't synced, so after a power cut its count may not match the drive.
+- The record isn't synced, so after a power cut its count may not match the drive. Nor will it if a
+  step moves the record itself to another file system, so keep the scripts out of such a folder.
 
 ## What's proved
 Three things hold for all of these proofs.
@@ -180,7 +202,8 @@ nothing is written.
 - All of "Carrying a plan over". Thousands of random plans are carried over to random listings,
   against a plain model, and to their own, where they have to give what `--resume` does.
 - Writing a plan through a power cut, a crash or a failing disk, and from several runs at once.
-  That Ctrl-C or a signal writes the plan, even if more signals follow.
+  That Ctrl-C, or a signal while reorg is idle, writes the plan, even if more signals follow. That
+  `--out` is written to or refused at the start, for folders, files and links of each kind.
 - The scripts, on real files: with odd names in sh and bash, with a signal at each step, and each
   kind of step on a drive that has changed so as to make it unsafe. They aren't tried on a drive
   that ignores capitalization, on one that spans file systems, or without GNU's commands.
@@ -190,7 +213,7 @@ nothing is written.
   by a chown that fails, and a second file system by an mv that copies and then removes, and is cut
   short at each stage.
 
-With a million paths, loading takes about a second, an edit a third of a second, and the program
+With a million paths, loading takes about a second, most edits a third of a second, and the program
 about 1 GB of memory. A script moves 20,000 files in 30 to 35 seconds (slow/many_moves.py). It holds
 its steps in memory, so with 400,000 each takes about twice as long.
 With 500,000 steps, `--carry` takes about twice as long as `--resume` (test/large_carry.py).
