@@ -207,11 +207,11 @@ nothing is written.
 - The scripts, on real files: with odd names in sh and bash, with a signal at each step, and each
   kind of step on a drive that has changed so as to make it unsafe. They aren't tried on a drive
   that ignores capitalization, on one that spans file systems, or without GNU's commands.
-- All of "Running the scripts": scripts that are cut at each byte, changed as they run, run in
-  random order, killed, run at once or short of disk space, on folders with random permissions,
-  Linux access lists and names that turned up late. A user who may not set an owner is stood in for
-  by a chown that fails, and a second file system by an mv that copies and then removes, and is cut
-  short at each stage.
+- All of "Running the scripts": scripts that are cut at each byte (slow/every_cut.py), changed as
+  they run, run in random order, killed, run at once or short of disk space, on folders with random
+  permissions, Linux access lists and names that turned up late. A user who may not set an owner is
+  stood in for by a chown that fails, and a second file system by an mv that copies and then
+  removes, and is cut short at each stage.
 
 With a million paths, loading takes about a second, most edits a third of a second, and the program
 about 1 GB of memory. A script moves 20,000 files in 30 to 35 seconds (slow/many_moves.py). It holds

@@ -1,5 +1,6 @@
 #!/usr/bin/env python3
-"""Runs copies of a script that have lost their ends. None of them may change the drive."""
+"""Runs copies of a script that have lost their ends. None of them may change the drive. It tries every
+byte of the opening block and the steps, and with --every-byte, of what's between them too."""
 import shutil
 import subprocess
 import sys
@@ -10,6 +11,7 @@ sys.dont_write_bytecode = True
 from drive import fill, run, state, write_scripts
 
 HEADING = b"\n# The steps\n"
+STRIDE = 1 if "--every-byte" in sys.argv else 7
 
 
 def expect_cuts_do_nothing(script, shell="sh", *first_step, only_in_steps=False):
@@ -25,8 +27,13 @@ def expect_cuts_do_nothing(script, shell="sh", *first_step, only_in_steps=False)
         if size >= steps_start:
             assert result.returncode == 1 and b"incomplete" in result.stderr, result
 
+    sizes = [*range(steps_start, len(whole))]
+    if not only_in_steps:
+        block_end = whole.index(b"\n}\n") + 3
+        sizes += [*range(block_end), *range(block_end, steps_start, STRIDE)]
+
     with ThreadPoolExecutor(4) as pool:
-        list(pool.map(run_cut, range(steps_start if only_in_steps else 0, len(whole))))
+        list(pool.map(run_cut, sizes))
 
 
 FIRST = {"Archive": None, "report.doc": "report.doc"}
