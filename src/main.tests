@@ -68,6 +68,14 @@ test "w writes a plan and its undo, and leaves earlier ones alone" {
   expect Fs.files["undo-1.sh"] == "precious" and Fs.files.size == 4
 }
 
+test "with nothing changed, w writes nothing, and q doesn't ask" {
+  run_as_written()
+  Stdin.after(1s, "w")
+  Stdin.after(2s, "q")
+  expect main() == 0 and Stdout.out.contains("nothing has changed, so there's no plan")
+  expect Fs.files.size == 1
+}
+
 test "on quitting, the plan is written to --out or thrown away" {
   run_as_written()
   Env.arguments = ["drive.txt", "--out", "plans"]
@@ -238,6 +246,42 @@ test "only the plan's own record, beside it, brings the warning" {
   Fs.files[record] = []
   expect carry_to("Photos/ notes.txt", "plans/plan-1.sh", "\rqx") == 0
   expect Stdout.out.contains("has been started") == (record == "plans/{own}")
+}
+
+// A plan as it was written before its shell code was rearranged. Of that code, this has just the
+// lines that could be mistaken for the script's settings.
+const plan_with_earlier_code = """
+  #!/bin/sh
+  # Rearranges a folder in 2 steps, which are listed at the end.
+  # undo-1.sh reverses it. To run it: sh plan-1.sh TOP_FOLDER [FIRST_STEP]
+  name=plan-1.sh opposite=undo-1.sh step_count=2
+  is_undo=false record_name=record-1-5f0c1d2e3a4b6978.txt
+    print_copy | LC_ALL=C grep -Fx "is_undo=$is_undo record_name=$record_name" >/dev/null &&
+    run_awk -v step="$first" -v step_count="$step_count" '
+
+  # For reorg --carry
+  # merged HR Staff
+
+  # The steps
+  move HR/pay.xls Staff/pay.xls
+  remove_folder HR
+
+  """
+
+test "a plan with earlier shell code is resumed, and carried over with its merges and its record" {
+  run_as_written()
+  Fs.files["plan-1.sh"] = copy plan_with_earlier_code.bytes
+  Fs.files["record-1-5f0c1d2e3a4b6978.txt"] = []
+  list_drive("HR/pay.xls Staff/list.doc")
+  Env.arguments = ["drive.txt", "--resume", "plan-1.sh"]
+  Stdin.after(1s, "q")
+  expect main() == 0 and Stdout.out.contains("Plan: 2 steps")
+
+  expect carry_to("HR/pay.xls Staff/list.doc HR/new.doc", "plan-1.sh", "\rwq") == 0
+  expect steps_in("plan-2.sh").size == 3
+  drawn = Stdout.out.utf8_lossy()
+  (_, some(below)) = drawn.cut_text("has been started") else panic("there's no warning")
+  expect below.contains("HR/new.doc followed a merge to Staff/new.doc")
 }
 
 test "b goes by the listing that was given with --resume or --carry" {

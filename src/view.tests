@@ -537,6 +537,65 @@ fn Screen.rename(edit self, path: Str, to: Str) { @press_on(path, "r{clear}{to}\
 
 fn Screen.selected_path(self) -> Text { @app.tree().path(@app.outline.selected_id()) }
 
+test "the top folder can't be marked, renamed, moved, merged or removed" {
+  var screen = Screen("a")
+  screen.press(each(" ", "r", "m", "g", "d"))
+  expect screen.text.contains("the top folder stays as it is") and screen.app.marks.is_empty()
+  screen.press("U")
+  expect screen.text.contains("nothing to redo")
+}
+
+test "a selected file stands for its folder, Delete is d, and Esc goes back from quitting" {
+  var screen = Screen("Docs/a Old/ b")
+  screen.press_on("b", "m")
+  screen.press_on("Docs/a", "m")
+  screen.press_on("Docs/a", "nNew\r")
+  screen.press_on("Old", "\x1b[3~")
+  plan: List<steps.Step> = [:make_folder("Docs/New"), :move("b", "Docs/b"), :remove_folder("Old")]
+  expect screen.app.plan.steps == plan
+
+  screen.press("q")
+  expect screen.text.contains("hasn't been written")
+  screen.press(escape)
+  expect not screen.text.contains("hasn't been written") and not screen.session.has_quit()
+  expect screen.app.plan.steps == plan and screen.app.last_written() is none
+}
+
+test "g refuses a marked file inside a marked folder, and m takes it along" {
+  var screen = Screen("A/f A/g B/")
+  screen.mark("A A/f")
+  screen.press_on("B", "g")
+  expect screen.text.contains("only folders can be merged") and screen.app.marks.size == 2
+  screen.press("m")
+  expect screen.text.contains("moved A into B") and screen.app.plan.steps.size == 1
+}
+
+test "Tab goes to the plan and back, and each panel keeps its place" {
+  files = List.filled_by(40, number => "f{number.zero_pad(2)}").join(" ")
+  var screen = Screen("A/ {files}")
+  screen.move(files, "A")
+  expect screen.text.contains(" 1 move") and not screen.text.contains("40 move")
+  screen.press("\t\x1b[F")
+  expect screen.text.contains("40 move") and not screen.text.contains(" 1 move")
+  expect screen.selected_path() == "A"
+  screen.press("\t{down}")
+  expect screen.selected_path() == "A/f00" and screen.text.contains("40 move")
+}
+
+test "once carrying over is canceled, there's no list, and a question offers swap again" {
+  var screen = Screen.carried("Archive/ a.doc", "{down}{down}m{up}m", "Archive/A.DOC a.doc x")
+  screen.press(escape)
+  expect screen.text.contains("canceled, so nothing changed")
+  screen.press("c")
+  expect not screen.is_listing_differences()
+
+  screen.rename("x", "a.doc")
+  expect screen.text.contains("swap them")
+  screen.press("s")
+  expect screen.app.plan.steps.size == 3 and screen.text.contains("renamed x to a.doc")
+  expect not screen.is_listing_differences()
+}
+
 test "b gives an item its old folder and name, in one edit" {
   var screen = Screen("Archive/ Docs/a.doc Docs/b.doc")
   screen.move("Docs/a.doc Docs/b.doc", "Archive")
