@@ -3,7 +3,6 @@
 folder's group has. So the same mode without that list can let in people who were kept out."""
 import os
 import random
-import shutil
 import signal
 import stat
 import struct
@@ -12,7 +11,8 @@ import sys
 from pathlib import Path
 
 sys.dont_write_bytecode = True
-from drive import fill, forget_runs, run, stand_in, state, write_scripts
+from drive import SHELLS, fill, forget_runs, run, stand_in, state, write_scripts
+from samples import HR_MERGE
 
 # Linux keeps a folder's own list, and the one that it hands down, in these attributes.
 OWN, DEFAULT = "system.posix_acl_access", "system.posix_acl_default"
@@ -35,9 +35,8 @@ except (AttributeError, OSError):
     Path(os.environ["SKIP_FILE"]).write_text("this system or disk has no Linux access lists")
     sys.exit()
 
-FIRST = {"HR": None, "HR/pay.xls": "HR/pay.xls", "Staff": None, "Staff/list.doc": "Staff/list.doc"}
-plan, undo = write_scripts(FIRST, [
-    ("move", "HR/pay.xls", "Staff/pay.xls"), ("remove_folder", "HR")])
+FIRST = HR_MERGE.first
+plan, undo = write_scripts(FIRST, HR_MERGE.steps)
 
 for listed, old_mode, new_mode in [
         (("drive/HR", OWN), 0o2770, 0o2700), (("drive", DEFAULT), 0o770, 0o700),
@@ -100,7 +99,7 @@ for _ in range(60):
     scramble()
     modes = {path: mode(f"drive/{path}") for path in REMOVED}
     had_list = {path: has_list(path) for path in REMOVED}
-    shell = rng.choice([*filter(shutil.which, ["sh", "bash"])])
+    shell = rng.choice(SHELLS)
     assert run(plan, shell=shell) == ""
     said, seen = undo_and_watch(shell)
     assert state() == FIRST

@@ -6,19 +6,19 @@ import itertools
 import os
 import random
 import re
-import shutil
 import signal
 import subprocess
 import sys
 
 sys.dont_write_bytecode = True
 from drive import (
-    STEP_COMMANDS, after_step, expect_half_done, fill, run, stand_in, state, steps_in,
+    SHELLS, STEP_COMMANDS, after_step, expect_half_done, fill, run, stand_in, state, steps_in,
     write_scripts)
+from samples import SWAP
 
 FIRST = {"a": "a", "b": None, "b/f": "f", "old": None, "old/it's  \\n ": "c", "zz": None}
 PLAN, UNDO = write_scripts(FIRST, [
-    ("move", "a", "spare"), ("move", "b", "a"), ("move", "spare", "b"), ("make_folder", "new"),
+    *SWAP.steps, ("make_folder", "new"),
     ("move", "old/it's  \\n ", "new/ c "), ("remove_folder", "old"), ("remove_folder", "zz"),
 ])
 
@@ -87,7 +87,7 @@ def expect_no_run_goes_ahead(rng, old, new, **options):
 def take_turn(rng, top, in_effect):
     """Returns how many steps are in effect afterward."""
     options = {
-        "shell": rng.choice([*filter(shutil.which, ["sh", "bash"])]),
+        "shell": rng.choice(SHELLS),
         "top": rng.choice([top, f"./{top}/", f"{top}/.", f"link to {top}", os.path.abspath(top)]),
         "start_new_session": True,
     }

@@ -3,11 +3,10 @@
 import itertools
 import os
 import random
-import shutil
 import sys
 
 sys.dont_write_bytecode = True
-from drive import after_step, fill, follow, forget_runs, run, state, steps_in, write_scripts
+from drive import SHELLS, after_step, fill, follow, forget_runs, run, state, steps_in, write_scripts
 
 FIRST = {"Archive": None, "a.doc": "a.doc", "b.doc": "b.doc"}
 plan, undo = write_scripts(FIRST, [("move", it, f"Archive/{it}") for it in ["a.doc", "b.doc"]])
@@ -90,7 +89,7 @@ def expect_first_unsafe_step_to_stop(script, entries, first_step):
     """Returns true if that was for a collision of capitals."""
     fill(entries)
     forget_runs()
-    shell = rng.choice([*filter(shutil.which, ["sh", "bash"])])
+    shell = rng.choice(SHELLS)
     for number, step in [*enumerate(steps_in(script), 1)][first_step - 1:]:
         if not is_safe(entries, step):
             said = run(script, str(first_step), exit_code=1, shell=shell)

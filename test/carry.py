@@ -1,23 +1,13 @@
 #!/usr/bin/env python3
 """Carries plans over in the built program, and runs the scripts that it writes on real files."""
 import os
-import shutil
 import sys
 from pathlib import Path
 
 sys.dont_write_bytecode = True
-from drive import fill, run, state, steps_in
-from keeper import find, finish, rename, start, type_keys
-
-
-def list_drive():
-    lines = [path + ("/" if contents is None else "") for path, contents in state().items()]
-    Path("listing.txt").write_text("".join(f"{line}\n" for line in lines))
-
-
-def files(*paths):
-    return {path: path for path in paths}
-
+from drive import SHELLS, files, fill, list_drive, run, state, steps_in
+from keeper import merge, rename, type_keys
+from samples import SWAP
 
 # The plan's comments name the merged folder, and a shell mustn't make anything of them.
 for number, hr in enumerate(["HR", "HR it's $(touch pwned) `x` \"é\" \\"]):
@@ -25,16 +15,15 @@ for number, hr in enumerate(["HR", "HR it's $(touch pwned) `x` \"é\" \\"]):
     listed = {hr: None, "Old": None, "Staff": None,
               **files(f"{hr}/pay.xls", "Old/x.doc", "Staff/list.doc")}
     fill(listed)
-    list_drive()
-    type_keys(["listing.txt", "--out", out],
-              f"{find('HR')}g{find('Staff')}g{rename('Old', 'Archive')}wq")
+    list_drive(state())
+    type_keys(["listing.txt", "--out", out], f"{merge('HR', 'Staff')}{rename('Old', 'Archive')}wq")
 
     fresh = {**listed, **files(f"{hr}/new.doc", "Old/y.doc")}
     fill(fresh)
-    list_drive()
+    list_drive(state())
     type_keys(["listing.txt", "--out", out, "--carry", f"{out}/plan-1.sh"], "\rwq")
     assert len(steps_in(f"{out}/plan-2.sh")) == 4
-    for shell in filter(shutil.which, ["sh", "bash"]):
+    for shell in SHELLS:
         run(f"{out}/plan-2.sh", shell=shell)
         assert state() == {
             "Archive": None, "Archive/x.doc": "Old/x.doc", "Archive/y.doc": "Old/y.doc",
@@ -47,14 +36,12 @@ for number, hr in enumerate(["HR", "HR it's $(touch pwned) `x` \"é\" \\"]):
 
 def expect_carried(plan, text, keys):
     """If the list is open when it shouldn't be, or the other way round, the keys don't quit."""
-    pid, terminal = start(["../listing.txt", "--carry", plan], text)
-    os.write(terminal, keys.encode())
-    assert finish(pid, terminal) == 0
+    type_keys(["../listing.txt", "--carry", plan], keys, text)
 
 
 # The plan is outside the working folder, and a link to it is in yet another.
-fill(files("a", "b"))
-list_drive()
+fill(SWAP.first)
+list_drive(state())
 type_keys(["listing.txt", "--out", "swap"], f"{rename('a', 'b')}swq")
 os.symlink("swap/plan-1.sh", "link.sh")
 os.mkdir("elsewhere")

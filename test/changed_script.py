@@ -9,7 +9,7 @@ import sys
 from pathlib import Path
 
 sys.dont_write_bytecode = True
-from drive import fill, forget_runs, run, stand_in, state, write_scripts
+from drive import SHELLS, fill, forget_runs, run, stand_in, state, write_scripts
 
 NAMES = [f"report-{number:04}.doc" for number in range(2000)]
 FOLDERS = {"Archive": None, "In": None, "Trash": None}
@@ -64,7 +64,7 @@ def run_with(shell, **code):
                           capture_output=True, text=True, errors="replace")
 
 
-for shell in filter(shutil.which, ["sh", "bash"]):
+for shell in SHELLS:
     assert run_with(shell).returncode == 0
     calls_before_steps = len(Path("bin/calls").read_text()) - len(NAMES)
     for call, moment in itertools.product(range(1, calls_before_steps + 4), ["before", "after"]):

@@ -1,14 +1,13 @@
 #!/usr/bin/env python3
 """Runs copies of a script that have lost their ends. None of them may change the drive. It tries every
 byte of the opening block and the steps, and with --every-byte, of what's between them too."""
-import shutil
 import subprocess
 import sys
 from concurrent.futures import ThreadPoolExecutor
 from pathlib import Path
 
 sys.dont_write_bytecode = True
-from drive import fill, run, state, write_scripts
+from drive import SHELLS, fill, run, state, write_scripts
 
 HEADING = b"\n# The steps\n"
 STRIDE = 1 if "--every-byte" in sys.argv else 7
@@ -53,7 +52,7 @@ scripts = write_scripts(FIRST, [
 ])
 fill(FIRST)
 for script in scripts:
-    for shell in filter(shutil.which, ["sh", "bash"]):
+    for shell in SHELLS:
         for first_step in [[], ["1"], ["4"]]:
             expect_cuts_do_nothing(script, shell, *first_step, only_in_steps=True)
 

@@ -7,6 +7,7 @@ from pathlib import Path
 
 from keeper import type_keys
 
+SHELLS = [*filter(shutil.which, ["sh", "bash"])]
 STEP_COMMANDS = ["mv", "mkdir", "rmdir"]
 
 
@@ -33,14 +34,33 @@ def fill(entries, top="drive"):
             Path(top, path).write_text(contents)
 
 
+def files(*paths):
+    """Entries for files that hold their own paths, so that each can be told wherever it goes."""
+    return {path: path for path in paths}
+
+
+def write_listing(paths, name="listing.txt"):
+    Path(name).write_text("".join(f"{path}\n" for path in paths))
+
+
+def list_drive(entries):
+    """Writes the listing of a drive that has these entries."""
+    write_listing(path + ("/" if contents is None else "") for path, contents in entries.items())
+
+
+def write_plan(name, step_lines, memory_lines=()):
+    """Writes as much of a plan as --resume and --carry read. It has no shell code."""
+    memory = ["", "# For reorg --carry", *memory_lines] if memory_lines else []
+    Path(name).write_text("\n".join([*memory, "", "# The steps", *step_lines]))
+
+
 def write_scripts(entries, steps, keep_folder=False):
     """Has the program write the plan that has these steps' effect. Returns it and its undo."""
     if not keep_folder:
         shutil.rmtree("plans", ignore_errors=True)
 
-    lines = [path + ("/" if contents is None else "") for path, contents in entries.items()]
-    Path("listing.txt").write_text("".join(f"{line}\n" for line in lines))
-    Path("wanted.sh").write_text("\n# The steps\n" + "\n".join(map(shlex.join, steps)))
+    list_drive(entries)
+    write_plan("wanted.sh", map(shlex.join, steps))
     type_keys(["listing.txt", "--resume", "wanted.sh", "--out", "plans"], "wq")
     return "plans/plan-1.sh", "plans/undo-1.sh"
 

@@ -19,6 +19,10 @@ def rename(text, to):
     return f"{find(text)}r{CLEAR}{to}\r"
 
 
+def merge(source, target):
+    return f"{find(source)}g{find(target)}g"
+
+
 def start(arguments, first_text="Outline"):
     """Returns the program's process id and its terminal, once it has shown this text."""
     pid, terminal = pty.fork()
@@ -55,8 +59,8 @@ def finish(pid, terminal):
     return os.waitstatus_to_exitcode(os.waitpid(pid, 0)[1])
 
 
-def type_keys(arguments, keys):
-    """Types the keys once the outline is up, and expects them to end the program cleanly."""
-    pid, terminal = start(arguments)
+def type_keys(arguments, keys, first_text="Outline"):
+    """Types the keys once this text is up, and expects them to end the program cleanly."""
+    pid, terminal = start(arguments, first_text)
     os.write(terminal, keys.encode())
     assert finish(pid, terminal) == 0

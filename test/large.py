@@ -3,13 +3,13 @@
 import sys
 
 sys.dont_write_bytecode = True
+from drive import write_listing
 from keeper import DOWN, HOME, CLEAR, type_keys
 
-with open("listing.txt", "w") as listing:
-    for number in range(50_000):
-        listing.write(f"a/photo {number}.jpg\nb/PHOTO {number}.jpg\n")
-    for number in range(900_000):
-        listing.write(f"c{number % 2}/team {number % 30}/job {number % 9000}/report {number}.doc\n")
+paths = [f"{photo} {number}.jpg" for number in range(50_000) for photo in ["a/photo", "b/PHOTO"]]
+paths += [f"c{number % 2}/team {number % 30}/job {number % 9000}/report {number}.doc"
+          for number in range(900_000)]
+write_listing(paths)
 
 merge = f"{DOWN}g{DOWN}ga"
 swap = f"{HOME}{DOWN}\x1b[D{DOWN}r{CLEAR}c1\rs"

@@ -3,31 +3,25 @@
 counts processor time, so that a busy machine doesn't decide."""
 import os
 import sys
-from pathlib import Path
 
 sys.dont_write_bytecode = True
-from keeper import finish, start
+from drive import write_listing, write_plan
+from keeper import type_keys
 
 COUNT = 500_000
 
 
-def write_lines(name, lines):
-    Path(name).write_text("".join(f"{line}\n" for line in lines))
-
-
 def seconds(arguments, text, keys):
     before = os.times()
-    pid, terminal = start(arguments, text)
-    os.write(terminal, keys.encode())
-    assert finish(pid, terminal) == 0
+    type_keys(arguments, keys, text)
     after = os.times()
     return sum(after[2:4]) - sum(before[2:4])
 
 
 def compare(listed, merges, steps, fresh):
-    write_lines("listing.txt", listed)
-    write_lines("fresh.txt", fresh)
-    write_lines("plan.sh", ["", "# For reorg --carry", *merges, "", "# The steps", *steps])
+    write_listing(listed)
+    write_listing(fresh, "fresh.txt")
+    write_plan("plan.sh", steps, merges)
     resuming = seconds(["listing.txt", "--resume", "plan.sh"], "Outline", "q")
     carrying = seconds(["fresh.txt", "--carry", "plan.sh"], "What differed", "\rqx")
     print(f"{carrying:.1f} s, against {resuming:.1f} s")

@@ -2,10 +2,9 @@
 """With a million paths, puts back a folder, and then 3,000 marked files in one edit. A third of
 those have each other's names, a third need a folder made again, and a third collide."""
 import sys
-from pathlib import Path
 
 sys.dont_write_bytecode = True
-from drive import steps_in
+from drive import steps_in, write_listing, write_plan
 from keeper import DOWN, find, type_keys
 
 COUNT = 1000
@@ -13,7 +12,7 @@ numbers = range(COUNT)
 paths = [f"big/job {number % 9000}/report {number}.doc" for number in range(1_000_000)]
 paths += [f"{folder}{number}" for number in numbers for folder in ["ring/r", "taken/t", "spare/s"]]
 paths += [f"gone{number}/g{number}" for number in numbers]
-Path("listing.txt").write_text("".join(f"{path}\n" for path in paths))
+write_listing(paths)
 
 steps = ["move big huge", "move ring/r0 ring/first"]
 steps += [f"move ring/r{number + 1} ring/r{number}" for number in range(COUNT - 1)]
@@ -21,7 +20,7 @@ steps += [f"move ring/first ring/r{COUNT - 1}"]
 for number in numbers:
     steps += [f"move gone{number}/g{number} ring/g{number}", f"remove_folder gone{number}",
               f"move taken/t{number} ring/t{number}", f"move spare/s{number} taken/t{number}"]
-Path("wanted.sh").write_text("\n# The steps\n" + "\n".join(steps))
+write_plan("wanted.sh", steps)
 
 marks = f"{find('ring')}\r{DOWN}" + " " * 3 * COUNT
 type_keys(["listing.txt", "--resume", "wanted.sh"], f"{find('huge')}b{marks}bauUwq")

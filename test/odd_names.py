@@ -1,12 +1,11 @@
 #!/usr/bin/env python3
 """The program's check reads a script with its own parser. This has real shells read the same steps,
 with every ASCII sign and control character that a name can hold, alone and at each end of one."""
-import shutil
 import subprocess
 import sys
 
 sys.dont_write_bytecode = True
-from drive import fill, run, state, write_scripts
+from drive import SHELLS, fill, run, state, write_scripts
 
 CHARACTERS = [it for it in map(chr, range(1, 128)) if not it.isalnum() and it not in "/\n"]
 NAMES = {form.format(it) for it in CHARACTERS for form in ["{}", "{}a", "a{}"]} - {"."}
@@ -35,7 +34,7 @@ for number, name in enumerate(sorted(NAMES)):
 
 plan, undo = write_scripts(first, steps)
 fill(first)
-for shell in filter(shutil.which, ["sh", "bash"]):
+for shell in SHELLS:
     run(plan, shell=shell)
     assert state() == last, state().items() ^ last.items()
     run(undo, shell=shell)

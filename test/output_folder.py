@@ -8,6 +8,7 @@ import sys
 from pathlib import Path
 
 sys.dont_write_bytecode = True
+from drive import write_listing
 from keeper import finish, rename, start, wait_for
 
 TOP = os.getcwd()
@@ -17,7 +18,7 @@ LINKS = {
     "to notes": "notes", "broken": "../unmounted", "loop": "loop",
     "self": ".", "../../far": "home/work/up",
 }
-Path("listing.txt").write_text("draft\n")
+write_listing(["draft"])
 
 
 def start_afresh():

@@ -11,12 +11,12 @@ import sys
 from pathlib import Path
 
 sys.dont_write_bytecode = True
-from drive import fill, follow, run, stand_in, state, steps_in, write_scripts
+from drive import SHELLS, fill, follow, run, stand_in, state, steps_in, write_scripts
+from samples import HR_MERGE
 
 os.umask(0o022)
-FIRST = {"HR": None, "HR/pay.xls": "HR/pay.xls", "Staff": None, "Staff/list.doc": "Staff/list.doc"}
-plan, undo = write_scripts(FIRST, [
-    ("move", "HR/pay.xls", "Staff/pay.xls"), ("remove_folder", "HR")])
+FIRST = HR_MERGE.first
+plan, undo = write_scripts(FIRST, HR_MERGE.steps)
 
 
 def permissions(path):
@@ -75,7 +75,7 @@ def scramble(top="drive"):
 # Each top folder gets its own back, from the latest run, and before anything is moved into them.
 fill(FIRST)
 fill(FIRST, "copy")
-for shell, umask in itertools.product(filter(shutil.which, ["sh", "bash"]), [0, 0o022, 0o077] * 3):
+for shell, umask in itertools.product(SHELLS, [0, 0o022, 0o077] * 3):
     wanted = {top: scramble(top) for top in ["drive", "copy"]}
     for top in wanted:
         assert run(plan, top=top, shell=shell, umask=umask) == ""

@@ -4,12 +4,12 @@ import sys
 from pathlib import Path
 
 sys.dont_write_bytecode = True
-from drive import fill, run, state, steps_in
-from keeper import find, type_keys
+from drive import fill, list_drive, run, state, steps_in
+from keeper import find, merge, type_keys
 
 listed = {"Archive": None, "a.doc": "a", "b.doc": "b"}
 fill(listed)
-Path("listing.txt").write_text("Archive/\na.doc\nb.doc\n")
+list_drive(listed)
 
 
 def expect_pair(number, step_count, result):
@@ -27,8 +27,8 @@ expect_pair(2, 1, {"Archive": None, "Archive/a.doc": "a", "b.doc": "b"})
 # The folder that an earlier session merged away is made again, so the plan leaves it alone.
 listed = {"HR": None, "HR/pay": "pay", "HR/rota": "rota", "Staff": None}
 fill(listed)
-Path("listing.txt").write_text("HR/pay\nHR/rota\nStaff/\n")
-type_keys(["listing.txt"], f"{find('HR')}g{find('Staff')}gwq")
+list_drive(listed)
+type_keys(["listing.txt"], f"{merge('HR', 'Staff')}wq")
 type_keys(["listing.txt", "--resume", "plan-3.sh"], f"{find('pay')}bwq")
 expect_pair(4, 1, {"HR": None, "HR/pay": "pay", "Staff": None, "Staff/rota": "rota"})
 assert "# merged" not in Path("plan-4.sh").read_text()

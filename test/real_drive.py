@@ -7,7 +7,7 @@ from pathlib import Path
 
 sys.dont_write_bytecode = True
 from drive import follow, run, state
-from keeper import find, rename, type_keys
+from keeper import find, merge, rename, type_keys
 
 HOSTILE = "-rf it's $(touch pwned) `x` \"é\" \\*"
 
@@ -44,7 +44,7 @@ type_keys(["listing.txt"], "".join([
     rename("draft", "final.doc"), "s",
     rename("readme", "README"),
     find("Clients"), "m", find("Acme"), "m",
-    find("Pictures"), "g", find("Photos"), "g", "a",
+    merge("Pictures", "Photos"), "a",
     find("empty"), "d",
     find("pwned"), " \x1b[Hn-new\r", "m",
     "wq",

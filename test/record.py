@@ -9,14 +9,14 @@ from pathlib import Path
 
 sys.dont_write_bytecode = True
 from drive import fill, follow, run, stand_in, state, write_scripts
+from samples import SWAP
 
-FIRST, LAST = {"a": "a", "b": "b"}, {"a": "b", "b": "a"}
-SWAP = [("move", "a", "spare"), ("move", "b", "a"), ("move", "spare", "b")]
+FIRST, LAST = SWAP.first, SWAP.last
 
 
 def start_afresh():
     fill(FIRST)
-    return write_scripts(FIRST, SWAP)
+    return write_scripts(FIRST, SWAP.steps)
 
 
 def records(folder="plans"):
@@ -86,7 +86,7 @@ for room in range(0, record.stat().st_size, 7):
 
 # The scripts are on the drive, in a folder that they move.
 NESTED = {**FIRST, "plans": None}
-write_scripts(NESTED, [("move", "plans", "Done"), *SWAP])
+write_scripts(NESTED, [("move", "plans", "Done"), *SWAP.steps])
 fill(FIRST)
 os.rename("plans", "drive/plans")
 before = state()

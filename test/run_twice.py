@@ -5,11 +5,11 @@ import sys
 
 sys.dont_write_bytecode = True
 from drive import fill, run, state, write_scripts
+from samples import SWAP
 
-FIRST, LAST = {"a": "a", "b": "b"}, {"a": "b", "b": "a"}
-SWAP = [("move", "a", "spare"), ("move", "b", "a"), ("move", "spare", "b")]
+FIRST, LAST = SWAP.first, SWAP.last
 
-plan, undo = write_scripts(FIRST, SWAP)
+plan, undo = write_scripts(FIRST, SWAP.steps)
 fill(FIRST)
 assert "0 of 3 steps are in effect" in run(undo, exit_code=1) and state() == FIRST
 run(plan)
@@ -38,7 +38,7 @@ run(plan, "1")
 assert state() == FIRST
 
 # The record isn't that of a later pair with the same number, even one with the same steps.
-for steps, last in [(SWAP, LAST), ([("move", "a", "c")], {"c": "b", "b": "a"})]:
+for steps, last in [(SWAP.steps, LAST), ([("move", "a", "c")], {"c": "b", "b": "a"})]:
     os.remove(plan)
     os.remove(undo)
     assert write_scripts(FIRST, steps, keep_folder=True) == (plan, undo)

@@ -8,12 +8,13 @@ import time
 from pathlib import Path
 
 sys.dont_write_bytecode = True
+from drive import write_listing
 from keeper import STOP_SIGNALS, finish, rename, start, wait_for
 
 CTRL_C, LEAVE_SCREEN = b"\x03", "\x1b[?1049l"
 
 # It's long enough that the write is still going on when the screen has been left.
-Path("listing.txt").write_text("draft\n" + "".join(f"z/{number}\n" for number in range(200_000)))
+write_listing(["draft", *(f"z/{number}" for number in range(200_000))])
 
 
 def expect_work_is_kept(first):

@@ -2,20 +2,19 @@
 """Sends a running script a signal. It has to finish, or else say truly how far it got."""
 import itertools
 import os
-import shutil
 import signal
 import subprocess
 import sys
 
 sys.dont_write_bytecode = True
-from drive import STEP_COMMANDS, fill, follow, forget_runs, run, stand_in, state, write_scripts
+from drive import (
+    SHELLS, STEP_COMMANDS, fill, follow, forget_runs, run, stand_in, state, write_scripts)
+from samples import SWAP
 
-FIRST = {"a": "one", "b": "two", "old": None, "zz": None}
-LAST = {"a": "two", "b": "one", "new": None}
+FIRST = {**SWAP.first, "old": None, "zz": None}
+LAST = {**SWAP.last, "new": None}
 PLAN, _ = write_scripts(FIRST, [
-    ("move", "a", "spare"), ("move", "b", "a"), ("move", "spare", "b"),
-    ("make_folder", "new"), ("remove_folder", "old"), ("remove_folder", "zz"),
-])
+    *SWAP.steps, ("make_folder", "new"), ("remove_folder", "old"), ("remove_folder", "zz")])
 STEP_COUNT = 6
 
 
@@ -31,7 +30,7 @@ def run_with_signal(shell, sent, step, moment):
         preexec_fn=lambda: signal.signal(sent, signal.SIG_DFL))
 
 
-for shell in filter(shutil.which, ["sh", "bash"]):
+for shell in SHELLS:
     for step, moment in itertools.product(range(1, STEP_COUNT + 1), ["before", "after"]):
         for sent, (label, expected) in itertools.product(
                 [signal.SIGINT, signal.SIGTERM], [("To go back", FIRST), ("To carry on", LAST)]):

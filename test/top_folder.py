@@ -1,12 +1,11 @@
 #!/usr/bin/env python3
 """A script has to rearrange the folder that other commands find by the same name, and no other."""
 import os
-import shutil
 import subprocess
 import sys
 
 sys.dont_write_bytecode = True
-from drive import fill, forget_runs, state, write_scripts
+from drive import SHELLS, fill, forget_runs, state, write_scripts
 
 FIRST, LAST = {"draft": "text"}, {"final": "text"}
 PLAN = os.path.abspath(write_scripts(FIRST, [("move", "draft", "final")])[0])
@@ -25,7 +24,7 @@ COPIES = [
 os.symlink("../drive", "server/work/link")
 SETTINGS = {"PWD": WORK, "OLDPWD": COPIES[0], "CDPATH": os.path.abspath("home")}
 
-for shell in filter(shutil.which, ["sh", "bash"]):
+for shell in SHELLS:
     for way in ["", "./", "../", "../work/", "link/../", f"{WORK}/", f"{WORK}/../"]:
         for name in ["drive", "drive/", "-", "-P", "my drive"]:
             for copy in COPIES:
