@@ -6,12 +6,12 @@ import random
 import signal
 import stat
 import struct
-import subprocess
 import sys
 from pathlib import Path
 
 sys.dont_write_bytecode = True
-from drive import SHELLS, fill, forget_runs, run, stand_in, state, write_scripts
+from drive import (
+    GO_BACK, SHELLS, expect_stop, fill, follow, forget_runs, run, stand_in, state, write_scripts)
 from samples import HR_MERGE
 
 # Linux keeps a folder's own list, and the one that it hands down, in these attributes.
@@ -46,8 +46,8 @@ for listed, old_mode, new_mode in [
         set_list(*listed)
 
     os.chmod("drive/HR", old_mode)
-    assert run(plan) == ""
-    said = run(undo)
+    assert run(plan).stderr == ""
+    said = run(undo).stderr
     assert mode("drive/HR") == new_mode and state() == FIRST, oct(mode("drive/HR"))
     assert said.startswith(f"Warning: HR had mode {old_mode:o}") if listed else said == "", said
 
@@ -83,13 +83,11 @@ def undo_and_watch(shell):
     kill = f"[ $call -ne {rng.randint(1, 16)} ] || kill -KILL 0"
     Path("seen").write_text("")
     env = stand_in(["mkdir", "chown", "chmod", "mv"], before=f"{look}; {kill}", after=look)
-    result = subprocess.run([shell, undo, "drive"], env=env, capture_output=True, text=True,
-                            start_new_session=True)
+    result = run(undo, exit_code=None, env=env, shell=shell)
     said = result.stderr
     if result.returncode != 0:
         assert result.returncode == -signal.SIGKILL, result
-        killed_at = run(plan, exit_code=1).split("To go back: ")[1].split()[3]
-        said += run(undo, killed_at, env=env, shell=shell)
+        said += follow(expect_stop(plan), GO_BACK, env=env, shell=shell).stderr
 
     seen = [line.split(" ", 1) for line in Path("seen").read_text().splitlines()]
     return said, [(path[2:-1], int(digits, 8)) for digits, path in seen]
@@ -100,7 +98,7 @@ for _ in range(60):
     modes = {path: mode(f"drive/{path}") for path in REMOVED}
     had_list = {path: has_list(path) for path in REMOVED}
     shell = rng.choice(SHELLS)
-    assert run(plan, shell=shell) == ""
+    assert run(plan, shell=shell).stderr == ""
     said, seen = undo_and_watch(shell)
     assert state() == FIRST
     for path in REMOVED:
@@ -117,6 +115,6 @@ forget_runs()
 set_list("drive/keep", DEFAULT)
 run(plan)
 forget_runs()
-said = run(undo, "1", umask=0o022)
+said = run(undo, "1", umask=0o022).stderr
 assert "Warning: keep/old " in said and state() == FIRST, said
 assert [mode(f"drive/{path}") for path in REMOVED] == [0o755, 0o755, 0o700]

@@ -5,15 +5,14 @@ move is half done."""
 import itertools
 import os
 import random
-import re
 import signal
 import subprocess
 import sys
 
 sys.dont_write_bytecode = True
 from drive import (
-    SHELLS, STEP_COMMANDS, after_step, expect_half_done, fill, run, stand_in, state, steps_in,
-    write_scripts)
+    SHELLS, STEP_COMMANDS, advice_in, after_step, expect_half_done, expect_stop, fill, run,
+    stand_in, state, steps_in, write_scripts)
 from samples import SWAP
 
 FIRST = {"a": "a", "b": None, "b/f": "f", "old": None, "old/it's  \\n ": "c", "zz": None}
@@ -51,12 +50,12 @@ def commands_for(in_effect):
 
 
 def expect_commands(said, in_effect):
-    offered = re.findall(r"^To (?:carry on|go back): sh (\S+) TOP_FOLDER (\d+)$", said, re.M)
-    assert {(f"plans/{name}", int(step)) for name, step in offered} == commands_for(in_effect), said
+    offered = advice_in(said).values()
+    assert {(f"plans/{name}", step) for name, step in offered} == commands_for(in_effect), said
 
 
 def expect_refusal(script, in_effect, *first_step, **options):
-    said = run(script, *first_step, exit_code=1, **options)
+    said = expect_stop(script, *first_step, **options)
     count = f"all {COUNT}" if in_effect == COUNT else f"{in_effect} of {COUNT}"
     assert f"{count} steps {'is' if in_effect == 1 else 'are'} in effect" in said, said
     expect_commands(said, in_effect)
@@ -80,7 +79,7 @@ def expect_no_run_goes_ahead(rng, old, new, **options):
     before = state(options["top"])
     for script in [PLAN, UNDO]:
         for first_step in [[], [str(rng.randint(1, COUNT))]]:
-            expect_half_done(run(script, *first_step, exit_code=1, **options), old, new)
+            expect_half_done(expect_stop(script, *first_step, **options), old, new)
             assert state(options["top"]) == before
 
 
@@ -89,7 +88,6 @@ def take_turn(rng, top, in_effect):
     options = {
         "shell": rng.choice(SHELLS),
         "top": rng.choice([top, f"./{top}/", f"{top}/.", f"link to {top}", os.path.abspath(top)]),
-        "start_new_session": True,
     }
     script = rng.choice([PLAN, UNDO])
     if rng.random() < 0.2:
@@ -111,7 +109,7 @@ def take_turn(rng, top, in_effect):
     call, step = rng.choice([*enumerate(steps_in(script)[first_step - 1:], 1)])
     moment, code, exit_code, whole = any_mishap(rng, step)
     env = stand_in(STEP_COMMANDS, **{moment: f"[ $call -ne {call} ] || {{ {code}; }}"})
-    said = run(*command, env=env, exit_code=exit_code, **options)
+    said = run(*command, env=env, exit_code=exit_code, **options).stderr
     kept = rng.choice(whole)
     taken = call - 1 + (kept == "new")
     in_effect += taken if script == PLAN else -taken

@@ -6,24 +6,26 @@ import random
 import sys
 
 sys.dont_write_bytecode = True
-from drive import SHELLS, after_step, fill, follow, forget_runs, run, state, steps_in, write_scripts
+from drive import (
+    CARRY_ON, SHELLS, after_step, expect_stop, fill, follow, forget_runs, run, state, steps_in,
+    write_scripts)
 
 FIRST = {"Archive": None, "a.doc": "a.doc", "b.doc": "b.doc"}
 plan, undo = write_scripts(FIRST, [("move", it, f"Archive/{it}") for it in ["a.doc", "b.doc"]])
 fill({**FIRST, "Archive/B.DOC": "late"})
-said = run(plan, exit_code=1)
+said = expect_stop(plan)
 assert "before step 2 " in said and "Archive/b.doc" in said and "Archive/B.DOC" in said, said
 STOPPED = {"Archive": None, "Archive/a.doc": "a.doc", "Archive/B.DOC": "late", "b.doc": "b.doc"}
 assert state() == STOPPED, state()
 
-advice = run(plan, exit_code=1)
+advice = expect_stop(plan)
 assert "1 of 2 steps is in effect" in advice and state() == STOPPED, advice
 for each in [said, advice]:
     assert "To carry on: sh plan-1.sh TOP_FOLDER 2\n" in each, each
     assert "To go back: sh undo-1.sh TOP_FOLDER 2\n" in each, each
 
 os.remove("drive/Archive/B.DOC")
-follow(advice, "To carry on", "plans")
+follow(advice, CARRY_ON)
 run(undo)
 assert state() == FIRST, state()
 
@@ -45,7 +47,7 @@ for late, exit_code in [("a/F", 0), ("b/F", 1)]:
     forget_runs()
     run(plan)
     os.mkdir(f"drive/{late}")
-    assert ("a/f would collide with a/F" in run(undo, exit_code=exit_code)) == (exit_code == 1)
+    assert ("a/f would collide with a/F" in run(undo, exit_code=exit_code).stderr) == (exit_code == 1)
 
 # Random plans and undos, from any step, on drives where names have turned up.
 WORDS = ["ab", "cz", ".d", "-e [f]* \\n'é ", "1e3"]
@@ -92,7 +94,7 @@ def expect_first_unsafe_step_to_stop(script, entries, first_step):
     shell = rng.choice(SHELLS)
     for number, step in [*enumerate(steps_in(script), 1)][first_step - 1:]:
         if not is_safe(entries, step):
-            said = run(script, str(first_step), exit_code=1, shell=shell)
+            said = expect_stop(script, str(first_step), shell=shell)
             assert f"Stopped before step {number} " in said and state() == entries, (said, step)
             if step[0] == "remove_folder" or step[-1] in entries:
                 return False

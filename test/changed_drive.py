@@ -5,7 +5,7 @@ import os
 import sys
 
 sys.dont_write_bytecode = True
-from drive import fill, forget_runs, run, state, write_scripts
+from drive import GO_BACK, expect_stop, fill, forget_runs, run, state, write_scripts
 
 LISTED = {"from": None, "from/item": "the item", "from/empty": None, "to": None, "zz": None}
 FOLDER, FILE = None, "precious"
@@ -42,12 +42,12 @@ CASES = {
 }
 
 
-def expect_stop(script, changed, *first_step):
+def expect_no_step(script, changed, *first_step):
     forget_runs()
     fill(changed)
     fill(ELSEWHERE, "elsewhere")
-    advice = run(script, *first_step, exit_code=1)
-    assert "Stopped before step 1 of " in advice and "To go back" not in advice, advice
+    advice = expect_stop(script, *first_step)
+    assert "Stopped before step 1 of " in advice and GO_BACK not in advice, advice
     assert state() == changed, (changed, state())
     assert state("elsewhere") == ELSEWHERE, (changed, state("elsewhere"))
 
@@ -57,7 +57,7 @@ for step, changed_drives in CASES.items():
     later = ("remove_folder", "zz")
     plan, undo = write_scripts(LISTED, [step, later])
     for changed in changed_drives:
-        expect_stop(plan, changed)
+        expect_no_step(plan, changed)
 
     fill(LISTED)
     run(plan)
@@ -67,12 +67,12 @@ for step, changed_drives in CASES.items():
 
     # The undo begins by making the folder that the plan removed.
     for thing in [FOLDER, FILE]:
-        expect_stop(undo, {**last, "zz": thing}, "1")
+        expect_no_step(undo, {**last, "zz": thing}, "1")
 
 # The link may be any of the folders on the way.
 DEEP = {"a": None, "a/empty": None}
 plan, _ = write_scripts(DEEP, [("make_folder", "a/empty/new")])
-expect_stop(plan, {"a": LINK_TO_FOLDER})
+expect_no_step(plan, {"a": LINK_TO_FOLDER})
 
 # A link that's in the listing is moved like a file.
 LINKED = {"link": LINK_TO_FOLDER, "to": None}

@@ -4,12 +4,12 @@ import itertools
 import os
 import random
 import shutil
-import subprocess
 import sys
 from pathlib import Path
 
 sys.dont_write_bytecode = True
-from drive import SHELLS, fill, forget_runs, run, stand_in, state, write_scripts
+from drive import (
+    CARRY_ON, SHELLS, advice_in, fill, forget_runs, run, stand_in, state, write_scripts)
 
 NAMES = [f"report-{number:04}.doc" for number in range(2000)]
 FOLDERS = {"Archive": None, "In": None, "Trash": None}
@@ -60,8 +60,7 @@ def run_with(shell, **code):
     Path(PLAN).write_bytes(whole)
     fill(FIRST)
     forget_runs()
-    return subprocess.run([shell, PLAN, "drive"], env=stand_in(COMMANDS, **code),
-                          capture_output=True, text=True, errors="replace")
+    return run(PLAN, exit_code=None, errors="replace", shell=shell, env=stand_in(COMMANDS, **code))
 
 
 for shell in SHELLS:
@@ -82,5 +81,5 @@ for shell in SHELLS:
     Path("changed.sh").write_bytes(other)
     for change, is_changed in [(f"cp ../changed.sh '{PLAN}'", True), (":", False)]:
         result = run_with(shell, before=f"case $* in *Archive/5*) {change}; exit 1 ;; esac")
-        assert result.returncode == 1 and "To carry on" in result.stderr, result
+        assert result.returncode == 1 and CARRY_ON in advice_in(result.stderr), result
         assert ("plan-1.sh has changed" in result.stderr) == is_changed, result

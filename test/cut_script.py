@@ -1,13 +1,12 @@
 #!/usr/bin/env python3
 """Runs copies of a script that have lost their ends. None of them may change the drive. It tries every
 byte of the opening block and the steps, and with --every-byte, of what's between them too."""
-import subprocess
 import sys
 from concurrent.futures import ThreadPoolExecutor
 from pathlib import Path
 
 sys.dont_write_bytecode = True
-from drive import SHELLS, fill, run, state, write_scripts
+from drive import SHELLS, expect_stop, fill, run, state, write_scripts
 
 HEADING = b"\n# The steps\n"
 STRIDE = 1 if "--every-byte" in sys.argv else 7
@@ -20,11 +19,11 @@ def expect_cuts_do_nothing(script, shell="sh", *first_step, only_in_steps=False)
     def run_cut(size):
         copy = Path(f"plans/cut-{size}.sh")
         copy.write_bytes(whole[:size])
-        result = subprocess.run([shell, copy, "drive", *first_step], capture_output=True)
+        result = run(copy, *first_step, exit_code=None, errors="replace", shell=shell)
         copy.unlink()
         assert state() == before, (whole[:size][-40:], state())
         if size >= steps_start:
-            assert result.returncode == 1 and b"incomplete" in result.stderr, result
+            assert result.returncode == 1 and "incomplete" in result.stderr, result
 
     sizes = [*range(steps_start, len(whole))]
     if not only_in_steps:
@@ -59,7 +58,7 @@ for script in scripts:
     # A copy that was interrupted may have its full size, and end in zeros.
     before = state()
     Path("plans/cut.sh").write_bytes(Path(script).read_bytes()[:-2] + bytes(2))
-    assert "incomplete" in run("plans/cut.sh", exit_code=1) and state() == before
+    assert "incomplete" in expect_stop("plans/cut.sh") and state() == before
     run(script)
 
 assert state() == FIRST, state()

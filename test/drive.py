@@ -1,5 +1,6 @@
 """Helps the scripts here to run written plans on real files, in a folder called drive."""
 import os
+import re
 import shlex
 import shutil
 import subprocess
@@ -9,6 +10,7 @@ from keeper import type_keys
 
 SHELLS = [*filter(shutil.which, ["sh", "bash"])]
 STEP_COMMANDS = ["mv", "mkdir", "rmdir"]
+CARRY_ON, GO_BACK = "To carry on", "To go back"
 
 
 def state(top="drive"):
@@ -87,12 +89,35 @@ def forget_runs():
         record.unlink()
 
 
-def run(script, *first_step, exit_code=0, shell="sh", top="drive", **options):
-    """Returns what the script printed on standard error."""
-    command = [shell, script, top, *first_step]
-    result = subprocess.run(command, capture_output=True, text=True, **options)
-    assert result.returncode == exit_code, result
-    return result.stderr
+def launch(script, *first_step, shell="sh", top="drive", **options):
+    """Starts a script, with these options for Popen. It's in a process group of its own, so
+    `kill 0` in a stand-in reaches just the script and its commands, as a terminal's signal does."""
+    options = {"stdout": subprocess.PIPE, "stderr": subprocess.PIPE, **options}
+    return subprocess.Popen([shell, script, top, *first_step], start_new_session=True, **options)
+
+
+def result_of(process, errors="strict"):
+    """Waits for a script to end. Popen's own decoding isn't used, since that would hide a CR."""
+    printed = [(it or b"").decode(errors=errors) for it in process.communicate()]
+    return subprocess.CompletedProcess(process.args, process.returncode, *printed)
+
+
+def run(script, *first_step, exit_code=0, errors="strict", **options):
+    """Returns a script's returncode, stdout and stderr. With exit_code=None, the caller judges."""
+    result = result_of(launch(script, *first_step, **options), errors)
+    assert exit_code in [None, result.returncode], result
+    return result
+
+
+def expect_stop(script, *first_step, **options):
+    """Runs a script that has to exit with 1. Returns what it said on standard error."""
+    return run(script, *first_step, exit_code=1, **options).stderr
+
+
+def close_output():
+    """As a run's preexec_fn, this does what `>&- 2>&-` does."""
+    os.close(1)
+    os.close(2)
 
 
 def stand_in(commands, before="", after=""):
@@ -111,11 +136,18 @@ def stand_in(commands, before="", after=""):
     return {**os.environ, "PATH": f"{os.path.abspath('bin')}:{os.environ['PATH']}"}
 
 
-def follow(advice, label, folder="."):
+def advice_in(said):
+    """For each of CARRY_ON and GO_BACK that a script offers, gives the script and first step."""
+    offers = re.findall(rf"^({CARRY_ON}|{GO_BACK}): sh (\S+) TOP_FOLDER (\d+)$", said, re.M)
+    advice = {label: (script, int(step)) for label, script, step in offers}
+    assert len(advice) == len(offers), said
+    return advice
+
+
+def follow(said, label, folder="plans", **options):
     """Runs the command that a stopped script gave after this label. The scripts are in `folder`."""
-    line = next(line for line in advice.splitlines() if line.startswith(label))
-    *_, script, _, step = line.split()
-    run(f"{folder}/{script}", step)
+    script, step = advice_in(said)[label]
+    return run(f"{folder}/{script}", str(step), **options)
 
 
 def expect_half_done(said, old, new):

@@ -5,7 +5,8 @@ import signal
 import sys
 
 sys.dont_write_bytecode = True
-from drive import expect_half_done, fill, forget_runs, run, stand_in, state, write_scripts
+from drive import (
+    expect_half_done, expect_stop, fill, forget_runs, run, stand_in, state, write_scripts)
 
 FIRST = {"Archive": None, "Jobs": None, "Jobs/a": "Jobs/a", "Jobs/b": "Jobs/b"}
 LAST = {"Archive": None, "Archive/Jobs": None, "Archive/Jobs/a": "Jobs/a",
@@ -15,20 +16,20 @@ plan, undo = write_scripts(FIRST, [("move", "Jobs", "Archive/Jobs")])
 # It's killed as it removes the old folder, so the new one is whole.
 fill(FIRST)
 env = stand_in(["mv"], before="cp -R Jobs Archive; rm Jobs/a; kill -KILL 0")
-run(plan, env=env, start_new_session=True, exit_code=-signal.SIGKILL)
+run(plan, env=env, exit_code=-signal.SIGKILL)
 for command in [[plan], [undo], [plan, "1"], [undo, "1"]]:
-    expect_half_done(run(*command, exit_code=1), "Jobs", "Archive/Jobs")
+    expect_half_done(expect_stop(*command), "Jobs", "Archive/Jobs")
     assert state() == {**LAST, "Jobs": None, "Jobs/b": "Jobs/b"}, state()
 
 shutil.rmtree("drive/Jobs")
-assert run(undo) == "" and state() == FIRST, state()
+assert run(undo).stderr == "" and state() == FIRST, state()
 
 # The copy fails, so the old one is.
 fill(FIRST)
 forget_runs()
 env = stand_in(["mv"], before="cp -R Jobs Archive; printf Jo > Archive/Jobs/b; exit 1")
-said = run(plan, env=env, exit_code=1)
+said = expect_stop(plan, env=env)
 expect_half_done(said, "Jobs", "Archive/Jobs")
-assert run(plan, exit_code=1) == said
+assert expect_stop(plan) == said
 shutil.rmtree("drive/Archive/Jobs")
-assert run(plan) == "" and state() == LAST, state()
+assert run(plan).stderr == "" and state() == LAST, state()

@@ -14,10 +14,9 @@ NAMES |= {"--help", "é\u00a0"}
 
 
 def printed(shell, script, *first_step):
-    output = subprocess.run([shell, script, "drive", *first_step],
-                            stdout=subprocess.PIPE, stderr=subprocess.STDOUT).stdout
-    assert all(byte == 10 or 32 <= byte != 127 for byte in output), output
-    return output.decode().splitlines()
+    output = run(script, *first_step, exit_code=None, shell=shell, stderr=subprocess.STDOUT).stdout
+    assert all(byte == 10 or 32 <= byte != 127 for byte in output.encode()), output
+    return output.splitlines()
 
 
 first, last, steps = {"old": None, "new": None}, {"old": None, "new": None}, []

@@ -6,12 +6,13 @@ import random
 import shutil
 import signal
 import stat
-import subprocess
 import sys
 from pathlib import Path
 
 sys.dont_write_bytecode = True
-from drive import SHELLS, fill, follow, run, stand_in, state, steps_in, write_scripts
+from drive import (
+    CARRY_ON, GO_BACK, SHELLS, advice_in, close_output, expect_stop, fill, follow, run, stand_in,
+    state, steps_in, write_scripts)
 from samples import HR_MERGE
 
 os.umask(0o022)
@@ -27,7 +28,7 @@ def permissions(path):
 fill(FIRST)
 for mode in [0o2770, 0o700]:
     os.chmod("drive/HR", mode)
-    assert run(plan) == "" and run(undo) == ""
+    assert run(plan).stderr == "" and run(undo).stderr == ""
     assert permissions("drive/HR")[0] == mode and state() == FIRST, permissions("drive/HR")
 
 # Away from its record, the undo doesn't know that the plan has run, or what HR was like.
@@ -35,13 +36,14 @@ run(plan)
 last = state()
 os.mkdir("alone")
 shutil.copy(undo, "alone")
-run("undo-1.sh", top="../drive", cwd="alone", exit_code=1)
+expect_stop("undo-1.sh", top="../drive", cwd="alone")
 assert state() == last
-assert "Warning: HR " in run("undo-1.sh", "1", top="../drive", cwd="alone") and state() == FIRST
+assert "Warning: HR " in run("undo-1.sh", "1", top="../drive", cwd="alone").stderr
+assert state() == FIRST
 
 # It goes on even if the warning can't be printed.
 run(plan, "1")
-subprocess.run("sh alone/undo-1.sh drive 1 >&- 2>&-", shell=True, check=True)
+run("alone/undo-1.sh", "1", preexec_fn=close_output)
 assert state() == FIRST
 
 # Folders are removed from inside others that are removed or moved, and one's name is used again.
@@ -78,11 +80,11 @@ fill(FIRST, "copy")
 for shell, umask in itertools.product(SHELLS, [0, 0o022, 0o077] * 3):
     wanted = {top: scramble(top) for top in ["drive", "copy"]}
     for top in wanted:
-        assert run(plan, top=top, shell=shell, umask=umask) == ""
+        assert run(plan, top=top, shell=shell, umask=umask).stderr == ""
 
     for top in wanted:
         watched = stand_in(["mv"], before='stat -c "%a %u %g $2" "${3%/*}" >> "${0%/*}/seen"')
-        assert run(undo, top=top, shell=shell, umask=umask, env=watched) == ""
+        assert run(undo, top=top, shell=shell, umask=umask, env=watched).stderr == ""
         assert all_permissions(top) == wanted[top] and state(top) == FIRST
         for file, folder in [("f", "-a b/in"), ("g", "keep/old"), ("h", "x")]:
             mode, owner, group = wanted[top][folder]
@@ -97,14 +99,14 @@ for (script, command), call, moment, way_on in itertools.product(
         run(plan)
 
     killed = stand_in([command], **{moment: f"[ $call -ne {call} ] || kill -KILL 0"})
-    run(script, env=killed, start_new_session=True, exit_code=-signal.SIGKILL)
+    run(script, env=killed, exit_code=-signal.SIGKILL)
     if state() != FIRST:
-        advice = run(plan, exit_code=1)
-        if way_on == plan and "To carry on" in advice:
-            follow(advice, "To carry on", "plans")
+        advice = expect_stop(plan)
+        if way_on == plan and CARRY_ON in advice_in(advice):
+            follow(advice, CARRY_ON)
             run(undo)
         else:
-            follow(advice, "To go back", "plans")
+            follow(advice, GO_BACK)
 
     assert all_permissions() == wanted and state() == FIRST, (script, command, call, moment)
 
@@ -115,10 +117,10 @@ for script, command in [(plan, "stat"), (undo, "stat"), (undo, "chown"), (undo, 
         run(plan)
 
     interrupted = stand_in([command], before='case $* in *"./-a b/in") kill -INT 0 ;; esac')
-    advice = run(script, env=interrupted, start_new_session=True, exit_code=1,
-                 preexec_fn=lambda: signal.signal(signal.SIGINT, signal.SIG_DFL))
+    advice = expect_stop(script, env=interrupted,
+                         preexec_fn=lambda: signal.signal(signal.SIGINT, signal.SIG_DFL))
     assert "interrupted" in advice and "Warning" not in advice, advice
-    follow(advice, "To go back" if script == plan else "To carry on", "plans")
+    follow(advice, GO_BACK if script == plan else CARRY_ON)
     assert all_permissions() == wanted and state() == FIRST, (script, command)
 
 # A step that fails doesn't make the record forget. Here it meets another folder by the same name.
@@ -126,7 +128,7 @@ wanted = scramble()
 run(plan)
 for number, step in enumerate(steps_in(plan), 1):
     if step[0] == "remove_folder":
-        assert "couldn't be removed" in run(plan, str(number), exit_code=1)
+        assert "couldn't be removed" in expect_stop(plan, str(number))
 
 run(undo)
 assert all_permissions() == wanted
@@ -145,7 +147,7 @@ for command, refusal, still_set in REFUSALS:
 
     wanted = all_permissions()
     run(plan)
-    warnings = run(undo, env=stand_in([command], before=refusal))
+    warnings = run(undo, env=stand_in([command], before=refusal)).stderr
     assert state() == FIRST
     for path, part in itertools.product(REMOVED, still_set):
         assert f"Warning: {path} " in warnings, warnings

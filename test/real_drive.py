@@ -6,7 +6,7 @@ import sys
 from pathlib import Path
 
 sys.dont_write_bytecode = True
-from drive import follow, run, state
+from drive import CARRY_ON, GO_BACK, close_output, expect_stop, follow, run, state
 from keeper import find, merge, rename, type_keys
 
 HOSTILE = "-rf it's $(touch pwned) `x` \"é\" \\*"
@@ -57,27 +57,27 @@ run("undo-1.sh")
 assert state() == first, state()
 
 # No step is skipped just because it couldn't be printed.
-subprocess.run("sh plan-1.sh drive >&- 2>&-", shell=True, check=True)
+run("plan-1.sh", preexec_fn=close_output)
 assert state() == last, state()
 run("undo-1.sh")
 
 for step in ["0", "x", "999"]:
-    assert "usage" in run("plan-1.sh", step, exit_code=2)
+    assert "usage" in run("plan-1.sh", step, exit_code=2).stderr
 
 # Someone has saved a file since the listing was made: first where a move would overwrite it, and
 # then in a folder that's to be removed.
 for intruder in ["Photos/cat", "Pictures/2019/late"]:
     Path("drive", intruder).write_text("precious")
-    follow(run("plan-1.sh", exit_code=1), "To go back")
+    follow(expect_stop("plan-1.sh"), GO_BACK, ".")
     assert state() == {**first, intruder: "precious"}, state()
 
-    advice = run("plan-1.sh", exit_code=1)
+    advice = expect_stop("plan-1.sh")
     os.remove(f"drive/{intruder}")
-    follow(advice, "To carry on")
+    follow(advice, CARRY_ON, ".")
     assert state() == last, state()
     run("undo-1.sh")
 
 # Nor is a link overwritten, even one that leads nowhere.
 os.symlink("nowhere", "drive/Photos/cat")
-assert "Photos/cat already exists" in run("plan-1.sh", exit_code=1)
+assert "Photos/cat already exists" in expect_stop("plan-1.sh")
 assert os.readlink("drive/Photos/cat") == "nowhere"

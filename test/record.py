@@ -8,7 +8,8 @@ import sys
 from pathlib import Path
 
 sys.dont_write_bytecode = True
-from drive import fill, follow, run, stand_in, state, write_scripts
+from drive import (
+    CARRY_ON, expect_stop, fill, follow, launch, result_of, run, stand_in, state, write_scripts)
 from samples import SWAP
 
 FIRST, LAST = SWAP.first, SWAP.last
@@ -26,7 +27,7 @@ def records(folder="plans"):
 # A run that's refused writes nothing, and one that goes ahead writes only beside the scripts.
 plan, undo = start_afresh()
 before = set(os.listdir())
-run(undo, exit_code=1)
+expect_stop(undo)
 assert records() == []
 run(plan)
 [record] = records()
@@ -36,7 +37,7 @@ assert set(os.listdir()) == before and state() == LAST
 os.symlink(plan, "link.sh")
 os.rename("drive", "renamed")
 for script, folder in [("link.sh", "."), ("plan-1.sh", "plans"), (os.path.abspath(plan), "/")]:
-    assert "all 3" in run(script, top=os.path.abspath("renamed"), cwd=folder, exit_code=1)
+    assert "all 3" in expect_stop(script, top=os.path.abspath("renamed"), cwd=folder)
 
 # A new folder is another folder, even at the same path, if the system can tell.
 os.rename("renamed", "drive")
@@ -49,18 +50,18 @@ if subprocess.run(["stat", "-c", "%W", "drive"], capture_output=True).stdout.str
 plan, undo = start_afresh()
 run(plan)
 remounted = stand_in(["stat"], before=f'{shutil.which("stat")} "$@" | sed "s/:/:9/"; exit')
-assert "all 3" in run(plan, env=remounted, exit_code=1)
+assert "all 3" in expect_stop(plan, env=remounted)
 
 # Something else is in the record's place.
 [record] = records()
 record.unlink()
 record.symlink_to("../elsewhere")
 for first_step in [[], ["1"]]:
-    assert "record" in run(plan, *first_step, exit_code=1) and not os.path.exists("elsewhere")
+    assert "record" in expect_stop(plan, *first_step) and not os.path.exists("elsewhere")
 
 record.unlink()
 record.mkdir()
-assert "record" in run(plan, "1", exit_code=1) and state() == LAST
+assert "record" in expect_stop(plan, "1") and state() == LAST
 record.rmdir()
 
 # The disk fills up at each point of a run. The record still has to lead back to the listing.
@@ -69,16 +70,15 @@ run(plan)
 for room in range(0, record.stat().st_size, 7):
     record.unlink()
     fill(FIRST)
-    result = subprocess.run(
-        ["sh", plan, "drive"], capture_output=True, text=True,
-        preexec_fn=lambda: resource.setrlimit(resource.RLIMIT_FSIZE, (room, room)))
+    result = run(plan, exit_code=None,
+                 preexec_fn=lambda: resource.setrlimit(resource.RLIMIT_FSIZE, (room, room)))
     if state() == LAST:
         assert result.returncode == 0 and room > 0, result
         run(undo)
     else:
         assert result.returncode == 1 and "record" in result.stderr, result
-        advice = run(undo, exit_code=1)
-        follow(advice, "To carry on", "plans")
+        advice = expect_stop(undo)
+        follow(advice, CARRY_ON)
         if state() == LAST:
             run(undo)
 
@@ -91,7 +91,7 @@ fill(FIRST)
 os.rename("plans", "drive/plans")
 before = state()
 run("drive/plans/plan-1.sh")
-assert "all 4" in run("drive/Done/plan-1.sh", exit_code=1)
+assert "all 4" in expect_stop("drive/Done/plan-1.sh")
 run("drive/Done/undo-1.sh")
 [record] = records("drive/plans")
 record.unlink()
@@ -102,12 +102,9 @@ if shutil.which("flock"):
     plan, undo = start_afresh()
     fill(FIRST, "copy")
     for script, expected in [(plan, LAST), (undo, FIRST)] * 10:
-        runs = {
-            top: [subprocess.Popen(["sh", script, top], stdout=subprocess.DEVNULL,
-                                   stderr=subprocess.PIPE) for _ in range(4)]
-            for top in ["drive", "copy"]
-        }
+        runs = {top: [launch(script, top=top) for _ in range(4)] for top in ["drive", "copy"]}
         for top, started in runs.items():
-            said = [each.communicate()[1] for each in started]
-            assert sorted(each.returncode for each in started) == [0, 1, 1, 1], said
-            assert state(top) == expected and b"Stopped" not in b"".join(said), said
+            results = [result_of(each) for each in started]
+            assert sorted(each.returncode for each in results) == [0, 1, 1, 1], results
+            assert not any("Stopped" in each.stderr for each in results), results
+            assert state(top) == expected, state(top)

@@ -4,24 +4,24 @@ import os
 import sys
 
 sys.dont_write_bytecode = True
-from drive import fill, run, state, write_scripts
+from drive import expect_stop, fill, run, state, write_scripts
 from samples import SWAP
 
 FIRST, LAST = SWAP.first, SWAP.last
 
 plan, undo = write_scripts(FIRST, SWAP.steps)
 fill(FIRST)
-assert "0 of 3 steps are in effect" in run(undo, exit_code=1) and state() == FIRST
+assert "0 of 3 steps are in effect" in expect_stop(undo) and state() == FIRST
 run(plan)
 assert state() == LAST
 
 os.symlink("drive", "link")
 for top in [os.path.abspath("drive"), "link"]:
-    assert "all 3 steps are in effect" in run(plan, top=top, exit_code=1) and state() == LAST
+    assert "all 3 steps are in effect" in expect_stop(plan, top=top) and state() == LAST
 
 run(undo)
 assert state() == FIRST
-run(undo, exit_code=1)
+expect_stop(undo)
 assert state() == FIRST
 run(plan)
 assert state() == LAST
@@ -33,7 +33,7 @@ for top in ["copy", "drive"]:
     run(plan, top=top)
     assert state(top) == LAST
 
-assert "all 3 steps" in run(plan, "", exit_code=1)
+assert "all 3 steps" in expect_stop(plan, "")
 run(plan, "1")
 assert state() == FIRST
 

@@ -3,12 +3,12 @@
 import itertools
 import os
 import signal
-import subprocess
 import sys
 
 sys.dont_write_bytecode = True
 from drive import (
-    SHELLS, STEP_COMMANDS, fill, follow, forget_runs, run, stand_in, state, write_scripts)
+    CARRY_ON, GO_BACK, SHELLS, STEP_COMMANDS, expect_stop, fill, follow, forget_runs, run, stand_in,
+    state, write_scripts)
 from samples import SWAP
 
 FIRST = {**SWAP.first, "old": None, "zz": None}
@@ -24,23 +24,21 @@ def run_with_signal(shell, sent, step, moment):
     send = f"[ $call -ne {step} ] || kill -{sent.value} 0"
     fill(FIRST)
     forget_runs()
-    return subprocess.run(
-        [shell, PLAN, "drive"], capture_output=True, text=True, start_new_session=True,
-        env=stand_in(STEP_COMMANDS, **{moment: send}),
-        preexec_fn=lambda: signal.signal(sent, signal.SIG_DFL))
+    return run(PLAN, exit_code=None, shell=shell, env=stand_in(STEP_COMMANDS, **{moment: send}),
+               preexec_fn=lambda: signal.signal(sent, signal.SIG_DFL))
 
 
 for shell in SHELLS:
     for step, moment in itertools.product(range(1, STEP_COUNT + 1), ["before", "after"]):
         for sent, (label, expected) in itertools.product(
-                [signal.SIGINT, signal.SIGTERM], [("To go back", FIRST), ("To carry on", LAST)]):
+                [signal.SIGINT, signal.SIGTERM], [(GO_BACK, FIRST), (CARRY_ON, LAST)]):
             result = run_with_signal(shell, sent, step, moment)
             if step == STEP_COUNT:
                 assert result.returncode == 0 and state() == LAST, result
                 continue
 
             assert result.returncode == 1 and f"before step {step + 1} " in result.stderr, result
-            follow(result.stderr, label, "plans")
+            follow(result.stderr, label)
             assert state() == expected, (result, label, state())
 
         # After a hangup there's nobody to tell.
@@ -52,6 +50,5 @@ for shell in SHELLS:
     forget_runs()
     reader, writer = os.pipe()
     os.close(reader)
-    result = subprocess.run([shell, PLAN, "drive"], stdout=writer, stderr=subprocess.PIPE)
-    assert result.returncode == 0 and result.stderr == b"" and state() == LAST, result
-    assert "all 6 steps" in run(PLAN, exit_code=1)
+    assert run(PLAN, shell=shell, stdout=writer).stderr == "" and state() == LAST, state()
+    assert "all 6 steps" in expect_stop(PLAN)

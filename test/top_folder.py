@@ -1,11 +1,10 @@
 #!/usr/bin/env python3
 """A script has to rearrange the folder that other commands find by the same name, and no other."""
 import os
-import subprocess
 import sys
 
 sys.dont_write_bytecode = True
-from drive import SHELLS, fill, forget_runs, state, write_scripts
+from drive import SHELLS, fill, forget_runs, run, state, write_scripts
 
 FIRST, LAST = {"draft": "text"}, {"final": "text"}
 PLAN = os.path.abspath(write_scripts(FIRST, [("move", "draft", "final")])[0])
@@ -22,7 +21,7 @@ COPIES = [
     for folder in ["home", "server", "server/work"] for name in ["drive", "-", "-P", "my drive"]
 ]
 os.symlink("../drive", "server/work/link")
-SETTINGS = {"PWD": WORK, "OLDPWD": COPIES[0], "CDPATH": os.path.abspath("home")}
+ENV = {**os.environ, "PWD": WORK, "OLDPWD": COPIES[0], "CDPATH": os.path.abspath("home")}
 
 for shell in SHELLS:
     for way in ["", "./", "../", "../work/", "link/../", f"{WORK}/", f"{WORK}/../"]:
@@ -31,9 +30,7 @@ for shell in SHELLS:
                 fill(FIRST, copy)
 
             forget_runs()
-            command = [shell, PLAN, way + name]
-            subprocess.run(command, cwd=WORK, env={**os.environ, **SETTINGS}, check=True,
-                           stdout=subprocess.DEVNULL)
+            result = run(PLAN, shell=shell, top=way + name, cwd=WORK, env=ENV)
             for copy in COPIES:
                 is_named = os.path.samefile(copy, os.path.join(WORK, way + name))
-                assert state(copy) == (LAST if is_named else FIRST), (command, copy)
+                assert state(copy) == (LAST if is_named else FIRST), (result, copy)
