@@ -67,6 +67,12 @@ def write_scripts(entries, steps, keep_folder=False):
     return "plans/plan-1.sh", "plans/undo-1.sh"
 
 
+def set_up(entries, steps):
+    """Fills the drive, and returns the plan and the undo for these steps on it."""
+    fill(entries)
+    return write_scripts(entries, steps)
+
+
 def steps_in(script):
     lines = Path(script).read_bytes().decode().split("\n# The steps\n")[1].split("\n")
     return [tuple(shlex.split(line)) for line in lines[:-1]]
