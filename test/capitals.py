@@ -6,52 +6,58 @@ import random
 import sys
 
 sys.dont_write_bytecode = True
+from cases import case
 from drive import (
-    CARRY_ON, SHELLS, after_step, expect_stop, fill, follow, forget_runs, run, state, steps_in,
-    write_scripts)
+    CARRY_ON, GO_BACK, SHELLS, advice_in, after_step, expect_stop, files, fill, follow, forget_runs,
+    run, set_up, state, steps_in, write_scripts)
+from samples import SWAP
 
-FIRST = {"Archive": None, "a.doc": "a.doc", "b.doc": "b.doc"}
-plan, undo = write_scripts(FIRST, [("move", it, f"Archive/{it}") for it in ["a.doc", "b.doc"]])
-fill({**FIRST, "Archive/B.DOC": "late"})
-said = expect_stop(plan)
-assert "before step 2 " in said and "Archive/b.doc" in said and "Archive/B.DOC" in said, said
-STOPPED = {"Archive": None, "Archive/a.doc": "a.doc", "Archive/B.DOC": "late", "b.doc": "b.doc"}
-assert state() == STOPPED, state()
-
-advice = expect_stop(plan)
-assert "1 of 2 steps is in effect" in advice and state() == STOPPED, advice
-for each in [said, advice]:
-    assert "To carry on: sh plan-1.sh TOP_FOLDER 2\n" in each, each
-    assert "To go back: sh undo-1.sh TOP_FOLDER 2\n" in each, each
-
-os.remove("drive/Archive/B.DOC")
-follow(advice, CARRY_ON)
-run(undo)
-assert state() == FIRST, state()
-
-# A folder doesn't collide with itself.
-FIRST = {"photos": None, "photos/x.jpg": "photos/x.jpg"}
-plan, undo = write_scripts(FIRST, [("move", "photos", "spare"), ("move", "spare", "Photos")])
-fill(FIRST)
-run(plan)
-assert state() == {"Photos": None, "Photos/x.jpg": "photos/x.jpg"}, state()
-run(undo)
-assert state() == FIRST, state()
-
-# Two folders trade names before the undo puts a file in one. Only that one's names count.
-FIRST = {"a": None, "a/f": "f", "b": None}
-plan, undo = write_scripts(FIRST, [
-    ("move", "a/f", "f"), ("move", "a", "spare"), ("move", "b", "a"), ("move", "spare", "b")])
-for late, exit_code in [("a/F", 0), ("b/F", 1)]:
-    fill(FIRST)
-    forget_runs()
-    run(plan)
-    os.mkdir(f"drive/{late}")
-    assert ("a/f would collide with a/F" in run(undo, exit_code=exit_code).stderr) == (exit_code == 1)
-
-# Random plans and undos, from any step, on drives where names have turned up.
 WORDS = ["ab", "cz", ".d", "-e [f]* \\n'é ", "1e3"]
 rng = random.Random(1)
+
+
+@case
+def a_late_name_stops_the_plan_until_it_is_removed():
+    first = {"Archive": None, **files("a.doc", "b.doc")}
+    plan, undo = write_scripts(first, [("move", it, f"Archive/{it}") for it in ["a.doc", "b.doc"]])
+    fill({**first, "Archive/B.DOC": "late"})
+    said = expect_stop(plan)
+    assert "before step 2 " in said and "Archive/b.doc" in said and "Archive/B.DOC" in said, said
+    stopped = {"Archive": None, "Archive/a.doc": "a.doc", "Archive/B.DOC": "late", "b.doc": "b.doc"}
+    assert state() == stopped, state()
+
+    said_again = expect_stop(plan)
+    assert "1 of 2 steps is in effect" in said_again and state() == stopped, said_again
+    for each in [said, said_again]:
+        assert advice_in(each) == {CARRY_ON: ("plan-1.sh", 2), GO_BACK: ("undo-1.sh", 2)}, each
+
+    os.remove("drive/Archive/B.DOC")
+    follow(said_again, CARRY_ON)
+    run(undo)
+    assert state() == first, state()
+
+
+@case
+def a_folder_does_not_collide_with_itself():
+    first = {"photos": None, **files("photos/x.jpg")}
+    plan, undo = set_up(first, [("move", "photos", "spare"), ("move", "spare", "Photos")])
+    run(plan)
+    assert state() == {"Photos": None, "Photos/x.jpg": "photos/x.jpg"}, state()
+    run(undo)
+    assert state() == first, state()
+
+
+@case
+def of_two_folders_that_trade_names_only_the_one_that_gets_the_file_counts():
+    first = {"a": None, "a/f": "f", "b": None}
+    plan, undo = write_scripts(first, [("move", "a/f", "f"), *SWAP.steps])
+    for late, exit_code in [("a/F", 0), ("b/F", 1)]:
+        fill(first)
+        forget_runs()
+        run(plan)
+        os.mkdir(f"drive/{late}")
+        said = run(undo, exit_code=exit_code).stderr
+        assert ("a/f would collide with a/F" in said) == (exit_code == 1), said
 
 
 def any_path(entries):
@@ -110,17 +116,19 @@ def expect_first_unsafe_step_to_stop(script, entries, first_step):
     return False
 
 
-collisions = 0
-for _ in range(25):
-    for script, listed in random_scripts():
-        states = list(itertools.accumulate(steps_in(script), after_step, initial=listed))
-        for first_step in [1, 1, *rng.choices(range(1, len(states)), k=4)]:
-            entries = dict(states[first_step - 1])
-            for _ in range(rng.randrange(24)):
-                # A name with a line break mustn't be taken for two.
-                path = any_path(entries) + rng.choice(["", "", "", "\nab"])
-                entries.setdefault(path, rng.choice([None, "late", "-> nowhere"]))
+@case
+def from_any_step_a_random_script_stops_at_the_first_name_in_its_way():
+    collisions = 0
+    for _ in range(25):
+        for script, listed in random_scripts():
+            states = list(itertools.accumulate(steps_in(script), after_step, initial=listed))
+            for first_step in [1, 1, *rng.choices(range(1, len(states)), k=4)]:
+                entries = dict(states[first_step - 1])
+                for _ in range(rng.randrange(24)):
+                    # A name with a line break mustn't be taken for two.
+                    path = any_path(entries) + rng.choice(["", "", "", "\nab"])
+                    entries.setdefault(path, rng.choice([None, "late", "-> nowhere"]))
 
-            collisions += expect_first_unsafe_step_to_stop(script, entries, first_step)
+                collisions += expect_first_unsafe_step_to_stop(script, entries, first_step)
 
-assert collisions > 40, collisions
+    assert collisions > 40, collisions

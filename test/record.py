@@ -8,100 +8,114 @@ import sys
 from pathlib import Path
 
 sys.dont_write_bytecode = True
+from cases import case
 from drive import (
-    CARRY_ON, expect_stop, fill, follow, launch, result_of, run, stand_in, state, write_scripts)
+    CARRY_ON, expect_stop, fill, follow, launch, result_of, run, set_up, stand_in, state,
+    write_scripts)
 from samples import SWAP
-
-FIRST, LAST = SWAP.first, SWAP.last
-
-
-def start_afresh():
-    fill(FIRST)
-    return write_scripts(FIRST, SWAP.steps)
 
 
 def records(folder="plans"):
     return [path for path in Path(folder).iterdir() if path.suffix != ".sh"]
 
 
-# A run that's refused writes nothing, and one that goes ahead writes only beside the scripts.
-plan, undo = start_afresh()
-before = set(os.listdir())
-expect_stop(undo)
-assert records() == []
-run(plan)
-[record] = records()
-assert set(os.listdir()) == before and state() == LAST
-
-# A script finds its record by any path to the script, and after the top folder has been renamed.
-os.symlink(plan, "link.sh")
-os.rename("drive", "renamed")
-for script, folder in [("link.sh", "."), ("plan-1.sh", "plans"), (os.path.abspath(plan), "/")]:
-    assert "all 3" in expect_stop(script, top=os.path.abspath("renamed"), cwd=folder)
-
-# A new folder is another folder, even at the same path, if the system can tell.
-os.rename("renamed", "drive")
-fill(FIRST)
-if subprocess.run(["stat", "-c", "%W", "drive"], capture_output=True).stdout.strip() != b"0":
+@case
+def a_refused_run_writes_nothing_and_another_writes_only_beside_the_scripts():
+    plan, undo = set_up(SWAP.first, SWAP.steps)
+    before = set(os.listdir())
+    expect_stop(undo)
+    assert records() == []
     run(plan)
-    assert state() == LAST
+    assert len(records()) == 1 and set(os.listdir()) == before and state() == SWAP.last
 
-# A drive may have other device and file numbers each time that it's mounted.
-plan, undo = start_afresh()
-run(plan)
-remounted = stand_in(["stat"], before=f'{shutil.which("stat")} "$@" | sed "s/:/:9/"; exit')
-assert "all 3" in expect_stop(plan, env=remounted)
 
-# Something else is in the record's place.
-[record] = records()
-record.unlink()
-record.symlink_to("../elsewhere")
-for first_step in [[], ["1"]]:
-    assert "record" in expect_stop(plan, *first_step) and not os.path.exists("elsewhere")
+@case
+def the_record_is_found_by_any_path_to_the_script_and_after_the_top_folder_is_renamed():
+    plan, _ = set_up(SWAP.first, SWAP.steps)
+    run(plan)
+    os.symlink(plan, "link.sh")
+    os.rename("drive", "renamed")
+    for script, folder in [("link.sh", "."), ("plan-1.sh", "plans"), (os.path.abspath(plan), "/")]:
+        assert "all 3" in expect_stop(script, top=os.path.abspath("renamed"), cwd=folder)
 
-record.unlink()
-record.mkdir()
-assert "record" in expect_stop(plan, "1") and state() == LAST
-record.rmdir()
 
-# The disk fills up at each point of a run. The record still has to lead back to the listing.
-fill(FIRST)
-run(plan)
-for room in range(0, record.stat().st_size, 7):
+@case
+def a_new_folder_at_the_same_path_is_another_if_the_system_can_tell():
+    plan, _ = set_up(SWAP.first, SWAP.steps)
+    run(plan)
+    fill(SWAP.first)
+    if subprocess.run(["stat", "-c", "%W", "drive"], capture_output=True).stdout.strip() != b"0":
+        run(plan)
+        assert state() == SWAP.last
+
+
+@case
+def a_drive_that_is_mounted_again_under_other_numbers_is_the_same():
+    plan, _ = set_up(SWAP.first, SWAP.steps)
+    run(plan)
+    remounted = stand_in(["stat"], before=f'{shutil.which("stat")} "$@" | sed "s/:/:9/"; exit')
+    assert "all 3" in expect_stop(plan, env=remounted)
+
+
+@case
+def a_link_or_a_folder_in_place_of_the_record_is_refused():
+    plan, _ = set_up(SWAP.first, SWAP.steps)
+    run(plan)
+    [record] = records()
     record.unlink()
-    fill(FIRST)
-    result = run(plan, exit_code=None,
-                 preexec_fn=lambda: resource.setrlimit(resource.RLIMIT_FSIZE, (room, room)))
-    if state() == LAST:
-        assert result.returncode == 0 and room > 0, result
-        run(undo)
-    else:
-        assert result.returncode == 1 and "record" in result.stderr, result
-        advice = expect_stop(undo)
-        follow(advice, CARRY_ON)
-        if state() == LAST:
+    record.symlink_to("../elsewhere")
+    for first_step in [[], ["1"]]:
+        assert "record" in expect_stop(plan, *first_step) and not os.path.exists("elsewhere")
+
+    record.unlink()
+    record.mkdir()
+    assert "record" in expect_stop(plan, "1") and state() == SWAP.last
+
+
+@case
+def wherever_the_disk_fills_up_the_record_leads_back_to_the_listing():
+    plan, undo = set_up(SWAP.first, SWAP.steps)
+    run(plan)
+    [record] = records()
+    for room in range(0, record.stat().st_size, 7):
+        record.unlink()
+        fill(SWAP.first)
+        result = run(plan, exit_code=None,
+                     preexec_fn=lambda: resource.setrlimit(resource.RLIMIT_FSIZE, (room, room)))
+        if state() == SWAP.last:
+            assert result.returncode == 0 and room > 0, result
             run(undo)
+        else:
+            assert result.returncode == 1 and "record" in result.stderr, result
+            follow(expect_stop(undo), CARRY_ON)
+            if state() == SWAP.last:
+                run(undo)
 
-    assert state() == FIRST, (room, state())
+        assert state() == SWAP.first, (room, state())
 
-# The scripts are on the drive, in a folder that they move.
-NESTED = {**FIRST, "plans": None}
-write_scripts(NESTED, [("move", "plans", "Done"), *SWAP.steps])
-fill(FIRST)
-os.rename("plans", "drive/plans")
-before = state()
-run("drive/plans/plan-1.sh")
-assert "all 4" in expect_stop("drive/Done/plan-1.sh")
-run("drive/Done/undo-1.sh")
-[record] = records("drive/plans")
-record.unlink()
-assert state() == before, state()
 
-# Of several runs at once, just one goes ahead on each top folder.
-if shutil.which("flock"):
-    plan, undo = start_afresh()
-    fill(FIRST, "copy")
-    for script, expected in [(plan, LAST), (undo, FIRST)] * 10:
+@case
+def the_scripts_may_be_in_a_folder_that_they_move():
+    write_scripts({**SWAP.first, "plans": None}, [("move", "plans", "Done"), *SWAP.steps])
+    fill(SWAP.first)
+    os.rename("plans", "drive/plans")
+    before = state()
+    run("drive/plans/plan-1.sh")
+    assert "all 4" in expect_stop("drive/Done/plan-1.sh")
+    run("drive/Done/undo-1.sh")
+    [record] = records("drive/plans")
+    record.unlink()
+    assert state() == before, state()
+
+
+@case
+def of_several_runs_at_once_just_one_goes_ahead_on_each_top_folder():
+    if not shutil.which("flock"):
+        return
+
+    plan, undo = set_up(SWAP.first, SWAP.steps)
+    fill(SWAP.first, "copy")
+    for script, expected in [(plan, SWAP.last), (undo, SWAP.first)] * 10:
         runs = {top: [launch(script, top=top) for _ in range(4)] for top in ["drive", "copy"]}
         for top, started in runs.items():
             results = [result_of(each) for each in started]

@@ -4,43 +4,51 @@ import os
 import sys
 
 sys.dont_write_bytecode = True
-from drive import expect_stop, fill, run, state, write_scripts
+from cases import case
+from drive import expect_stop, fill, run, set_up, state, write_scripts
 from samples import SWAP
 
-FIRST, LAST = SWAP.first, SWAP.last
 
-plan, undo = write_scripts(FIRST, SWAP.steps)
-fill(FIRST)
-assert "0 of 3 steps are in effect" in expect_stop(undo) and state() == FIRST
-run(plan)
-assert state() == LAST
-
-os.symlink("drive", "link")
-for top in [os.path.abspath("drive"), "link"]:
-    assert "all 3 steps are in effect" in expect_stop(plan, top=top) and state() == LAST
-
-run(undo)
-assert state() == FIRST
-expect_stop(undo)
-assert state() == FIRST
-run(plan)
-assert state() == LAST
-run(undo)
-
-# Each top folder has its own count, and FIRST_STEP overrides it.
-fill(FIRST, "copy")
-for top in ["copy", "drive"]:
-    run(plan, top=top)
-    assert state(top) == LAST
-
-assert "all 3 steps" in expect_stop(plan, "")
-run(plan, "1")
-assert state() == FIRST
-
-# The record isn't that of a later pair with the same number, even one with the same steps.
-for steps, last in [(SWAP.steps, LAST), ([("move", "a", "c")], {"c": "b", "b": "a"})]:
-    os.remove(plan)
-    os.remove(undo)
-    assert write_scripts(FIRST, steps, keep_folder=True) == (plan, undo)
+@case
+def the_plan_and_its_undo_run_only_by_turns():
+    plan, undo = set_up(SWAP.first, SWAP.steps)
+    assert "0 of 3 steps are in effect" in expect_stop(undo) and state() == SWAP.first
     run(plan)
-    assert state() == last, state()
+    assert state() == SWAP.last
+
+    os.symlink("drive", "link")
+    for top in [os.path.abspath("drive"), "link"]:
+        assert "all 3 steps are in effect" in expect_stop(plan, top=top) and state() == SWAP.last
+
+    run(undo)
+    assert state() == SWAP.first
+    expect_stop(undo)
+    assert state() == SWAP.first
+    run(plan)
+    assert state() == SWAP.last
+    run(undo)
+
+
+@case
+def each_top_folder_has_its_own_count_and_a_first_step_overrides_it():
+    plan, _ = set_up(SWAP.first, SWAP.steps)
+    fill(SWAP.first, "copy")
+    for top in ["copy", "drive"]:
+        run(plan, top=top)
+        assert state(top) == SWAP.last
+
+    assert "all 3 steps" in expect_stop(plan, "")
+    run(plan, "1")
+    assert state() == SWAP.first
+
+
+@case
+def a_later_pair_with_the_same_number_has_its_own_record_even_with_the_same_steps():
+    plan, undo = set_up(SWAP.first, SWAP.steps)
+    run(plan)
+    for steps, last in [(SWAP.steps, SWAP.first), ([("move", "a", "c")], {"c": "a", "b": "b"})]:
+        os.remove(plan)
+        os.remove(undo)
+        assert write_scripts(SWAP.first, steps, keep_folder=True) == (plan, undo)
+        run(plan)
+        assert state() == last, state()
