@@ -5,6 +5,7 @@ import os
 import sys
 
 sys.dont_write_bytecode = True
+from cases import case
 from drive import write_listing, write_plan
 from keeper import type_keys
 
@@ -28,16 +29,20 @@ def compare(listed, merges, steps, fresh):
     assert carrying <= 3 * resuming
 
 
-# Five thousand folders are merged. Every tenth file in them has been replaced by a new one.
-paths = [f"{top}/job{number % 5000}/{top}{number}.doc" for top in "ab" for number in range(COUNT)]
-compare(
-    paths,
-    [f"# merged a/job{job} b/job{job}" for job in range(5000)],
-    [f"move {path} b{path[1:]}" for path in paths[:COUNT]]
-    + [f"remove_folder a/job{job}" for job in range(5000)],
-    [path + "x" * (at < COUNT and at // 5000 % 10 == 0) for at, path in enumerate(paths)],
-)
+@case
+def five_thousand_folders_are_merged_and_every_tenth_file_in_them_has_been_replaced():
+    paths = [f"{top}/job{number % 5000}/{top}{number}.doc"
+             for top in "ab" for number in range(COUNT)]
+    compare(
+        paths,
+        [f"# merged a/job{job} b/job{job}" for job in range(5000)],
+        [f"move {path} b{path[1:]}" for path in paths[:COUNT]]
+        + [f"remove_folder a/job{job}" for job in range(5000)],
+        [path + "x" * (at < COUNT and at // 5000 % 10 == 0) for at, path in enumerate(paths)],
+    )
 
-# In one folder, each file takes the name of the next.
-paths = [str(number) for number in range(1, 2 * COUNT + 1)]
-compare(paths, [], [f"move {number + 1} {number}" for number in range(COUNT)], paths[1:])
+
+@case
+def in_one_folder_each_file_takes_the_name_of_the_next():
+    paths = [str(number) for number in range(1, 2 * COUNT + 1)]
+    compare(paths, [], [f"move {number + 1} {number}" for number in range(COUNT)], paths[1:])

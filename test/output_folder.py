@@ -8,6 +8,7 @@ import sys
 from pathlib import Path
 
 sys.dont_write_bytecode = True
+from cases import case
 from drive import write_listing
 from keeper import finish, rename, start, wait_for
 
@@ -61,15 +62,6 @@ def expect_refused(out, reason=""):
     assert reason in result.stderr and everything() == before, result
 
 
-for out in ["plans", "plans/", "plans/sub", f"{WORK}/plans", "../elsewhere", "new/deep",
-            "inner"]:
-    start_afresh()
-    expect_written(out)
-
-for out in ["notes", "notes/sub"]:
-    expect_refused(out)
-
-
 def can_be_used(out):
     """Asks the system. It makes a missing folder, but not one that the path goes back out of."""
     start_afresh()
@@ -82,17 +74,29 @@ def can_be_used(out):
     return os.path.isdir(out)
 
 
-# Every kind of thing, reached in each way, and with each kind of ending.
-for way, name, ending in itertools.product(
-        ["", f"{WORK}/"], ["real", "new", "notes", ".", *LINKS],
-        ["", "/", "/.", "/sub/deep", "/../sub"]):
-    out = way + name + ending
-    is_usable = can_be_used(out)
-    start_afresh()
-    if not is_usable:
-        expect_refused(out)
-    elif name in ["up", "../../far"] and os.path.realpath(out) == HOME:
-        # The link is inside the folder that it leads to, so the limits don't trust it.
-        expect_refused(out, "give its real path")
-    else:
+@case
+def a_link_out_of_the_working_folder_is_written_through_and_a_file_is_refused():
+    for out in ["plans", "plans/", "plans/sub", f"{WORK}/plans", "../elsewhere", "new/deep",
+                "inner"]:
+        start_afresh()
         expect_written(out)
+
+    for out in ["notes", "notes/sub"]:
+        expect_refused(out)
+
+
+@case
+def every_kind_of_path_is_written_to_if_the_system_can_use_it_and_is_otherwise_refused():
+    for way, name, ending in itertools.product(
+            ["", f"{WORK}/"], ["real", "new", "notes", ".", *LINKS],
+            ["", "/", "/.", "/sub/deep", "/../sub"]):
+        out = way + name + ending
+        is_usable = can_be_used(out)
+        start_afresh()
+        if not is_usable:
+            expect_refused(out)
+        elif name in ["up", "../../far"] and os.path.realpath(out) == HOME:
+            # The link is inside the folder that it leads to, so the limits don't trust it.
+            expect_refused(out, "give its real path")
+        else:
+            expect_written(out)
