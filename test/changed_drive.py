@@ -5,14 +5,15 @@ import os
 import sys
 
 sys.dont_write_bytecode = True
-from drive import GO_BACK, expect_stop, fill, forget_runs, run, state, write_scripts
+from cases import case
+from drive import GO_BACK, expect_stop, fill, forget_runs, run, set_up, state, write_scripts
 
 LISTED = {"from": None, "from/item": "the item", "from/empty": None, "to": None, "zz": None}
 FOLDER, FILE = None, "precious"
-LINK_TO_FOLDER, BROKEN_LINK = f"-> {os.path.abspath('elsewhere')}", "-> nowhere"
 
-# The link leads off the drive, to a folder in which every step would work.
-ELSEWHERE = {"item": "another item", "empty": None}
+# One link leads off the drive, to a folder in which every step would work.
+OFF_DRIVE, ELSEWHERE = os.path.abspath("elsewhere"), {"item": "another item", "empty": None}
+LINK_TO_FOLDER, BROKEN_LINK = f"-> {OFF_DRIVE}", "-> nowhere"
 
 
 def without(gone):
@@ -32,7 +33,7 @@ def taken(path):
     return having(path, FOLDER, FILE, LINK_TO_FOLDER, BROKEN_LINK)
 
 
-CASES = {
+UNSAFE_DRIVES = {
     ("make_folder", "to/new"): [*taken("to/new"), *lacking_folder("to")],
     ("move", "from/item", "to/new"): [
         *taken("to/new"), *lacking_folder("to"), *lacking_folder("from"), without("from/item")],
@@ -45,38 +46,42 @@ CASES = {
 def expect_no_step(script, changed, *first_step):
     forget_runs()
     fill(changed)
-    fill(ELSEWHERE, "elsewhere")
-    advice = expect_stop(script, *first_step)
-    assert "Stopped before step 1 of " in advice and GO_BACK not in advice, advice
+    fill(ELSEWHERE, OFF_DRIVE)
+    said = expect_stop(script, *first_step)
+    assert "Stopped before step 1 of " in said and GO_BACK not in said, said
     assert state() == changed, (changed, state())
-    assert state("elsewhere") == ELSEWHERE, (changed, state("elsewhere"))
+    assert state(OFF_DRIVE) == ELSEWHERE, (changed, state(OFF_DRIVE))
 
 
-for step, changed_drives in CASES.items():
-    # The second step is safe on all of these drives, and mustn't be taken.
-    later = ("remove_folder", "zz")
-    plan, undo = write_scripts(LISTED, [step, later])
-    for changed in changed_drives:
-        expect_no_step(plan, changed)
+@case
+def each_kind_of_step_stops_on_each_drive_where_it_is_unsafe():
+    for step, changed_drives in UNSAFE_DRIVES.items():
+        # The second step is safe on all of these drives, and mustn't be taken.
+        later = ("remove_folder", "zz")
+        plan, undo = write_scripts(LISTED, [step, later])
+        for changed in changed_drives:
+            expect_no_step(plan, changed)
 
-    fill(LISTED)
+        fill(LISTED)
+        run(plan)
+        last = state()
+        run(undo)
+        assert last != LISTED and state() == LISTED, state()
+
+        # The undo begins by making the folder that the plan removed.
+        for thing in [FOLDER, FILE]:
+            expect_no_step(undo, {**last, "zz": thing}, "1")
+
+
+@case
+def the_link_may_be_any_of_the_folders_on_the_way():
+    plan, _ = write_scripts({"a": None, "a/empty": None}, [("make_folder", "a/empty/new")])
+    expect_no_step(plan, {"a": LINK_TO_FOLDER})
+
+
+@case
+def a_link_that_is_in_the_listing_is_moved_like_a_file():
+    fill(ELSEWHERE, OFF_DRIVE)
+    plan, _ = set_up({"link": LINK_TO_FOLDER, "to": None}, [("move", "link", "to/link")])
     run(plan)
-    last = state()
-    run(undo)
-    assert last != LISTED and state() == LISTED, state()
-
-    # The undo begins by making the folder that the plan removed.
-    for thing in [FOLDER, FILE]:
-        expect_no_step(undo, {**last, "zz": thing}, "1")
-
-# The link may be any of the folders on the way.
-DEEP = {"a": None, "a/empty": None}
-plan, _ = write_scripts(DEEP, [("make_folder", "a/empty/new")])
-expect_no_step(plan, {"a": LINK_TO_FOLDER})
-
-# A link that's in the listing is moved like a file.
-LINKED = {"link": LINK_TO_FOLDER, "to": None}
-plan, _ = write_scripts(LINKED, [("move", "link", "to/link")])
-fill(LINKED)
-run(plan)
-assert state() == {"to": None, "to/link": LINK_TO_FOLDER}, state()
+    assert state() == {"to": None, "to/link": LINK_TO_FOLDER}, state()

@@ -1,12 +1,14 @@
 #!/usr/bin/env python3
-"""Runs copies of a script that have lost their ends. None of them may change the drive. It tries every
-byte of the opening block and the steps, and with --every-byte, of what's between them too."""
+"""Runs copies of a script that have lost their ends. None of them may change the drive. It tries
+each byte of the opening block and the steps, and with --every-byte, of what's between them too."""
+import itertools
 import sys
 from concurrent.futures import ThreadPoolExecutor
 from pathlib import Path
 
 sys.dont_write_bytecode = True
-from drive import SHELLS, expect_stop, fill, run, state, write_scripts
+from cases import case
+from drive import SHELLS, expect_stop, files, run, set_up, state
 
 HEADING = b"\n# The steps\n"
 STRIDE = 1 if "--every-byte" in sys.argv else 7
@@ -34,31 +36,31 @@ def expect_cuts_do_nothing(script, shell="sh", *first_step, only_in_steps=False)
         list(pool.map(run_cut, sizes))
 
 
-FIRST = {"Archive": None, "report.doc": "report.doc"}
-scripts = write_scripts(FIRST, [("move", "report.doc", "Archive/report.doc")])
-fill(FIRST)
-for script in scripts:
-    expect_cuts_do_nothing(script)
-    run(script)
+@case
+def a_cut_anywhere_in_a_script_changes_nothing():
+    first = {"Archive": None, **files("report.doc")}
+    for script in set_up(first, [("move", "report.doc", "Archive/report.doc")]):
+        expect_cuts_do_nothing(script)
+        run(script)
 
-assert state() == FIRST, state()
+    assert state() == first, state()
 
-# Here a cut may fall between steps, inside quotes or inside a letter.
-FIRST = {"a": "a", "it's é": "b", "old": None}
-scripts = write_scripts(FIRST, [
-    ("move", "a", "spare"), ("move", "it's é", "a"), ("move", "spare", "it's é"),
-    ("make_folder", "new one"), ("remove_folder", "old"),
-])
-fill(FIRST)
-for script in scripts:
-    for shell in SHELLS:
-        for first_step in [[], ["1"], ["4"]]:
+
+@case
+def a_cut_between_steps_inside_quotes_or_inside_a_letter_is_reported():
+    first = {"a": "a", "it's é": "b", "old": None}
+    scripts = set_up(first, [
+        ("move", "a", "spare"), ("move", "it's é", "a"), ("move", "spare", "it's é"),
+        ("make_folder", "new one"), ("remove_folder", "old"),
+    ])
+    for script in scripts:
+        for shell, first_step in itertools.product(SHELLS, [[], ["1"], ["4"]]):
             expect_cuts_do_nothing(script, shell, *first_step, only_in_steps=True)
 
-    # A copy that was interrupted may have its full size, and end in zeros.
-    before = state()
-    Path("plans/cut.sh").write_bytes(Path(script).read_bytes()[:-2] + bytes(2))
-    assert "incomplete" in expect_stop("plans/cut.sh") and state() == before
-    run(script)
+        # A copy that was interrupted may have its full size, and end in zeros.
+        before = state()
+        Path("plans/cut.sh").write_bytes(Path(script).read_bytes()[:-2] + bytes(2))
+        assert "incomplete" in expect_stop("plans/cut.sh") and state() == before
+        run(script)
 
-assert state() == FIRST, state()
+    assert state() == first, state()

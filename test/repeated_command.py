@@ -5,10 +5,9 @@ import sys
 from pathlib import Path
 
 sys.dont_write_bytecode = True
-from drive import GO_BACK, expect_stop, fill, follow, run, state, steps_in, write_scripts
-
-FIRST, LAST = {"a": "a", "b": "b", "c": "c"}, {"x": "a", "y": "b", "z": "c"}
-plan, undo = write_scripts(FIRST, [("move", "a", "x"), ("move", "b", "y"), ("move", "c", "z")])
+from cases import case
+from drive import GO_BACK, expect_stop, follow, run, set_up, state, steps_in
+from samples import THREE_RENAMES
 
 
 def repeat_from_step_2(script):
@@ -24,16 +23,22 @@ def repeat_from_step_2(script):
     return expect_stop(script, "2")
 
 
-fill(FIRST)
-said = repeat_from_step_2(plan)
-assert "b doesn't exist" in said and "2 of 3 steps are in effect" in said, said
-assert "To carry on: sh plan-1.sh TOP_FOLDER 3\nTo go back: sh undo-1.sh TOP_FOLDER 2\n" in said
-follow(said, GO_BACK)
-assert state() == FIRST, state()
+@case
+def the_plan_goes_back_from_where_the_drive_is():
+    plan, _ = set_up(THREE_RENAMES.first, THREE_RENAMES.steps)
+    said = repeat_from_step_2(plan)
+    assert "b doesn't exist" in said and "2 of 3 steps are in effect" in said, said
+    assert "To carry on: sh plan-1.sh TOP_FOLDER 3\nTo go back: sh undo-1.sh TOP_FOLDER 2\n" in said
+    follow(said, GO_BACK)
+    assert state() == THREE_RENAMES.first, state()
 
-run(plan)
-said = repeat_from_step_2(undo)
-assert "y doesn't exist" in said and "1 of 3 steps is in effect" in said, said
-assert "To carry on: sh undo-1.sh TOP_FOLDER 3\nTo go back: sh plan-1.sh TOP_FOLDER 2\n" in said
-follow(said, GO_BACK)
-assert state() == LAST, state()
+
+@case
+def the_undo_goes_back_from_where_the_drive_is():
+    plan, undo = set_up(THREE_RENAMES.first, THREE_RENAMES.steps)
+    run(plan)
+    said = repeat_from_step_2(undo)
+    assert "y doesn't exist" in said and "1 of 3 steps is in effect" in said, said
+    assert "To carry on: sh undo-1.sh TOP_FOLDER 3\nTo go back: sh plan-1.sh TOP_FOLDER 2\n" in said
+    follow(said, GO_BACK)
+    assert state() == THREE_RENAMES.last, state()

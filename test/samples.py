@@ -14,3 +14,8 @@ HR_MERGE = Sample(
     first={"HR": None, "Staff": None, **files("HR/pay.xls", "Staff/list.doc")},
     steps=[("move", "HR/pay.xls", "Staff/pay.xls"), ("remove_folder", "HR")],
     last={"Staff": None, "Staff/list.doc": "Staff/list.doc", "Staff/pay.xls": "HR/pay.xls"})
+
+THREE_RENAMES = Sample(
+    first=files("a", "b", "c"),
+    steps=[("move", "a", "x"), ("move", "b", "y"), ("move", "c", "z")],
+    last={"x": "a", "y": "b", "z": "c"})
