@@ -6,7 +6,10 @@ import sys
 
 sys.dont_write_bytecode = True
 from cases import case
-from drive import GO_BACK, expect_stop, fill, forget_runs, run, set_up, state, write_scripts
+from drive import (
+    CARRY_ON, GO_BACK, advice_in, expect_stop, files, fill, forget_runs, run, set_up, state,
+    write_scripts)
+from samples import THREE_RENAMES
 
 LISTED = {"from": None, "from/item": "the item", "from/empty": None, "to": None, "zz": None}
 FOLDER, FILE = None, "precious"
@@ -85,3 +88,18 @@ def a_link_that_is_in_the_listing_is_moved_like_a_file():
     plan, _ = set_up({"link": LINK_TO_FOLDER, "to": None}, [("move", "link", "to/link")])
     run(plan)
     assert state() == {"to": None, "to/link": LINK_TO_FOLDER}, state()
+
+
+@case
+def the_step_for_a_deleted_file_can_be_skipped():
+    plan, undo = set_up(THREE_RENAMES.first, THREE_RENAMES.steps)
+    run(plan)
+    os.remove("drive/y")
+    said = expect_stop(undo)
+    assert "Stopped before step 2 of 3: y doesn't exist\n" in said, said
+    assert advice_in(said) == {CARRY_ON: ("undo-1.sh", 2), GO_BACK: ("plan-1.sh", 3)}, said
+
+    result = run(undo, "3")
+    assert (result.stdout, result.stderr) == ("3: move x to a\n", ""), result
+    assert state() == files("a", "c"), state()
+    assert "0 of 3 steps are in effect" in expect_stop(undo)
