@@ -44,6 +44,18 @@ case $first in '' | 0* | *[!0-9]*) usage ;; esac
 # Without -P and ./, cd reads some paths in a way of its own, and may end up in another folder.
 case $1 in /*) cd -P "$1" ;; *) cd -P "./$1" ;; esac || exit 2
 
+# How far a run has got is in two numbers.
+#   in_effect  How many of the plan's steps are in effect on the drive. The record keeps this.
+#   step       Which of this script's own steps it has reached. It passes over those before `first`.
+if "$is_undo"; then plan_name=$opposite; else plan_name=$name; fi
+
+# Given either script's name and a number, sets `count`. This turns the steps that are in effect
+# into the steps that count as taken for that script, and also those back into the first. It doesn't
+# print its answer, since that would take a subshell at every step.
+recount() {
+  if [ "$1" = "$plan_name" ]; then count=$2; else count=$((step_count - $2)); fi
+}
+
 exists() { [ -e "./$1" ] || [ -L "./$1" ]; }
 is_folder() { [ -d "./$1" ] && [ ! -L "./$1" ]; }
 
@@ -120,10 +132,16 @@ recall() { eval "recalled=\${removed_$1-}"; }
 # It stays open, since a step may move the folder that it's in.
 open_record() { { command exec 3>>"$record"; } 2>/dev/null && note steps "$in_effect"; }
 
-# Given a script, its opposite and how many of its steps have been taken.
+# Given a label and a script, prints the command for that script's next step, if it has any left.
+offer() {
+  recount "$2" "$in_effect"
+  [ "$count" -eq "$step_count" ] || echo "$1: sh $2 TOP_FOLDER $((count + 1))"
+}
+
+# Given the script to carry on with, and the one to go back with.
 advise() {
-  [ "$3" -eq "$step_count" ] || echo "To carry on: sh $1 TOP_FOLDER $(($3 + 1))"
-  [ "$3" -eq 0 ] || echo "To go back: sh $2 TOP_FOLDER $((step_count - $3 + 1))"
+  offer "To carry on" "$1"
+  offer "To go back" "$2"
   [ ! -f "$script" ] || is_unchanged ||
     echo "Warning: $name has changed since this run began. Restore it before you run it again."
 } >&2
@@ -133,18 +151,18 @@ advise() {
 stop_at_start() {
   [ $# -eq 0 ] || say "$1" >&2
   case $in_effect/$step_count in
-    0/1) count="0 of 1 step is" ;;
-    1/1) count="1 of 1 step is" ;;
-    1/*) count="1 of $step_count steps is" ;;
-    "$step_count"/*) count="all $step_count steps are" ;;
-    *) count="$in_effect of $step_count steps are" ;;
+    0/1) progress="0 of 1 step is" ;;
+    1/1) progress="1 of 1 step is" ;;
+    1/*) progress="1 of $step_count steps is" ;;
+    "$step_count"/*) progress="all $step_count steps are" ;;
+    *) progress="$in_effect of $step_count steps are" ;;
   esac
 
-  echo "Nothing was changed: $count in effect on this folder, by the record beside $name." >&2
+  echo "Nothing was changed: $progress in effect on this folder, by the record beside $name." >&2
   if "$is_undo" && [ "$in_effect" -eq 0 ]; then
-    advise "$opposite" "$name" 0
+    advise "$opposite" "$name"
   else
-    advise "$name" "$opposite" "$taken"
+    advise "$name" "$opposite"
   fi
 
   echo "If the record is wrong or missing, giving FIRST_STEP overrides it." >&2
@@ -253,7 +271,7 @@ stop() {
   reason="Stopped before step $step of $step_count: $1"
   [ "$step" -gt "$first" ] || stop_at_start "$reason"
   say "$reason" >&2
-  advise "$name" "$opposite" $((step - 1))
+  advise "$name" "$opposite"
   exit 1
 }
 
@@ -280,14 +298,15 @@ note_or_stop() { note "$@" || stop "its record, $record_name, can't be written";
 # Given an action, and the path that it makes or takes away. After a kill, that shows what happened.
 # A move gives its new path too.
 note_attempt() {
-  if "$is_undo"; then after=$((step_count - step)); else after=$step; fi
-  if exists "$2"; then counts="$in_effect $after"; else counts="$after $in_effect"; fi
+  recount "$name" "$step"
+  if exists "$2"; then counts="$in_effect $count"; else counts="$count $in_effect"; fi
   note_or_stop steps "$counts" "$1" "$2${3+/./$3}"
 }
 
 # If this can't be written, the note of the attempt does as well.
 note_success() {
-  in_effect=$after
+  recount "$name" "$step"
+  in_effect=$count
   note steps "$in_effect" || :
 }
 
@@ -322,7 +341,7 @@ stop_at_failed_move() {
   exists "$2" || stop "$1 couldn't be moved"
   note_success
   say "Stopped after step $step of $step_count: $1 is now $2, but mv reported a failure" >&2
-  advise "$name" "$opposite" "$step"
+  advise "$name" "$opposite"
   exit 1
 }
 
@@ -343,7 +362,8 @@ make_folder() {
 # It's private until it has its owner and group, so that its mode lets nobody else in.
 remake_folder() {
   ! exists "$1" || stop "$1 couldn't be made, since it already exists"
-  recall $((step_count - step + 1))
+  recount "$name" "$step"
+  recall $((count + 1))  # This step reverses the one after those that it leaves in effect.
   note_attempt remake "$1"
   uninterrupted mkdir ${recalled:+-m 700} "./$1" || stop "$1 couldn't be made"
   restore_permissions "$1" $recalled
@@ -402,9 +422,9 @@ lock_top
 read_record || refuse "its record, $record_name, can't be read or written"
 [ -z "$old_path" ] || stop_if_half_done "$old_path" "$new_path"
 
-# How many of this script's own steps count as taken. It's this script's turn if none does.
-if "$is_undo"; then taken=$((step_count - in_effect)); else taken=$in_effect; fi
-[ -n "${2-}" ] || [ "$taken" -eq 0 ] || stop_at_start
+# It's this script's turn if none of its own steps counts as taken.
+recount "$name" "$in_effect"
+[ -n "${2-}" ] || [ "$count" -eq 0 ] || stop_at_start
 collision=$(step_paths | follow_steps | read_folders | first_collision) ||
   stop_at_start "Stopped: $name couldn't look for names that differ only in capitals"
 open_record ||
