@@ -99,35 +99,58 @@ notes() {
     }' "$record"
 }
 
-read_record() {
-  top_id="$(describe_top)" && top_id="$top_id $(pwd -P | cksum | tr ' ' :)" || return 1
-  [ ! -L "$record" ] && { [ ! -e "$record" ] || [ -f "$record" ]; } || return 1
+# Sets `top_id`, which begins each of this top folder's notes.
+identify_top() {
+  top_id=$(describe_top) && top_id="$top_id $(pwd -P | cksum | tr ' ' :)"
+}
+
+is_record_a_file_or_missing() {
+  [ ! -L "$record" ] && { [ ! -e "$record" ] || [ -f "$record" ]; }
+}
+
+# Sets `in_effect` by the latest note of steps.
+load_progress() {
   latest=$(notes steps) || return 1
   latest=$(printf '%s\n' "$latest" | tail -n 1)
-  in_effect=${latest%% *} half_remade= old_path= new_path=
+  unfinished_action=
   case $latest in
-    '') in_effect=0 ;;
-    *' '*)
-      if_missing=${latest#* } action=${latest#* * } paths=${latest#* * * }
-      path=${paths%%/./*}
-      if ! exists "$path"; then
-        in_effect=${if_missing%% *}
-      elif [ "${action%% *}" = remake ] && is_folder "$path"; then
-        half_remade=$path
-      elif [ "${action%% *}" = move ]; then
-        old_path=$path new_path=${paths#*/./}
-      fi ;;
+    *' '*) judge_attempt "$latest" ;;
+    *) in_effect=${latest:-0} ;;
   esac
 
   case $in_effect in '' | *[!0-9]*) return 1 ;; esac
+}
 
-  # This sets removed_N for each N. Nothing but digits and spaces gets from the record to eval.
+# Given "N M ACTION PATH" for a step that an earlier run began, asks the drive if it was taken. If
+# its path is there, it may have been left half done, so the `unfinished_` variables describe it.
+judge_attempt() {
+  rest=$1
+  if_there=${rest%% *}   rest=${rest#* }
+  if_missing=${rest%% *} rest=${rest#* }
+  action=${rest%% *}     rest=${rest#* }
+  unfinished_path=${rest%%/./*} unfinished_new_path=${rest#*/./}
+
+  if exists "$unfinished_path"; then
+    in_effect=$if_there unfinished_action=$action
+  else
+    in_effect=$if_missing
+  fi
+}
+
+# Sets removed_N for each N, for `recall`. Nothing but digits and spaces gets to eval.
+load_removals() {
   removals=$(notes removed) || return 1
   eval "$(printf '%s\n' "$removals" | sed -n 's/^\([0-9][0-9]*\) \([0-9 ]*\)$/removed_\1="\2"/p')"
 }
 
-# Sets `recalled` to the permissions of the folder that this step of the plan removed, if any.
-recall() { eval "recalled=\${removed_$1-}"; }
+# Sets `removal` to "MODE OWNER GROUP L" for the folder that this step of the plan removed, and a
+# variable to each part. Fails if the record doesn't say.
+recall() {
+  eval "removal=\${removed_$1-}"
+  set -- $removal
+  old_mode=${1-} old_owner=${2-} old_group=${3-} had_list=${4-}
+  [ -n "$had_list" ]
+}
 
 # It stays open, since a step may move the folder that it's in.
 open_record() { { command exec 3>>"$record"; } 2>/dev/null && note steps "$in_effect"; }
@@ -362,37 +385,46 @@ make_folder() {
 # It's private until it has its owner and group, so that its mode lets nobody else in.
 remake_folder() {
   ! exists "$1" || stop "$1 couldn't be made, since it already exists"
+
+  # This step reverses the plan's next one after those that it leaves in effect.
   recount "$name" "$step"
-  recall $((count + 1))  # This step reverses the one after those that it leaves in effect.
+  removing_step=$((count + 1))
+  recall "$removing_step"
   note_attempt remake "$1"
-  uninterrupted mkdir ${recalled:+-m 700} "./$1" || stop "$1 couldn't be made"
-  restore_permissions "$1" $recalled
+  uninterrupted mkdir ${removal:+-m 700} "./$1" || stop "$1 couldn't be made"
+  restore_permissions "$1" "$removing_step"
 }
 
-# Given a folder, and what the record says of its removal, if anything. A mode's group digit is the
-# most that an access list may give, so with no list or another, it could let in someone new.
+# Given a folder that has been made again, and the step of the plan that removed it.
 restore_permissions() {
-  if [ $# -ne 5 ]; then
-    say "Warning: $1 has default permissions, since the record doesn't say what it had" >&2
-    has_access_list "$1" && uninterrupted chmod go-rwx "./$1" &&
-      say "Warning: $1 inherits an access list, so it's closed to its group and others" >&2
-    return 0
-  fi
+  if recall "$2"; then set_recalled_permissions "$1"; else keep_default_permissions "$1"; fi
+}
 
-  mode=$2
-  if [ "$5" = 1 ] || has_access_list "$1"; then
+keep_default_permissions() {
+  say "Warning: $1 has default permissions, since the record doesn't say what it had" >&2
+  has_access_list "$1" && uninterrupted chmod go-rwx "./$1" || return 0
+  say "Warning: $1 inherits an access list, so it's closed to its group and others" >&2
+}
+
+# A mode's group digit is the most that an access list may give, so with no list or another, it
+# could let in someone new.
+set_recalled_permissions() {
+  mode=$old_mode
+  if [ "$had_list" = 1 ] || has_access_list "$1"; then
     mode=$((mode / 100 * 100))  # The last two digits become 0.
-    say "Warning: $1 had mode $2, but is closed to its group and others, since it had or inherits \
-an access list" >&2
+    say "Warning: $1 had mode $old_mode, but is closed to its group and others, since it had or \
+inherits an access list" >&2
   fi
 
   # It takes five digits to clear a setgid bit that was inherited. A drive may ignore any of this.
   {
-    uninterrupted chown -h "$3:$4" "./$1" || uninterrupted chgrp -h "$4" "./$1"
+    uninterrupted chown -h "$old_owner:$old_group" "./$1" ||
+      uninterrupted chgrp -h "$old_group" "./$1"
     uninterrupted chmod "0000$mode" "./$1"
   } 2>/dev/null
-  [ "$(trap '' INT TERM; permissions "$1")" = "$mode $3 $4" ] ||
-    say "Warning: $1 had mode $2, owner $3 and group $4, and they couldn't all be set" >&2
+  [ "$(trap '' INT TERM; permissions "$1")" = "$mode $old_owner $old_group" ] ||
+    say "Warning: $1 had mode $old_mode, owner $old_owner and group $old_group, and they couldn't \
+all be set" >&2
 }
 
 remove_folder() {
@@ -407,7 +439,7 @@ remove_folder() {
   note_attempt remove "$1"
   if ! uninterrupted rmdir "./$1"; then
     # This may be another folder than the one that an earlier run removed.
-    "$is_undo" || { recall "$step"; note removed "$step" "$recalled"; }
+    "$is_undo" || { recall "$step"; note removed "$step" "$removal"; }
     stop "$1 couldn't be removed"
   fi
 
@@ -419,8 +451,9 @@ remove_folder() {
 trap '' HUP PIPE XFSZ
 
 lock_top
-read_record || refuse "its record, $record_name, can't be read or written"
-[ -z "$old_path" ] || stop_if_half_done "$old_path" "$new_path"
+identify_top && is_record_a_file_or_missing && load_progress && load_removals ||
+  refuse "its record, $record_name, can't be read or written"
+[ "$unfinished_action" != move ] || stop_if_half_done "$unfinished_path" "$unfinished_new_path"
 
 # It's this script's turn if none of its own steps counts as taken.
 recount "$name" "$in_effect"
@@ -436,7 +469,6 @@ step=0 is_interrupted=false
 trap 'is_interrupted=true' INT TERM
 
 # An undo was killed after it had made this folder, and perhaps before it had set its permissions.
-if [ -n "$half_remade" ]; then
-  recall $((in_effect + 1))
-  restore_permissions "$half_remade" $recalled
+if [ "$unfinished_action" = remake ] && is_folder "$unfinished_path"; then
+  restore_permissions "$unfinished_path" $((in_effect + 1))
 fi
