@@ -8,6 +8,11 @@
     exit 1
   }
 
+  # Ctrl-C reaches every process of the script, and a subshell doesn't keep its parent's handler. So
+  # each $(...) that runs once the steps have begun starts with this, or it could die and seem to
+  # give an empty answer. Use it only in a subshell, since the script itself has to notice.
+  ignore_interrupts() { trap '' INT TERM; }
+
   case $0 in /*) script=$0 ;; *) script=$PWD/$0 ;; esac
   [ -f "$script" ] || refuse "$name has to be run from its file"
   [ ! -L "$script" ] || script=$(readlink -f "$script") || refuse "$name can't find its own folder"
@@ -16,16 +21,20 @@
   read_file() { cat "$script" && echo '#'; }
   script_copy=$(read_file)
   print_copy() { printf '%s\n' "$script_copy"; }
+
+  # No line of this file but a step may begin with one of these words and a space.
   step_lines() { print_copy | LC_ALL=C grep -E '^(make_folder|move|remove_folder) '; }
   [ $(step_lines | wc -l) -eq "$step_count" ] && [ "$(print_copy | tail -n 1)" = '#' ] ||
     refuse "this copy of $name is incomplete"
 
   # The copy has to be of the script that the shell began, and not of two files, half and half.
   checksum=$(print_copy | cksum)
-  is_unchanged() { [ "$(trap '' INT TERM; read_file | cksum)" = "$checksum" ]; }
+  is_unchanged() { [ "$(ignore_interrupts; read_file | cksum)" = "$checksum" ]; }
   print_copy | LC_ALL=C grep -Fx "is_undo=$is_undo record_name=$record_name" >/dev/null &&
     is_unchanged || refuse "$name is damaged, or changed as it started"
 
+  # The rest is what follows the first line that begins with }. That has to be this block's last, so
+  # any other } above it has to be indented, or in the middle of a line.
   block_end=$(printf '\n}')
   eval "${script_copy#*"$block_end"}"
   exit
@@ -83,7 +92,7 @@ fi
 
 # ls marks one with a +. If ls fails, it's safer to suppose that there is one.
 has_access_list() {
-  case $(trap '' INT TERM; LC_ALL=C ls -ld "./$1") in ??????????+* | '') ;; *) return 1 ;; esac
+  case $(ignore_interrupts; LC_ALL=C ls -ld "./$1") in ??????????+* | '') ;; *) return 1 ;; esac
 }
 
 note() { printf '\n%s %s //' "$top_id" "$*" 2>/dev/null >&3; }
@@ -277,7 +286,7 @@ first_collision() {
 # Taking steps.
 
 uninterrupted() (
-  trap '' INT TERM
+  ignore_interrupts
   exec "$@"
 )
 
@@ -422,7 +431,7 @@ inherits an access list" >&2
       uninterrupted chgrp -h "$old_group" "./$1"
     uninterrupted chmod "0000$mode" "./$1"
   } 2>/dev/null
-  [ "$(trap '' INT TERM; permissions "$1")" = "$mode $old_owner $old_group" ] ||
+  [ "$(ignore_interrupts; permissions "$1")" = "$mode $old_owner $old_group" ] ||
     say "Warning: $1 had mode $old_mode, owner $old_owner and group $old_group, and they couldn't \
 all be set" >&2
 }
@@ -431,7 +440,7 @@ remove_folder() {
   begin_step remove "$1" || return 0
   stop_at_links "$1"
   if ! "$is_undo"; then
-    had=$(trap '' INT TERM; permissions "$1") || stop "$1 couldn't be removed"
+    had=$(ignore_interrupts; permissions "$1") || stop "$1 couldn't be removed"
     if has_access_list "$1"; then had="$had 1"; else had="$had 0"; fi
     note_or_stop removed "$step" "$had"
   fi
