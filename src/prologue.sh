@@ -40,30 +40,7 @@
   exit
 }
 
-usage() {
-  echo "usage: sh $name TOP_FOLDER [FIRST_STEP]" >&2
-  exit 2
-}
-
-[ $# -ge 1 ] && [ $# -le 2 ] && [ -d "$1" ] || usage
-first=${2:-1}
-case $first in '' | 0* | *[!0-9]*) usage ;; esac
-[ "$first" -le "$step_count" ] || [ "$first" = 1 ] || usage
-
-# Without -P and ./, cd reads some paths in a way of its own, and may end up in another folder.
-case $1 in /*) cd -P "$1" ;; *) cd -P "./$1" ;; esac || exit 2
-
-# How far a run has got is in two numbers.
-#   in_effect  How many of the plan's steps are in effect on the drive. The record keeps this.
-#   step       Which of this script's own steps it has reached. It passes over those before `first`.
-if "$is_undo"; then plan_name=$opposite; else plan_name=$name; fi
-
-# Given either script's name and a number, sets `count`. This turns the steps that are in effect
-# into the steps that count as taken for that script, and also those back into the first. It doesn't
-# print its answer, since that would take a subshell at every step.
-recount() {
-  if [ "$1" = "$plan_name" ]; then count=$2; else count=$((step_count - $2)); fi
-}
+# ---- Helpers
 
 exists() { [ -e "./$1" ] || [ -L "./$1" ]; }
 is_folder() { [ -d "./$1" ] && [ ! -L "./$1" ]; }
@@ -71,7 +48,127 @@ is_folder() { [ -d "./$1" ] && [ ! -L "./$1" ]; }
 # Some awks fail if standard error is closed.
 run_awk() { LC_ALL=C awk "$@" 2>/dev/null; }
 
-# The record. A plan and its undo add notes to one file, and the latest on a subject counts.
+uninterrupted() (
+  ignore_interrupts
+  exec "$@"
+)
+
+# A control character in a name could rewrite the screen, so it's shown as a question mark.
+say() {
+  case $1 in
+    *[[:cntrl:]]*) printf '%s\n' "$1" | LC_ALL=C tr '\001-\011\013-\037\177' '[?*]' ;;
+    *) printf '%s\n' "$1" ;;
+  esac
+}
+
+# GNU's stat, or else BSD's. It's tried on the top folder, which is sure to exist.
+choose_stat() {
+  if stat -c %i . >/dev/null 2>&1; then
+    describe_top() { LC_ALL=C stat -c '%.9W %d:%i' .; }
+    permissions() { stat -c '%a %u %g' "./$1"; }
+  else
+    describe_top() { LC_ALL=C stat -f '%FB %d:%i' .; }
+    permissions() { stat -f '%Op %u %g' "./$1" | sed 's/^40*\([0-7]\)/\1/'; }
+  fi
+}
+
+# Two runs at once would both find that it's their turn. The lock ends with the script.
+lock_top() {
+  { command exec 4<.; } 2>/dev/null || return 0
+  flock -n 4 2>/dev/null
+  [ $? -ne 1 ] || refuse "another script is running on this folder"
+}
+
+# ---- Counting steps
+# How far a run has got is in two numbers.
+#   in_effect  How many of the plan's steps are in effect on the drive. The record keeps this.
+#   step       Which of this script's own steps it has reached. It passes over those before `first`.
+if "$is_undo"; then plan_name=$opposite; else plan_name=$name; fi
+
+# Given either script's name and a number, sets `count`. From how many of the plan's steps are in
+# effect, it gives how many of that script's count as taken, and the other way round too. It doesn't
+# print its answer, since that would take a subshell at every step.
+recount() {
+  if [ "$1" = "$plan_name" ]; then count=$2; else count=$((step_count - $2)); fi
+}
+
+# ---- Ways to stop
+#   usage              The arguments are wrong. It exits with 2, and all the others with 1.
+#   refuse             It's too soon to say where the drive is. This one is in the opening block.
+#   stop_at_start      This run has taken no step, so it gives the record's count.
+#   stop               The step that it has reached can't be taken.
+#   stop_after_step    The step was taken, but something went wrong.
+#   stop_if_half_done  A move has left both of its paths, so no command would be safe.
+
+usage() {
+  echo "usage: sh $name TOP_FOLDER [FIRST_STEP]" >&2
+  exit 2
+}
+
+# Ends a run that has taken no step, with the reason if there's one. FIRST_STEP may be wrong, so
+# only the record says where the drive is.
+stop_at_start() {
+  [ $# -eq 0 ] || say "$1" >&2
+  case $in_effect/$step_count in
+    0/1) progress="0 of 1 step is" ;;
+    1/1) progress="1 of 1 step is" ;;
+    1/*) progress="1 of $step_count steps is" ;;
+    "$step_count"/*) progress="all $step_count steps are" ;;
+    *) progress="$in_effect of $step_count steps are" ;;
+  esac
+
+  echo "Nothing was changed: $progress in effect on this folder, by the record beside $name." >&2
+  if "$is_undo" && [ "$in_effect" -eq 0 ]; then
+    advise "$opposite" "$name"
+  else
+    advise "$name" "$opposite"
+  fi
+
+  echo "If the record is wrong or missing, giving FIRST_STEP overrides it." >&2
+  exit 1
+}
+
+stop() {
+  note steps "$in_effect"
+  reason="Stopped before step $step of $step_count: $1"
+  [ "$step" -gt "$first" ] || stop_at_start "$reason"
+  say "$reason" >&2
+  advise "$name" "$opposite"
+  exit 1
+}
+
+stop_after_step() {
+  say "Stopped after step $step of $step_count: $1" >&2
+  advise "$name" "$opposite"
+  exit 1
+}
+
+# Between file systems, mv copies and then removes, so either path may be the only whole one. The
+# note of the attempt has to stay the latest, for later runs to find.
+stop_if_half_done() {
+  exists "$1" && exists "$2" || return 0
+  say "A step is half done: $1 was being moved to $2, and both are on the drive."
+  echo "Warning: files may be missing or cut short in one. Compare them before removing either."
+  say "Neither script will run until only one is left. The step counts as taken if that's $2."
+  exit 1
+} >&2
+
+# Given a label and a script, prints the command for that script's next step, if it has any left.
+offer() {
+  recount "$2" "$in_effect"
+  [ "$count" -eq "$step_count" ] || echo "$1: sh $2 TOP_FOLDER $((count + 1))"
+}
+
+# Given the script to carry on with, and the one to go back with.
+advise() {
+  offer "To carry on" "$1"
+  offer "To go back" "$2"
+  [ ! -f "$script" ] || is_unchanged ||
+    echo "Warning: $name has changed since this run began. Restore it before you run it again."
+} >&2
+
+# ---- The record
+# A plan and its undo add notes to one file, and the latest on a subject counts.
 #   steps N                       N of the plan's steps are in effect.
 #   steps N M ACTION PATH         A step has begun. N are in effect if PATH exists, and M if not.
 #                                 A move's PATH is followed by /./ and its new path.
@@ -80,20 +177,6 @@ run_awk() { LC_ALL=C awk "$@" 2>/dev/null; }
 # A note begins with the top folder's time of birth, its device and file numbers, and a checksum of
 # its path. It ends in //, which no path has, so that one that was half written is passed over.
 record=${script%/*}/$record_name
-
-# GNU's stat, or else BSD's.
-if stat -c %i . >/dev/null 2>&1; then
-  describe_top() { LC_ALL=C stat -c '%.9W %d:%i' .; }
-  permissions() { stat -c '%a %u %g' "./$1"; }
-else
-  describe_top() { LC_ALL=C stat -f '%FB %d:%i' .; }
-  permissions() { stat -f '%Op %u %g' "./$1" | sed 's/^40*\([0-7]\)/\1/'; }
-fi
-
-# ls marks one with a +. If ls fails, it's safer to suppose that there is one.
-has_access_list() {
-  case $(ignore_interrupts; LC_ALL=C ls -ld "./$1") in ??????????+* | '') ;; *) return 1 ;; esac
-}
 
 note() { printf '\n%s %s //' "$top_id" "$*" 2>/dev/null >&3; }
 
@@ -164,53 +247,27 @@ recall() {
 # It stays open, since a step may move the folder that it's in.
 open_record() { { command exec 3>>"$record"; } 2>/dev/null && note steps "$in_effect"; }
 
-# Given a label and a script, prints the command for that script's next step, if it has any left.
-offer() {
-  recount "$2" "$in_effect"
-  [ "$count" -eq "$step_count" ] || echo "$1: sh $2 TOP_FOLDER $((count + 1))"
+note_or_stop() { note "$@" || stop "its record, $record_name, can't be written"; }
+
+# Given an action, and the path that it makes or takes away. After a kill, that shows what happened.
+# A move gives its new path too.
+note_attempt() {
+  recount "$name" "$step"
+  if exists "$2"; then counts="$in_effect $count"; else counts="$count $in_effect"; fi
+  note_or_stop steps "$counts" "$1" "$2${3+/./$3}"
 }
 
-# Given the script to carry on with, and the one to go back with.
-advise() {
-  offer "To carry on" "$1"
-  offer "To go back" "$2"
-  [ ! -f "$script" ] || is_unchanged ||
-    echo "Warning: $name has changed since this run began. Restore it before you run it again."
-} >&2
-
-# Ends a run that has taken no step, with the reason if there's one. FIRST_STEP may be wrong, so
-# only the record says where the drive is.
-stop_at_start() {
-  [ $# -eq 0 ] || say "$1" >&2
-  case $in_effect/$step_count in
-    0/1) progress="0 of 1 step is" ;;
-    1/1) progress="1 of 1 step is" ;;
-    1/*) progress="1 of $step_count steps is" ;;
-    "$step_count"/*) progress="all $step_count steps are" ;;
-    *) progress="$in_effect of $step_count steps are" ;;
-  esac
-
-  echo "Nothing was changed: $progress in effect on this folder, by the record beside $name." >&2
-  if "$is_undo" && [ "$in_effect" -eq 0 ]; then
-    advise "$opposite" "$name"
-  else
-    advise "$name" "$opposite"
-  fi
-
-  echo "If the record is wrong or missing, giving FIRST_STEP overrides it." >&2
-  exit 1
+# If this can't be written, the note of the attempt does as well.
+note_success() {
+  recount "$name" "$step"
+  in_effect=$count
+  note steps "$in_effect" || :
 }
 
-# Two runs at once would both find that it's their turn. The lock ends with the script.
-lock_top() {
-  { command exec 4<.; } 2>/dev/null || return 0
-  flock -n 4 2>/dev/null
-  [ $? -ne 1 ] || refuse "another script is running on this folder"
-}
-
-# Capitals. Reading a folder at each step would be slow, so the steps are first followed on paper,
-# and each folder that they put something in is read once. A step may move a folder, so here each
-# goes by the path that it has at the start. The stages pass on lines of KIND/STEP/FOLDER/NAME/.
+# ---- Capitals
+# Reading a folder at each step would be slow, so the steps are first followed on paper, and each
+# folder that they put something in is read once. A step may move a folder, so here each goes by the
+# path that it has at the start. The stages pass on lines of KIND/STEP/FOLDER/NAME/.
 
 # Two lines for each step that's to be taken: the path that it takes away, and the one it makes.
 step_paths() (
@@ -283,125 +340,11 @@ first_collision() {
     }'
 }
 
-# Taking steps.
+# ---- Permissions
 
-uninterrupted() (
-  ignore_interrupts
-  exec "$@"
-)
-
-# A control character in a name could rewrite the screen, so it's shown as a question mark.
-say() {
-  case $1 in
-    *[[:cntrl:]]*) printf '%s\n' "$1" | LC_ALL=C tr '\001-\011\013-\037\177' '[?*]' ;;
-    *) printf '%s\n' "$1" ;;
-  esac
-}
-
-stop() {
-  note steps "$in_effect"
-  reason="Stopped before step $step of $step_count: $1"
-  [ "$step" -gt "$first" ] || stop_at_start "$reason"
-  say "$reason" >&2
-  advise "$name" "$opposite"
-  exit 1
-}
-
-# Between file systems, mv copies and then removes, so either path may be the only whole one. The
-# note of the attempt has to stay the latest, for later runs to find.
-stop_if_half_done() {
-  exists "$1" && exists "$2" || return 0
-  say "A step is half done: $1 was being moved to $2, and both are on the drive."
-  echo "Warning: files may be missing or cut short in one. Compare them before removing either."
-  say "Neither script will run until only one is left. The step counts as taken if that's $2."
-  exit 1
-} >&2
-
-# Fails for a step that comes before FIRST_STEP.
-begin_step() {
-  step=$((step + 1))
-  [ "$step" -ge "$first" ] || return 1
-  ! "$is_interrupted" || stop "it was interrupted"
-  say "$step: $*" 2>/dev/null || :
-}
-
-note_or_stop() { note "$@" || stop "its record, $record_name, can't be written"; }
-
-# Given an action, and the path that it makes or takes away. After a kill, that shows what happened.
-# A move gives its new path too.
-note_attempt() {
-  recount "$name" "$step"
-  if exists "$2"; then counts="$in_effect $count"; else counts="$count $in_effect"; fi
-  note_or_stop steps "$counts" "$1" "$2${3+/./$3}"
-}
-
-# If this can't be written, the note of the attempt does as well.
-note_success() {
-  recount "$name" "$step"
-  in_effect=$count
-  note steps "$in_effect" || :
-}
-
-# A link in place of a folder would lead the step somewhere else, perhaps off the drive.
-stop_at_links() {
-  for above in "$@"; do
-    while [ "${above%/*}" != "$above" ]; do
-      above=${above%/*}
-      [ ! -L "./$above" ] || stop "$above is a link, and not a folder"
-    done
-  done
-}
-
-stop_at_collision() {
-  [ "$step" -ne "${collision%%/*}" ] ||
-    stop "$1 would collide with ${1%"${1##*/}"}${collision#*/}, which differs only in capitals"
-}
-
-move() {
-  begin_step move "$1" to "$2" || return 0
-  stop_at_links "$1" "$2"
-  exists "$1" || stop "$1 doesn't exist"
-  stop_at_collision "$2"
-  ! exists "$2" || stop "$2 already exists"
-  note_attempt move "$1" "$2"
-  uninterrupted mv -n "./$1" "./$2" && ! exists "$1" || stop_at_failed_move "$1" "$2"
-  note_success
-}
-
-stop_at_failed_move() {
-  stop_if_half_done "$1" "$2"
-  exists "$2" || stop "$1 couldn't be moved"
-  note_success
-  say "Stopped after step $step of $step_count: $1 is now $2, but mv reported a failure" >&2
-  advise "$name" "$opposite"
-  exit 1
-}
-
-make_folder() {
-  begin_step make "$1" || return 0
-  stop_at_links "$1"
-  stop_at_collision "$1"
-  if "$is_undo"; then
-    remake_folder "$1"
-  else
-    note_attempt make "$1"
-    uninterrupted mkdir "./$1" || stop "$1 couldn't be made"
-  fi
-
-  note_success
-}
-
-# It's private until it has its owner and group, so that its mode lets nobody else in.
-remake_folder() {
-  ! exists "$1" || stop "$1 couldn't be made, since it already exists"
-
-  # This step reverses the plan's next one after those that it leaves in effect.
-  recount "$name" "$step"
-  removing_step=$((count + 1))
-  recall "$removing_step"
-  note_attempt remake "$1"
-  uninterrupted mkdir ${removal:+-m 700} "./$1" || stop "$1 couldn't be made"
-  restore_permissions "$1" "$removing_step"
+# ls marks one with a +. If ls fails, it's safer to suppose that there is one.
+has_access_list() {
+  case $(ignore_interrupts; LC_ALL=C ls -ld "./$1") in ??????????+* | '') ;; *) return 1 ;; esac
 }
 
 # Given a folder that has been made again, and the step of the plan that removed it.
@@ -436,9 +379,79 @@ inherits an access list" >&2
 all be set" >&2
 }
 
+# ---- Taking steps
+
+# Fails for a step that comes before FIRST_STEP.
+begin_step() {
+  step=$((step + 1))
+  [ "$step" -ge "$first" ] || return 1
+  ! "$is_interrupted" || stop "it was interrupted"
+  say "$step: $*" 2>/dev/null || :
+}
+
+# A link in place of a folder would lead the step somewhere else, perhaps off the drive.
+check_for_links() {
+  for above in "$@"; do
+    while [ "${above%/*}" != "$above" ]; do
+      above=${above%/*}
+      [ ! -L "./$above" ] || stop "$above is a link, and not a folder"
+    done
+  done
+}
+
+check_capitals() {
+  [ "$step" -ne "${collision%%/*}" ] ||
+    stop "$1 would collide with ${1%"${1##*/}"}${collision#*/}, which differs only in capitals"
+}
+
+move() {
+  begin_step move "$1" to "$2" || return 0
+  check_for_links "$1" "$2"
+  exists "$1" || stop "$1 doesn't exist"
+  check_capitals "$2"
+  ! exists "$2" || stop "$2 already exists"
+  note_attempt move "$1" "$2"
+  uninterrupted mv -n "./$1" "./$2" && ! exists "$1" || judge_failed_move "$1" "$2"
+  note_success
+}
+
+judge_failed_move() {
+  stop_if_half_done "$1" "$2"
+  exists "$2" || stop "$1 couldn't be moved"
+  note_success
+  stop_after_step "$1 is now $2, but mv reported a failure"
+}
+
+make_folder() {
+  begin_step make "$1" || return 0
+  check_for_links "$1"
+  check_capitals "$1"
+  if "$is_undo"; then
+    remake_folder "$1"
+  else
+    note_attempt make "$1"
+    uninterrupted mkdir "./$1" || stop "$1 couldn't be made"
+  fi
+
+  note_success
+}
+
+# It's private until it has its owner and group, so that its mode lets nobody else in.
+remake_folder() {
+  ! exists "$1" || stop "$1 couldn't be made, since it already exists"
+
+  # This step reverses the plan's next one after those that it leaves in effect.
+  recount "$name" "$step"
+  removing_step=$((count + 1))
+  recall "$removing_step"
+  note_attempt remake "$1"
+  uninterrupted mkdir ${removal:+-m 700} "./$1" || stop "$1 couldn't be made"
+  restore_permissions "$1" "$removing_step"
+}
+
 remove_folder() {
   begin_step remove "$1" || return 0
-  stop_at_links "$1"
+  check_for_links "$1"
   if ! "$is_undo"; then
     had=$(ignore_interrupts; permissions "$1") || stop "$1 couldn't be removed"
     if has_access_list "$1"; then had="$had 1"; else had="$had 0"; fi
@@ -454,6 +467,17 @@ remove_folder() {
 
   note_success
 }
+
+# ---- The start of a run
+
+[ $# -ge 1 ] && [ $# -le 2 ] && [ -d "$1" ] || usage
+first=${2:-1}
+case $first in '' | 0* | *[!0-9]*) usage ;; esac
+[ "$first" -le "$step_count" ] || [ "$first" = 1 ] || usage
+
+# Without -P and ./, cd reads some paths in a way of its own, and may end up in another folder.
+case $1 in /*) cd -P "$1" ;; *) cd -P "./$1" ;; esac || exit 2
+choose_stat
 
 # After a hangup or a closed pipe, nobody might see where the script had stopped, so it goes on to
 # the end. XFSZ would kill it for a record that's too large, with nothing said.
