@@ -1,37 +1,9 @@
-// A Session runs the view with no terminal.
+// Tests of the outline, the plan and the ordinary edits, as the screen shows them.
 import random
 import ./model_drive { Drive, Entry }
-import ./samples { id_of, shown, sketch_of, tree_of }
+import ./samples { shown, tree_of }
+import ./screen { Screen, clear, down, escape, left, right, up }
 import ./screen_reader
-
-const up = "\x1b[A"
-const down = "\x1b[B"
-const right = "\x1b[C"
-const left = "\x1b[D"
-const escape = "\x1b"
-const clear = "\x15"
-
-type Screen { app: App, session: ui.Session, text: Text = "", selection: Text = "" }
-
-fn Screen.new(paths: Str) -> Screen {
-  var screen = Screen {
-    app: App(tree_of(paths), tree_of(paths)),
-    session: ui.Session.new((80, 24)),
-  }
-
-  screen.press("")
-  screen
-}
-
-fn Screen.press(edit self, keys: Str) {
-  @session.send_keys(keys)
-  frame = @session.render((edit provider) => with ui.View = edit provider {
-    show(edit @app, (edit app) => app.note_written("written"))
-  })
-
-  @text = frame.text()
-  @selection = ui.highlighted_text(frame).trim()
-}
 
 // Returns the outline's rows, without their arrows or indents.
 fn Screen.rows(self) -> List<Text> {
@@ -361,182 +333,6 @@ test "the selected item's name is on screen, at any depth and in either layout" 
   expect screen.text.contains(name)
 }
 
-// Carries the plan that these keys make on the first listing over to the fresh one.
-fn Screen.carried(first: Str, keys: Str, fresh: Str, was_started: Bool = false) -> Screen {
-  var earlier = Screen(first), screen = Screen(fresh)
-  earlier.press(keys)
-  screen.app.carry(sketch_of(earlier.app.first.value, earlier.app.staging.value), was_started)
-  screen.press("")
-  screen
-}
-
-fn Screen.expect_plan(self, tree: Str, step_count: Int) {
-  expect shown(@app.tree()) == tree and @app.plan.steps.size == step_count
-}
-
-fn Screen.is_listing_differences(self) -> Bool { @text.contains("What differed") }
-
-fn Screen.differences(self) -> List<Text> {
-  list = @app.differences else return []
-  lines = list.lines.value.map(line => line.text)
-  expect @is_listing_differences() and lines.all(line => @text.contains(line))
-  lines
-}
-
-fn hr_and_old() -> Screen {
-  Screen.carried(
-    "HR/pay.xls Old/x.doc Staff/list.doc",
-    "{down}g{down}{down}g\x1b[H{down}r{clear}Archive\r",
-    "HR/pay.xls Old/x.doc Staff/list.doc HR/new.doc Old/y.doc",
-  )
-}
-
-test "carrying over is one edit, which is unwritten, and its list leads to each item" {
-  result = "Archive/ Archive/x.doc Archive/y.doc Staff/ Staff/list.doc Staff/new.doc Staff/pay.xls"
-  var screen = hr_and_old()
-  screen.expect_plan(result, 4)
-  expect screen.differences() == ["HR/new.doc followed a merge to Staff/new.doc"]
-  screen.press("\r")
-  expect screen.selection == "new.doc  ← HR/new.doc" and not screen.is_listing_differences()
-  expect screen.app.tree().path(screen.app.outline.selected_id()) == "Staff/new.doc"
-
-  screen.press("u")
-  screen.expect_plan(shown(screen.app.first.value), 0)
-  screen.press("U")
-  screen.expect_plan(result, 4)
-  screen.press("q")
-  expect screen.text.contains("hasn't been written") and not screen.session.has_quit()
-}
-
-test "Esc closes the list, and only c brings it back" {
-  var screen = hr_and_old()
-  screen.press("u")
-  screen.press(escape)
-  expect screen.selection == "▾ ./" and screen.text.contains("Plan: 4 steps")
-  screen.press("{down}r{clear}Staff\rk")
-  expect not screen.is_listing_differences() and screen.text.contains("renamed Archive")
-  screen.press("c")
-  expect screen.differences().size == 1
-}
-
-test "the list scrolls" {
-  fresh = List.filled_by(100, number => "a/{number + 100}").join(" ")
-  var screen = Screen.carried("a/ b/", "{down}g{down}g", "b/ {fresh}")
-  expect not screen.text.contains("b/198")
-  screen.press("\x1b[F{up}")
-  expect screen.selection == "a/198 followed a merge to b/198"
-  screen.press("\r")
-  expect screen.selection == "198  ← a/198"
-}
-
-test "a folder is kept if its merge was undone" {
-  keys = "{down}{down}g{up}gu/a\rm\x1b[H{down}m/{clear}Tmp\rd"
-  screen = Screen.carried("Keep/ Tmp/a", keys, "Keep/ Tmp/a Tmp/b")
-  screen.expect_plan("Keep/ Keep/a Tmp/ Tmp/b", 1)
-  expect screen.differences() == ["Tmp/ is kept for what's new"]
-}
-
-fn both_into_archive(fresh: Str) -> Screen {
-  Screen.carried("Archive/ a.doc b.doc", "{down}{down}  \x1b[H{down}m", fresh)
-}
-
-test "what's gone is dropped, or is made again if it's needed" {
-  var screen = both_into_archive("a.doc B.doc")
-  screen.expect_plan("Archive/ Archive/a.doc B.doc", 2)
-  expect screen.differences() == ["b.doc is gone, so it's dropped", "Archive/ is made again"]
-
-  // Neither item is in the outline after the undo.
-  screen.press("\ruc{down}\r")
-  expect screen.selection == "▾ ./" and not screen.is_listing_differences()
-
-  screen = both_into_archive("B.doc")
-  screen.expect_plan("B.doc", 0)
-  expect screen.differences().size == 2
-}
-
-test "a collision gets the usual question, without swap or leave" {
-  (keys, tree, step_count) = each(
-    ("k", "Archive/ Archive/B.DOC Archive/a.doc Archive/b (2).doc", 2),
-    ("r2\r", "Archive/ Archive/B.DOC Archive/a.doc Archive/b.doc2", 2),
-    ("e2\r", "Archive/ Archive/B.DOC2 Archive/a.doc Archive/b.doc", 3),
-    (escape, "Archive/ Archive/B.DOC a.doc b.doc", 0),
-  )
-
-  var screen = both_into_archive("Archive/B.DOC a.doc b.doc")
-  screen.press("slwuc")
-  expect screen.text.contains("Arriving:  b.doc") and screen.text.contains("now: Archive/B.DOC")
-  expect not screen.text.contains("swap") and not screen.text.contains("leave")
-  screen.press(keys)
-  screen.expect_plan(tree, step_count)
-  expect screen.is_listing_differences() == (keys != escape)
-}
-
-test "a new folder uses the drive's folder, and collides with its file" {
-  keys = "nArchive\r{down}m{up}m"
-  var screen = Screen.carried("a.doc", keys, "Archive/z.doc a.doc")
-  expect screen.app.plan.steps == [:move("a.doc", "Archive/a.doc")]
-
-  screen = Screen.carried("a.doc", keys, "Archive a.doc")
-  expect screen.text.contains("Arriving:  Archive/") and screen.text.contains("now: Archive ")
-  screen.press("k")
-  screen.expect_plan("Archive Archive (2)/ Archive (2)/a.doc", 2)
-}
-
-test "the one that's there may be a folder that's still to be made" {
-  var screen = Screen.carried("a/ b/", "{down}g{down}gnNew\r", "a/new b/")
-  expect screen.text.contains("Arriving:  a/new") and screen.text.contains("There now: b/New/")
-  screen.press("e2\r")
-  screen.expect_plan("b/ b/New2/ b/new", 3)
-}
-
-test "a swap carries over, and its temporary name is nobody's business" {
-  keys = "{down}r{clear}b\rs"
-  var screen = Screen.carried("a b", keys, "a b")
-  expect screen.app.plan.steps.size == 3 and screen.text.contains("nothing differed")
-  screen.press("uc")
-  expect screen.text.contains("nothing differed") and not screen.is_listing_differences()
-
-  expect Screen.carried("a b", keys, "a b reorg-temp-1").app.plan.steps
-    == [:move("a", "reorg-temp-2"), :move("b", "a"), :move("reorg-temp-2", "b")]
-  expect Screen.carried("a b", keys, "a").app.plan.steps == [:move("a", "b")]
-}
-
-test "if the plan has been started, the list begins with a warning, even after a question" {
-  (fresh, keys, count) = each(("a", "", 1), ("a b", "k", 2))
-  var screen = Screen.carried("a", "{down}r{clear}b\r", fresh, was_started: true)
-  screen.press(keys)
-  expect screen.selection.starts_with("Warning: this plan has been started, and should be undone")
-  expect screen.app.differences?.lines.size == count
-  screen.press("\r")
-  expect screen.selection == "▾ ./" and not screen.is_listing_differences()
-}
-
-test "the list works on a tiny screen" {
-  var screen = hr_and_old()
-  screen.session.resize(each((1, 1), (12, 4), (200, 2)))
-  screen.press("{down}\r")
-  expect screen.app.tree().path(screen.app.outline.selected_id()) == "Staff/new.doc"
-}
-
-// Selects the item at this path, and then presses the keys.
-fn Screen.press_on(edit self, path: Str, keys: Str) {
-  @app.select_item(id_of(@app.tree(), path))
-  @press(keys)
-}
-
-fn Screen.mark(edit self, paths: Str) {
-  for path in paths.words() { @press_on(path, " ") }
-}
-
-fn Screen.move(edit self, paths: Str, folder: Str) {
-  @mark(paths)
-  @press_on(folder, "m")
-}
-
-fn Screen.rename(edit self, path: Str, to: Str) { @press_on(path, "r{clear}{to}\r") }
-
-fn Screen.selected_path(self) -> Text { @app.tree().path(@app.outline.selected_id()) }
-
 test "the top folder can't be marked, renamed, moved, merged or removed" {
   var screen = Screen("a")
   screen.press(each(" ", "r", "m", "g", "d"))
@@ -580,178 +376,4 @@ test "Tab goes to the plan and back, and each panel keeps its place" {
   expect screen.selected_path() == "A"
   screen.press("\t{down}")
   expect screen.selected_path() == "A/f00" and screen.text.contains("40 move")
-}
-
-test "once carrying over is canceled, there's no list, and a question offers swap again" {
-  var screen = Screen.carried("Archive/ a.doc", "{down}{down}m{up}m", "Archive/A.DOC a.doc x")
-  screen.press(escape)
-  expect screen.text.contains("canceled, so nothing changed")
-  screen.press("c")
-  expect not screen.is_listing_differences()
-
-  screen.rename("x", "a.doc")
-  expect screen.text.contains("swap them")
-  screen.press("s")
-  expect screen.app.plan.steps.size == 3 and screen.text.contains("renamed x to a.doc")
-  expect not screen.is_listing_differences()
-}
-
-test "b gives an item its old folder and name, in one edit" {
-  var screen = Screen("Archive/ Docs/a.doc Docs/b.doc")
-  screen.move("Docs/a.doc Docs/b.doc", "Archive")
-  screen.rename("Archive/a.doc", "old.doc")
-  screen.press_on("Docs", left)
-  before = screen.app.plan.steps
-  screen.press_on("Archive/old.doc", "b")
-  screen.expect_plan("Archive/ Archive/b.doc Docs/ Docs/a.doc", 1)
-  expect screen.selected_path() == "Docs/a.doc" and screen.selection == "a.doc"
-  expect screen.text.contains("put back a.doc")
-
-  screen.press("u")
-  screen.expect_plan("Archive/ Archive/b.doc Archive/old.doc Docs/", 2)
-  expect screen.app.plan.steps == before
-  screen.press("U")
-  screen.expect_plan("Archive/ Archive/b.doc Docs/ Docs/a.doc", 1)
-}
-
-test "b finds the old folder wherever it is now" {
-  var screen = Screen("Archive/ Docs/a.doc")
-  screen.move("Docs/a.doc", "Archive")
-  screen.rename("Docs", "Papers")
-  screen.press_on("Archive/a.doc", "b")
-  screen.expect_plan("Archive/ Papers/ Papers/a.doc", 1)
-  expect screen.app.plan.steps == [:move("Docs", "Papers")]
-}
-
-test "a folder goes back with what's in it now" {
-  var screen = Screen("Old/Jobs/x Old/Jobs/y z")
-  screen.move("Old/Jobs", "")
-  screen.move("z", "Jobs")
-  screen.move("Jobs/y", "")
-  screen.press_on("Jobs", "b")
-  screen.expect_plan("Old/ Old/Jobs/ Old/Jobs/x Old/Jobs/z y", 2)
-}
-
-test "b restores capitalization without a question" {
-  var screen = Screen("report.doc")
-  screen.rename("report.doc", "Report.DOC")
-  screen.expect_plan("Report.DOC", 2)
-  screen.press("b")
-  screen.expect_plan("report.doc", 0)
-  screen.press("q")
-  expect screen.session.has_quit()
-}
-
-test "b puts back each marked item that's away, even one inside another" {
-  var screen = Screen("A/f A/g B/ c")
-  screen.rename("A/f", "f2")
-  screen.move("A", "B")
-  screen.press_on("", "nNew\r")
-  before = screen.app.plan.steps
-  screen.mark("c New B/A B/A/f2")
-  screen.press("b")
-  screen.expect_plan("A/ A/f A/g B/ New/ c", 1)
-  expect screen.app.marks.is_empty() and screen.selected_path() == "A"
-  expect screen.text.contains("put back 2 items")
-
-  screen.press("u")
-  expect screen.app.plan.steps == before and before.size == 3
-}
-
-test "with nothing to put back, nothing changes, not even the marks" {
-  (marks, selected) = each(("", "B/A/f"), ("", ""), ("B", "B/A"))
-  var screen = Screen("A/f B/")
-  screen.move("A", "B")
-  screen.mark(marks)
-  screen.press_on(selected, "b")
-  expect screen.text.contains("nothing to put back") and screen.selected_path() == selected
-  expect screen.app.marks.keys().map(id => screen.app.tree().path(id)).join(" ") == marks
-  screen.expect_plan("B/ B/A/ B/A/f", 1)
-  screen.press("u")
-  screen.expect_plan("A/ A/f B/", 0)
-}
-
-test "what has been put back is scrolled into sight" {
-  var screen = Screen("a/ {List.filled_by(100, number => "z/{number + 100}").join(" ")}")
-  screen.move("z/199", "a")
-  screen.press_on("a/199", "b")
-  expect screen.selection == "199"
-}
-
-test "if the old name is taken, b asks the usual question" {
-  (keys, tree, selected, report) = each(
-    ("k", "a/ a/F a/f (2) b/", "a/f (2)", "partly put back f"),
-    ("r2\r", "a/ a/F a/f2 b/", "a/f2", "partly put back f"),
-    ("e2\r", "a/ a/F2 a/f b/", "a/f", "put back f"),
-    ("s", "a/ a/f b/ b/F", "a/f", "put back f"),
-    ("l", "a/ a/F b/ b/f", "b/f", "nothing changed"),
-    (escape, "a/ a/F b/ b/f", "b/f", "canceled, so nothing changed"),
-  )
-
-  var screen = Screen("a/f b/ F")
-  screen.move("a/f", "b")
-  screen.move("F", "a")
-  screen.mark("b/f")
-  screen.press_on("b/f", "b")
-  expect screen.text.contains("Arriving:  b/f") and screen.text.contains("There now: a/F")
-  screen.press(keys)
-  expect shown(screen.app.tree()) == tree and screen.selected_path() == selected
-  expect screen.app.notice.text == report and screen.app.marks.is_empty() == (keys != escape)
-}
-
-test "a folder that's merged on its way back leaves the other one selected" {
-  var screen = Screen("a/f b/")
-  screen.move("a", "b")
-  screen.press_on("", "na\r")
-  screen.press_on("b/a", "bg")
-  expect shown(screen.app.tree()) == "a/ a/f b/" and screen.selection.ends_with("a/  (new)")
-}
-
-test "the first marked item that went back is selected, but not by a later edit's question" {
-  var screen = Screen("a/ f g h")
-  screen.move("f g h", "a")
-  screen.press_on("", "nf\r")
-  screen.mark("a/f a/h a/g")
-  screen.press("bl")
-  expect screen.selected_path() == "h" and screen.text.contains("partly put back 2 of 3 items")
-  screen.rename("g", "f")
-  screen.press("k")
-  expect screen.selected_path() == "f (2)"
-}
-
-test "if a gone folder's name is taken, it can keep both, rename either one or cancel" {
-  (keys, tree, selection) = each(
-    ("k", "p/ p/A/ p/a (2)/ p/a (2)/f", "f"),
-    ("r2\r", "p/ p/A/ p/a2/ p/a2/f", "f"),
-    ("e2\r", "p/ p/A2/ p/a/ p/a/f", "f"),
-    (escape, "p/ p/A/ p/A/f", "f  ← p/a/f"),
-  )
-
-  var screen = Screen("p/a/f p/b/")
-  screen.mark("p/a")
-  screen.press_on("p/b", "g")
-  screen.rename("p/b", "A")
-  screen.press_on("p/A/f", "bgsla")
-  expect screen.text.contains("Arriving:  p/a/") and screen.text.contains("There now: p/A/")
-  screen.press(keys)
-  expect shown(screen.app.tree()) == tree and screen.selection == selection
-}
-
-test "two folders that were turned inside out go back together, or one after the other" {
-  var screen = Screen("a/b/f")
-  screen.move("a", "a/b")
-  screen.mark("b")
-  screen.press("b")
-  expect screen.text.contains("its old folder is inside it") and screen.app.marks.size == 1
-  screen.expect_plan("b/ b/a/ b/f", 2)
-
-  if each(false, true) {
-    screen.mark("b/a")
-  } else {
-    screen.press(escape)
-    screen.press_on("b/a", "b")
-  }
-
-  screen.press_on("b", "b")
-  screen.expect_plan("a/ a/b/ a/b/f", 0)
 }
