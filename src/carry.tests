@@ -1,26 +1,32 @@
 import ./name { Name }
+import ./notation
 import ./samples { id_of, place_of, shown, sketch_of, tree_of }
 import ./staging { Choice, Outcome, Staging }
 
-// Each edit is a key and its operands. Folders that collide are merged.
+// Makes the edits as the keeper would, so that their merges are remembered. Folders that collide
+// are merged.
 fn planned(paths: Str, edits: [Str]) -> Sketch {
   first = tree_of(paths)
   var staging = Staging(first)
   for line in edits {
     now = copy staging.tree()
-    var outcome = match line.words().map(word => word.trim_prefix(".")) {
-      ["m", path, folder] => staging.move([id_of(now, path)], id_of(now, folder))
-      ["g", path, folder] => staging.merge([id_of(now, path)], id_of(now, folder))
-      ["r", path, to] => staging.rename(id_of(now, path), Name.parse(to))
-      ["n", path] => staging.make_folder(place_of(now, path))
-      ["d", path] => staging.remove_folder(id_of(now, path))
-      else => panic("that isn't an edit")
+    var outcome = match notation.parse(line) {
+      :move(from, to) => move_or_rename(edit staging, id_of(now, from), place_of(now, to))
+      :merge(source, target) => staging.merge([id_of(now, source)], id_of(now, target))
+      :make(path) => staging.make_folder(place_of(now, path))
+      :remove(path) => staging.remove_folder(id_of(now, path))
     }
 
     while outcome == :collided { outcome = staging.settle(:merge) }
   }
 
   sketch_of(first, staging)
+}
+
+fn move_or_rename(edit staging: Staging, id: Id, to: Place) -> Outcome {
+  if staging.tree().parent(id) == to.folder { return staging.rename(id, to.name) }
+  if staging.tree().name(id) != to.name { panic("no key both moves and renames") }
+  staging.move([id], to.folder)
 }
 
 // Its collisions have to be settled by exactly these choices.
@@ -41,52 +47,52 @@ fn tree_after(sketch: Sketch, fresh: Str, choices: [Choice] = []) -> Text {
 }
 
 test "what's new stays in its folder, or follows that folder's merge" {
-  sketch = planned("HR/pay Old/x Staff/list", ["g HR Staff", "r Old Archive"])
+  sketch = planned("HR/pay Old/x Staff/list", ["HR > Staff", "Old Archive"])
   expect tree_after(sketch, "HR/pay HR/new/f Old/x Old/y Staff/list z")
     == "Archive/ Archive/x Archive/y Staff/ Staff/list Staff/new/ Staff/new/f Staff/pay z"
 }
 
 test "it follows later merges too, even through a folder that the plan made, or to the top" {
-  sketch = planned("a/s/1 b/s/2 c/3", ["n t", "g a b", "g b t", "g t c", "g c ."])
+  sketch = planned("a/s/1 b/s/2 c/3", ["+ t", "a > b", "b > t", "t > c", "c > ."])
   expect tree_after(sketch, "a/x a/s/1 a/s/y b/s/2 b/z c/3") == "3 s/ s/1 s/2 s/y x z"
 }
 
 test "a gone folder is made again only for something that's to go into it" {
-  sketch = planned("p/q/ f", ["m f p/q", "r p P"])
+  sketch = planned("p/q/ f", ["f p/q/f", "p P"])
   expect tree_after(sketch, "f") == "P/ P/q/ P/q/f"
   expect tree_after(sketch, "F") == "F"
-  expect tree_after(planned("p/", ["n p/n"]), "") == "p/ p/n/"
+  expect tree_after(planned("p/", ["+ p/n"]), "") == "p/ p/n/"
 
-  merged = planned("a/ b/", ["g a b"])
+  merged = planned("a/ b/", ["a > b"])
   expect tree_after(merged, "a/") == "" and tree_after(merged, "a/new") == "b/ b/new"
 }
 
 test "a folder that's now a file is gone, and the file is new" {
-  expect tree_after(planned("a/", ["r a b"]), "a") == "a"
-  expect tree_after(planned("a/", ["d a"]), "a") == "a"
-  expect tree_after(planned("a/s/ b/", ["g a b"]), "a/s b/") == "b/ b/s"
-  expect tree_after(planned("a/ f", ["m f a", "r a b"]), "a f") == "a b/ b/f"
-  expect tree_after(planned("a/ f", ["m f a"]), "a f", [:keep_both]) == "a a (2)/ a (2)/f"
+  expect tree_after(planned("a/", ["a b"]), "a") == "a"
+  expect tree_after(planned("a/", ["- a"]), "a") == "a"
+  expect tree_after(planned("a/s/ b/", ["a > b"]), "a/s b/") == "b/ b/s"
+  expect tree_after(planned("a/ f", ["f a/f", "a b"]), "a f") == "a b/ b/f"
+  expect tree_after(planned("a/ f", ["f a/f"]), "a f", [:keep_both]) == "a a (2)/ a (2)/f"
 }
 
 test "a file that's now a folder still moves" {
-  expect tree_after(planned("a", ["r a b"]), "a/f") == "b/ b/f"
+  expect tree_after(planned("a", ["a b"]), "a/f") == "b/ b/f"
 }
 
 test "a new folder uses the drive's, wherever the folder around it goes" {
-  sketch = planned("p/ f", ["n p/n", "n p/n/m", "m f p/n/m", "r p q"])
+  sketch = planned("p/ f", ["+ p/n", "+ p/n/m", "f p/n/m/f", "p q"])
   expect tree_after(sketch, "p/n/m/g f") == "q/ q/n/ q/n/m/ q/n/m/f q/n/m/g"
-  expect tree_after(planned("a/ f", ["d a", "n a", "m f a"]), "a/g f") == "a/ a/f a/g"
+  expect tree_after(planned("a/ f", ["- a", "+ a", "f a/f"]), "a/g f") == "a/ a/f a/g"
 }
 
 test "a folder that was removed another way is kept for what's new, and placed like a new item" {
-  expect tree_after(planned("a/b/", ["d a/b", "d a"]), "a/b/new") == "a/ a/b/ a/b/new"
-  expect tree_after(planned("a/ b/", ["g a b", "d b"]), "a/new b/") == "a/ a/new"
-  expect tree_after(planned("a/s/ b/", ["d a/s", "g a b"]), "a/s/new b/") == "b/ b/s/ b/s/new"
+  expect tree_after(planned("a/b/", ["- a/b", "- a"]), "a/b/new") == "a/ a/b/ a/b/new"
+  expect tree_after(planned("a/ b/", ["a > b", "- b"]), "a/new b/") == "a/ a/new"
+  expect tree_after(planned("a/s/ b/", ["- a/s", "a > b"]), "a/s/new b/") == "b/ b/s/ b/s/new"
 }
 
 test "the one that's there doesn't move, or else is the one that the plan places" {
-  sketch = planned("a/ b/ F", ["g a b", "m F b"])
+  sketch = planned("a/ b/ F", ["a > b", "F b/F"])
   fresh = each("a/f b/ F", "a/f b/f F")
   choices = List.filled(fresh.count("f"), Choice.keep_both)
   staging = carried(sketch, fresh, choices)
@@ -96,19 +102,19 @@ test "the one that's there doesn't move, or else is the one that the plan places
 
 test "there's no swap or leave, and a name is refused only if something is to have it" {
   var staging = Staging(tree_of("a b c"))
-  expect staging.carry(planned("a b", ["r a c", "r b d"])) == :collided
+  expect staging.carry(planned("a b", ["a c", "b d"])) == :collided
   expect not staging.allows(each(Choice.swap, :skip, :merge))
   expect not staging.allows(:rename_incoming(Name.parse(each("C", "D"))))
   expect staging.allows(:rename_existing(Name.parse("b")))
 }
 
 test "one choice settles the rest" {
-  expect tree_after(planned("a/", ["r a b"]), "a/f a/s/g b/f b/s/g", [:keep_all])
+  expect tree_after(planned("a/", ["a b"]), "a/f a/s/g b/f b/s/g", [:keep_all])
     == "b/ b/f b/f (2) b/s/ b/s/g b/s/g (2)"
 }
 
 test "the plan's merges are kept, and so are those that settle a collision here" {
-  (fresh, sketch) = ("a/1 b/ c/2", planned("a/1 b/", ["g a b", "r b c"]))
+  (fresh, sketch) = ("a/1 b/ c/2", planned("a/1 b/", ["a > b", "b c"]))
   again = sketch_of(tree_of(fresh), carried(sketch, fresh, [:merge]))
   expect tree_after(again, "{fresh} a/3 b/4") == "c/ c/1 c/2 c/3 c/4"
 }
@@ -124,7 +130,7 @@ fn lines_after(sketch: Sketch, fresh: Str, choices: [Choice] = []) -> List<Text>
 }
 
 test "the list has each dropped item, except inside another" {
-  sketch = planned("a/s/f b/g b/h c/i e/ t/", ["m a/s/f t", "r a A", "m b/g t", "g c t", "d e"])
+  sketch = planned("a/s/f b/g b/h c/i e/ t/", ["a/s/f t/f", "a A", "b/g t/g", "c > t", "- e"])
   expect lines_after(sketch, "") == [
     "a/ is gone, so it's dropped",
     "b/g is gone, so it's dropped",
@@ -134,7 +140,7 @@ test "the list has each dropped item, except inside another" {
 }
 
 test "and each folder that's made again or kept, and each new item that followed a merge" {
-  sketch = planned("a/e/ b/x k/ t/ f", ["d a/e", "g a t", "d k", "m b/x .", "m f b", "r b c"])
+  sketch = planned("a/e/ b/x k/ t/ f", ["- a/e", "a > t", "- k", "b/x x", "f b/f", "b c"])
   expect lines_after(sketch, "a/e/1 a/n/2 a/3 k/4 f") == [
     "b/x is gone, so it's dropped",
     "a/e/ is kept for what's new, as t/e/ [t/e]",
@@ -156,11 +162,11 @@ test "and each collision, with how it was settled" {
   ]
 
   for (choice, where_to, how) in cases {
-    expect lines_after(planned("a/ b/", ["g a b", "r b c"]), "a/n/1 b/N/2", [choice])
+    expect lines_after(planned("a/ b/", ["a > b", "b c"]), "a/n/1 b/N/2", [choice])
       == ["a/n/ followed a merge to {where_to}", "a/n/ collided with c/N/: {how}"]
   }
 }
 
 test "a new item that stays in its folder isn't listed, and nor is a folder that's used" {
-  expect lines_after(planned("a/", ["r a b", "n n"]), "a/f n/g h").is_empty()
+  expect lines_after(planned("a/", ["a b", "+ n"]), "a/f n/g h").is_empty()
 }

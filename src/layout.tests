@@ -1,15 +1,16 @@
+import ./notation
 import ./samples { id_of, place_of, shown, tree_of }
 
-// Each move is "FROM TO", with the folder's path as it is at first. Returns the tree after
-// collisions that are settled by exactly these choices.
-fn laid_out(paths: Str, moves: [Str], choices: [Choice]) -> Text {
+// The edits are all made at once, so each goes by the folders' paths as they are at first. Returns
+// the tree after collisions that are settled by exactly these choices.
+fn laid_out(paths: Str, edits: [Str], choices: [Choice]) -> Text {
   first = tree_of(paths)
   var history = History(first), layout = Layout()
-  for move in moves {
-    match move.words().list() {
-      ["+", to] => layout.send(history.reserve_folder(), place_of(first, to), :new_folder)
-      [from, to] => layout.send(id_of(first, from), place_of(first, to), :planned)
-      else => panic("that isn't a move")
+  for line in edits {
+    match notation.parse(line) {
+      :make(to) => layout.send(history.reserve_folder(), place_of(first, to), :new_folder)
+      :move(from, to) => layout.send(id_of(first, from), place_of(first, to), :planned)
+      :remove(_) | :merge(_, _) => panic("these tests only send items")
     }
   }
 

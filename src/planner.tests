@@ -1,6 +1,7 @@
 import random
 import ./model_drive { Drive }
 import ./name { Name }
+import ./notation
 import ./samples { id_of, move_path, place_of, tree_of }
 
 // Runs the plan and then its undo on the model, and follows every file and folder through them.
@@ -18,19 +19,10 @@ fn expect_right(first: Tree, last: Tree, found: Plan) {
   expect drive.entries.all(entry => entry.is_folder or entry.origin == entry.path)
 }
 
-// Each edit is "FROM TO", "+ FOLDER" or "- FOLDER", and so is each step that's returned.
+// Returns the steps in the same notation as the edits.
 fn plan_after(paths: Str, edits: [Str]) -> List<Text> {
   first = tree_of(paths)
-  var last = copy first
-  for change in edits {
-    match change.words().list() {
-      ["+", path] => last.relocate(last.reserve_folder(), place_of(last, path))
-      ["-", path] => last.relocate(id_of(last, path), none)
-      [from, to] => move_path(edit last, from, to)
-      else => panic("that isn't an edit")
-    }
-  }
-
+  last = notation.edited(first, edits)
   found = plan(first, last)
   expect_right(first, last, found)
   found.steps.map(step => match step {

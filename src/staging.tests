@@ -4,8 +4,9 @@ import ./memory { Memory }
 import ./model_carry { Model }
 import ./model_drive { Drive }
 import ./model_put_back
+import ./notation { edited }
 import ./planner
-import ./samples { id_of, move_path, place_of, shown, sketch_of, tree_of }
+import ./samples { id_of, place_of, shown, sketch_of, tree_of }
 import ./steps
 
 fn staging_of(paths: Str) -> Staging { Staging(tree_of(paths)) }
@@ -532,17 +533,6 @@ test "a folder that's made again is never merged, even when one choice settles t
   expect staging.tree().paths() == ["a (2)/", "a (2)/f", "a/", "g (2)", "g/"]
 }
 
-// Each move is "FROM TO", by the paths as they are at the time.
-fn moved(first: Tree, moves: [Str]) -> Staging {
-  var last = first
-  for move in moves {
-    [from, to] = move.words().list() else panic("that isn't a move")
-    move_path(edit last, from, to)
-  }
-
-  Staging(last)
-}
-
 test "items that are only in each other's way go back with no question, in any order" {
   cases: List<(Str, List<Str>, Str)> = [
     ("a b", ["a t", "b a", "t b"], "a b"),
@@ -555,7 +545,7 @@ test "items that are only in each other's way go back with no question, in any o
   for (listed, moves, marks) in cases {
     first = tree_of(listed)
     for order in [marks.words().list(), marks.words().list().reversed()] {
-      var staging = moved(first, moves)
+      var staging = Staging(edited(first, moves))
       expect staging.put_back_paths(first, order.join(" ")) is :done(_)
       expect snapshot(staging.tree()) == snapshot(first)
     }
@@ -572,14 +562,14 @@ test "an item that has taken its gone folder's name gives it back" {
 
 test "a folder can't go back into one that's inside it, and then nothing else does" {
   first = tree_of("a/b/ f")
-  var staging = moved(first, ["a/b b", "a b/a", "f g"])
+  var staging = Staging(edited(first, ["a/b b", "a b/a", "f g"]))
   expect staging.put_back_paths(first, each("b", "g b")) fails :holds_old_folder
   expect staging.shown() == "b/ b/a/ g" and staging.undo() is none
 }
 
 test "an item waits for the one that has its name, and is asked about only if that stays" {
   first = tree_of("a b x")
-  var staging = moved(first, ["b c", "a b", "x a"])
+  var staging = Staging(edited(first, ["b c", "a b", "x a"]))
   expect staging.put_back_paths(first, "c b") == :collided
   if each(false, true) {
     expect staging.settle(:rename_existing(Name.parse("x"))) == :done("put back 2 items")
@@ -591,7 +581,7 @@ test "an item waits for the one that has its name, and is asked about only if th
 
 test "a folder waits for the one that takes its old folder out, and stays if that does" {
   first = tree_of("a/b/ x y")
-  var staging = moved(first, ["a/b b", "a b/a", "x a", "y b/a/b"])
+  var staging = Staging(edited(first, ["a/b b", "a b/a", "x a", "y b/a/b"]))
   expect staging.put_back_paths(first, each("b b/a", "b/a b")) == :collided
   if each(false, true) {
     expect staging.settle(:rename_existing(Name.parse("x"))) == :collided
@@ -604,7 +594,7 @@ test "a folder waits for the one that takes its old folder out, and stays if tha
 
 test "what goes back into a folder follows it when that's merged" {
   first = tree_of("a/f x/")
-  var staging = moved(first, ["a/f f", "a b", "x a"])
+  var staging = Staging(edited(first, ["a/f f", "a b", "x a"]))
   expect staging.put_back_paths(first, "b f") == :collided
   expect staging.settle(:merge) == :done("partly put back 0 of 2 items")
   expect staging.shown() == "a/ a/f"
