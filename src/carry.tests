@@ -1,7 +1,17 @@
+import random
+import ./listing
+import ./model_carry { Model }
+import ./model_drive { Drive }
 import ./name { Name }
 import ./notation
+import ./planner
+import ./random_edits {
+  expect_carries_to_its_own_listing, files_of, randomly_edited, reachable, settle_at_random,
+  snapshot, tangled,
+}
 import ./samples { id_of, place_of, shown, sketch_of, tree_of }
 import ./staging { Choice, Outcome, Staging }
+import ./steps
 
 // Makes the edits as the keeper would, so that their merges are remembered. Folders that collide
 // are merged.
@@ -169,4 +179,130 @@ test "and each collision, with how it was settled" {
 
 test "a new item that stays in its folder isn't listed, and nor is a folder that's used" {
   expect lines_after(planned("a/", ["a b", "+ n"]), "a/f n/g h").is_empty()
+}
+
+// Takes a few things away, and adds a few. So a name may come back in capitals, or as another kind.
+fn relisted(paths: [Text], edit rng: random.Rng) -> Tree {
+  var kept = copy paths
+  for _ in 0..rng.below(4) {
+    gone = (copy rng.choice(kept) else break).trim_suffix("/")
+    kept.retain(path => path != gone and not path.starts_with("{gone}/"))
+  }
+
+  var fresh = listing.parse(kept.join("\n"))
+  for _ in 0..rng.below(12) {
+    name = Name.parse(["a", "A", "b", "c", "n", "reorg-temp-1"][rng.below(6)])
+    place = Place { folder: rng.below(fresh.id_count()), name }
+    _ = fresh.add(if rng.below(2) == 0 { :file } else { :folder }, place) catch _ { continue }
+  }
+
+  fresh
+}
+
+test "on its own listing, a plan carries over to the tree that it gives, with no question" {
+  set_time_limit(120s)
+  first = tree_of(tangled)
+  for seed in 0..1500 {
+    var rng = random.new(seed)
+    expect_carries_to_its_own_listing(randomly_edited(first, edit rng), first)
+  }
+}
+
+// Leaves out what a collision can change: capitalization, and the numbers for keeping both.
+fn roughly(path: Str) -> Text {
+  path.lower_ascii().split('/').map(part => Text(part.cut(' ').0)).join("/")
+}
+
+test "a plan carries over as the model says, and asks only about names that would collide" {
+  set_time_limit(120s)
+  first = tree_of(tangled)
+  for seed in 0..3000 {
+    var rng = random.new(seed)
+    (planned, fresh) = (randomly_edited(first, edit rng), relisted(first.paths(), edit rng))
+    model = Model { first, last: planned.tree(), merges: planned.merges(), fresh }
+    var carried = Staging(fresh)
+    has_asked = carried.carry(sketch_of(first, planned)) == :collided
+    if has_asked {
+      collision = carried.collision else panic("it has collided")
+      (arriving, there) = (collision.incoming, collision.existing)
+      for id in [arriving, there].filter(id => id < fresh.id_count()) {
+        expect model.destination(fresh.path(id)).lower_ascii().ends_with(collision.place.name.key)
+      }
+
+      expect arriving != there and carried.settle(:keep_all) != :collided
+    }
+
+    expect has_asked or carried.tree().paths() == model.paths()
+    for id in files_of(fresh) {
+      (found, expected) = (carried.tree().path(id), model.destination(fresh.path(id)))
+      expect if has_asked { roughly(found) == roughly(expected) } else { found == expected }
+    }
+  }
+}
+
+test "however carrying over is answered, no file is lost, and its plan leads there and back" {
+  set_time_limit(120s)
+  first = tree_of(tangled)
+  for seed in 0..2000 {
+    var rng = random.new(seed)
+    (planned, fresh) = (randomly_edited(first, edit rng), relisted(first.paths(), edit rng))
+    var carried = Staging(fresh)
+    started = carried.carry(sketch_of(first, planned))
+    outcome = settle_at_random(edit carried, started, edit rng)
+    expect files_of(carried.tree()) == files_of(fresh)
+    expect reachable(carried.tree()).all(id => {
+      is_temporary = id != 0 and carried.tree().name(id).text.starts_with("reorg-temp")
+      not is_temporary or fresh.name(id).text == "reorg-temp-1"
+    })
+
+    plan = planner.plan(fresh, carried.tree()).steps
+    var drive = Drive(fresh.paths())
+    drive.run(plan)
+    expect drive.paths() == carried.tree().paths()
+    drive.run(steps.undo_of(plan))
+    expect drive.paths() == fresh.paths()
+    expect_carries_to_its_own_listing(carried, fresh)
+
+    (result, merges) = (snapshot(carried.tree()), carried.merges())
+    expect (carried.undo() is none) == (outcome == :unchanged)
+    expect snapshot(carried.tree()) == snapshot(fresh) and carried.merges().is_empty()
+    _ = carried.redo()
+    expect snapshot(carried.tree()) == result and carried.merges() == merges
+  }
+}
+
+// The model is told the merges. This finds out for itself where they lead.
+test "a new file ends up where it would have, if it had been listed from the start" {
+  set_time_limit(120s)
+  first = tree_of(tangled)
+  var fresh = first
+  for folder in reachable(first).filter(id => first.kind(id) is :folder) {
+    _ = fresh.add(:file, Place { folder, name: Name.parse("new {folder}") })
+  }
+
+  for seed in 0..1000 {
+    var rng = random.new(seed), both = [Staging(first), Staging(fresh)]
+    for _ in 0..6 {
+      ids = reachable(both[0].tree())
+      folders = ids.filter(id => first.kind(id) is :folder)
+      (id, folder) = (ids[rng.below(ids.size)], folders[rng.below(folders.size)])
+      action = rng.below(6)
+      for edit staging in both {
+        if action == 0 { _ = staging.undo() }
+        var outcome = match action {
+          0 => Outcome.unchanged
+          1 => staging.move([id], folder) catch _ { continue }
+          else => staging.merge([id], folder) catch _ { continue }
+        }
+
+        while outcome == :collided {
+          outcome = staging.settle(if staging.allows(:merge) { :merge } else { :keep_both })
+        }
+      }
+    }
+
+    var carried = Staging(fresh)
+    expect carried.carry(sketch_of(first, both[0])) != :collided
+    expect snapshot(carried.tree()) == snapshot(both[1].tree())
+  }
 }

@@ -1,5 +1,6 @@
-// A slow, plain account of where things go when a plan is carried over. It follows the ticket's
-// words by paths, and unlike the program, it has the old listing to look at.
+// A slow, plain account of where things go when a plan is carried over. It follows the five
+// rules under "Carrying a plan over" in README.md, by paths. It only reads the program's trees, and
+// unlike the program, it has the old listing to look at.
 import ./history { Merges }
 import ./tree { Tree }
 

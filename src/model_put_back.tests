@@ -1,5 +1,6 @@
-// A slow, plain model of putting items back. It follows the words of the ticket and the notes, on a
-// table of places, and only reads the program's trees. Its names have to be ASCII.
+// A slow, plain model of putting items back. It follows "Putting an item back" in README.md and
+// "Putting back" in NOTES.md, on a table of places, and only reads the program's trees. Its names
+// have to be ASCII.
 import ./tree { Id, Place, Tree }
 
 pub type Verdict = nothing_to_do | inside_itself | collides | gives(List<Place?>)

@@ -4,7 +4,7 @@ import ./memory { Memory }
 import ./name { Name }
 import ./planner
 import ./sketch { Sketch }
-import ./staging { Staging }
+import ./staging { Outcome, Staging }
 import ./tree { Id, Place, Tree }
 
 // The paths have spaces between them.
@@ -27,4 +27,19 @@ pub fn move_path(edit tree: Tree, from: Str, to: Str) {
 pub fn sketch_of(first: Tree, staging: Staging) -> Sketch {
   plan = planner.plan(first, staging.tree())
   Sketch(plan.steps, Memory.of(first, staging.tree(), staging.merges()))
+}
+
+pub fn move_paths(edit staging: Staging, paths: Str, folder: Str) -> Outcome {
+  ids = paths.words().map(path => id_of(staging.tree(), path))
+  staging.move(ids, id_of(staging.tree(), folder))
+}
+
+pub fn merge_paths(edit staging: Staging, source: Str, target: Str) -> Outcome {
+  staging.merge([id_of(staging.tree(), source)], id_of(staging.tree(), target))
+}
+
+// Gives each source by its path in the first tree.
+pub fn shown_merges(staging: Staging, first: Tree) -> Text {
+  merges = staging.merges().map((from, to) => "{first.path(from)}>{staging.tree().path(to)}")
+  merges.sorted().join(" ")
 }
