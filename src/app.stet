@@ -1,4 +1,5 @@
 // The state of the interface, and what the keeper can do to it. It knows nothing about the screen.
+import ./collision { Choice, Placement }
 import ./differences { Difference }
 import ./history { Merges }
 import ./memory { Merge }
@@ -6,7 +7,7 @@ import ./name { Name }
 import ./outline { Outline }
 import ./planner { Plan }
 import ./sketch { Sketch }
-import ./staging { Choice, Outcome, Staging }
+import ./staging { Outcome, Staging }
 import ./tree { Id, Place, Refusal, Tree, top }
 
 pub data Notice { text: Text = "", is_problem: Bool = false }
@@ -290,9 +291,9 @@ fn App.removed_folder_at(self, place: Place) -> Id? {
   if @tree().is_present(id) { none } else { id }
 }
 
-fn App.settle_by_name(edit self, choice: Choice) {
-  if not @staging.allows(choice) { fail Refusal.taken }
-  @settle(choice)
+fn App.settle_by_name(edit self, placement: Placement) {
+  if not @staging.allows(:place(placement)) { fail Refusal.taken }
+  @settle(:place(placement))
 }
 
 fn App.merges(self) -> List<Merge> { memory.by_path(@first.value, @tree(), @staging.merges()) }

@@ -1,9 +1,9 @@
 // Fits a plan to a fresh listing, by the rules for where things go in README.md.
+import ./collision { Collision, Placement }
 import ./differences { Difference, Finding }
 import ./history { History }
 import ./layout { Layout }
 import ./sketch { Sketch }
-import ./staging { Choice, Collision }
 import ./tree { Id, Place, Tree, top }
 
 // A plan that's being carried over, and what has been found to differ so far.
@@ -29,10 +29,10 @@ pub fn Carry.new(sketch: Sketch, edit history: History) -> Carry {
   Carry { layout: take fitting.layout, findings: take fitting.findings }
 }
 
-pub fn Carry.settle(edit self, fresh: Tree, collision: Collision, choice: Choice) {
+pub fn Carry.settle(edit self, fresh: Tree, collision: Collision, placement: Placement) {
   (arriving, there) = @layout.paths_of(fresh, collision)
-  @findings.push(:collided(arriving, there, collision, choice))
-  @layout.settle(fresh, collision, choice)
+  @findings.push(:collided(arriving, there, collision, placement))
+  @layout.settle(fresh, collision, placement)
 }
 
 // Changes the tree, once no collision is left.

@@ -1,4 +1,5 @@
 import random
+import ./collision { Choice }
 import ./listing
 import ./model_carry { Model }
 import ./model_drive { Drive }
@@ -10,7 +11,7 @@ import ./random_edits {
   snapshot, tangled,
 }
 import ./samples { id_of, place_of, shown, sketch_of, tree_of }
-import ./staging { Choice, Outcome, Staging }
+import ./staging { Outcome, Staging }
 import ./steps
 
 // Makes the edits as the keeper would, so that their merges are remembered. Folders that collide
@@ -27,7 +28,7 @@ fn planned(paths: Str, edits: [Str]) -> Sketch {
       :remove(path) => staging.remove_folder(id_of(now, path))
     }
 
-    while outcome == :collided { outcome = staging.settle(:merge) }
+    while outcome == :collided { outcome = staging.settle(:place(:merge)) }
   }
 
   sketch_of(first, staging)
@@ -82,7 +83,7 @@ test "a folder that's now a file is gone, and the file is new" {
   expect tree_after(planned("a/", ["- a"]), "a") == "a"
   expect tree_after(planned("a/s/ b/", ["a > b"]), "a/s b/") == "b/ b/s"
   expect tree_after(planned("a/ f", ["f a/f", "a b"]), "a f") == "a b/ b/f"
-  expect tree_after(planned("a/ f", ["f a/f"]), "a f", [:keep_both]) == "a a (2)/ a (2)/f"
+  expect tree_after(planned("a/ f", ["f a/f"]), "a f", [:place(:keep_both)]) == "a a (2)/ a (2)/f"
 }
 
 test "a file that's now a folder still moves" {
@@ -104,7 +105,7 @@ test "a folder that was removed another way is kept for what's new, and placed l
 test "the one that's there doesn't move, or else is the one that the plan places" {
   sketch = planned("a/ b/ F", ["a > b", "F b/F"])
   fresh = each("a/f b/ F", "a/f b/f F")
-  choices = List.filled(fresh.count("f"), Choice.keep_both)
+  choices = List.filled(fresh.count("f"), Choice.place(:keep_both))
   staging = carried(sketch, fresh, choices)
   paths = ["F", "a/f"].map(path => staging.tree().path(id_of(tree_of(fresh), path)))
   expect paths.join(" ") == if choices.size == 1 { "b/F b/f (2)" } else { "b/F (2) b/f (3)" }
@@ -113,9 +114,9 @@ test "the one that's there doesn't move, or else is the one that the plan places
 test "there's no swap or leave, and a name is refused only if something is to have it" {
   var staging = Staging(tree_of("a b c"))
   expect staging.carry(planned("a b", ["a c", "b d"])) == :collided
-  expect not staging.allows(each(Choice.swap, :skip, :merge))
-  expect not staging.allows(:rename_incoming(Name.parse(each("C", "D"))))
-  expect staging.allows(:rename_existing(Name.parse("b")))
+  expect not staging.allows(each(Choice.swap, :skip, :place(:merge)))
+  expect not staging.allows(:place(:rename_incoming(Name.parse(each("C", "D")))))
+  expect staging.allows(:place(:rename_existing(Name.parse("b"))))
 }
 
 test "one choice settles the rest" {
@@ -125,7 +126,7 @@ test "one choice settles the rest" {
 
 test "the plan's merges are kept, and so are those that settle a collision here" {
   (fresh, sketch) = ("a/1 b/ c/2", planned("a/1 b/", ["a > b", "b c"]))
-  again = sketch_of(tree_of(fresh), carried(sketch, fresh, [:merge]))
+  again = sketch_of(tree_of(fresh), carried(sketch, fresh, [:place(:merge)]))
   expect tree_after(again, "{fresh} a/3 b/4") == "c/ c/1 c/2 c/3 c/4"
 }
 
@@ -164,11 +165,11 @@ test "and each folder that's made again or kept, and each new item that followed
 
 test "and each collision, with how it was settled" {
   cases: List<(Choice, Text, Text)> = [
-    (:merge, "c/N/ [c/N]", "merged into c/N/ [c/N]"),
+    (:place(:merge), "c/N/ [c/N]", "merged into c/N/ [c/N]"),
     (:keep_all, "c/N/ [c/N]", "merged into c/N/ [c/N]"),
-    (:keep_both, "c/n (2)/ [c/n (2)]", "kept both, this one as c/n (2)/ [c/n (2)]"),
-    (:rename_incoming(Name.parse("x")), "c/x/ [c/x]", "renamed this one to c/x/ [c/x]"),
-    (:rename_existing(Name.parse("x")), "c/n/ [c/n]", "renamed that one to c/x/ [c/x]"),
+    (:place(:keep_both), "c/n (2)/ [c/n (2)]", "kept both, this one as c/n (2)/ [c/n (2)]"),
+    (:place(:rename_incoming(Name.parse("x"))), "c/x/ [c/x]", "renamed this one to c/x/ [c/x]"),
+    (:place(:rename_existing(Name.parse("x"))), "c/n/ [c/n]", "renamed that one to c/x/ [c/x]"),
   ]
 
   for (choice, where_to, how) in cases {
@@ -296,7 +297,9 @@ test "a new file ends up where it would have, if it had been listed from the sta
         }
 
         while outcome == :collided {
-          outcome = staging.settle(if staging.allows(:merge) { :merge } else { :keep_both })
+          outcome = staging.settle(
+            if staging.allows(:place(:merge)) { :place(:merge) } else { :place(:keep_both) }
+          )
         }
       }
     }

@@ -3,7 +3,7 @@ import unicode
 import extra/term_ui as ui
 import extra/tui { Run, Style }
 import ./app { App }
-import ./staging { Choice, Collision }
+import ./collision { Choice, Collision }
 import ./tree { Id }
 
 const width = 70
@@ -100,8 +100,8 @@ fn prompt_dialog(edit app: App) {
 
 fn collision_dialog(edit app: App, collision: Collision) {
   offers: List<(Char, Choice, Text)> = [
-    ('g', :merge, "merge the two folders"),
-    ('k', :keep_both, "keep both, this one as {app.staging.numbered_name(collision).text}"),
+    ('g', :place(:merge), "merge the two folders"),
+    ('k', :place(:keep_both), "keep both, this one as {app.staging.numbered_name(collision).text}"),
     ('s', :swap, "swap them, so that each takes the other's place"),
     ('l', :skip, "leave it where it is"),
     ('a', :keep_all, "for all that remain: merge folders, and keep both of the rest"),

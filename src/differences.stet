@@ -1,6 +1,6 @@
 // The list of what differed between a plan and the listing that it was carried over to.
+import ./collision { Collision, Placement }
 import ./layout { Layout }
-import ./staging { Choice, Collision }
 import ./tree { Id, Tree }
 
 // A folder's path ends in a slash.
@@ -9,7 +9,7 @@ pub type Finding =
   | made_again(path: Text, id: Id)
   | kept(Id)
   | followed_merge(Id)
-  | collided(arriving: Text, there: Text, collision: Collision, choice: Choice)
+  | collided(arriving: Text, there: Text, collision: Collision, placement: Placement)
 
 // One line of the list, and the item that it's about.
 pub data Difference { text: Text, item: Id? = none }
@@ -50,7 +50,8 @@ fn Finding.describe(self, layout: Layout, fresh: Tree) -> Difference {
     :made_again(path, _) => "{path} is made again{if_moved(path, now)}"
     :kept(id) => "{fresh.path(id)}/ is kept for what's new{if_moved("{fresh.path(id)}/", now)}"
     :followed_merge(id) => "{fresh.path(id)}{fresh.slash(id)} followed a merge to {now}"
-    :collided(arriving, there, _, choice) => "{arriving} collided with {there}: {how(choice)} {now}"
+    :collided(arriving, there, _, placement) =>
+      "{arriving} collided with {there}: {how(placement)} {now}"
   }
 
   Difference { text, item }
@@ -60,12 +61,11 @@ fn if_moved(was: Str, now: Str) -> Text {
   if was == now { "" } else { ", as {now}" }
 }
 
-fn how(choice: Choice) -> Str {
-  match choice {
+fn how(placement: Placement) -> Str {
+  match placement {
     :merge => "merged into"
     :keep_both => "kept both, this one as"
     :rename_incoming(_) => "renamed this one to"
     :rename_existing(_) => "renamed that one to"
-    :keep_all | :swap | :skip => panic("no layout is settled that way")
   }
 }

@@ -19,7 +19,7 @@ test "an old folder that's gone is made again, empty, with the gone folders arou
   first = tree_of("a/s/f a/s/g a/s/h a/t/ b/s/")
   var staging = Staging(first)
   _ = merge_paths(edit staging, "a", "b")
-  _ = staging.settle(:merge)
+  _ = staging.settle(:place(:merge))
   if each(false, true) { staging = Staging(staging.tree(), staging.merges()) }
 
   expect staging.put_back_paths(first, "b/s/f b/s/g") == :done("put back 2 items")
@@ -82,7 +82,7 @@ test "an item waits for the one that has its name, and is asked about only if th
   var staging = Staging(edited(first, ["b c", "a b", "x a"]))
   expect staging.put_back_paths(first, "c b") == :collided
   if each(false, true) {
-    expect staging.settle(:rename_existing(Name.parse("x"))) == :done("put back 2 items")
+    expect staging.settle(:place(:rename_existing(Name.parse("x")))) == :done("put back 2 items")
     expect snapshot(staging.tree()) == snapshot(first)
   } else {
     expect staging.settle(:skip) == :collided and staging.settle(:skip) == :unchanged
@@ -94,8 +94,8 @@ test "a folder waits for the one that takes its old folder out, and stays if tha
   var staging = Staging(edited(first, ["a/b b", "a b/a", "x a", "y b/a/b"]))
   expect staging.put_back_paths(first, each("b b/a", "b/a b")) == :collided
   if each(false, true) {
-    expect staging.settle(:rename_existing(Name.parse("x"))) == :collided
-    expect staging.settle(:rename_existing(Name.parse("y"))) == :done("put back 2 items")
+    expect staging.settle(:place(:rename_existing(Name.parse("x")))) == :collided
+    expect staging.settle(:place(:rename_existing(Name.parse("y")))) == :done("put back 2 items")
     expect shown(staging.tree()) == "a/ a/b/ a/y x"
   } else {
     expect staging.settle(:skip) == :unchanged
@@ -106,7 +106,7 @@ test "what goes back into a folder follows it when that's merged" {
   first = tree_of("a/f x/")
   var staging = Staging(edited(first, ["a/f f", "a b", "x a"]))
   expect staging.put_back_paths(first, "b f") == :collided
-  expect staging.settle(:merge) == :done("partly put back 0 of 2 items")
+  expect staging.settle(:place(:merge)) == :done("partly put back 0 of 2 items")
   expect shown(staging.tree()) == "a/ a/f"
 }
 
@@ -140,7 +140,10 @@ test "items go back as the model says, and b asks only if names would collide" {
 
         // If what's in the way is renamed each time, everything gets back.
         var count = 0
-        while staging.settle(:rename_existing(Name.parse("n{count}"))) == :collided { count += 1 }
+        while staging.settle(:place(:rename_existing(Name.parse("n{count}")))) == :collided {
+          count += 1
+        }
+
         expect model_put_back.verdict(first, staging.tree(), ids) == :nothing_to_do
       }
     }

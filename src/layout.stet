@@ -3,9 +3,9 @@
 //
 // It works down from the top, a folder at a time. So a folder's own place is certain, and all
 // that's to be merged into it has been, before anything is put in it.
+import ./collision { Collision, Placement }
 import ./history { History }
 import ./name { Name }
-import ./staging { Choice, Collision }
 import ./tree { Id, Place, Tree, top }
 
 // Why an item is going to a folder.
@@ -140,9 +140,9 @@ pub fn Layout.numbered_name(self, tree: Tree, collision: Collision) -> Name {
   collision.place.name.numbered(is_file, candidate => @occupant(tree, candidate) is none)
 }
 
-pub fn Layout.settle(edit self, tree: Tree, collision: Collision, choice: Choice) {
+pub fn Layout.settle(edit self, tree: Tree, collision: Collision, placement: Placement) {
   Collision { incoming, existing, place, .. } = collision
-  match choice {
+  match placement {
     :merge => @merge(tree, incoming, existing)
     :keep_both => @admit(tree, incoming, @numbered_name(tree, collision))
     :rename_incoming(to) => @admit(tree, incoming, to)
@@ -150,7 +150,6 @@ pub fn Layout.settle(edit self, tree: Tree, collision: Collision, choice: Choice
       @give_name(existing, to)
       @admit(tree, incoming, place.name)
     }
-    :keep_all | :swap | :skip => panic("that doesn't say where the item goes")
   }
 }
 
@@ -180,16 +179,8 @@ pub fn Layout.path(self, tree: Tree, id: Id) -> Text {
   names.reversed().join("/")
 }
 
-// Returns where the incoming item is in the tree, or is to be made, and where the other is to be.
 pub fn Layout.paths_of(self, tree: Tree, collision: Collision) -> (Text, Text) {
-  Collision { incoming, existing, place, .. } = collision
-  arriving: Text = if tree.is_present(incoming) {
-    tree.path(incoming)
-  } else {
-    "{@path(tree, place.folder)}/{place.name.text}".trim_prefix("/")
-  }
-
-  (arriving + tree.slash(incoming), @path(tree, existing) + tree.slash(existing))
+  collision.paths(tree, id => @path(tree, id))
 }
 
 // Changes the tree, once no collision is left. If any folder is to be removed, the tree has to be a

@@ -2,8 +2,8 @@ import ./notation
 import ./samples { id_of, place_of, shown, tree_of }
 
 // The edits are all made at once, so each goes by the folders' paths as they are at first. Returns
-// the tree after collisions that are settled by exactly these choices.
-fn laid_out(paths: Str, edits: [Str], choices: [Choice]) -> Text {
+// the tree after collisions that are settled by exactly these placements.
+fn laid_out(paths: Str, edits: [Str], placements: [Placement]) -> Text {
   first = tree_of(paths)
   var history = History(first), layout = Layout()
   for line in edits {
@@ -14,9 +14,9 @@ fn laid_out(paths: Str, edits: [Str], choices: [Choice]) -> Text {
     }
   }
 
-  for choice in choices {
+  for placement in placements {
     collision = layout.next_collision(history.tree) else panic("there's no collision left")
-    layout.settle(history.tree, collision, choice)
+    layout.settle(history.tree, collision, placement)
   }
 
   expect layout.next_collision(history.tree) is none
@@ -31,14 +31,16 @@ test "names that are in each other's way only for a while don't collide" {
 }
 
 test "each way of settling a collision keeps what's in both folders" {
-  cases: List<(Choice, Text)> = [
+  cases: List<(Placement, Text)> = [
     (:merge, "B/ B/1 B/2"),
     (:keep_both, "B/ B/2 b (2)/ b (2)/1"),
     (:rename_incoming(Name.parse("a")), "B/ B/2 a/ a/1"),
     (:rename_existing(Name.parse("a")), "a/ a/2 b/ b/1"),
   ]
 
-  for (choice, expected) in cases { expect laid_out("a/1 B/2", ["a b"], [choice]) == expected }
+  for (placement, expected) in cases {
+    expect laid_out("a/1 B/2", ["a b"], [placement]) == expected
+  }
 }
 
 test "what's headed for a folder follows it when it's merged or renamed" {

@@ -1,11 +1,12 @@
 // Random edits and answers, and the checks that any tree which they leave has to pass. The tests of
 // editing, carrying over and putting back share these.
 import random
+import ./collision { Choice }
 import ./memory { Memory }
 import ./name { Name }
 import ./planner
 import ./sketch { Sketch }
-import ./staging { Choice, Outcome, Staging }
+import ./staging { Outcome, Staging }
 import ./steps
 import ./tree { Id, Place, Refusal, Tree }
 
@@ -69,14 +70,14 @@ pub fn settle_at_random(edit staging: Staging, started: Outcome, edit rng: rando
 
     to = random_name(edit rng)
     choices: List<Choice> = [
-      :merge,
-      :merge,
-      :keep_both,
+      :place(:merge),
+      :place(:merge),
+      :place(:keep_both),
       :keep_all,
       :swap,
       :skip,
-      :rename_incoming(to),
-      :rename_existing(to),
+      :place(:rename_incoming(to)),
+      :place(:rename_existing(to)),
     ]
     choice = choices[rng.below(choices.size)]
     if staging.allows(choice) { outcome = staging.settle(choice) }

@@ -1,10 +1,10 @@
 // The keeper's edits. One edit is a stack of tasks, which runs until it's done or meets a
 // collision, and goes on when he has settled that. Nothing here can replace or remove a file.
 import ./carry { Carry }
+import ./collision { Choice, Collision, Placement }
 import ./differences { Difference }
 import ./history { History, Merges }
 import ./homecoming { Home }
-import ./layout { Layout }
 import ./name { Name }
 import ./sketch { Sketch }
 import ./tree { Id, Place, Refusal, Tree }
@@ -25,21 +25,6 @@ type Task =
   | put_back(Home)
   // Makes the title for putting these back. A collision may have kept some of them away.
   | report_put_back(List<Home>)
-
-// `incoming` is headed for `place`, where `existing` has that name already.
-pub data Collision { incoming: Id, existing: Id, place: Place, must_arrive: Bool }
-
-pub type Choice =
-  | merge
-  | keep_both
-  // For this collision and the rest of the edit's: merges two folders, and otherwise keeps both.
-  | keep_all
-  | rename_incoming(Name)
-  | rename_existing(Name)
-  // The existing item goes to where the incoming one was.
-  | swap
-  // The incoming item stays where it is.
-  | skip
 
 pub type Outcome = done(title: Text) | unchanged | collided
 
@@ -304,19 +289,13 @@ pub fn Staging.allows(self, choice: Choice) -> Bool {
   collision = @collision else return false
   if @carrying is not none and choice is :swap | :skip { return false }
   match choice {
-    :keep_both => true
+    :place(:keep_both) => true
     :keep_all | :skip => not collision.must_arrive
-    :merge => @can_merge(collision)
-    :rename_incoming(to) | :rename_existing(to) => @is_free(collision.place.folder, to)
+    :place(:merge) => collision.can_merge(@tree())
+    :place(:rename_incoming(to) | :rename_existing(to)) => @is_free(collision.place.folder, to)
     :swap =>
       not collision.must_arrive and not @tree().is_within(collision.incoming, collision.existing)
   }
-}
-
-fn Staging.can_merge(self, collision: Collision) -> Bool {
-  not collision.must_arrive
-    and @tree().kind(collision.incoming) is :folder
-    and @tree().kind(collision.existing) is :folder
 }
 
 pub fn Staging.settle(edit self, choice: Choice) -> Outcome {
@@ -327,22 +306,12 @@ pub fn Staging.settle(edit self, choice: Choice) -> Outcome {
 }
 
 fn Staging.apply(edit self, collision: Collision, choice: Choice) {
-  if choice is not :keep_all and edit @carrying is some(carry) {
-    return carry.settle(@history.tree, collision, choice)
-  }
-
   Collision { incoming, existing, place, .. } = collision
   match choice {
-    :merge => @tasks.push(:merge(incoming, existing))
+    :place(placement) => @place(collision, placement)
     :keep_all => {
       @keeps_all = true
-      @apply(collision, if @can_merge(collision) { :merge } else { :keep_both })
-    }
-    :keep_both => @relocate(incoming, Place { ..place, name: @numbered_name(collision) })
-    :rename_incoming(to) => @relocate(incoming, Place { ..place, name: to })
-    :rename_existing(to) => {
-      @relocate(existing, Place { ..place, name: to })
-      @relocate(incoming, place)
+      @place(collision, collision.usual_placement(@tree()))
     }
     :swap => {
       vacated = Place { folder: @tree().parent(incoming), name: @name_after_swap(collision) }
@@ -351,6 +320,21 @@ fn Staging.apply(edit self, collision: Collision, choice: Choice) {
       @relocate(existing, vacated)
     }
     :skip => @is_partial = true
+  }
+}
+
+fn Staging.place(edit self, collision: Collision, placement: Placement) {
+  if edit @carrying is some(carry) { return carry.settle(@history.tree, collision, placement) }
+
+  Collision { incoming, existing, place, .. } = collision
+  match placement {
+    :merge => @tasks.push(:merge(incoming, existing))
+    :keep_both => @relocate(incoming, Place { ..place, name: @numbered_name(collision) })
+    :rename_incoming(to) => @relocate(incoming, Place { ..place, name: to })
+    :rename_existing(to) => {
+      @relocate(existing, Place { ..place, name: to })
+      @relocate(incoming, place)
+    }
   }
 }
 
@@ -371,9 +355,7 @@ pub fn Staging.numbered_name(self, collision: Collision) -> Name {
 // Returns the paths of the item that's arriving, and of the one that's there.
 pub fn Staging.paths_of(self, collision: Collision) -> (Text, Text) {
   if @carrying is some(carry) { return carry.layout.paths_of(@tree(), collision) }
-
-  // An empty layout leaves everything where it is.
-  Layout().paths_of(@tree(), collision)
+  collision.paths(@tree(), id => @tree().path(id))
 }
 
 pub fn Staging.existing_name(self, collision: Collision) -> Name {

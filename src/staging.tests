@@ -33,9 +33,9 @@ test "what's inside a moving folder goes along with it" {
 
 test "each way of settling a collision keeps both files" {
   cases: List<(Choice, Text, Text)> = [
-    (:keep_both, "b/f (2).txt", "b/F.txt"),
-    (:rename_incoming(Name.parse("new")), "b/new", "b/F.txt"),
-    (:rename_existing(Name.parse("old")), "b/f.txt", "b/old"),
+    (:place(:keep_both), "b/f (2).txt", "b/F.txt"),
+    (:place(:rename_incoming(Name.parse("new"))), "b/new", "b/F.txt"),
+    (:place(:rename_existing(Name.parse("old"))), "b/f.txt", "b/old"),
     (:swap, "b/f.txt", "a/F.txt"),
     (:skip, "a/f.txt", "b/F.txt"),
   ]
@@ -61,7 +61,8 @@ test "a choice that would cause another collision isn't allowed" {
   var staging = staging_of("a/a b")
   expect move_paths(edit staging, "a/a", "") == :collided
   taken = Name.parse(each("A", "B"))
-  expect not staging.allows(:rename_incoming(taken)) and not staging.allows(:rename_existing(taken))
+  expect not staging.allows(:place(:rename_incoming(taken)))
+    and not staging.allows(:place(:rename_existing(taken)))
   expect not staging.allows(:swap)
 }
 
@@ -86,7 +87,7 @@ fn merged(paths: Str, source: Str, target: Str, choices: [Choice]) -> Text {
 }
 
 test "a merge asks about each collision, at every depth" {
-  expect merged("a/1 a/s/f a/s/g b/2 b/S/f", "a", "b", [:merge, :keep_both])
+  expect merged("a/1 a/s/f a/s/g b/2 b/S/f", "a", "b", [:place(:merge), :place(:keep_both)])
     == "b/ b/1 b/2 b/S/ b/S/f b/S/f (2) b/S/g"
 }
 
@@ -96,7 +97,7 @@ test "one choice settles the rest, and numbers avoid the names that are still to
 
   var staging = Staging(listing.parse("a/f\na/f (2)\nb/f"))
   _ = staging.merge([staging.id("a")], staging.id("b"))
-  expect staging.settle(:keep_both) == :done("merged a into b")
+  expect staging.settle(:place(:keep_both)) == :done("merged a into b")
   expect staging.tree().paths() == ["b/", "b/f", "b/f (2)", "b/f (3)"]
 }
 
@@ -114,8 +115,8 @@ test "a source stays if something in it was skipped" {
 test "a folder can be merged upward, and doesn't collide with its own contents" {
   expect merged("a/a/f a/z", "a", "", []) == "a/ a/f z"
   expect merged("a/a", "a", "", []) == "a"
-  expect merged("p/q/p/q p/x", "p/q", "", [:merge]) == "p/ p/q p/x"
-  expect merged("a/a/f a/z z", "a", "", [:skip, :merge]) == "a/ a/f a/z z"
+  expect merged("p/q/p/q p/x", "p/q", "", [:place(:merge)]) == "p/ p/q p/x"
+  expect merged("a/a/f a/z z", "a", "", [:skip, :place(:merge)]) == "a/ a/f a/z z"
 }
 
 test "marks that overlap go along with their folder, or else are merged in their order" {
@@ -146,8 +147,8 @@ test "moving a folder into one below it turns them inside out" {
 test "the inner folder has to come out, even if its name is taken" {
   var staging = staging_of("a/1 a/a/2")
   expect move_paths(edit staging, "a", "a/a") == :collided
-  expect not staging.allows(each(Choice.skip, :merge, :swap, :keep_all))
-  _ = staging.settle(:rename_existing(Name.parse("old")))
+  expect not staging.allows(each(Choice.skip, :place(:merge), :swap, :keep_all))
+  _ = staging.settle(:place(:rename_existing(Name.parse("old"))))
   expect staging.shown() == "a/ a/2 a/old/ a/old/1"
 }
 
@@ -156,14 +157,14 @@ test "the report says what came of an edit, once its collisions are settled" {
   expect move_paths(edit staging, "a", "a/b") == :collided
   expect staging.settle(:skip) == :done("partly turned a and b inside out")
   expect staging.rename(staging.id("f"), Name.parse("g")) == :collided
-  expect staging.settle(:keep_both) == :done("renamed f to g (2)")
+  expect staging.settle(:place(:keep_both)) == :done("renamed f to g (2)")
 }
 
 test "merges are remembered, with those that settled a collision, and lead on through later ones" {
   first = tree_of("a/s/f b/s/g c/")
   var staging = Staging(first)
   _ = merge_paths(edit staging, "a", "b")
-  _ = staging.settle(each(Choice.merge, :keep_all))
+  _ = staging.settle(each(Choice.place(:merge), :keep_all))
   expect shown_merges(staging, first) == "a/s>b/s a>b"
 
   if each(false, true) { staging = Staging(staging.tree(), staging.merges()) }
@@ -179,12 +180,12 @@ test "a merge doesn't count if it's canceled, or leaves its source" {
   first = tree_of("a/e/ a/f b/e/ b/f")
   var staging = Staging(first)
   _ = merge_paths(edit staging, "a", "b")
-  expect staging.settle(:merge) == :collided
+  expect staging.settle(:place(:merge)) == :collided
   staging.cancel()
   expect shown_merges(staging, first) == ""
 
   _ = merge_paths(edit staging, "a", "b")
-  _ = staging.settle(:merge)
+  _ = staging.settle(:place(:merge))
   _ = staging.settle(:skip)
   expect shown_merges(staging, first) == "a/e>b/e"
 }
