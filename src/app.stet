@@ -7,7 +7,7 @@ import ./name { Name }
 import ./outline { Outline }
 import ./planner { Plan }
 import ./sketch { Sketch }
-import ./staging { Outcome, Staging }
+import ./staging { Ending, Outcome, Staging }
 import ./tree { Id, Place, Refusal, Tree, top }
 
 pub data Notice { text: Text = "", is_problem: Bool = false }
@@ -84,12 +84,17 @@ pub fn App.refuse(edit self, reason: Str) { @notice = Notice { text: reason, is_
 inline fn App.stage(edit self, action: nonblocking fn(edit Staging) -> Outcome fails Refusal) {
   outcome = @staging.edit_value(action)
   follow_tree(edit @outline, edit @plan, @first.value, @staging.value)
-  if outcome is not :collided { @used_marks.clear() }
-  @report_change(match outcome {
-    :done(title) => title
-    :unchanged => "nothing changed"
-    :collided => ""
-  })
+  @report_change("")
+  if take outcome is :ended(ending) { @end_edit(ending) }
+}
+
+// Each edit that isn't refused or canceled ends here, after the answer to its last question.
+fn App.end_edit(edit self, take ending: Ending) {
+  Ending { title, to_select, differences: found } = take ending
+  @used_marks.clear()
+  @notice = Notice { text: title else "nothing changed" }
+  if to_select is some(id) { @select_item(id) }
+  if take found is some(lines) { @show_differences(lines) }
 }
 
 // It takes the fields, since an App that has fallen behind can't be passed to anything.
@@ -161,13 +166,6 @@ pub fn App.put_back(edit self) {
     @restore_marks()
     return @refuse(refusal.message)
   }
-
-  @select_put_back()
-}
-
-// Does nothing unless putting back has just ended.
-fn App.select_put_back(edit self) {
-  if @staging.to_select is some(id) { @select_item(id) }
 }
 
 pub fn App.undo(edit self) {
@@ -185,28 +183,23 @@ pub fn App.redo(edit self) {
 pub fn App.settle(edit self, choice: Choice) {
   // allow(slow-guard): it only walks up from one item, once for each key.
   @stage(staging => staging.settle(choice)) catch _ { panic("settling is never refused") }
-  @select_put_back()
-  @report_carry()
 }
 
 // This has to be the first edit of the listing.
 pub fn App.carry(edit self, sketch: Sketch, was_started: Bool) {
   @is_carrying_started_plan = was_started
   @stage(staging => staging.carry(sketch)) catch _ { panic("carrying over is never refused") }
-  @report_carry()
 }
 
-// Does nothing unless carrying over has just ended.
-fn App.report_carry(edit self) {
-  if @differences is not none { return }
-  var lines = @staging.differences else return
-  ending: Str = if lines.is_empty() { "nothing differed" } else { "c lists what differed" }
-  @notice = Notice { text: "carried the plan over, and {ending}" }
+fn App.show_differences(edit self, take lines: List<Difference>) {
+  summary: Str = if lines.is_empty() { "nothing differed" } else { "c lists what differed" }
+  @notice = Notice { text: "carried the plan over, and {summary}" }
   if @is_carrying_started_plan {
-    lines.edit_value(list => list.insert(0, Difference { text: differences.started_warning }))
+    lines.insert(0, Difference { text: differences.started_warning })
   }
 
-  @differences = DifferenceList { lines, is_open: not lines.is_empty() }
+  is_open = not lines.is_empty()
+  @differences = DifferenceList { lines: Frozen.of(lines), is_open }
 }
 
 pub fn App.reopen_differences(edit self) {

@@ -10,8 +10,8 @@ import ./random_edits {
   expect_carries_to_its_own_listing, files_of, randomly_edited, reachable, settle_at_random,
   snapshot, tangled,
 }
-import ./samples { id_of, place_of, shown, sketch_of, tree_of }
-import ./staging { Outcome, Staging }
+import ./samples { ending_of, id_of, place_of, shown, sketch_of, tree_of }
+import ./staging { Ending, Outcome, Staging }
 import ./steps
 
 // Makes the edits as the keeper would, so that their merges are remembered. Folders that collide
@@ -41,7 +41,7 @@ fn move_or_rename(edit staging: Staging, id: Id, to: Place) -> Outcome {
 }
 
 // Its collisions have to be settled by exactly these choices.
-fn carried(sketch: Sketch, fresh: Str, choices: [Choice] = []) -> Staging {
+fn carried(sketch: Sketch, fresh: Str, choices: [Choice] = []) -> (Staging, Ending) {
   var staging = Staging(tree_of(fresh))
   var outcome = staging.carry(sketch)
   for choice in choices {
@@ -49,12 +49,11 @@ fn carried(sketch: Sketch, fresh: Str, choices: [Choice] = []) -> Staging {
     outcome = staging.settle(choice)
   }
 
-  expect outcome != :collided
-  staging
+  (staging, ending_of(outcome))
 }
 
 fn tree_after(sketch: Sketch, fresh: Str, choices: [Choice] = []) -> Text {
-  shown(carried(sketch, fresh, choices).tree())
+  shown(carried(sketch, fresh, choices).0.tree())
 }
 
 test "what's new stays in its folder, or follows that folder's merge" {
@@ -106,7 +105,7 @@ test "the one that's there doesn't move, or else is the one that the plan places
   sketch = planned("a/ b/ F", ["a > b", "F b/F"])
   fresh = each("a/f b/ F", "a/f b/f F")
   choices = List.filled(fresh.count("f"), Choice.place(:keep_both))
-  staging = carried(sketch, fresh, choices)
+  (staging, _) = carried(sketch, fresh, choices)
   paths = ["F", "a/f"].map(path => staging.tree().path(id_of(tree_of(fresh), path)))
   expect paths.join(" ") == if choices.size == 1 { "b/F b/f (2)" } else { "b/F (2) b/f (3)" }
 }
@@ -126,15 +125,15 @@ test "one choice settles the rest" {
 
 test "the plan's merges are kept, and so are those that settle a collision here" {
   (fresh, sketch) = ("a/1 b/ c/2", planned("a/1 b/", ["a > b", "b c"]))
-  again = sketch_of(tree_of(fresh), carried(sketch, fresh, [:place(:merge)]))
+  again = sketch_of(tree_of(fresh), carried(sketch, fresh, [:place(:merge)]).0)
   expect tree_after(again, "{fresh} a/3 b/4") == "c/ c/1 c/2 c/3 c/4"
 }
 
 // Each line is followed by the path of the item that it selects.
 fn lines_after(sketch: Sketch, fresh: Str, choices: [Choice] = []) -> List<Text> {
-  staging = carried(sketch, fresh, choices)
-  lines = staging.differences else panic("it has been carried over")
-  lines.value.map(line => match line.item {
+  (staging, ending) = carried(sketch, fresh, choices)
+  lines = ending.differences else panic("it has been carried over")
+  lines.map(line => match line.item {
     some(id) => "{line.text} [{staging.tree().path(id)}]"
     none => line.text
   })
@@ -249,7 +248,7 @@ test "however carrying over is answered, no file is lost, and its plan leads the
     (planned, fresh) = (randomly_edited(first, edit rng), relisted(first.paths(), edit rng))
     var carried = Staging(fresh)
     started = carried.carry(sketch_of(first, planned))
-    outcome = settle_at_random(edit carried, started, edit rng)
+    ending = settle_at_random(edit carried, started, edit rng)
     expect files_of(carried.tree()) == files_of(fresh)
     expect reachable(carried.tree()).all(id => {
       is_temporary = id != 0 and carried.tree().name(id).text.starts_with("reorg-temp")
@@ -265,7 +264,7 @@ test "however carrying over is answered, no file is lost, and its plan leads the
     expect_carries_to_its_own_listing(carried, fresh)
 
     (result, merges) = (snapshot(carried.tree()), carried.merges())
-    expect (carried.undo() is none) == (outcome == :unchanged)
+    expect (carried.undo() is none) == (ending.title is none)
     expect snapshot(carried.tree()) == snapshot(fresh) and carried.merges().is_empty()
     _ = carried.redo()
     expect snapshot(carried.tree()) == result and carried.merges() == merges
@@ -289,9 +288,12 @@ test "a new file ends up where it would have, if it had been listed from the sta
       (id, folder) = (ids[rng.below(ids.size)], folders[rng.below(folders.size)])
       action = rng.below(6)
       for edit staging in both {
-        if action == 0 { _ = staging.undo() }
+        if action == 0 {
+          _ = staging.undo()
+          continue
+        }
+
         var outcome = match action {
-          0 => Outcome.unchanged
           1 => staging.move([id], folder) catch _ { continue }
           else => staging.merge([id], folder) catch _ { continue }
         }

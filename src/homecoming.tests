@@ -8,7 +8,9 @@ import ./random_edits {
   expect_carries_to_its_own_listing, files_of, randomly_edited, reachable, settle_at_random,
   snapshot, tangled,
 }
-import ./samples { id_of, merge_paths, move_paths, place_of, shown, shown_merges, tree_of }
+import ./samples {
+  id_of, merge_paths, move_paths, place_of, shown, shown_merges, title_of, tree_of,
+}
 import ./staging { Outcome, Staging }
 
 fn Staging.put_back_paths(edit self, first: Tree, paths: Str) -> Outcome {
@@ -22,7 +24,7 @@ test "an old folder that's gone is made again, empty, with the gone folders arou
   _ = staging.settle(:place(:merge))
   if each(false, true) { staging = Staging(staging.tree(), staging.merges()) }
 
-  expect staging.put_back_paths(first, "b/s/f b/s/g") == :done("put back 2 items")
+  expect title_of(staging.put_back_paths(first, "b/s/f b/s/g")) == "put back 2 items"
   expect shown(staging.tree()) == "a/ a/s/ a/s/f a/s/g b/ b/s/ b/s/h b/t/"
   expect planner.plan(first, staging.tree()).steps == [:move("a/s/h", "b/s/h"), :move("a/t", "b/t")]
   expect shown_merges(staging, first) == ""
@@ -39,7 +41,7 @@ test "a folder that's made again is never merged, even when one choice settles t
   _ = move_paths(edit staging, "g", "a")
   _ = staging.make_folder(place_of(first, "g"))
   expect staging.put_back_paths(first, "a/g a/f") == :collided
-  expect staging.settle(:keep_all) == :done("partly put back 1 of 2 items")
+  expect title_of(staging.settle(:keep_all)) == "partly put back 1 of 2 items"
   expect staging.tree().paths() == ["a (2)/", "a (2)/f", "a/", "g (2)", "g/"]
 }
 
@@ -56,7 +58,7 @@ test "items that are only in each other's way go back with no question, in any o
     first = tree_of(listed)
     for order in [marks.words().list(), marks.words().list().reversed()] {
       var staging = Staging(edited(first, moves))
-      expect staging.put_back_paths(first, order.join(" ")) is :done(_)
+      expect title_of(staging.put_back_paths(first, order.join(" "))) is not none
       expect snapshot(staging.tree()) == snapshot(first)
     }
   }
@@ -66,7 +68,7 @@ test "an item that has taken its gone folder's name gives it back" {
   first = tree_of("a/a")
   var staging = Staging(first)
   _ = merge_paths(edit staging, "a", "")
-  expect staging.put_back_paths(first, "a") == :done("put back a")
+  expect title_of(staging.put_back_paths(first, "a")) == "put back a"
   expect snapshot(staging.tree()) == snapshot(first)
 }
 
@@ -82,10 +84,10 @@ test "an item waits for the one that has its name, and is asked about only if th
   var staging = Staging(edited(first, ["b c", "a b", "x a"]))
   expect staging.put_back_paths(first, "c b") == :collided
   if each(false, true) {
-    expect staging.settle(:place(:rename_existing(Name.parse("x")))) == :done("put back 2 items")
+    expect title_of(staging.settle(:place(:rename_existing(Name.parse("x"))))) == "put back 2 items"
     expect snapshot(staging.tree()) == snapshot(first)
   } else {
-    expect staging.settle(:skip) == :collided and staging.settle(:skip) == :unchanged
+    expect staging.settle(:skip) == :collided and title_of(staging.settle(:skip)) is none
   }
 }
 
@@ -95,10 +97,10 @@ test "a folder waits for the one that takes its old folder out, and stays if tha
   expect staging.put_back_paths(first, each("b b/a", "b/a b")) == :collided
   if each(false, true) {
     expect staging.settle(:place(:rename_existing(Name.parse("x")))) == :collided
-    expect staging.settle(:place(:rename_existing(Name.parse("y")))) == :done("put back 2 items")
+    expect title_of(staging.settle(:place(:rename_existing(Name.parse("y"))))) == "put back 2 items"
     expect shown(staging.tree()) == "a/ a/b/ a/y x"
   } else {
-    expect staging.settle(:skip) == :unchanged
+    expect title_of(staging.settle(:skip)) is none
   }
 }
 
@@ -106,7 +108,7 @@ test "what goes back into a folder follows it when that's merged" {
   first = tree_of("a/f x/")
   var staging = Staging(edited(first, ["a/f f", "a b", "x a"]))
   expect staging.put_back_paths(first, "b f") == :collided
-  expect staging.settle(:place(:merge)) == :done("partly put back 0 of 2 items")
+  expect title_of(staging.settle(:place(:merge))) == "partly put back 0 of 2 items"
   expect shown(staging.tree()) == "a/ a/f"
 }
 
@@ -131,7 +133,7 @@ test "items go back as the model says, and b asks only if names would collide" {
         refusals += 1
       }
       :gives(places) => {
-        expect staging.put_back(first, ids) is :done(_)
+        expect title_of(staging.put_back(first, ids)) is not none
         expect model_put_back.places_of(staging.tree()) == places
       }
       :collides => {
@@ -176,7 +178,8 @@ test "however b is answered, what it reports as put back has no step, and u take
     (before, merges) = (copy staging.tree(), staging.merges())
     ids = random_marks(before, edit rng)
     started = staging.put_back(first, ids) catch _ { continue }
-    if settle_at_random(edit staging, started, edit rng) is :done(report) {
+    ending = settle_at_random(edit staging, started, edit rng)
+    if ending.title is some(report) {
       after = copy staging.tree()
       expect files_of(after) == files_of(first) and not shown(after).contains("reorg-temp")
       expect_carries_to_its_own_listing(staging, first)
@@ -187,7 +190,7 @@ test "however b is answered, what it reports as put back has no step, and u take
       expect back == away.filter(id => after.place(id) == first.place(id))
       expect report.starts_with("partly ") == (back != away)
       expect away.size == 1 or report.contains("put back {back.size} ")
-      expect back.is_empty() or staging.to_select == back[0]
+      expect back.is_empty() or ending.to_select == back[0]
 
       expect staging.undo() == report and staging.redo() == report
       expect snapshot(staging.tree()) == snapshot(after) and staging.undo() == report

@@ -5,8 +5,9 @@ import ./collision { Choice }
 import ./memory { Memory }
 import ./name { Name }
 import ./planner
+import ./samples { ending_of }
 import ./sketch { Sketch }
-import ./staging { Outcome, Staging }
+import ./staging { Ending, Outcome, Staging }
 import ./steps
 import ./tree { Id, Place, Refusal, Tree }
 
@@ -55,17 +56,21 @@ fn start_at_random(edit staging: Staging, edit rng: random.Rng) -> Outcome {
   }
 }
 
-pub fn edit_at_random(edit staging: Staging, edit rng: random.Rng) -> Outcome {
-  outcome = start_at_random(edit staging, edit rng) catch Refusal(_) { :unchanged }
+// An edit that's refused or canceled counts as one that changed nothing.
+pub fn edit_at_random(edit staging: Staging, edit rng: random.Rng) -> Ending {
+  outcome = start_at_random(edit staging, edit rng) catch Refusal(_) {
+    return Ending { title: none }
+  }
+
   settle_at_random(edit staging, outcome, edit rng)
 }
 
-pub fn settle_at_random(edit staging: Staging, started: Outcome, edit rng: random.Rng) -> Outcome {
+pub fn settle_at_random(edit staging: Staging, started: Outcome, edit rng: random.Rng) -> Ending {
   var outcome = started
   while outcome == :collided {
     if rng.below(20) == 0 {
       staging.cancel()
-      return :unchanged
+      return Ending { title: none }
     }
 
     to = random_name(edit rng)
@@ -83,7 +88,7 @@ pub fn settle_at_random(edit staging: Staging, started: Outcome, edit rng: rando
     if staging.allows(choice) { outcome = staging.settle(choice) }
   }
 
-  outcome
+  ending_of(outcome)
 }
 
 pub fn randomly_edited(first: Tree, edit rng: random.Rng) -> Staging {
@@ -101,8 +106,8 @@ pub fn expect_carries_to_its_own_listing(staging: Staging, first: Tree) {
   merges = memory.by_path(first, staging.tree(), staging.merges())
   for remembered in [Memory {}, Memory.of(first, staging.tree(), staging.merges())] {
     var carried = Staging(first)
-    expect carried.carry(Sketch(plan.steps, remembered)) != :collided
-    expect steps.is_same_layout(carried.tree(), resumed) and carried.differences?.size == 0
+    ending = ending_of(carried.carry(Sketch(plan.steps, remembered)))
+    expect steps.is_same_layout(carried.tree(), resumed) and ending.differences?.size == 0
     expect planner.plan(first, carried.tree()).steps.size == plan.steps.size
     expect memory.by_path(first, carried.tree(), carried.merges())
       == if remembered.merges.is_empty() { [] } else { merges }

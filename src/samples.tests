@@ -4,7 +4,7 @@ import ./memory { Memory }
 import ./name { Name }
 import ./planner
 import ./sketch { Sketch }
-import ./staging { Outcome, Staging }
+import ./staging { Ending, Outcome, Staging }
 import ./tree { Id, Place, Tree }
 
 // The paths have spaces between them.
@@ -43,3 +43,11 @@ pub fn shown_merges(staging: Staging, first: Tree) -> Text {
   merges = staging.merges().map((from, to) => "{first.path(from)}>{staging.tree().path(to)}")
   merges.sorted().join(" ")
 }
+
+pub fn ending_of(outcome: Outcome) -> Ending {
+  :ended(ending) = outcome else panic("the edit is still waiting on a collision")
+  ending
+}
+
+// Returns none if the edit changed nothing.
+pub fn title_of(outcome: Outcome) -> Text? { ending_of(outcome).title }

@@ -26,7 +26,17 @@ type Task =
   // Makes the title for putting these back. A collision may have kept some of them away.
   | report_put_back(List<Home>)
 
-pub type Outcome = done(title: Text) | unchanged | collided
+// What came of an edit.
+pub data Ending {
+  // It's none if nothing changed, and then there's nothing to undo.
+  title: Text?,
+  // The item to select, after putting back.
+  to_select: Id? = none,
+  // What differed, after carrying over.
+  differences: List<Difference>? = none,
+}
+
+pub type Outcome = ended(Ending) | collided
 
 pub type Staging {
   history: History,
@@ -38,10 +48,6 @@ pub type Staging {
   pub readonly collision: Collision? = none,
   // While a plan is being carried over, its collisions are in here and not in the tree.
   carrying: Carry? = none,
-  // What differed, once a plan has been carried over.
-  pub readonly differences: Frozen<List<Difference>>? = none,
-  // The item to select, if the latest edit put something back.
-  pub readonly to_select: Id? = none,
 }
 
 pub fn Staging.new(take tree: Tree, take earlier_merges: Merges = Map()) -> Staging {
@@ -147,11 +153,11 @@ fn Staging.start(edit self, take title: Text, tasks: [Task]) -> Outcome {
   @tasks = tasks.reversed()
   @keeps_all = false
   @is_partial = false
-  @to_select = none
   @run()
 }
 
 fn Staging.run(edit self) -> Outcome {
+  var ending = Ending { title: none }
   while @tasks.pop() is some(task) {
     match task {
       :move(id, folder) => @put(id, Place { folder, name: @tree().name(id) })
@@ -167,27 +173,31 @@ fn Staging.run(edit self) -> Outcome {
         has_arrived = @tree().is_present(id) and not @is_partial
         @title.add(" to {if has_arrived { @tree().name(id).text } else { asked.text }}")
       }
-      :carry => @carry_on()
+      :carry => ending.differences = @carry_on()
       :put_back(home) => @send_home(home)
-      :report_put_back(homes) => @report_put_back(homes)
+      :report_put_back(homes) => ending.to_select = @report_put_back(homes)
     }
 
     if @collision is not none { return :collided }
   }
 
   if @is_partial { @title = "partly {@title}" }
-  if @history.finish(@title) { :done(@title) } else { :unchanged }
+  if @history.finish(@title) { ending.title = @title }
+  :ended(ending)
 }
 
-fn Staging.carry_on(edit self) {
+// Returns what differed, once no collision is left.
+fn Staging.carry_on(edit self) -> List<Difference>? {
   edit carry = @carrying else panic("that task comes with a plan to carry over")
   if carry.layout.next_collision(@history.tree) is some(collision) {
     @tasks.push(:carry)
-    return @meet(collision)
+    @meet(collision)
+    return none
   }
 
-  @differences = Frozen.of(carry.finish(edit @history))
+  found = carry.finish(edit @history)
   @carrying = none
+  found
 }
 
 fn Staging.send_home(edit self, home: Home) {
@@ -210,7 +220,8 @@ fn Staging.send_home(edit self, home: Home) {
   @tasks.extend([:put_back(home), earlier])
 }
 
-fn Staging.report_put_back(edit self, homes: [Home]) {
+// Returns the item to select.
+fn Staging.report_put_back(edit self, homes: [Home]) -> Id? {
   back = homes.filter(home => @tree().place(home.id) == home.place)
   @is_partial = back.size < homes.size
   @title = match homes {
@@ -221,11 +232,7 @@ fn Staging.report_put_back(edit self, homes: [Home]) {
 
   // A folder that's gone has been merged into the one that has its place.
   chosen = back.first() else homes[0]
-  @to_select = if @tree().is_present(chosen.id) {
-    chosen.id
-  } else {
-    @tree().occupant(chosen.place)
-  }
+  if @tree().is_present(chosen.id) { chosen.id } else { @tree().occupant(chosen.place) }
 }
 
 // If the target is above the source, one child may collide with a folder around itself. That child

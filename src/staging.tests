@@ -5,7 +5,9 @@ import ./planner
 import ./random_edits {
   edit_at_random, files_of, random_name, reachable, settle_at_random, snapshot, tangled,
 }
-import ./samples { id_of, merge_paths, move_paths, place_of, shown, shown_merges, tree_of }
+import ./samples {
+  id_of, merge_paths, move_paths, place_of, shown, shown_merges, title_of, tree_of,
+}
 
 fn staging_of(paths: Str) -> Staging { Staging(tree_of(paths)) }
 
@@ -15,19 +17,19 @@ fn Staging.shown(self) -> Text { shown(@tree()) }
 
 test "folders are made and removed, and items are renamed and moved" {
   var staging = staging_of("a/f g")
-  expect staging.make_folder(place_of(staging.tree(), "b")) == :done("made b")
-  expect staging.rename(staging.id("g"), Name.parse("G")) == :done("renamed g to G")
-  expect move_paths(edit staging, "a/f G", "b") == :done("moved 2 items into b")
-  expect staging.remove_folder(staging.id("a")) == :done("removed a")
+  expect title_of(staging.make_folder(place_of(staging.tree(), "b"))) == "made b"
+  expect title_of(staging.rename(staging.id("g"), Name.parse("G"))) == "renamed g to G"
+  expect title_of(move_paths(edit staging, "a/f G", "b")) == "moved 2 items into b"
+  expect title_of(staging.remove_folder(staging.id("a"))) == "removed a"
   expect staging.shown() == "b/ b/G b/f"
-  expect move_paths(edit staging, "b/f", "b") == :unchanged
+  expect title_of(move_paths(edit staging, "b/f", "b")) is none
   expect staging.make_folder(place_of(staging.tree(), "B")) fails :taken
   expect staging.remove_folder(staging.id("b")) fails :not_empty
 }
 
 test "what's inside a moving folder goes along with it" {
   var staging = staging_of("a/b/f c/")
-  expect move_paths(edit staging, "a/b/f a", "c") == :done("moved a into c")
+  expect title_of(move_paths(edit staging, "a/b/f a", "c")) == "moved a into c"
   expect staging.shown() == "c/ c/a/ c/a/b/ c/a/b/f"
 }
 
@@ -97,7 +99,7 @@ test "one choice settles the rest, and numbers avoid the names that are still to
 
   var staging = Staging(listing.parse("a/f\na/f (2)\nb/f"))
   _ = staging.merge([staging.id("a")], staging.id("b"))
-  expect staging.settle(:place(:keep_both)) == :done("merged a into b")
+  expect title_of(staging.settle(:place(:keep_both))) == "merged a into b"
   expect staging.tree().paths() == ["b/", "b/f", "b/f (2)", "b/f (3)"]
 }
 
@@ -138,7 +140,7 @@ test "a merge needs two folders, and can't go downward" {
 
 test "moving a folder into one below it turns them inside out" {
   var staging = staging_of("a/1 a/m/b/2")
-  expect move_paths(edit staging, "a", "a/m/b") == :done("turned a and b inside out")
+  expect title_of(move_paths(edit staging, "a", "a/m/b")) == "turned a and b inside out"
   expect staging.shown() == "b/ b/2 b/a/ b/a/1 b/a/m/"
   expect move_paths(edit staging, "b", "b") fails :inside_itself
   expect move_paths(edit staging, "b/2 b/a", "b/a/m") fails :inside_itself
@@ -155,9 +157,9 @@ test "the inner folder has to come out, even if its name is taken" {
 test "the report says what came of an edit, once its collisions are settled" {
   var staging = staging_of("a/b/a/ f g")
   expect move_paths(edit staging, "a", "a/b") == :collided
-  expect staging.settle(:skip) == :done("partly turned a and b inside out")
+  expect title_of(staging.settle(:skip)) == "partly turned a and b inside out"
   expect staging.rename(staging.id("f"), Name.parse("g")) == :collided
-  expect staging.settle(:place(:keep_both)) == :done("renamed f to g (2)")
+  expect title_of(staging.settle(:place(:keep_both))) == "renamed f to g (2)"
 }
 
 test "merges are remembered, with those that settled a collision, and lead on through later ones" {
@@ -221,7 +223,7 @@ test "however collisions are settled, an edit's report is true of the tree" {
       else => staging.merge([id], folder) catch _ { continue }
     }
 
-    :done(report) = settle_at_random(edit staging, started, edit rng) else continue
+    report = settle_at_random(edit staging, started, edit rng).title else continue
     if report.starts_with("partly ") { continue }
 
     // A folder that's gone has been merged into the one that had its name.
@@ -241,7 +243,7 @@ test "no edits lose a file, the plan gives what they left, and undo and redo ret
     first = tree_of(tangled)
     var staging = Staging(first), versions: List<List<(Text, Id)>> = [snapshot(first)]
     for _ in 0..8 {
-      if edit_at_random(edit staging, edit rng) is :done(_) {
+      if edit_at_random(edit staging, edit rng).title is not none {
         versions.push(snapshot(staging.tree()))
       }
 
