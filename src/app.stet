@@ -41,7 +41,7 @@ pub type App {
   written: Written,
   pub readonly outline: Outline,
   pub readonly marks: Set<Id> = Set(),
-  // The marks that the edit in progress is using. They come back if it's canceled.
+  // The marks that the edit in progress is using.
   used_marks: Set<Id> = Set(),
   pub prompt: Prompt? = none,
   last_search: Text = "",
@@ -80,21 +80,15 @@ fn App.current_folder(self) -> Id {
 
 pub fn App.refuse(edit self, reason: Str) { @notice = Notice { text: reason, is_problem: true } }
 
-// Runs an edit, or the next part of one, and brings the rest of the state up to date.
-inline fn App.stage(edit self, action: nonblocking fn(edit Staging) -> Outcome fails Refusal) {
-  outcome = @staging.edit_value(action)
+// Every change to the tree goes through here, so that the rows, the plan and the marks follow it.
+inline fn App.change_tree<R: Owned, E>(
+  edit self,
+  action: nonblocking fn(edit Staging) -> R fails E,
+) -> R {
+  answer = @staging.edit_value(action)
   follow_tree(edit @outline, edit @plan, @first.value, @staging.value)
-  @report_change("")
-  if take outcome is :ended(ending) { @end_edit(ending) }
-}
-
-// Each edit that isn't refused or canceled ends here, after the answer to its last question.
-fn App.end_edit(edit self, take ending: Ending) {
-  Ending { title, to_select, differences: found } = take ending
-  @used_marks.clear()
-  @notice = Notice { text: title else "nothing changed" }
-  if to_select is some(id) { @select_item(id) }
-  if take found is some(lines) { @show_differences(lines) }
+  @unmark_removed_folders()
+  answer
 }
 
 // It takes the fields, since an App that has fallen behind can't be passed to anything.
@@ -103,9 +97,37 @@ fn follow_tree(edit outline: Outline, edit plan: Frozen<Plan>, first: Tree, stag
   if staging.collision is none { plan = Frozen.of(planner.plan(first, staging.tree())) }
 }
 
-fn App.report_change(edit self, notice: Str) {
-  @notice = Notice { text: notice }
-  @marks.retain(id => @staging.tree().is_present(id))
+fn App.unmark_removed_folders(edit self) { @marks.retain(id => @staging.tree().is_present(id)) }
+
+// Runs an edit, or the next part of one.
+inline fn App.stage<E>(edit self, action: nonblocking fn(edit Staging) -> Outcome fails E) {
+  match @change_tree(action) {
+    :collided => @notice = Notice {}
+    :ended(ending) => @end_edit(ending)
+  }
+}
+
+// Starts an edit that uses up the marks. They come back if it's refused or canceled.
+inline fn App.stage_with_marks(
+  edit self,
+  action: nonblocking fn(edit Staging) -> Outcome fails Refusal,
+) {
+  @used_marks = replace(edit @marks, Set())
+  @stage(action) catch refusal {
+    @restore_marks()
+    fail refusal
+  }
+}
+
+fn App.restore_marks(edit self) { @marks.add_all(replace(edit @used_marks, Set())) }
+
+// Each edit that isn't refused or canceled ends here, after the answer to its last question.
+fn App.end_edit(edit self, take ending: Ending) {
+  Ending { title, to_select, differences: found } = take ending
+  @used_marks.clear()
+  @notice = Notice { text: title else "nothing changed" }
+  if to_select is some(id) { @select_item(id) }
+  if take found is some(lines) { @show_differences(lines) }
 }
 
 // Goes on to the next row, so that holding the key marks a run of items.
@@ -129,12 +151,10 @@ pub type Transfer = move | merge
 pub fn App.transfer(edit self, how: Transfer) {
   if @marks.is_empty() { return @pick_up(how) }
   (ids, folder) = (@marks.keys(), @current_folder())
-  @used_marks = replace(edit @marks, Set())
-  @stage(staging => match how {
+  @stage_with_marks(staging => match how {
     :move => staging.move(ids, folder)
     :merge => staging.merge(ids, folder)
   }) catch refusal {
-    @restore_marks()
     return @refuse(refusal.message)
   }
 
@@ -150,8 +170,6 @@ fn App.pick_up(edit self, how: Transfer) {
   @notice = Notice { text: "select the folder to {how.name} it into, and press the same key again" }
 }
 
-fn App.restore_marks(edit self) { @marks.add_all(replace(edit @used_marks, Set())) }
-
 pub fn App.remove_selected(edit self) {
   id = @outline.selected_id()
   @stage(staging => staging.remove_folder(id)) catch refusal { @refuse(refusal.message) }
@@ -161,34 +179,39 @@ pub fn App.remove_selected(edit self) {
 pub fn App.put_back(edit self) {
   ids: List<Id> = if @marks.is_empty() { [@outline.selected_id()] } else { @marks.keys() }
   first = copy @first
-  @used_marks = replace(edit @marks, Set())
-  @stage(staging => staging.put_back(first.value, ids)) catch refusal {
-    @restore_marks()
-    return @refuse(refusal.message)
+  @stage_with_marks(staging => staging.put_back(first.value, ids)) catch refusal {
+    @refuse(refusal.message)
   }
 }
 
+// With nothing to undo or redo, failing with this spares working out the plan again.
+type NoEdit {}
+
 pub fn App.undo(edit self) {
-  title = @staging.edit_value(staging => staging.undo()) else return @refuse("nothing to undo")
-  follow_tree(edit @outline, edit @plan, @first.value, @staging.value)
-  @report_change("undone: {title}")
+  title = @change_tree(staging => staging.undo() else fail NoEdit {}) catch _ {
+    return @refuse("nothing to undo")
+  }
+
+  @notice = Notice { text: "undone: {title}" }
 }
 
 pub fn App.redo(edit self) {
-  title = @staging.edit_value(staging => staging.redo()) else return @refuse("nothing to redo")
-  follow_tree(edit @outline, edit @plan, @first.value, @staging.value)
-  @report_change("redone: {title}")
+  title = @change_tree(staging => staging.redo() else fail NoEdit {}) catch _ {
+    return @refuse("nothing to redo")
+  }
+
+  @notice = Notice { text: "redone: {title}" }
 }
 
 pub fn App.settle(edit self, choice: Choice) {
   // allow(slow-guard): it only walks up from one item, once for each key.
-  @stage(staging => staging.settle(choice)) catch _ { panic("settling is never refused") }
+  @stage(staging => staging.settle(choice))
 }
 
 // This has to be the first edit of the listing.
 pub fn App.carry(edit self, sketch: Sketch, was_started: Bool) {
   @is_carrying_started_plan = was_started
-  @stage(staging => staging.carry(sketch)) catch _ { panic("carrying over is never refused") }
+  @stage(staging => staging.carry(sketch))
 }
 
 fn App.show_differences(edit self, take lines: List<Difference>) {
@@ -217,10 +240,9 @@ pub fn App.select_item(edit self, id: Id) {
 }
 
 pub fn App.cancel_edit(edit self) {
-  @staging.edit_value(staging => staging.cancel())
-  follow_tree(edit @outline, edit @plan, @first.value, @staging.value)
   @restore_marks()
-  @report_change("canceled, so nothing changed")
+  @change_tree(staging => staging.cancel())
+  @notice = Notice { text: "canceled, so nothing changed" }
 }
 
 pub fn App.ask(edit self, question: Question) {
