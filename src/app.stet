@@ -2,6 +2,7 @@
 import ./collision { Choice, Placement }
 import ./differences { Difference }
 import ./history { Merges }
+import ./listing { was_listed }
 import ./memory { Merge }
 import ./name { Name }
 import ./outline { Outline }
@@ -301,7 +302,7 @@ fn App.answer(edit self, question: Question, text: Str) {
 // Returns the listing's folder that had this place, if it has been removed. Bringing that back
 // spares the plan from removing a folder only to make it again.
 fn App.removed_folder_at(self, place: Place) -> Id? {
-  if place.folder >= @first.id_count() { return none }
+  if not was_listed(@first.value, place.folder) { return none }
   id = try @first.occupant(place)
   if @tree().is_present(id) { none } else { id }
 }

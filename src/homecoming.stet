@@ -1,6 +1,7 @@
 // Works out how items get back to the places that they have in the listing. Those that are only in
 // each other's way go at once, so that the keeper is asked just about names that would stay taken.
 import ./layout { Layout }
+import ./listing { was_listed }
 import ./tree { Id, Place, Refusal, Tree }
 
 // An item, and its place in the listing. A folder that's gone has to be made again.
@@ -14,7 +15,7 @@ fn Home.new(first: Tree, tree: Tree, id: Id) -> Home {
 // Passes over the top folder, new folders, and whatever has its old folder and name already.
 pub fn homes_of(first: Tree, tree: Tree, ids: [Id]) -> List<Home> {
   ids
-    .filter(id => id < first.id_count() and first.place(id) != tree.place(id))
+    .filter(id => was_listed(first, id) and first.place(id) != tree.place(id))
     .map(id => Home(first, tree, id))
 }
 
@@ -53,7 +54,7 @@ fn Sorter.hold_back(edit self, id: Id) {
   while @at_once.swap_remove(next) {
     @in_turn.push(Home(@first, @tree, next))
     held = @tree.place(next) else return
-    if held.folder >= @first.id_count() { return }
+    if not was_listed(@first, held.folder) { return }
     next = @first.occupant(held) else return
   }
 }

@@ -54,6 +54,10 @@ pub fn parse(listing: [u8]) -> Tree {
   tree
 }
 
+// `first` is the listing's tree. A folder that's made while editing gets an id above all of its
+// own.
+pub fn was_listed(first: Tree, id: Id) -> Bool { id < first.id_count() }
+
 fn has_bare_line_feed(listing: [u8]) -> Bool {
   for at, byte in listing {
     if byte == '\n' and listing.get(at - 1) != '\r' { return true }

@@ -1,5 +1,6 @@
 // What a plan remembers beside its steps, so that it can be carried over to a fresh listing.
 import ./history { Merges }
+import ./listing { was_listed }
 import ./tree { Tree }
 
 // `source` is a path in the listing, and `target` is one in the planned tree.
@@ -23,7 +24,7 @@ pub fn Memory.of(first: Tree, last: Tree, merges: Merges) -> Memory {
 pub fn by_path(first: Tree, last: Tree, merges: Merges) -> List<Merge> {
   var found = List<Merge>()
   for source, target in merges {
-    if source < first.id_count() {
+    if was_listed(first, source) {
       found.push(Merge { source: first.path(source), target: last.path(target) })
     }
   }

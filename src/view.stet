@@ -4,6 +4,7 @@ import extra/term_ui as ui
 import extra/tui { Run, Style }
 import ./app { App }
 import ./dialogs
+import ./listing { was_listed }
 import ./outline { Row }
 import ./planner { Plan }
 import ./steps { Step }
@@ -87,7 +88,7 @@ fn outline_row(app: App, row: Row) {
 
 // Says where an item was at first, if that has changed.
 fn origin(app: App, id: Id) -> Text {
-  if id >= app.first.id_count() { return "  (new)" }
+  if not was_listed(app.first.value, id) { return "  (new)" }
   if app.first.place(id) == app.tree().place(id) { "" } else { "  ← {app.first.path(id)}" }
 }
 
