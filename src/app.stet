@@ -13,16 +13,16 @@ import ./tree { Id, Place, Refusal, Tree, top }
 
 pub data Notice { text: Text = "", is_problem: Bool = false }
 
-pub table Question | title: Str {
-  rename           | "Rename"
-  new_folder       | "New folder"
-  find             | "Find a name"
-  rename_incoming  | "Rename the one that's arriving"
-  rename_existing  | "Rename the one that's there"
+pub table PromptKind | title: Str {
+  rename             | "Rename"
+  new_folder         | "New folder"
+  find               | "Find a name"
+  rename_incoming    | "Rename the one that's arriving"
+  rename_existing    | "Rename the one that's there"
 }
 
 // `problem` says why the last answer was refused.
-pub data Prompt { question: Question, text: Text, problem: Text = "" }
+pub data Prompt { kind: PromptKind, text: Text, problem: Text = "" }
 
 pub data DifferenceList {
   lines: Frozen<List<Difference>>,
@@ -55,7 +55,7 @@ pub type App {
 }
   // Neither the rows nor the plan can fall behind the tree.
   claim @outline.shows(@staging.tree())
-  claim if @staging.collision is none { @plan.value == planner.plan(@first.value, @staging.tree()) }
+  claim if @staging.question is none { @plan.value == planner.plan(@first.value, @staging.tree()) }
 
 // `last` is `first`, or what an earlier session's plan makes of it, with these merges.
 pub fn App.new(take first: Tree, take last: Tree, take merges: Merges = Map()) -> App {
@@ -95,7 +95,7 @@ inline fn App.change_tree<R: Owned, E>(
 // It takes the fields, since an App that has fallen behind can't be passed to anything.
 fn follow_tree(edit outline: Outline, edit plan: Frozen<Plan>, first: Tree, staging: Staging) {
   outline.refresh(staging.tree())
-  if staging.collision is none { plan = Frozen.of(planner.plan(first, staging.tree())) }
+  if staging.question is none { plan = Frozen.of(planner.plan(first, staging.tree())) }
 }
 
 fn App.unmark_removed_folders(edit self) { @marks.retain(id => @staging.tree().is_present(id)) }
@@ -246,27 +246,27 @@ pub fn App.cancel_edit(edit self) {
   @notice = Notice { text: "canceled, so nothing changed" }
 }
 
-pub fn App.ask(edit self, question: Question) {
+pub fn App.ask(edit self, kind: PromptKind) {
   id = @outline.selected_id()
-  text: Text = match question {
+  text: Text = match kind {
     :rename if id == top => return @refuse(Refusal.is_top.message)
     :rename => @tree().name(id).text
     :new_folder => ""
     :find => @last_search
     :rename_incoming | :rename_existing => {
-      collision = @staging.collision else panic("only a collision asks this")
-      is_incoming = question is :rename_incoming
-      if is_incoming { collision.place.name.text } else { @staging.existing_name(collision).text }
+      question = @staging.question else panic("only a collision asks this")
+      is_incoming = kind is :rename_incoming
+      if is_incoming { question.collision.place.name.text } else { question.existing_name.text }
     }
   }
 
-  @prompt = Prompt { question, text }
+  @prompt = Prompt { kind, text }
 }
 
 // If the answer is refused, the prompt stays, and says why.
 pub fn App.submit_prompt(edit self) {
   prompt = @prompt.take() else return
-  @answer(prompt.question, prompt.text) catch e {
+  @answer(prompt.kind, prompt.text) catch e {
     problem: Text = match e {
       name.Problem(problem) => problem.message
       Refusal(refusal) => refusal.message
@@ -276,8 +276,8 @@ pub fn App.submit_prompt(edit self) {
   }
 }
 
-fn App.answer(edit self, question: Question, text: Str) {
-  match question {
+fn App.answer(edit self, kind: PromptKind, text: Str) {
+  match kind {
     :rename => {
       (id, to) = (@outline.selected_id(), Name.parse(text))
       @stage(staging => staging.rename(id, to))

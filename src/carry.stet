@@ -1,5 +1,5 @@
 // Fits a plan to a fresh listing, by the rules for where things go in README.md.
-import ./collision { Collision, Placement }
+import ./collision { Collision, Placement, Question }
 import ./differences { Difference, Finding }
 import ./history { History }
 import ./layout { Layout }
@@ -27,6 +27,18 @@ pub fn Carry.new(sketch: Sketch, edit history: History) -> Carry {
   fitting.follow_merges(history.tree)
   fitting.note_dropped_items()
   Carry { layout: take fitting.layout, findings: take fitting.findings }
+}
+
+// It offers neither swap nor skip, since an item's old place may be going to another.
+pub fn Carry.question(self, fresh: Tree, collision: Collision) -> Question {
+  (arriving_path, existing_path) = @layout.paths_of(fresh, collision)
+  Question {
+    collision,
+    arriving_path,
+    existing_path,
+    existing_name: @layout.name(fresh, collision.existing),
+    numbered_name: @layout.numbered_name(fresh, collision),
+  }
 }
 
 pub fn Carry.settle(edit self, fresh: Tree, collision: Collision, placement: Placement) {

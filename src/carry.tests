@@ -223,7 +223,7 @@ test "a plan carries over as the model says, and asks only about names that woul
     var carried = Staging(fresh)
     has_asked = carried.carry(sketch_of(first, planned)) == :collided
     if has_asked {
-      collision = carried.collision else panic("it has collided")
+      collision = carried.question?.collision else panic("it has collided")
       (arriving, there) = (collision.incoming, collision.existing)
       for id in [arriving, there].filter(id => id < fresh.id_count()) {
         expect model.destination(fresh.path(id)).lower_ascii().ends_with(collision.place.name.key)

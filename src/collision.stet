@@ -17,6 +17,18 @@ pub type Choice =
   // The incoming item stays where it is.
   | skip
 
+// What the keeper is told about a collision. The paths are those of `Collision.paths`.
+pub data Question {
+  collision: Collision,
+  arriving_path: Text,
+  existing_path: Text,
+  existing_name: Name,
+  // The name that keeping both would give the incoming item.
+  numbered_name: Name,
+  can_swap: Bool = false,
+  can_skip: Bool = false,
+}
+
 pub fn Collision.can_merge(self, tree: Tree) -> Bool {
   not @must_arrive and tree.kind(@incoming) is :folder and tree.kind(@existing) is :folder
 }

@@ -3,7 +3,7 @@ import unicode
 import extra/term_ui as ui
 import extra/tui { Run, Style }
 import ./app { App }
-import ./collision { Choice, Collision }
+import ./collision { Choice, Question }
 import ./tree { Id }
 
 const width = 70
@@ -11,8 +11,8 @@ const width = 70
 pub fn show(edit app: App, write: fn(edit App)) {
   if app.prompt is not none {
     prompt_dialog(edit app)
-  } else if app.staging.collision is some(collision) {
-    collision_dialog(edit app, copy collision)
+  } else if app.staging.question is some(question) {
+    collision_dialog(edit app, copy question)
   } else if app.is_confirming_quit {
     quit_dialog(edit app, write)
   } else if app.is_showing_help {
@@ -82,7 +82,7 @@ fn quit_dialog(edit app: App, write: fn(edit App)) {
 fn prompt_dialog(edit app: App) {
   edit prompt = app.prompt else return
   var is_submitted = false, is_canceled = false
-  ui.dialog("prompt", prompt.question.title, width: :fixed(width), () => {
+  ui.dialog("prompt", prompt.kind.title, width: :fixed(width), () => {
     is_submitted = ui.text_input("answer", edit prompt.text)
     if ui.has_changed("answer", prompt.text) { prompt.problem = "" }
     if prompt.problem.is_empty() {
@@ -98,19 +98,18 @@ fn prompt_dialog(edit app: App) {
   if is_canceled { app.prompt = none }
 }
 
-fn collision_dialog(edit app: App, collision: Collision) {
+fn collision_dialog(edit app: App, question: Question) {
   offers: List<(Char, Choice, Text)> = [
     ('g', :place(:merge), "merge the two folders"),
-    ('k', :place(:keep_both), "keep both, this one as {app.staging.numbered_name(collision).text}"),
+    ('k', :place(:keep_both), "keep both, this one as {question.numbered_name.text}"),
     ('s', :swap, "swap them, so that each takes the other's place"),
     ('l', :skip, "leave it where it is"),
     ('a', :keep_all, "for all that remain: merge folders, and keep both of the rest"),
   ]
 
-  (arriving, there) = app.staging.paths_of(collision)
   ui.dialog("collision", "That name is taken", width: :fixed(width), () => {
-    ui.label("Arriving:  {short_path(arriving)}")
-    ui.label("There now: {short_path(there)}")
+    ui.label("Arriving:  {short_path(question.arriving_path)}")
+    ui.label("There now: {short_path(question.existing_path)}")
     ui.label("")
     var chosen: Choice? = none
     for (key, choice, text) in offers {

@@ -1,7 +1,7 @@
 // The keeper's edits. One edit is a stack of tasks, which runs until it's done or meets a
 // collision, and goes on when he has settled that. Nothing here can replace or remove a file.
 import ./carry { Carry }
-import ./collision { Choice, Collision, Placement }
+import ./collision { Choice, Collision, Placement, Question }
 import ./differences { Difference }
 import ./history { History, Merges }
 import ./homecoming { Home }
@@ -45,7 +45,7 @@ pub type Staging {
   keeps_all: Bool = false,
   // Something that the edit was to move or merge has stayed behind.
   is_partial: Bool = false,
-  pub readonly collision: Collision? = none,
+  pub readonly question: Question? = none,
   // While a plan is being carried over, its collisions are in here and not in the tree.
   carrying: Carry? = none,
 }
@@ -147,7 +147,7 @@ fn Staging.describe(self, ids: [Id]) -> Text {
 }
 
 fn Staging.start(edit self, take title: Text, tasks: [Task]) -> Outcome {
-  require @collision is none
+  require @question is none
 
   @title = title
   @tasks = tasks.reversed()
@@ -178,7 +178,7 @@ fn Staging.run(edit self) -> Outcome {
       :report_put_back(homes) => ending.to_select = @report_put_back(homes)
     }
 
-    if @collision is not none { return :collided }
+    if @question is not none { return :collided }
   }
 
   if @is_partial { @title = "partly {@title}" }
@@ -261,7 +261,7 @@ fn Staging.put(edit self, id: Id, place: Place, must_arrive: Bool = false) {
 }
 
 fn Staging.meet(edit self, collision: Collision) {
-  if @keeps_all { @apply(collision, :keep_all) } else { @collision = collision }
+  if @keeps_all { @apply(collision, :keep_all) } else { @question = @question_about(collision) }
 }
 
 // Returns true if this folder is being merged away, and `inner` is all that's left in it.
@@ -288,27 +288,28 @@ fn Staging.relocate(edit self, id: Id, to: Place?) {
 pub fn Staging.cancel(edit self) {
   @history.cancel()
   @tasks.clear()
-  @collision = none
+  @question = none
   @carrying = none
 }
 
 pub fn Staging.allows(self, choice: Choice) -> Bool {
-  collision = @collision else return false
-  if @carrying is not none and choice is :swap | :skip { return false }
+  question = @question else return false
+  collision = question.collision
   match choice {
     :place(:keep_both) => true
-    :keep_all | :skip => not collision.must_arrive
     :place(:merge) => collision.can_merge(@tree())
     :place(:rename_incoming(to) | :rename_existing(to)) => @is_free(collision.place.folder, to)
-    :swap =>
-      not collision.must_arrive and not @tree().is_within(collision.incoming, collision.existing)
+    :keep_all => not collision.must_arrive
+    :swap => question.can_swap
+    :skip => question.can_skip
   }
 }
 
 pub fn Staging.settle(edit self, choice: Choice) -> Outcome {
   require @allows(choice)
 
-  @apply(@collision.take() else panic("it allows the choice"), choice)
+  question = @question.take() else panic("it allows the choice")
+  @apply(question.collision, choice)
   @run()
 }
 
@@ -351,23 +352,26 @@ fn Staging.is_free(self, folder: Id, candidate: Name) -> Bool {
 }
 
 // It also avoids the names beside the incoming item, since they may be about to follow it.
-pub fn Staging.numbered_name(self, collision: Collision) -> Name {
-  if @carrying is some(carry) { return carry.layout.numbered_name(@tree(), collision) }
+fn Staging.numbered_name(self, collision: Collision) -> Name {
   source = @tree().place(collision.incoming)?.folder else collision.place.folder
   collision.place.name.numbered(@tree().kind(collision.incoming) is :file, candidate => {
     @is_free(collision.place.folder, candidate) and @is_free(source, candidate)
   })
 }
 
-// Returns the paths of the item that's arriving, and of the one that's there.
-pub fn Staging.paths_of(self, collision: Collision) -> (Text, Text) {
-  if @carrying is some(carry) { return carry.layout.paths_of(@tree(), collision) }
-  collision.paths(@tree(), id => @tree().path(id))
-}
-
-pub fn Staging.existing_name(self, collision: Collision) -> Name {
-  if @carrying is some(carry) { return carry.layout.name(@tree(), collision.existing) }
-  @tree().name(collision.existing)
+fn Staging.question_about(self, collision: Collision) -> Question {
+  if @carrying is some(carry) { return carry.question(@tree(), collision) }
+  Collision { incoming, existing, must_arrive, .. } = collision
+  (arriving_path, existing_path) = collision.paths(@tree(), id => @tree().path(id))
+  Question {
+    collision,
+    arriving_path,
+    existing_path,
+    existing_name: @tree().name(existing),
+    numbered_name: @numbered_name(collision),
+    can_swap: not must_arrive and not @tree().is_within(incoming, existing),
+    can_skip: not must_arrive,
+  }
 }
 
 // After a rename the two trade names. After a move, each keeps its own capitalization.
