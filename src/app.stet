@@ -2,13 +2,14 @@
 import ./collision { Choice, Placement }
 import ./differences { Difference }
 import ./history { Merges }
+import ./job { Ending }
 import ./listing { was_listed }
 import ./memory { Merge }
 import ./name { Name }
 import ./outline { Outline }
 import ./planner { Plan }
 import ./sketch { Sketch }
-import ./staging { Ending, Outcome, Staging }
+import ./staging { Outcome, Staging }
 import ./tree { Id, Place, Refusal, Tree, top }
 
 pub data Notice { text: Text = "", is_problem: Bool = false }
@@ -55,7 +56,9 @@ pub type App {
 }
   // Neither the rows nor the plan can fall behind the tree.
   claim @outline.shows(@staging.tree())
-  claim if @staging.question is none { @plan.value == planner.plan(@first.value, @staging.tree()) }
+  claim if @staging.question() is none {
+    @plan.value == planner.plan(@first.value, @staging.tree())
+  }
 
 // `last` is `first`, or what an earlier session's plan makes of it, with these merges.
 pub fn App.new(take first: Tree, take last: Tree, take merges: Merges = Map()) -> App {
@@ -95,7 +98,7 @@ inline fn App.change_tree<R: Owned, E>(
 // It takes the fields, since an App that has fallen behind can't be passed to anything.
 fn follow_tree(edit outline: Outline, edit plan: Frozen<Plan>, first: Tree, staging: Staging) {
   outline.refresh(staging.tree())
-  if staging.question is none { plan = Frozen.of(planner.plan(first, staging.tree())) }
+  if staging.question() is none { plan = Frozen.of(planner.plan(first, staging.tree())) }
 }
 
 fn App.unmark_removed_folders(edit self) { @marks.retain(id => @staging.tree().is_present(id)) }
@@ -254,7 +257,7 @@ pub fn App.ask(edit self, kind: PromptKind) {
     :new_folder => ""
     :find => @last_search
     :rename_incoming | :rename_existing => {
-      question = @staging.question else panic("only a collision asks this")
+      question = @staging.question() else panic("only a collision asks this")
       is_incoming = kind is :rename_incoming
       if is_incoming { question.collision.place.name.text } else { question.existing_name.text }
     }

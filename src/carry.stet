@@ -3,11 +3,12 @@ import ./collision { Collision, Placement, Question }
 import ./differences { Difference, Finding }
 import ./history { History }
 import ./layout { Layout }
+import ./name { Name }
 import ./sketch { Sketch }
 import ./tree { Id, Place, Tree, top }
 
 // A plan that's being carried over, and what has been found to differ so far.
-pub type Carry { pub layout: Layout, findings: List<Finding> }
+pub type Carry { layout: Layout, findings: List<Finding> }
 
 // For each of the sketch's items, `twins` has its id in the fresh tree, or none if it's gone. A
 // folder that's to be made gets one when it's first needed.
@@ -27,6 +28,14 @@ pub fn Carry.new(sketch: Sketch, edit history: History) -> Carry {
   fitting.follow_merges(history.tree)
   fitting.note_dropped_items()
   Carry { layout: take fitting.layout, findings: take fitting.findings }
+}
+
+// Goes on until a collision has to be settled. Returns none once everything has a place.
+pub fn Carry.next_collision(edit self, fresh: Tree) -> Collision? { @layout.next_collision(fresh) }
+
+// Returns true if nothing is to have this name in the folder of the latest collision.
+pub fn Carry.is_name_free(self, fresh: Tree, name: Name) -> Bool {
+  @layout.occupant(fresh, name) is none
 }
 
 // It offers neither swap nor skip, since an item's old place may be going to another.

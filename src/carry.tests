@@ -1,9 +1,9 @@
 import random
 import ./collision { Choice }
+import ./job { Ending }
 import ./listing
 import ./model_carry { Model }
 import ./model_drive { Drive }
-import ./name { Name }
 import ./notation
 import ./planner
 import ./random_edits {
@@ -11,7 +11,7 @@ import ./random_edits {
   snapshot, tangled,
 }
 import ./samples { ending_of, id_of, place_of, shown, sketch_of, tree_of }
-import ./staging { Ending, Outcome, Staging }
+import ./staging { Outcome, Staging }
 import ./steps
 
 // Makes the edits as the keeper would, so that their merges are remembered. Folders that collide
@@ -223,7 +223,7 @@ test "a plan carries over as the model says, and asks only about names that woul
     var carried = Staging(fresh)
     has_asked = carried.carry(sketch_of(first, planned)) == :collided
     if has_asked {
-      collision = carried.question?.collision else panic("it has collided")
+      collision = carried.question()?.collision else panic("it has collided")
       (arriving, there) = (collision.incoming, collision.existing)
       for id in [arriving, there].filter(id => id < fresh.id_count()) {
         expect model.destination(fresh.path(id)).lower_ascii().ends_with(collision.place.name.key)

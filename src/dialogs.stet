@@ -11,7 +11,7 @@ const width = 70
 pub fn show(edit app: App, write: fn(edit App)) {
   if app.prompt is not none {
     prompt_dialog(edit app)
-  } else if app.staging.question is some(question) {
+  } else if app.staging.question() is some(question) {
     collision_dialog(edit app, copy question)
   } else if app.is_confirming_quit {
     quit_dialog(edit app, write)

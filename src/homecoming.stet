@@ -1,19 +1,94 @@
-// Works out how items get back to the places that they have in the listing. Those that are only in
-// each other's way go at once, so that the keeper is asked just about names that would stay taken.
+// Puts items back in the places that they have in the listing. Those that are only in each other's
+// way go at once, so that the keeper is asked just about names that would stay taken.
+import ./collision { Collision }
+import ./history { History }
 import ./layout { Layout }
 import ./listing { was_listed }
+import ./moves { Moves }
 import ./tree { Id, Place, Refusal, Tree }
 
 // An item, and its place in the listing. A folder that's gone has to be made again.
-pub data Home { id: Id, place: Place, is_gone: Bool }
+data Home { id: Id, place: Place, is_gone: Bool }
 
 fn Home.new(first: Tree, tree: Tree, id: Id) -> Home {
   place = first.place(id) else panic("only the top folder has no place in a listing")
   Home { id, place, is_gone: not tree.is_present(id) }
 }
 
+// An edit that puts items back.
+pub type Homecoming {
+  homes: List<Home>,
+  // Those whose turn is still to come, with the next one last.
+  waiting: List<Home>,
+  // It puts each of those in its place, and does the merges that settle collisions.
+  pub moves: Moves = Moves(),
+}
+
+// `first` is the listing. This already puts back whatever can go without a question.
+pub fn Homecoming.new(first: Tree, ids: [Id], edit history: History) -> Homecoming {
+  claim if fails { identical(history, old history) }
+
+  homes = homes_of(first, history.tree, ids)
+  if homes.is_empty() { fail Refusal.nothing_away }
+  var (at_once, in_turn) = sort_out(first, history.tree, homes)
+  if at_once.next_collision(history.tree) is not none { panic("whatever collides takes its turn") }
+  at_once.apply(edit history)
+  Homecoming { homes, waiting: in_turn.reversed() }
+}
+
+// Goes on until a collision has to be settled. Returns none once each item has had its turn.
+pub fn Homecoming.next_collision(edit self, edit history: History) -> Collision? {
+  if @moves.next_collision(edit history) is some(collision) { return collision }
+  while @waiting.pop() is some(home) {
+    if @send_home(edit history, home) is some(collision) { return collision }
+  }
+
+  none
+}
+
+fn Homecoming.send_home(edit self, edit history: History, home: Home) -> Collision? {
+  Home { id, place, is_gone } = home
+
+  // An answer to an earlier collision may have merged it away.
+  if not is_gone and not history.tree.is_present(id) { return none }
+  if history.tree.is_present(place.folder) and not history.tree.is_within(place.folder, id) {
+    return @moves.put(edit history, id, place, must_arrive: is_gone)
+  }
+
+  @postpone(history.tree, home)
+  none
+}
+
+// It stays behind, unless one whose turn is to come makes its folder, or takes that out of it.
+fn Homecoming.postpone(edit self, tree: Tree, home: Home) {
+  folder = home.place.folder
+  turn = @waiting.find_last_where(other => {
+    if not tree.is_present(folder) { return other.id == folder }
+    tree.is_within(folder, other.id) and tree.is_within(other.id, home.id)
+  }) else return
+
+  earlier = @waiting.remove(turn)
+  @waiting.extend([home, earlier])
+}
+
+// Returns the edit's title, and the item to select. A collision may have kept some items away.
+pub fn Homecoming.report(self, tree: Tree) -> (Text, Id?) {
+  back = @homes.filter(home => tree.place(home.id) == home.place)
+  is_partial = back.size < @homes.size
+  what: Text = match @homes {
+    [only] => only.place.name.text
+    _ if is_partial => "{back.size} of {@homes.size} items"
+    else => "{@homes.size} items"
+  }
+
+  // A folder that's gone has been merged into the one that has its place.
+  chosen = back.first() else @homes[0]
+  to_select: Id? = if tree.is_present(chosen.id) { chosen.id } else { tree.occupant(chosen.place) }
+  (if is_partial { "partly put back {what}" } else { "put back {what}" }, to_select)
+}
+
 // Passes over the top folder, new folders, and whatever has its old folder and name already.
-pub fn homes_of(first: Tree, tree: Tree, ids: [Id]) -> List<Home> {
+fn homes_of(first: Tree, tree: Tree, ids: [Id]) -> List<Home> {
   ids
     .filter(id => was_listed(first, id) and first.place(id) != tree.place(id))
     .map(id => Home(first, tree, id))
@@ -24,7 +99,7 @@ type Sorter { first: read Tree, tree: read Tree, at_once: Set<Id>, in_turn: List
 // Returns a layout with no collision, and the rest of the items in the order of their turns. Each
 // of those has a collision, or waits on one that does. Fails if a folder would end up inside
 // itself.
-pub fn sort_out(first: Tree, tree: Tree, homes: [Home]) -> (Layout, List<Home>) {
+fn sort_out(first: Tree, tree: Tree, homes: [Home]) -> (Layout, List<Home>) {
   going = with_gone_folders(first, tree, homes)
   ids = Set.of(going.map(home => home.id))
   var sorter = Sorter { first, tree, at_once: ids }

@@ -2,12 +2,13 @@
 // editing, carrying over and putting back share these.
 import random
 import ./collision { Choice }
+import ./job { Ending }
 import ./memory { Memory }
 import ./name { Name }
 import ./planner
 import ./samples { ending_of }
 import ./sketch { Sketch }
-import ./staging { Ending, Outcome, Staging }
+import ./staging { Outcome, Staging }
 import ./steps
 import ./tree { Id, Place, Refusal, Tree }
 

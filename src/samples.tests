@@ -1,10 +1,11 @@
 // Helpers that the tests share.
+import ./job { Ending }
 import ./listing
 import ./memory { Memory }
 import ./name { Name }
 import ./planner
 import ./sketch { Sketch }
-import ./staging { Ending, Outcome, Staging }
+import ./staging { Outcome, Staging }
 import ./tree { Id, Place, Tree }
 
 // The paths have spaces between them.

@@ -160,7 +160,7 @@ test "whatever keys are pressed, the plan gives the tree in memory" (choices: Li
     events = screen.session.active_events()
     screen.session.send_event(events[choice % events.size])
     screen.press("")
-    if screen.app.staging.question is not none { continue }
+    if screen.app.staging.question() is not none { continue }
     var drive = Drive(screen.app.first.paths())
     drive.run(screen.app.plan.steps)
     expect drive.paths() == screen.app.tree().paths()
@@ -246,7 +246,7 @@ fn Screen.edit_at_random(edit self, edit rng: random.Rng) {
 
   loop {
     if @app.prompt is not none { @press(escape) }
-    if @app.staging.question is none { break }
+    if @app.staging.question() is none { break }
     answers: List<Text> = ["g", "k", "s", "l", "a", "r2\r", "e3\r", escape]
     @press(answers[rng.below(answers.size)])
   }
