@@ -13,9 +13,9 @@ import ./app { App }
 import ./listing
 import ./memory { Memory }
 import ./output
-import ./script
+import ./script { SavedPlan }
 import ./sketch { Sketch }
-import ./steps { Step }
+import ./steps
 import ./tree { Tree }
 import ./view
 
@@ -33,8 +33,6 @@ Options is cli.Cli {
 
 // Why the program can't go on, in a line or more.
 type Failure { lines: List<Text> }
-
-type SavedPlan { steps: List<Step>, memory: Memory, record_name: Text? }
 
 // The program changes no file but by making new ones, and only `output.write` does that.
 claim never uses files except [files.read, io.make_folders, io.save_new]
@@ -94,14 +92,7 @@ fn load(path: Path) -> Tree {
 
 // `action` is what it's read for, in a message's words.
 fn read_plan(path: Path, action: Str) -> SavedPlan {
-  {
-    text = io.read_text(path)
-    SavedPlan {
-      steps: script.parse(text),
-      memory: script.memory_of(text),
-      record_name: script.record_name_of(text),
-    }
-  } catch e {
+  SavedPlan(io.read_text(path)) catch e {
     reason: Text = match e {
       io.Error(problem) => "{problem}"
       script.NotAPlan(_) => "that file isn't a plan"

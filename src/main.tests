@@ -149,7 +149,7 @@ test "nor can a plan that has lost its end" {
 }
 
 fn merges_in(path: Str) -> List<Text> {
-  merges = script.memory_of(Fs.files[path].utf8_lossy()).merges
+  merges = SavedPlan(Fs.files[path].utf8_lossy()).memory.merges
   merges.map(merge => "{merge.source}>{merge.target}")
 }
 
@@ -241,7 +241,7 @@ test "only the plan's own record, beside it, brings the warning" {
   Stdin.after(1s, "{an_edit}wq")
   expect main() == 0
 
-  own = script.record_name_of(Fs.files["plans/plan-1.sh"].utf8_lossy()) else panic("it has one")
+  own = SavedPlan(Fs.files["plans/plan-1.sh"].utf8_lossy()).record_name else panic("it has one")
   record = each("plans/{own}", own, "plans/record-1-0000000000000000.txt")
   Fs.files[record] = []
   expect carry_to("Photos/ notes.txt", "plans/plan-1.sh", "\rqx") == 0

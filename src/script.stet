@@ -17,6 +17,10 @@ pub data Scripts { plan: Text, undo: Text }
 // A plan and its undo. A later pair may get the same number, so their record goes by the id too.
 pub data Pair { number: Int, id: Int }
 
+// All that --resume and --carry read from a plan. One from an earlier version may remember nothing,
+// and keep no record.
+pub data SavedPlan { steps: List<Step>, memory: Memory, record_name: Text? }
+
 type Role = plan | undo
 
 pub type NotAPlan {}
@@ -99,13 +103,36 @@ fn render(plan: [Step], pair: Pair, role: Role, memory: Memory = Memory {}) -> T
   text
 }
 
-pub fn parse(script: Str) -> List<Step> {
-  (head, some(lines)) = script.cut_text(steps_heading) else fail NotAPlan {}
-  step_count = stated_step_count(head)
-  if step_count is not none and not script.ends_with("\n") { fail Incomplete {} }
+// A script's text, cut apart. All but the steps comes from its head, which is what's above them.
+type Sections {
+  // Every version of this program has written the count. A list that was written by hand has none.
+  step_count: Int?,
+  record_name: Str?,
+  memory_lines: Str,
+  step_lines: Str,
+}
 
+fn Sections.new(script: Str) -> Sections {
+  (head, some(step_lines)) = script.cut_text(steps_heading) else fail NotAPlan {}
+  step_count = setting(head, "step_count")?.to_int()
+  if step_count is not none and not script.ends_with("\n") { fail Incomplete {} }
+  Sections {
+    step_count,
+    record_name: setting(head, "record_name"),
+    memory_lines: head.cut_text(memory_heading).1 else "",
+    step_lines,
+  }
+}
+
+// Returns the value of a variable that `render` sets at the end of a line.
+fn setting(head: Str, variable: Str) -> Str? {
+  (_, rest) = head.cut_text(" {variable}=")
+  (try rest).cut('\n').0
+}
+
+fn Sections.steps(self) -> List<Step> {
   var plan = List<Step>()
-  for line in lines.split('\n') {
+  for line in @step_lines.split('\n') {
     words = shlex.split(line, skip_comments: true) else fail NotAPlan {}
     match words {
       [] => {}
@@ -116,15 +143,13 @@ pub fn parse(script: Str) -> List<Step> {
     }
   }
 
-  if step_count is some(stated) and plan.size < stated { fail Incomplete {} }
+  if @step_count is some(stated) and plan.size < stated { fail Incomplete {} }
   plan
 }
 
-// A plan from an earlier version remembers nothing.
-pub fn memory_of(script: Str) -> Memory {
+fn Sections.memory(self) -> Memory {
   var memory = Memory {}
-  (_, some(lines)) = script.cut_text(steps_heading).0.cut_text(memory_heading) else return memory
-  for line in lines.split('\n') {
+  for line in @memory_lines.split('\n') {
     words = shlex.split(line) else continue
     match words {
       ["#", "merged", source, target] => memory.merges.push(Merge { source, target })
@@ -136,14 +161,14 @@ pub fn memory_of(script: Str) -> Memory {
   memory
 }
 
-// Returns the name of the file in which the script keeps its record. Earlier versions kept none.
-pub fn record_name_of(script: Str) -> Str? {
-  (_, rest) = script.cut_text(steps_heading).0.cut_text(" record_name=")
-  (try rest).cut('\n').0
-}
+// Reads just the steps, which are all that the check before writing looks at.
+pub fn parse(script: Str) -> List<Step> { Sections(script).steps() }
 
-// Every version of this program has written the count. A list that was written by hand has none.
-fn stated_step_count(head: Str) -> Int? {
-  (_, rest) = head.cut_text(" step_count=")
-  (try rest).cut('\n').0.to_int()
+pub fn SavedPlan.new(script: Str) -> SavedPlan {
+  sections = Sections(script)
+  SavedPlan {
+    steps: sections.steps(),
+    memory: sections.memory(),
+    record_name: sections.record_name,
+  }
 }

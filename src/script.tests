@@ -17,7 +17,7 @@ test "a script names its opposite and their record, and ends in its steps" {
   expect scripts.undo.contains("\nname=undo-3.sh opposite=plan-3.sh step_count=1\n")
   expect scripts.plan.contains("\nis_undo=false record_name=record-3-00000000000000ff.txt\n")
   expect scripts.undo.contains("\nis_undo=true record_name=record-3-00000000000000ff.txt\n")
-  expect record_name_of(scripts.plan) == "record-3-00000000000000ff.txt"
+  expect SavedPlan(scripts.plan).record_name == "record-3-00000000000000ff.txt"
   expect scripts.plan.ends_with("# The steps\nmove g {shlex.quote("a/it's here")}\n")
   expect scripts.undo.ends_with("# The steps\nmove {shlex.quote("a/it's here")} g\n")
 }
@@ -52,7 +52,7 @@ fn expect_read_back(path: Str) {
   }
 
   script = render(plan, a_pair, :plan, memory)
-  expect parse(script) == plan and memory_of(script) == memory
+  expect parse(script) == plan and SavedPlan(script).memory == memory
 }
 
 test "any name is read back as it was written" (text: Text) {
@@ -99,7 +99,7 @@ test "a plan from an earlier version is read if it's whole" {
 
     """
 
-  expect memory_of(earlier) == Memory {} and record_name_of(earlier) is none
+  expect SavedPlan(earlier).memory == Memory {} and SavedPlan(earlier).record_name is none
   expect_only_whole_is_read(earlier, [
     :move("a", "reorg-temp-1"),
     :move("b", "a"),
