@@ -13,6 +13,7 @@ import ./app { App }
 import ./listing
 import ./memory { Memory }
 import ./output
+import ./output_folder
 import ./script { SavedPlan }
 import ./sketch { Sketch }
 import ./steps
@@ -39,7 +40,7 @@ claim never uses files except [files.read, io.make_folders, io.save_new]
 claim never uses io.save_new except [output.write]
 
 // The limits can't name the folder that a plan is in, so this says what may read instead.
-claim never uses files.read except [load, read_plan, is_beside, output.check_folder, output.write]
+claim never uses files.read except [load, read_plan, is_beside, output_folder.check, output.write]
 
 // How long the view has to end after a signal such as SIGTERM.
 const time_to_stop = 5s
@@ -144,10 +145,11 @@ fn carry(take fresh: Tree, path: Path) -> App {
 
 // No key chooses another folder, so a bad one has to be found before there's work to lose.
 fn check_out(out: cli.File) {
-  output.check_folder(out.setting()) catch e {
+  output_folder.check(out.setting()) catch e {
     reason: Text = match e {
       io.Error(problem) => "{problem}"
-      output.NeedsRealPath(_) => "it's reached by a link that's inside it, so give its real path"
+      output_folder.NeedsRealPath(_) =>
+        "it's reached by a link that's inside it, so give its real path"
     }
 
     fail Failure { lines: ["can't write plans in {out.text()}: {reason}"] }

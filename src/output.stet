@@ -1,54 +1,11 @@
 // Writes a plan and its undo. Each pair gets a new number, since an earlier plan may have been run,
 // and then its undo is the only way back.
 import clock
-import file_details
 import io
-import system { Setting }
 import ./memory { Memory }
 import ./script { Pair, Scripts }
 import ./steps { Step }
 import ./tree { Tree }
-
-pub type NeedsRealPath {}
-
-// Fails unless this is a folder that the limits let `write` use, or it could make one there.
-pub fn check_folder(folder: Setting) {
-  names = folder.split_settings("/")
-  var so_far: Setting = if folder.starts_with("/") { "/" } else { "." }
-  for at, name in names {
-    so_far = so_far.join_path(name)
-    path: Path = "{so_far}"
-
-    // What's missing is made, unless the path goes back out of it.
-    if not io.exists(path) and not names[at..].any(later => later == "..") { return }
-    stat = io.stat(path) else fail io.error(path, :missing)
-    if stat.kind is not :folder { fail io.error(path, :not_folder) }
-  }
-
-  // The limits list the working folder's plans by name, so any way to those will do.
-  if not io.is_same_file("{folder}", ".") and follows_link_in("{folder}", folder) {
-    fail NeedsRealPath {}
-  }
-}
-
-// The limits don't trust a link that's inside the very folder that it leads to.
-fn follows_link_in(folder: Path, path: Str) -> Bool {
-  var above: Text = if path.starts_with("/") { "/" } else { "./" }
-  for name in path.split('/') {
-    if name is "" | "." { continue }
-    item = system.any_path("{above}{name}")
-    if io.stat_no_follow(item)?.kind is some(:link) {
-      if io.is_within(system.any_path(above), folder) { return true }
-      target = file_details.link_target(item).utf8_lossy()
-      onward: Text = if target.starts_with("/") { target } else { "{above}{target}" }
-      if follows_link_in(folder, onward) { return true }
-    }
-
-    above.add("{name}/")
-  }
-
-  false
-}
 
 // Returns the pair's number.
 pub fn write(folder: Path, first: Tree, last: Tree, plan: [Step], memory: Memory) -> Int {
