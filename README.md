@@ -1,42 +1,110 @@
 # reorg
-A staging area for rearranging a file tree. You load a listing of paths, and move, rename and merge
-in an outline. reorg works out a safe order of steps, with temporary names for swaps and the like,
-and writes two shell scripts: the plan, and one that reverses it. It never touches the drive itself.
+reorg helps you tidy a cluttered drive by planning before you touch anything. You give it a listing
+of the drive's paths, and then move, rename and merge them in an outline that fills the terminal. It
+works out a safe order of steps, with temporary names for swaps and the like, and writes two shell
+scripts. The plan rearranges the drive, and its undo puts it back. reorg itself never touches the
+drive.
+
+It's proved that no edit loses a file from the outline, and that a plan is saved only if its steps
+pass a check: none overwrites anything, together they give the edited tree, and the undo's lead
+back. It's only tested that the keys do what you ask, that a plan is always found, and that the
+scripts do on a real drive what their steps say. The last three sections give the details.
+
+## An example
+This merges the folder HR into Staff, swaps the names of two files, and then undoes it all. You need
+Stet, and GNU's commands, as Linux has. First build the program, from this project's top folder, and
+go to an empty folder to work in.
 
     stet release -o out/reorg
-    out/reorg sample.txt
+    export PATH="$PWD/out:$PATH"
+    cd "$(mktemp -d)"
 
-For a real folder, here called `drive`:
+Make a small folder called `drive`, and list it.
 
+    mkdir -p drive/HR drive/Staff
+    touch drive/HR/pay.xls drive/Staff/list.doc
+    echo newer > drive/draft.doc
+    echo older > drive/final.doc
     find -H drive -mindepth 1 -type d -printf '%P/\n' -o -printf '%P\n' > listing.txt
-    out/reorg listing.txt                       # w writes plan-1.sh and undo-1.sh
-    out/reorg listing.txt --resume plan-1.sh    # to go on editing another day
-    out/reorg fresh.txt --carry plan-1.sh       # or with a fresh listing, if the drive has changed
-    sh plan-1.sh drive                          # rearranges it
-    sh undo-1.sh drive                          # puts it back
+
+Run `reorg listing.txt`, and press these keys.
+
+1. Press ↓ to select HR, and g to pick it up. Press ↓ to select Staff, and g again. The screen says
+   "merged HR into Staff".
+2. Press /, type `draft` and press Enter, to select draft.doc.
+3. Press r to rename it, and Ctrl-U to clear its name. Type `final.doc` and press Enter.
+4. The screen says "That name is taken". Press s to swap the two files' names.
+
+The outline now shows where each item came from, and the plan is below it or beside it.
+
+    ▾ ./
+      ▾ Staff/
+          list.doc
+          pay.xls  ← HR/pay.xls
+        draft.doc  ← final.doc
+        final.doc  ← draft.doc
+
+Press w to write the plan, and q to quit. reorg prints "wrote plan-1.sh and undo-1.sh". Nothing in
+`drive` has changed yet. Run the plan, and look at the result.
+
+    sh plan-1.sh drive
+    ls -1 drive/Staff
+    cat drive/final.doc
+
+Those commands print this.
+
+    1: move HR/pay.xls to Staff/pay.xls
+    2: remove HR
+    3: move draft.doc to reorg-temp-1
+    4: move final.doc to draft.doc
+    5: move reorg-temp-1 to final.doc
+    list.doc
+    pay.xls
+    newer
+
+Now undo it.
+
+    sh undo-1.sh drive
+    cat drive/final.doc
+
+The undo takes the steps backward, and the drive is as it was.
+
+    1: move final.doc to reorg-temp-1
+    2: move draft.doc to final.doc
+    3: move reorg-temp-1 to draft.doc
+    4: make HR
+    5: move Staff/pay.xls to HR/pay.xls
+    older
+
+The rest of this page is for reference. To practice the keys, try this project's sample.txt.
+
+## Starting the program
+    reorg LISTING [--out FOLDER] [--resume PLAN | --carry PLAN]
 
 A listing has a path on each line, from the top folder, in UTF-8. A path is a folder if it ends in a
-slash or has paths below it. Plans go in the working folder, or in `--out FOLDER`, which may be a
-link, and is made if it's missing. One that's a file or a broken link, or is below one, is refused
-at the start. So is a link that's inside the folder that it leads to: give the real path for that.
+slash or has paths below it.
 
-If the drive has changed and a step isn't safe, or you press Ctrl-C, the script stops between two
-steps, and says how to carry on or go back.
+- Plans go in the working folder, or in `--out FOLDER`, which may be a link, and is made if it's
+  missing. One that's a file or a broken link, or is below one, is refused at the start. So is a
+  link that's inside the folder that it leads to: give the real path for that.
+- `--resume PLAN` lets you go on editing another day. Give it the plan's own listing.
+- `--carry PLAN` fits a plan to a fresh listing, if the drive has changed since you made it.
 
-| Key | |
+## Keys
+| Key | What it does |
 |-|-|
-| ↑ ↓ ← → | Select, and close or open a folder |
-| / | Find the next name that contains some text |
-| Space, Esc | Mark an item, unmark them all |
-| m | Move what's marked into the selected folder. Into a folder below itself turns the two inside out |
-| g | Merge the marked folders into the selected folder |
-| r | Rename. To swap two names, give one the other's, and choose swap |
-| n, d | Make a folder, remove an empty one |
-| b | Put back what's marked, or else the selected item, in its old folder and under its old name |
-| u, U | Undo, redo |
-| Tab | Go to the plan, to scroll it, and back |
-| c | After `--carry`, list what differed |
-| w, q, ? | Write the plan and its undo, quit, list the keys |
+| ↑ ↓ ← → | Select an item, and close or open a folder. |
+| / | Find the next name that contains some text. |
+| Space, Esc | Mark an item, or unmark them all. |
+| m | Move what's marked into the selected folder. Moving a folder into one below it turns the two inside out. |
+| g | Merge the marked folders into the selected folder. |
+| r | Rename an item. To swap two names, give one the other's, and choose swap. |
+| n, d | Make a folder, or remove an empty one. |
+| b | Put back what's marked, or else the selected item, in its old folder and under its old name. |
+| u, U | Undo an edit, or redo it. |
+| Tab | Go to the plan, to scroll it, and back. |
+| c | After `--carry`, list what differed. |
+| w, q, ? | Write the plan and its undo, quit, or list the keys. |
 
 With nothing marked, m or g marks the selected item: go to its destination and press the key again.
 When a name is taken, in any capitalization, you can merge, keep both, swap, rename either one,
@@ -78,6 +146,11 @@ plan, which can be resumed or carried over in turn. A plan from an earlier versi
 its merges, so rule 5 applies to the folders that it merged away.
 
 ## Running the scripts
+    sh plan-1.sh TOP_FOLDER [FIRST_STEP]
+
+If the drive has changed and a step isn't safe, or you press Ctrl-C, a script stops between two
+steps, and says how to carry on or go back.
+
 A plan and its undo keep a record in the folder that they're in, such as record-1-5f0c….txt, so they
 have to be able to write there. Keep it with them. It says how many steps are in effect on each top
 folder, however its path is spelled, and what each removed folder's permissions were.
@@ -110,6 +183,8 @@ and w write a new pair.
   stuck. Press w often. Ctrl-C waits for the edit, and then writes.
 - An output folder that you may not write to is found only when you write. Press w early, and if it
   fails, change the folder's permissions from another terminal and press it again.
+- An `--out` link that's named like a plan, such as plan-x.sh, and leads out of the working folder
+  also fails only at w. Give the link another name, or give the real path.
 - Merging many folders whose files have the same names is slow: 3 seconds for 500 folders of 100
   files, and over two minutes for 3,000. Merge them into several folders, and not all into one.
 - g refuses if a file is marked, even one inside a marked folder. Close the folders before you mark.
@@ -121,6 +196,8 @@ and w write a new pair.
 - One pair knows nothing of another pair's runs, and `--resume` doesn't warn that its plan has been
   run. So a swap that has been run is swapped back if it's resumed or carried over and run again.
   Undo the old plan first, or start from a fresh listing.
+- A script that's cut within its first few lines does nothing, and exits with 0. It prints no steps,
+  so check that a run has printed some.
 - A copy of a drive is another drive, even with `cp -a`, so a plan's swaps can be run on it again.
 - Moving a relative symbolic link, or what it leads to, can break it with no warning. Make it again.
 - The undo doesn't restore a folder's times, access lists or extended attributes. Save those that
@@ -137,6 +214,13 @@ and w write a new pair.
   exist, and a script stops at a step that needs the real one.
 - The record isn't synced, so after a power cut its count may not match the drive. Nor will it if a
   step moves the record itself to another file system, so keep the scripts out of such a folder.
+
+**Time and memory**
+- With a million paths, loading takes about a second, most edits a third of a second, and the
+  program about 1 GB of memory. Putting back 45,000 marked files among them takes about a second.
+- With 500,000 steps, `--carry` takes about twice as long as `--resume` (test/large_carry.py).
+- A script moves 20,000 files in 30 to 35 seconds (slow/many_moves.py). It holds its steps in
+  memory, so with 400,000 each takes about twice as long.
 
 ## What's proved
 Three things hold for all of these proofs.
@@ -189,32 +273,31 @@ The planner itself isn't proved. Its scripts go through the check above, and if 
 nothing is written.
 
 ## What's only tested
-- That the planner always finds a plan that passes, on thousands of random rearrangements against a
+`stet prove` checks the proofs, and `stet test --scripts` runs the tests that aren't in slow/.
+
+- The planner finds a plan that passes for thousands of random rearrangements, and each is run on a
   plain model of a drive.
-- The screen. After random edits, both panels are read back from its text, and the plan that's drawn
+- After random edits, both panels are read back from the screen's text, and the plan that's drawn
   has to give the outline that's drawn. A row that's too long for its panel is cut short, and the
   line below the panels shows the end of the selected item's path.
-- Reading a listing, against a plain set of its paths, and capitalization, for each letter.
-- That moving, merging, canceling, undo and redo put things where you asked.
-- All of "Putting an item back", with thousands of random marks against a plain model. However its
-  questions are answered, what's reported as put back has no step of its own, and u gives the tree
-  and the plan from before.
-- All of "Carrying a plan over". Thousands of random plans are carried over to random listings,
-  against a plain model, and to their own, where they have to give what `--resume` does.
-- Writing a plan through a power cut, a crash or a failing disk, and from several runs at once.
-  That Ctrl-C, or a signal while reorg is idle, writes the plan, even if more signals follow. That
-  `--out` is written to or refused at the start, for folders, files and links of each kind.
-- The scripts, on real files: with odd names in sh and bash, with a signal at each step, and each
-  kind of step on a drive that has changed so as to make it unsafe. They aren't tried on a drive
-  that ignores capitalization, on one that spans file systems, or without GNU's commands.
-- All of "Running the scripts": scripts that are cut at each byte (slow/every_cut.py), changed as
-  they run, run in random order, killed, run at once or short of disk space, on folders with random
-  permissions, Linux access lists and names that turned up late. A user who may not set an owner is
-  stood in for by a chown that fails, and a second file system by an mv that copies and then
-  removes, and is cut short at each stage.
-
-With a million paths, loading takes about a second, most edits a third of a second, and the program
-about 1 GB of memory. A script moves 20,000 files in 30 to 35 seconds (slow/many_moves.py). It holds
-its steps in memory, so with 400,000 each takes about twice as long.
-With 500,000 steps, `--carry` takes about twice as long as `--resume` (test/large_carry.py).
-Putting back 45,000 marked files among a million paths takes about a second.
+- Reading a listing is compared with a plain set of its paths, and capitalization is tried for each
+  letter.
+- Tests show that moving, merging, canceling, undo and redo put things where you asked.
+- All of "Putting an item back" is tested, with thousands of random marks against a plain model.
+  However its questions are answered, what's reported as put back has no step of its own, and u
+  gives the tree and the plan from before.
+- All of "Carrying a plan over" is tested. Thousands of random plans are carried over to random
+  listings, against a plain model, and to their own, where they have to give what `--resume` does.
+- A plan is written through a power cut, a crash or a failing disk, and from several runs at once.
+  Ctrl-C, or a signal while reorg is idle, has to write the plan, even if more signals follow.
+  `--out` has to be written to or refused at the start, for folders, files and links of each kind.
+- The scripts are run on real files: with odd names in sh and bash, with a signal at each step, and
+  with each kind of step on a drive that has changed so as to make it unsafe. They aren't tried on a
+  drive that ignores capitalization, on one that spans file systems, or without GNU's commands.
+- All of "Running the scripts" is tested. Scripts are cut at each byte (slow/every_cut.py), changed
+  as they run, run in random order, killed, run at once and left short of disk space. They meet
+  random permissions, Linux access lists and names that turned up late. A chown that fails stands in
+  for a user who may not set an owner. An mv that copies and then removes stands in for a second
+  file system, and is cut short at each stage.
+- The example at the top of this page is followed, and its commands have to print what it shows
+  (test/readme_example.py).
